@@ -1,0 +1,53 @@
+// The beach is a grid of square cells, numbered in rows from the top left. The dunes are at the
+// top and the sea is at the bottom. All distances in the program are measured in cells.
+import shading { Vec2, vec2 }
+
+pub const columns = 448
+pub const rows = 224
+pub const cell_count = columns * rows
+pub const size = vec2(F32(columns), F32(rows))
+
+pub type Cell = Int where 0 <= it < cell_count
+
+// The cell that a point is in. Past an edge, it's the nearest cell inside.
+pub fn cell_at(point: Vec2) -> Cell {
+  point.y.to_int_clamped(0, rows - 1) * columns + point.x.to_int_clamped(0, columns - 1)
+}
+
+pub fn center(cell: Cell) -> Vec2 { vec2(F32(cell % columns) + 0.5, F32(cell / columns) + 0.5) }
+
+// These four give the cell itself where the grid ends, so nothing wraps around or falls off.
+pub fn above(cell: Cell) -> Cell {
+  if cell < columns { cell } else { cell - columns }
+}
+
+pub fn below(cell: Cell) -> Cell {
+  if cell >= cell_count - columns { cell } else { cell + columns }
+}
+
+pub fn left(cell: Cell) -> Cell {
+  if cell % columns == 0 { cell } else { cell - 1 }
+}
+
+pub fn right(cell: Cell) -> Cell {
+  if cell % columns == columns - 1 { cell } else { cell + 1 }
+}
+
+// Whether two cells are the same, or meet at a side or a corner.
+pub fn are_touching(a: Cell, b: Cell) -> Bool {
+  (a % columns - b % columns).abs() <= 1 and (a / columns - b / columns).abs() <= 1
+}
+
+// Of the four cells beside this one, the one that has the least value.
+pub fn least_beside(cell: Cell, values: [Int]) -> Cell {
+  require values.size == cell_count
+  spec sides = [below(cell), left(cell), right(cell), above(cell)]
+  claim sides.has(result) and are_touching(cell, result)
+  claim every side in sides { values[result] <= values[side] }
+
+  var least = below(cell)
+  if values[left(cell)] < values[least] { least = left(cell) }
+  if values[right(cell)] < values[least] { least = right(cell) }
+  if values[above(cell)] < values[least] { least = above(cell) }
+  least
+}

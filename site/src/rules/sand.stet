@@ -1,0 +1,51 @@
+// The sand, which can be moved about but is never made or lost. Heights are counted in grains, from
+// a bed that slopes evenly down to the sea, so an untouched beach is about `level` all over.
+import ./grid { Cell, cell_count }
+
+// A pile of this many grains is as high as a cell is wide.
+pub const grains_per_cell = 1000
+pub const level = 4000
+pub const max_height = 12_000
+
+pub type Height = Int where 0 <= it <= max_height
+
+// Other modules can change the sand only by `move`, so this holds whatever they do.
+pub type Sand { pub readonly heights: List<Height> } where heights.size == cell_count
+  claim @heights.sum() == level * cell_count
+
+pub fn Sand.flat() -> Sand { Sand { heights: List.filled(cell_count, level) } }
+
+// Moves as many of the grains as one cell has and the other has room for.
+pub fn Sand.move(edit self, from: Cell, to: Cell, grains: Size) {
+  spec before = old @heights
+  spec moved = if from == to { 0 } else { min(grains, min(before[from], max_height - before[to])) }
+  claim @heights[from] == before[from] - moved and @heights[to] == before[to] + moved
+  claim every cell: Cell { cell == from or cell == to or @heights[cell] == before[cell] }
+
+  amount = min(grains, min(@heights[from], max_height - @heights[to]))
+  @heights[from] -= amount
+  @heights[to] += amount
+}
+
+// Builds the wanted shape out of a flat beach. Any sand that's left over stays in the last rows,
+// which are under the sea.
+pub fn Sand.shaped(wanted: [Height]) -> Sand {
+  require wanted.size == cell_count
+
+  var sand = Sand.flat(), donor = 0
+  for cell in 0..cell_count {
+    while sand.heights[cell] < wanted[cell] and Cell.of(donor) is some(from) {
+      spare = sand.heights[from] - wanted[from]
+      if spare > 0 {
+        sand.move(from, cell, min(spare, wanted[cell] - sand.heights[cell]))
+      } else {
+        donor += 1
+      }
+    }
+  }
+
+  sand
+}
+
+// How far up it is from one cell to another, which is negative if it's down.
+pub fn Sand.rise(self, from: Cell, to: Cell) -> Int { @heights[to] - @heights[from] }

@@ -1,0 +1,13 @@
+test "a cell can't give more than it has, or take more than it has room for" {
+  var sand = Sand.flat()
+  for from in 1..=3 { sand.move(from, 0, 5000) }
+  expect sand.heights[..4] == [12_000, 0, 0, 4000]
+}
+
+test "a shape is built from the first cells that have sand to spare" {
+  var wanted = List<Height>.filled(cell_count, level)
+  wanted[5] = level + 900
+  wanted[7] = level - 600
+  wanted[9] = level - 600
+  expect Sand.shaped(wanted).heights[5..10] == [4900, 4000, 3400, 4000, 3700]
+}
