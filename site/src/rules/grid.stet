@@ -51,3 +51,14 @@ pub fn least_beside(cell: Cell, values: [Int]) -> Cell {
   if values[above(cell)] < values[least] { least = above(cell) }
   least
 }
+
+// Whether one of the four cells beside this one has a smaller value than it does.
+pub fn has_less_beside(cell: Cell, values: [Int]) -> Bool {
+  require values.size == cell_count
+
+  here = values[cell]
+  values[below(cell)] < here
+    or values[left(cell)] < here
+    or values[right(cell)] < here
+    or values[above(cell)] < here
+}
