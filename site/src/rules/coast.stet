@@ -51,10 +51,12 @@ pub fn Coast.is_sea(self, cell: Cell) -> Bool { @steps[cell] == 0 }
 // Whether water or a hatchling can be here.
 pub fn Coast.is_open(self, cell: Cell) -> Bool { @steps[cell] < no_way }
 
-// The next cell on a shortest way to the sea.
+// The next cell on a shortest way to the sea. In the sea, it's the cell itself.
 pub fn Coast.seaward(self, cell: Cell) -> Cell {
   claim grid.are_touching(cell, result)
   claim if @is_open(cell) and not @is_sea(cell) { @steps[result] < @steps[cell] }
+  claim @steps[result] <= @steps[cell]
 
-  grid.least_beside(cell, @steps)
+  least = grid.least_beside(cell, @steps)
+  if @steps[least] < @steps[cell] { least } else { cell }
 }

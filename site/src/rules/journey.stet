@@ -1,0 +1,81 @@
+// Why every hatchling reaches the sea.
+//
+// A hatchling goes wherever it wishes, as long as it keeps getting nearer to the sea than it has
+// ever been. If it doesn't, its patience runs out, and it takes the shortest way until it does. It
+// can't climb a steep step, but it scrabbles at one harder and harder, until the step is a ramp.
+import ./coast { Coast }
+import ./grid { Cell }
+import ./sand { Sand }
+
+// The highest step that a hatchling can climb, in grains.
+pub const max_climb = 380
+
+// How many strides a hatchling will take without getting any nearer.
+pub const full_patience = 60
+
+type Patience = Int where 0 <= it <= full_patience
+
+// How many grains the next scrabble can pull down.
+type Effort = Int where 0 <= it <= sand.max_height
+
+// `nearest` is the fewest steps from the sea that the hatchling has been.
+pub type Journey {
+  pub readonly cell: Cell,
+  pub readonly patience: Patience = full_patience,
+  nearest: Size,
+  effort: Effort = 0,
+}
+
+pub fn Journey.new(cell: Cell, land: Coast) -> Journey {
+  claim result.cell == cell
+
+  Journey { cell, nearest: land.steps[cell] }
+}
+
+// What still lies between a hatchling and the sea, with the weightiest part first. None of the
+// parts can be negative, so this can't go on shrinking for ever.
+pub spec fn Journey.way_left(self, land: Coast) -> (Int, Int, Int, Int) {
+  claim result.0 >= 0 and result.1 >= 0 and result.2 >= 0 and result.3 >= 0
+
+  (@nearest, @patience, land.steps[@cell], sand.max_height - @effort)
+}
+
+// Takes one stride, toward `wish` if that's allowed.
+pub fn Journey.stride(edit self, wish: Cell, land: Coast, edit beach: Sand) {
+  spec from = old @cell
+
+  // It always makes headway, whatever it wishes and however the sand lies.
+  claim if land.is_open(from) and not land.is_sea(from) {
+    @way_left(land) < (old self).way_left(land)
+  }
+
+  // It doesn't cheat, by jumping, crossing driftwood or climbing a wall that's still standing.
+  claim grid.are_touching(from, @cell)
+  claim if land.is_open(from) { land.is_open(@cell) }
+  claim beach.heights[@cell] - beach.heights[from] <= max_climb
+
+  target = @target(wish, land)
+  @scrabble(target, edit beach)
+  if target != @cell and beach.rise(@cell, target) <= max_climb { (@cell, @effort) = (target, 0) }
+
+  if land.steps[@cell] < @nearest {
+    (@nearest, @patience) = (land.steps[@cell], full_patience)
+  } else if @patience > 0 {
+    @patience -= 1
+  }
+}
+
+// The cell that a stride will try for.
+pub fn Journey.target(self, wish: Cell, land: Coast) -> Cell {
+  is_allowed = @patience > 0 and grid.are_touching(@cell, wish) and land.is_open(wish)
+  if is_allowed { wish } else { land.seaward(@cell) }
+}
+
+// Pulls sand off a step that's too high, and under the hatchling. That lowers a wall and fills a
+// pit at once, so each grain counts twice.
+fn Journey.scrabble(edit self, target: Cell, edit beach: Sand) {
+  excess = beach.rise(@cell, target) - max_climb
+  if excess <= 0 { return }
+  @effort = min(@effort + 3, sand.max_height)
+  beach.move(target, @cell, min(@effort, excess.ceil_div(2)))
+}
