@@ -1,0 +1,31 @@
+// The plankton's light. Only water brings it, and it lingers where the water has been.
+import ./grid { Cell, cell_count }
+import ./water { Water }
+
+// The glow fades by one each tick, so an afterglow lasts for two minutes.
+pub const full_glow = 7200
+
+pub type Glow = Int where 0 <= it <= full_glow
+
+pub type Light { pub readonly glows: List<Glow> } where glows.size == cell_count
+
+pub fn Light.new() -> Light {
+  claim every glow in result.glows { glow == 0 }
+
+  Light { glows: List.filled(cell_count, 0) }
+}
+
+// This is the only way to change the light.
+pub fn Light.follow(edit self, flood: Water) {
+  spec before = old @glows
+  claim every cell: Cell {
+    @glows[cell] == (if flood.is_wet(cell) { full_glow } else { max(before[cell] - 1, 0) })
+  }
+
+  // Dry sand never gets brighter.
+  claim every cell: Cell { flood.is_wet(cell) or @glows[cell] <= before[cell] }
+
+  for cell in 0..cell_count {
+    @glows[cell] = if flood.is_wet(cell) { full_glow } else { max(@glows[cell] - 1, 0) }
+  }
+}

@@ -1,0 +1,141 @@
+// Where the water is. It starts in the sea, and runs from cell to cell over sand that's below it.
+import ./coast { Coast }
+import ./grid { Cell, cell_count, columns }
+import ./sand { Sand }
+
+// Open sand soaks a wave up, so beyond the swash the water runs only in what's been dug this low.
+pub const groove_level = sand.level - 200
+
+// No wave is deeper than this, so a ridge of this height keeps any of them out.
+pub const highest_level = sand.level + 1500
+
+// The swash gets this many grains deeper for each row behind its edge.
+pub const swash_slope = 100
+
+// The shape of a wave at one moment. The swash is the sheet of water that covers the open sand.
+// `edges` has the row of its edge in each column, times `swash_slope`. In grooves, the water runs
+// on for `reach` rows more.
+pub data Crest { edges: List<i32>, reach: u16 } where edges.size == columns
+
+// How high the water stands in a cell, if it can get there.
+pub fn Crest.level(self, cell: Cell) -> Int {
+  claim result <= highest_level
+
+  depth = cell / columns * swash_slope - @edges[cell % columns]
+  if depth < -swash_slope * Int(@reach) { return 0 }
+  (sand.level + depth).clamp(groove_level, highest_level)
+}
+
+const dry = 100_000
+
+pub type Tick = Int where 0 <= it < dry
+
+// `arrivals` has the time on `clock` when the water reached each cell, or `dry`. It's 0 in the sea.
+pub type Water { pub readonly arrivals: List<Int>, pub readonly clock: Tick = 0 }
+  where arrivals.size == cell_count
+  claim every cell: Cell { @arrivals[cell] == dry or 0 <= @arrivals[cell] <= @clock }
+  // All the water on the beach has water beside it that came earlier, and so on back to the sea.
+  claim every cell: Cell {
+    if 0 < @arrivals[cell] < dry { grid.has_less_beside(cell, @arrivals) }
+  }
+
+pub fn Water.new(land: Coast) -> Water {
+  claim result.comes_from(land)
+  claim every cell: Cell { result.is_wet(cell) == land.is_sea(cell) }
+
+  Water { arrivals: land.steps.map(steps => if steps == 0 { 0 } else { dry }) }
+}
+
+pub fn Water.is_wet(self, cell: Cell) -> Bool { @arrivals[cell] < dry }
+
+// The sea is the only source of water, and there's none on the driftwood.
+pub spec fn Water.comes_from(self, land: Coast) -> Bool {
+  every cell: Cell {
+    (@arrivals[cell] == 0) == land.is_sea(cell) and (land.is_open(cell) or not @is_wet(cell))
+  }
+}
+
+// The cell that the backwash runs to from a wet one.
+pub fn Water.downstream(self, cell: Cell) -> Cell { grid.least_beside(cell, @arrivals) }
+
+spec fn Water.can_run_to(self, cell: Cell, crest: Crest, land: Coast, beach: Sand) -> Bool {
+  sides = [grid.above(cell), grid.below(cell), grid.left(cell), grid.right(cell)]
+  land.is_open(cell)
+    and beach.heights[cell] < crest.level(cell)
+    and sides.any(side => @is_wet(side))
+}
+
+// Runs one cell farther, everywhere that it can and nowhere else.
+pub fn Water.advance(edit self, crest: Crest, land: Coast, beach: Sand) {
+  require @clock + 1 < dry
+  spec before = old self
+  claim every cell: Cell {
+    @is_wet(cell) == (before.is_wet(cell) or before.can_run_to(cell, crest, land, beach))
+  }
+
+  claim every cell: Cell {
+    if beach.heights[cell] >= highest_level { @is_wet(cell) == before.is_wet(cell) }
+  }
+
+  claim if before.comes_from(land) { @comes_from(land) }
+
+  now = @clock + 1
+  for cell in 0..cell_count {
+    invariant every other: Cell {
+      is_reached =
+        other < cell and not before.is_wet(other) and before.can_run_to(other, crest, land, beach)
+      @arrivals[other] == (if is_reached { now } else { before.arrivals[other] })
+    }
+
+    if @arrivals[cell] == dry
+        and @arrivals[grid.least_beside(cell, @arrivals)] < now
+        and land.is_open(cell)
+        and beach.heights[cell] < crest.level(cell) {
+      @arrivals[cell] = now
+    }
+  }
+
+  @clock = now
+}
+
+// Goes back to where it was at an earlier time, so the last water to arrive is the first to leave.
+pub fn Water.retreat_to(edit self, time: Tick) {
+  claim every cell: Cell { @is_wet(cell) == ((old @arrivals)[cell] <= time) }
+  claim every cell: Cell {
+    if @is_wet(cell) { @arrivals[cell] == (old @arrivals)[cell] }
+  }
+
+  for edit arrival in @arrivals {
+    if arrival > time { arrival = dry }
+  }
+
+  @clock = time
+}
+
+// Take any part of the beach that has no sea in it. If its rim is dry, then so is all of it. So no
+// water gets past a dam, or appears in a pit that no channel leads to.
+pub proof fn dams_hold(water: Water, land: Coast, inside: [Bool], cell: Cell) {
+  require water.comes_from(land) and inside.size == cell_count and inside[cell]
+  require every other: Cell {
+    if inside[other] { not land.is_sea(other) }
+  }
+
+  require every other: Cell {
+    if is_on_rim(other, inside) { not water.is_wet(other) }
+  }
+
+  claim not water.is_wet(cell)
+  decreases water.arrivals[cell]
+
+  if water.is_wet(cell) { dams_hold(water, land, inside, water.downstream(cell)) }
+}
+
+spec fn is_on_rim(cell: Cell, inside: [Bool]) -> Bool {
+  require inside.size == cell_count
+
+  inside[cell]
+    and not (inside[grid.above(cell)]
+      and inside[grid.below(cell)]
+      and inside[grid.left(cell)]
+      and inside[grid.right(cell)])
+}

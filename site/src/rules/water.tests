@@ -1,0 +1,58 @@
+import ./beaches { at, sand_of, shore_row, straight_coast }
+import ./light { Light, full_glow }
+
+const groove = sand.level - 500
+
+// A wave whose swash covers the ten rows above the shore, after it has run for `ticks`.
+fn wave_over(beach: Sand, land: Coast = straight_coast((_, _) => false), ticks: Int = 60) -> Water {
+  crest = Crest { edges: List.filled(columns, (shore_row - 11) * swash_slope), reach: 100 }
+  var flood = Water(land)
+  for _ in 0..ticks { flood.advance(crest, land, beach) }
+  flood
+}
+
+// A trunk from the shore, with one branch that joins it and one that stops a cell short.
+fn tree(column: Int, row: Int) -> sand.Height {
+  is_trunk = column == 20 and row >= 60
+  is_branch = row == 70 and 10 <= column <= 30 and column != 21
+  if is_trunk or is_branch { groove } else { sand.level }
+}
+
+test "a wave covers flat sand only as far as its swash" {
+  flood = wave_over(Sand.flat())
+  expect flood.is_wet(at(20, 90)) and not flood.is_wet(at(20, 89))
+}
+
+test "a wave runs up the grooves that are joined to it, and no others" {
+  flood = wave_over(sand_of(tree))
+  expect flood.is_wet(at(20, 60)) and flood.is_wet(at(10, 70))
+  expect not flood.is_wet(at(22, 70)) and not flood.is_wet(at(19, 69))
+  expect flood.downstream(at(10, 70)) == at(11, 70)
+}
+
+test "a wave runs a cell a tick, whichever way it's going" {
+  flood = wave_over(
+    sand_of((column, row) => if row == 70 { groove } else { tree(column, row) }),
+    ticks: 33,
+  )
+  expect flood.is_wet(at(17, 70)) and not flood.is_wet(at(16, 70))
+  expect flood.is_wet(at(23, 70)) and not flood.is_wet(at(24, 70))
+}
+
+test "driftwood across a groove stops the water" {
+  flood = wave_over(sand_of(tree), land: straight_coast((column, row) => (column, row) == (20, 80)))
+  expect flood.is_wet(at(20, 81)) and not flood.is_wet(at(20, 80)) and not flood.is_wet(at(20, 79))
+}
+
+test "the twigs drain first and the sea never does, and the light lingers only where water ran" {
+  var flood = wave_over(sand_of(tree)), glow = Light()
+  glow.follow(flood)
+  flood.retreat_to(20)
+  expect flood.is_wet(at(20, 80)) and not flood.is_wet(at(20, 79))
+
+  flood.retreat_to(0)
+  for _ in 0..10 { glow.follow(flood) }
+  expect glow.glows[at(20, shore_row)] == full_glow
+  expect glow.glows[at(10, 70)] == full_glow - 10
+  expect glow.glows[at(22, 70)] == 0
+}
