@@ -1,0 +1,95 @@
+// The sea's rhythm. Small waves lap at the shore for a while, and then a great one comes.
+import math { pi }
+import shading { noise, saturate, sin, vec2 }
+import ../rules/coast { Coast }
+import ../rules/grid { columns, rows }
+import ../rules/sand { Sand }
+import ../rules/water { Crest, Water }
+import ./landscape { Shore }
+
+pub const ticks_per_second = 60
+
+// A small wave is `lapping` and then `sinking`. A great one goes through the other three.
+pub table Phase | ticks: Int {
+  lapping       | 110
+  sinking       | 130
+  swelling      | 150
+  flooding      | 520
+  backwash      | 400
+}
+
+// How many seconds the sea stays calm between two great waves.
+pub type Lull = Int where 10 <= it <= 60
+
+pub const usual_lull = 28
+
+// `age` is how many ticks the phase has lasted, and `calm` how many the lull has.
+pub type Tide {
+  pub readonly phase: Phase = :lapping,
+  age: Size = 0,
+  pub readonly calm: Size = 0,
+  waves: Size = 0,
+  pub lull: Lull = usual_lull,
+}
+
+pub fn Tide.new() -> Tide { Tide {} }
+
+pub fn Tide.is_calm(self) -> Bool { @phase is :lapping | :sinking }
+
+// How much of the phase has passed, from 0 to 1.
+pub fn Tide.progress(self) -> F32 { F32(@age) / F32(@phase.ticks) }
+
+// Starts a great wave, unless there's one already.
+pub fn Tide.call_wave(edit self) {
+  if @is_calm() { (@phase, @age, @calm) = (:swelling, 0, 0) }
+}
+
+pub fn Tide.step(edit self) {
+  @age += 1
+  if @is_calm() { @calm += 1 }
+  if @calm >= @lull * ticks_per_second { @call_wave() }
+  if @age < @phase.ticks { return }
+
+  (@phase, @age) = (after(@phase), 0)
+  if @phase is :lapping | :flooding { @waves += 1 }
+}
+
+table after(phase: Phase) -> Phase {
+  :lapping              => :sinking
+  :swelling             => :flooding
+  :flooding             => :backwash
+  :sinking or :backwash => :lapping
+}
+
+// Drives the water up the beach, or draws it back so that it's gone when the phase ends.
+pub fn Tide.move_water(self, edit flood: Water, shore: Shore, land: Coast, beach: Sand) {
+  claim if (old flood).comes_from(land) { flood.comes_from(land) }
+
+  ticks_left = @phase.ticks - @age
+  match @phase {
+    :lapping =>
+      flood.advance(@crest(shore, 4.5 * slowing(@progress()), u16(@age / 14)), land, beach)
+    :flooding => flood.advance(@crest(shore, 15 * slowing(@progress() * 4), rows), land, beach)
+    else => flood.retreat_to(flood.clock * (ticks_left - 1) / ticks_left)
+  }
+}
+
+// Goes from 0 to 1 as water does up a slope, quickly at first and then coming to rest.
+fn slowing(progress: F32) -> F32 { sin(saturate(progress) * pi / 2) }
+
+// A swash that covers about this many rows, in lobes that are different for each wave.
+fn Tide.crest(self, shore: Shore, swash: F32, reach: u16) -> Crest {
+  edges = List<i32>.filled_by(columns, column => {
+    x = F32(column) + 0.5
+    lobes =
+      0.45 + 0.8 * noise(vec2(x * 0.03, F32(@waves))) + 0.25 * noise(vec2(x * 0.11, F32(@waves)))
+    i32(
+      ((shore.row_at(x) - swash * lobes) * water.swash_slope).to_int_clamped(
+        0,
+        rows * water.swash_slope,
+      )
+    )
+  })
+
+  Crest { edges, reach }
+}
