@@ -1,0 +1,121 @@
+// One hatchling on the sand. This decides where it would like to go, but its Journey has the last
+// word, so no mistake here could strand it.
+import math { tau }
+import random { Rng }
+import shading { Vec2, direction, noise, vec2 }
+import ../rules/coast { Coast }
+import ../rules/grid { Cell }
+import ../rules/journey { Journey, full_patience }
+import ../rules/sand { Sand }
+import ./erosion
+import ./landscape { between }
+import ./steering { Outlook, Surroundings }
+
+// A stride is just short of a cell, so it always ends in one that touches the last.
+const stride_length: F32 = 0.95
+
+// It's partway through a stride from `from` to `to`, with `ticks_left` of `stride_ticks` to go.
+// `nature` is a random number from 0 to 1, which sets its size, its pace and how far it strays.
+pub type Hatchling {
+  pub readonly journey: Journey,
+  pub readonly nature: F32,
+  pub readonly is_riding: Bool = false,
+  heading: Vec2,
+  last_heading: Vec2,
+  from: Vec2,
+  to: Vec2,
+  ticks_left: Size = 0,
+  stride_ticks: Size = 1,
+  strides: F32 = 0,
+}
+
+pub fn Hatchling.new(cell: Cell, land: Coast, edit rng: Rng) -> Hatchling {
+  claim result.journey.cell == cell
+
+  (at, heading) = (grid.center(cell), direction(between(edit rng, 0, tau)))
+  nature = between(edit rng, 0, 1)
+  Hatchling {
+    journey: Journey(cell, land),
+    nature,
+    heading,
+    last_heading: heading,
+    from: at,
+    to: at,
+  }
+}
+
+fn Hatchling.progress(self) -> F32 { 1 - F32(@ticks_left) / F32(@stride_ticks) }
+pub fn Hatchling.position(self) -> Vec2 { @from.mix(@to, @progress()) }
+pub fn Hatchling.facing(self) -> Vec2 { @last_heading.mix(@heading, @progress()) }
+pub fn Hatchling.strides_taken(self) -> F32 { @strides + @progress() }
+
+pub spec fn Hatchling.way_left(self, land: Coast) -> ((Int, Int, Int, Int), Int) {
+  (@journey.way_left(land), @ticks_left)
+}
+
+// Moves on by one tick.
+pub fn Hatchling.step(
+  edit self,
+  around: Surroundings,
+  edit beach: Sand,
+  edit crowd: [Int],
+  edit rng: Rng,
+) {
+  spec land = around.land
+  spec start = old @journey.cell
+  claim if land.is_open(start) { land.is_open(@journey.cell) }
+  claim if land.is_open(start) and not land.is_sea(start) {
+    @way_left(land) < (old self).way_left(land)
+  }
+
+  if @ticks_left > 0 {
+    @ticks_left -= 1
+    return
+  }
+
+  (@from, @last_heading) = (@to, @heading)
+  @is_riding = around.is_backwash and around.flood.is_wet(@journey.cell)
+  outlook = Outlook { at: @from, heading: @heading, urge: @urge(around) }
+  @heading = outlook.choose_heading(around.land, beach, crowd, edit rng)
+
+  crowd[@journey.cell] -= 1
+  @stride(around.land, edit beach)
+  @stride_ticks = @pace(crowd[@journey.cell])
+  @ticks_left = @stride_ticks - 1
+  crowd[@journey.cell] += 1
+}
+
+// It drifts from its bearing on a slow whim, and a few hatchlings stray far. The longer it goes
+// without getting nearer to the sea, the more single-minded it is.
+fn Hatchling.urge(self, around: Surroundings) -> Vec2 {
+  bearing = around.bearings[@journey.cell]
+  if @is_riding { return bearing * 0.5 + around.current(@journey.cell) }
+
+  whim = (noise(vec2(@strides * 0.06, @nature * 999)) - 0.5) * (1 + 2.5 * @nature.powi(6))
+  impatience = 1 - F32(@journey.patience) / full_patience
+  bearing.rotate(direction(whim * (1 - impatience))) * (0.8 + 2 * impatience)
+}
+
+fn Hatchling.stride(edit self, land: Coast, edit beach: Sand) {
+  (start, hope) = (@journey.cell, @from + @heading * stride_length)
+  wish = grid.cell_at(hope)
+  target = @journey.target(wish, land)
+  goal = if target == wish { hope } else { grid.center(target) }
+  @journey.stride(wish, land, edit beach)
+
+  // One that's held up by a steep step faces it, and rows on the spot.
+  @heading = (goal - @from).normalize_or_zero()
+  @strides += 1
+  if @journey.cell != target { return }
+  @to = goal
+  if not @is_riding { erosion.wear_track(edit beach, start, target, @heading) }
+}
+
+// How many ticks a stride takes. A crush slows it, which is what makes the stream viscous.
+fn Hatchling.pace(self, others_in_cell: Int) -> Size {
+  if @is_riding {
+    2
+  } else {
+    5 + (@nature * 3).to_int_clamped(0, 2) + others_in_cell.clamp(0, 3)
+  }
+}

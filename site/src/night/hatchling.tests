@@ -1,0 +1,42 @@
+import ../rules/beaches { at, sand_of, straight_coast }
+import ../rules/water { Crest, Water }
+
+data Arrival { column: Int, ticks: Int }
+
+// Sends one hatchling down the beach alone, from row 40. A backwash fills any groove first.
+fn cross(column: Int, take beach: Sand, seed: Int, is_backwash: Bool = false) -> Arrival {
+  land = straight_coast((_, _) => false)
+  var flood = Water(land), rng = random.new(seed), crowd = List.filled(grid.cell_count, 0)
+  if is_backwash {
+    crest = Crest { edges: List.filled(grid.columns, 100 * water.swash_slope), reach: 100 }
+    for _ in 0..70 { flood.advance(crest, land, beach) }
+  }
+
+  bearings = List.filled(grid.cell_count, vec2(0, 1))
+  var turtle = Hatchling(at(column, 40), land, edit rng), ticks = 0
+  turtle.heading = vec2(0, 1)
+  while not land.is_sea(turtle.journey.cell) {
+    turtle.step(
+      Surroundings { land, bearings, flood, is_backwash },
+      edit beach,
+      edit crowd,
+      edit rng,
+    )
+    expect grid.cell_at(turtle.to) == turtle.journey.cell
+    ticks += 1
+  }
+
+  Arrival { column: turtle.journey.cell % grid.columns, ticks }
+}
+
+test "hatchlings follow a groove that slants away from their bearing" {
+  grooved = sand_of((column, row) => if (column - 80 - row / 2).abs() <= 1 { 3300 } else { 4000 })
+  seed = each(0..5)
+  expect (cross(100, grooved, seed).column - 130).abs() <= 2
+  expect (cross(100, Sand.flat(), seed).column - 130).abs() > 5
+}
+
+test "the backwash carries a hatchling home in less than half the time" {
+  channel = sand_of((column, _) => if (column - 100).abs() <= 2 { 3300 } else { 4000 })
+  expect cross(100, channel, 1, is_backwash: true).ticks * 2 < cross(100, channel, 1).ticks
+}
