@@ -1,0 +1,93 @@
+// All of the hatchlings, from the nest to the sea.
+import random { Rng }
+import shading { Vec2 }
+import ../rules/coast { Coast }
+import ../rules/grid { cell_count }
+import ../rules/sand { Sand }
+import ./hatchling { Hatchling }
+import ./nests { Nest }
+import ./steering { Surroundings }
+
+// No more nests are laid while this many are on the sand or under it, which bounds a tick's work.
+const most_waiting = 5000
+
+// How long a hatchling stays in sight once it's in the sea.
+pub const swimming_ticks = 200
+
+// One that's home. It entered the sea at `from`, `age` ticks ago.
+pub data Swimmer { from: Vec2, heading: Vec2, nature: F32, age: Size = 0 }
+
+// `crowd` has the number of crawlers in each cell.
+pub type Colony {
+  pub readonly nests: List<Nest> = [],
+  pub readonly crawlers: List<Hatchling> = [],
+  pub readonly swimmers: List<Swimmer> = [],
+  pub readonly hatched: Int = 0,
+  pub readonly home: Int = 0,
+  crowd: List<Int>,
+}
+  // No hatchling is ever lost.
+  claim @hatched == @crawlers.size + @home
+
+pub fn Colony.new() -> Colony { Colony { crowd: List.filled(cell_count, 0) } }
+
+pub fn Colony.eggs(self) -> Int { @nests.sum(nest => Int(nest.eggs)) }
+
+pub fn Colony.lay(edit self, clutch: [Nest]) {
+  if @crawlers.size + @eggs() < most_waiting { @nests.extend(clutch) }
+}
+
+pub spec fn Colony.keeps_off_driftwood(self, land: Coast) -> Bool {
+  every crawler in @crawlers { land.is_open(crawler.journey.cell) }
+}
+
+// Those that were in the sea are now home, and all the others are still here and have made headway.
+pub spec fn Colony.has_advanced_from(self, before: Colony, land: Coast) -> Bool {
+  ashore = before.crawlers.filter(crawler => not land.is_sea(crawler.journey.cell))
+  @home == before.home + before.crawlers.size - ashore.size
+    and @crawlers.size >= ashore.size
+    and every k in 0..ashore.size { @crawlers[k].way_left(land) < ashore[k].way_left(land) }
+}
+
+pub fn Colony.step(edit self, around: Surroundings, edit beach: Sand, edit rng: Rng) {
+  proved require @keeps_off_driftwood(around.land)
+  claim @keeps_off_driftwood(around.land)
+  claim @has_advanced_from(old self, around.land)
+
+  @swim(around.land)
+  for edit crawler in @crawlers { crawler.step(around, edit beach, edit @crowd, edit rng) }
+  @hatch(around.land, edit rng)
+}
+
+fn Colony.swim(edit self, land: Coast) {
+  for edit swimmer in @swimmers { swimmer.age += 1 }
+  @swimmers.retain(swimmer => swimmer.age < swimming_ticks)
+  for crawler in @crawlers {
+    if not land.is_sea(crawler.journey.cell) { continue }
+    @crowd[crawler.journey.cell] -= 1
+    @swimmers.push(Swimmer {
+      from: crawler.position(),
+      heading: crawler.facing(),
+      nature: crawler.nature,
+    })
+  }
+
+  before = @crawlers.size
+  @crawlers.retain(crawler => not land.is_sea(crawler.journey.cell))
+  @home += before - @crawlers.size
+}
+
+// One that comes up under driftwood stays in its nest, and tries again.
+fn Colony.hatch(edit self, land: Coast, edit rng: Rng) {
+  for edit nest in @nests {
+    nest.age += 1
+    cell = nest.opening(edit rng) else continue
+    if not land.is_open(cell) { continue }
+    nest.eggs -= 1
+    @crawlers.push(Hatchling(cell, land, edit rng))
+    @hatched += 1
+    @crowd[cell] += 1
+  }
+
+  @nests.retain(nest => nest.eggs > 0)
+}

@@ -1,0 +1,43 @@
+// Nests, which swell and boil and then pour out their hatchlings.
+import math { tau }
+import random { Rng }
+import shading { Vec2, direction, mix, sqrt, vec2 }
+import ../rules/coast { Coast }
+import ../rules/grid { Cell }
+import ./landscape { between }
+import ./tide { ticks_per_second }
+
+// `age` is in ticks. It's negative until the first hatchling can break the surface.
+pub data Nest { center: Vec2, radius: F32, eggs: Size, age: Int }
+
+// A few great nests and many small ones, in a crown that's `width` cells across.
+pub fn clutch(width: F32, land: Coast, edit rng: Rng) -> List<Nest> {
+  count = (width / 6.5).to_int_clamped(27, 63)
+  all = List.filled_by(count, k => {
+    is_great = k % 9 == 4
+    eggs = if is_great { rng.between(700, 950) } else { rng.between(8, 45) }
+    latest = (if is_great { 4 } else { 16 }) * ticks_per_second
+    across = (F32(k) + between(edit rng, 0, 1)) / F32(count) - 0.5
+    row = 26
+      + 150 * across * across
+      + (if is_great { between(edit rng, 10, 35) } else { between(edit rng, 0, 60) })
+    center = vec2(grid.size.x / 2 + across * width * 0.9, row)
+    Nest {
+      center,
+      radius: sqrt(F32(eggs)) * 0.14,
+      eggs,
+      age: -rng.between(ticks_per_second, latest),
+    }
+  })
+
+  all.filter(nest => land.is_open(grid.cell_at(nest.center)))
+}
+
+// Where a hatchling comes up during this tick, if one does. A full nest pours, and the last few
+// trickle out long after the rest. Those are the stragglers.
+pub fn Nest.opening(self, edit rng: Rng) -> Cell? {
+  if @age < 0 or @eggs == 0 or not rng.chance(0.015 + F64(@eggs) / 380) { return none }
+  grid.cell_at(
+    @center + direction(between(edit rng, 0, tau)) * @radius * sqrt(between(edit rng, 0, 1))
+  )
+}

@@ -1,0 +1,88 @@
+// The whole night: the beach, the tide and the hatchlings. Nothing here draws.
+import random { Rng }
+import shading { Vec2 }
+import ../rules/coast { Coast }
+import ../rules/grid { Cell }
+import ../rules/light { Light }
+import ../rules/sand { Sand }
+import ../rules/water { Water }
+import ./bearings
+import ./colony { Colony }
+import ./erosion
+import ./landscape { Landscape }
+import ./nests
+import ./steering { Surroundings }
+import ./tide { Tide, ticks_per_second }
+
+// `untouched` is the sand as it was at first. Nests are laid across the middle `nesting_width`
+// columns, so that a narrow window shows them all.
+pub type World {
+  pub readonly scenery: Landscape,
+  pub readonly land: Coast,
+  pub readonly beach: Sand,
+  pub readonly flood: Water,
+  pub readonly glow: Light,
+  pub readonly turtles: Colony,
+  pub readonly ticks: Size = 0,
+  pub sea: Tide,
+  pub nesting_width: F32 = grid.size.x,
+  untouched: Sand,
+  ways: List<Vec2>,
+  rng: Rng,
+}
+  claim @flood.comes_from(@land)
+  claim @turtles.keeps_off_driftwood(@land)
+
+pub fn World.new(seed: Int) -> World {
+  var rng = random.new(seed)
+  scenery = Landscape(edit rng)
+  (land, beach) = (Coast(scenery.ground()), Sand.shaped(scenery.heights()))
+  (flood, ways) = (Water(land), bearings.toward_the_moon(land, scenery.shore.bend))
+  World {
+    scenery,
+    land,
+    beach,
+    flood,
+    glow: Light(),
+    turtles: Colony(),
+    sea: Tide(),
+    untouched: beach,
+    ways,
+    rng,
+  }
+}
+
+// Moves the world on by one tick.
+pub fn World.step(edit self) {
+  claim identical(@land, old @land)
+  claim @turtles.has_advanced_from(old @turtles, @land)
+  claim every cell: Cell {
+    @flood.is_wet(cell) or @glow.glows[cell] <= (old @glow).glows[cell]
+  }
+
+  if @is_time_to_lay() { @turtles.lay(nests.clutch(@nesting_width, @land, edit @rng)) }
+  @ticks += 1
+  @sea.step()
+  @sea.move_water(edit @flood, @scenery.shore, @land, @beach)
+  @glow.follow(@flood)
+
+  around = Surroundings {
+    land: @land,
+    bearings: @ways,
+    flood: @flood,
+    is_backwash: @sea.phase == :backwash,
+  }
+
+  @turtles.step(around, edit @beach, edit @rng)
+  erosion.settle(edit @beach, @untouched, @is_breezy(), @ticks)
+}
+
+// A hatching follows each great wave, and a long lull has room for a second.
+fn World.is_time_to_lay(self) -> Bool {
+  @sea.is_calm()
+    and (@sea.calm == 0
+      or (@sea.lull >= 45 and @sea.calm == (@sea.lull - tide.usual_lull) * ticks_per_second))
+}
+
+// A breeze follows each great wave too. It softens the old tracks, so that each tree is a new one.
+fn World.is_breezy(self) -> Bool { @sea.is_calm() and @sea.calm < 6 * ticks_per_second }
