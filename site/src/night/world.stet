@@ -9,6 +9,7 @@ import ../rules/water { Water }
 import ./bearings
 import ./colony { Colony }
 import ./erosion
+import ./finger { Press }
 import ./landscape { Landscape }
 import ./nests
 import ./steering { Surroundings }
@@ -50,6 +51,13 @@ pub fn World.new(seed: Int) -> World {
     ways,
     rng,
   }
+}
+
+pub fn World.touch(edit self, press: Press) {
+  // A finger moves only sand.
+  claim identical(self, World { ..old self, beach: @beach })
+
+  press.apply(edit @beach, @land)
 }
 
 // Moves the world on by one tick.

@@ -33,3 +33,56 @@ test "thousands hatch, a wave lights their tracks, and the backwash takes the st
   expect world.turtles.crawlers.size < stragglers / 10
   expect lit_inland(world) > 2000
 }
+
+// Drags a finger along a row, or down a column, as many times as is asked.
+fn drag(edit world: World, tool: finger.Tool, from: Vec2, to: Vec2, times: Int = 1) {
+  length = (to - from).length().to_int_clamped(1, 1000)
+  for k in 0..length * times {
+    world.touch(Press { tool, at: from.mix(to, F32(k % length) / F32(length)), radius: 4 })
+  }
+}
+
+// One nest, on a beach where no other will be laid and no great wave will come for a while.
+fn world_with_one_nest() -> World {
+  var world = World(1)
+  while world.is_breezy() { world.sea.step() }
+  world.turtles.lay([nests.Nest { center: shading.vec2(225, 95), radius: 3, eggs: 300, age: 0 }])
+  world
+}
+
+// Holds the tide still, so that the hatchlings get no help from it.
+fn run_without_tide(edit world: World, seconds: Int) {
+  still = copy world.sea
+  for _ in 0..seconds * ticks_per_second {
+    world.step()
+    world.sea = still
+  }
+}
+
+test "every hatchling gets past a trench and a wall that cross the whole beach" {
+  set_time_limit(120s)
+  var world = world_with_one_nest()
+  drag(edit world, :scoop, shading.vec2(0, 138), shading.vec2(448, 138), times: 3)
+  drag(edit world, :heap, shading.vec2(0, 150), shading.vec2(448, 150), times: 3)
+  run_without_tide(edit world, 12)
+  expect world.turtles.home == 0
+
+  run_without_tide(edit world, 108)
+  expect world.turtles.home == 300
+}
+
+test "a ridge turns the stream aside" {
+  set_time_limit(120s)
+  var open = world_with_one_nest(), dammed = world_with_one_nest()
+  drag(edit dammed, :heap, shading.vec2(245, 108), shading.vec2(205, 130))
+  run_without_tide(edit open, 9)
+  run_without_tide(edit dammed, 9)
+  expect crawlers_beyond_ridge(open) > 50
+  expect crawlers_beyond_ridge(dammed) < crawlers_beyond_ridge(open) / 5
+}
+
+fn crawlers_beyond_ridge(world: World) -> Int {
+  world.turtles.crawlers.count(
+    crawler => crawler.position().x > 215 and 128 < crawler.position().y < 145
+  )
+}

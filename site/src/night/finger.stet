@@ -1,0 +1,70 @@
+// What a finger does. It trades sand between the patch under it and a ring around that.
+import shading { Vec2, smoothstep }
+import ../rules/coast { Coast }
+import ../rules/grid { Cell, columns }
+import ../rules/sand { Sand }
+import ../rules/water { groove_level }
+
+// `ring` is how far the ring reaches, in radii. `grains` is how much a press moves at its center.
+pub table Tool | ring: F32 | grains: F32 {
+  scoop        | 1.9       | 300
+  heap         | 3.4       | 900
+}
+
+pub data Press { tool: Tool, at: Vec2, radius: F32 }
+
+// A number of grains that a cell has still to give, or to take.
+data Share { cell: Cell, grains: Int }
+
+pub fn Press.apply(self, edit beach: Sand, land: Coast) {
+  patch = @shares(land, (_, distance) => smoothstep(1, 0.15, distance) * @tool.grains)
+
+  // A scoop leaves nothing in a groove, so a channel stays open behind the finger and joins any
+  // that it meets.
+  var ring = @shares(land, (cell, distance) => {
+    if @tool == :scoop and beach.heights[cell] < groove_level { return 0 }
+    smoothstep(0.9, 1.3, distance) * smoothstep(@tool.ring, 1.3, distance) * 1000
+  })
+
+  (patch_total, ring_total) = (patch.sum(share => share.grains), ring.sum(share => share.grains))
+  for edit share in ring {
+    share.grains = min(share.grains * patch_total / ring_total, 300)
+  }
+
+  match @tool {
+    :scoop => hand_over(patch, ring, edit beach)
+    :heap => hand_over(ring, patch, edit beach)
+  }
+}
+
+// The cells of the beach near the press for which `grains(cell, distance in radii)` is 1 or more.
+fn Press.shares(self, land: Coast, grains: fn(Cell, F32) -> F32) -> List<Share> {
+  reach = @radius * @tool.ring
+  (first, last) = (grid.cell_at(@at - reach), grid.cell_at(@at + reach))
+  var found = List<Share>()
+  for row in first / columns..=last / columns {
+    for column in first % columns..=last % columns {
+      cell = row * columns + column
+      amount = grains(cell, (grid.center(cell) - @at).length() / @radius).to_int_clamped(0, 1000)
+      if amount > 0 and land.is_open(cell) and not land.is_sea(cell) {
+        found.push(Share { cell, grains: amount })
+      }
+    }
+  }
+
+  found
+}
+
+fn hand_over(givers: [Share], take takers: List<Share>, edit beach: Sand) {
+  for giver in givers {
+    var left = giver.grains
+    while left > 0 and takers.pop() is some(taker) {
+      grains = min(left, taker.grains)
+      beach.move(giver.cell, taker.cell, grains)
+      left -= grains
+      if grains < taker.grains {
+        takers.push(Share { ..taker, grains: taker.grains - grains })
+      }
+    }
+  }
+}

@@ -1,0 +1,32 @@
+import shading { vec2 }
+import ../rules/beaches { at, straight_coast }
+
+fn drag_along_row_50(tool: Tool) -> Sand {
+  land = straight_coast((_, _) => false)
+  var beach = Sand.flat()
+  for column in 100..140 {
+    Press { tool, at: vec2(F32(column), 50.5), radius: 4 }.apply(edit beach, land)
+  }
+
+  beach
+}
+
+test "a scoop leaves a channel that water can run along, between two banks" {
+  beach = drag_along_row_50(:scoop)
+  for column in 100..140 { expect beach.heights[at(column, 50)] < groove_level }
+  expect beach.heights[at(120, 45)] > 4300 and beach.heights[at(120, 55)] > 4300
+  expect beach.heights[at(120, 60)] == sand.level
+}
+
+test "a heap leaves a ridge that's higher than any wave" {
+  beach = drag_along_row_50(:heap)
+  for column in 102..138 { expect beach.heights[at(column, 50)] > water.highest_level }
+}
+
+test "a press anywhere leaves the sea floor and the driftwood alone" (tool: Tool, x: i16, y: i8) {
+  land = straight_coast((column, _) => column == 3)
+  var beach = Sand.flat()
+  Press { tool, at: vec2(F32(x), F32(y)), radius: 4 }.apply(edit beach, land)
+  for row in 0..100 { expect beach.heights[at(3, row)] == sand.level }
+  expect beach.heights[at(0, 100)..].all(height => height == sand.level)
+}
