@@ -87,10 +87,8 @@ pub fn Water.advance(edit self, crest: Crest, land: Coast, beach: Sand) {
       @arrivals[other] == (if is_reached { now } else { before.arrivals[other] })
     }
 
-    if @arrivals[cell] == dry
-        and @arrivals[grid.least_beside(cell, @arrivals)] < now
-        and land.is_open(cell)
-        and beach.heights[cell] < crest.level(cell) {
+    if @arrivals[cell] != dry or beach.heights[cell] >= crest.level(cell) { continue }
+    if land.is_open(cell) and @arrivals[grid.least_beside(cell, @arrivals)] < now {
       @arrivals[cell] = now
     }
   }

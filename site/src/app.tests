@@ -1,0 +1,62 @@
+import test_tabs { BrowserTab, TestColor, css, open_blank_tab, open_tab, wait }
+
+with test_tabs
+
+// The window has two pixels for each cell of the beach. Drawing in software is slow, so it's off
+// except in `look`.
+fn open_beach() -> BrowserTab {
+  tab = open_blank_tab()
+  tab.add_gpu()
+  tab.resize(2 * grid.columns, 2 * grid.rows)
+  tab.visit("/")
+  tab.set_frame_rate(10)
+  tab.set_gpu_drawing(false)
+  tab
+}
+
+fn look(tab: BrowserTab) {
+  tab.set_gpu_drawing(true)
+  wait(200ms)
+  tab.set_gpu_drawing(false)
+}
+
+fn color_of(tab: BrowserTab, column: Int, row: Int) -> TestColor {
+  tab.color_at(css("canvas"), F64(2 * column + 1), F64(2 * row + 1))
+}
+
+fn colors_along(tab: BrowserTab, row: Int, from: Int, to: Int) -> List<TestColor> {
+  List.filled_by(to - from, k => color_of(tab, from + k, row))
+}
+
+fn is_sand(color: TestColor) -> Bool { 70 < color.r < 180 and (color.b - color.r).abs() < 40 }
+fn is_dark_water(color: TestColor) -> Bool { color.b > 2 * color.r and color.b < 110 }
+fn is_glowing(color: TestColor) -> Bool { color.b > 170 and color.b > color.r + 90 }
+fn is_moon(color: TestColor) -> Bool { color.r > 220 and color.r > color.b }
+
+test "without a GPU, the page says what it needs" {
+  expect open_tab("/").is_visible("This page needs WebGPU.")
+}
+
+test "the first screen has sand above, and the sea with the moon in it below" {
+  set_time_limit(4m)
+  tab = open_beach()
+  wait(500ms)
+  look(tab)
+  expect is_sand(color_of(tab, 224, 150))
+  expect is_dark_water(color_of(tab, 330, 210))
+  expect colors_along(tab, 203, 186, 198).any(is_moon)
+  expect not tab.is_visible("This page needs WebGPU.")
+}
+
+test "a great wave lights the tracks, and not the sand beside them" {
+  set_time_limit(6m)
+  tab = open_beach()
+  wait(29s)
+  look(tab)
+  expect not colors_along(tab, 110, 200, 260).any(is_glowing)
+
+  wait(7s)
+  look(tab)
+  expect 8 <= colors_along(tab, 110, 200, 260).count(is_glowing) <= 50
+  expect not colors_along(tab, 12, 200, 220).any(is_glowing)
+}

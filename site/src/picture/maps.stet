@@ -1,0 +1,125 @@
+// Sends the world's cells to the GPU, and turns them into smooth maps for the shaders to read.
+import gpu
+import graphics { Fragment, Frame, Texture }
+import shading { Rgba, Vec2, exp, floor, rgba, saturate, smoothstep, transparent, vec2 }
+import ../night/world { World }
+import ../rules/grid { cell_count, columns, rows }
+import ../rules/light { full_glow }
+import ../rules/sand
+import ./scene { to_moon }
+
+pub type Maps { relief: Texture, water: Texture }
+
+// The sand at a point. `height` is in cells above an untouched beach, and `moon` is 0 in a shadow.
+pub data Relief { height: F32, slope: Vec2, moon: F32 }
+
+// The water at a point, each part from 0 to 1. `front` marks where it has only just arrived,
+// `damp` where it has only just left, and `afterglow` where it has been at all.
+pub data Wetness { cover: F32, front: F32, damp: F32, afterglow: F32 }
+
+pub fn Maps.new(night: World, edit frame: Frame) -> Maps {
+  cells = gpu.Buffer.of(pack(night))
+  heights = frame.render_to_texture(columns, rows, transparent, (edit pass) => {
+    pass.fill(pixel => shading.gray(height_of(word_at(cells, pixel))))
+  })
+
+  water = frame.render_to_texture(columns, rows, transparent, (edit pass) => {
+    pass.fill_with_alpha(:replace, pixel => wetness_of(word_at(cells, pixel)))
+  })
+
+  relief = frame.render_to_texture(columns * 2, rows * 2, transparent, (edit pass) => {
+    pass.fill_with_alpha(:replace, pixel => survey(heights, pixel.uv * grid.size))
+  })
+
+  Maps { relief, water }
+}
+
+pub fn Maps.relief_at(self, point: Vec2) -> Relief {
+  texel = sample_smoothly(@relief, point * 2, grid.size * 2)
+  Relief { height: texel.r, slope: texel.gb(), moon: texel.a }
+}
+
+pub fn Maps.wetness_at(self, point: Vec2) -> Wetness {
+  texel = sample_smoothly(@water, point, grid.size)
+  Wetness { cover: texel.r, front: texel.g, damp: texel.b, afterglow: texel.a }
+}
+
+// ## One word for each cell
+// The low half is its height. The high half is how many ticks it has been dry for, or else
+// `wet_mark` plus how many it has been wet for.
+
+const wet_mark = 0x2000
+
+fn pack(night: World) -> List<u32> {
+  (heights, arrivals, glows) = (night.beach.heights, night.flood.arrivals, night.glow.glows)
+  clock = night.flood.clock
+  var words = List.filled(cell_count, u32(0))
+  for cell in 0..cell_count {
+    arrival = arrivals[cell]
+    water = if arrival > clock {
+      full_glow - glows[cell]
+    } else {
+      wet_mark + (if arrival == 0 { full_glow } else { min(clock - arrival, full_glow) })
+    }
+
+    words[cell] = u32(water * 0x10000 + heights[cell])
+  }
+
+  words
+}
+
+fn word_at(cells: gpu.Buffer<u32>, pixel: Fragment) -> u32 {
+  cells.items()[pixel.row() * columns + pixel.column()]
+}
+
+fn height_of(word: u32) -> F32 { (F32(word & 0xffff) - sand.level) / sand.grains_per_cell }
+
+fn wetness_of(word: u32) -> Rgba {
+  ticks = F32((word >> 16) % wet_mark)
+  if (word >> 16) >= wet_mark {
+    return rgba(saturate((ticks + 1) / 12), exp(-ticks / 22), 1, 1)
+  }
+
+  afterglow = 0.45 * exp(-ticks / 200) + 0.55 * (1 - ticks / full_glow).powi(3)
+  rgba(0, 0, exp(-ticks / 260), afterglow)
+}
+
+// ## Relief
+
+fn survey(heights: Texture, point: Vec2) -> Rgba {
+  here = height_at(heights, point)
+  across = height_at(heights, point + vec2(0.5, 0)) - height_at(heights, point - vec2(0.5, 0))
+  down = height_at(heights, point + vec2(0, 0.5)) - height_at(heights, point - vec2(0, 0.5))
+
+  // Walks toward the moon, to find how steep the skyline is there.
+  var skyline: F32 = 0, distance: F32 = 0.9
+  for _ in 0..10 {
+    skyline = max(skyline, (height_at(heights, point + to_moon.xy() * distance) - here) / distance)
+    distance *= 1.4
+  }
+
+  rgba(here, across, down, smoothstep(to_moon.z + 0.16, to_moon.z - 0.16, skyline))
+}
+
+fn height_at(heights: Texture, point: Vec2) -> F32 { heights.sample(point / grid.size).r }
+
+// A cubic B-spline, made of four of the GPU's own samples, so that no cell's corners show.
+fn sample_smoothly(texture: Texture, texel: Vec2, size: Vec2) -> Rgba {
+  corner = (texel - 0.5).map(floor)
+  (across, down) = (spline_taps(texel.x - 0.5 - corner.x), spline_taps(texel.y - 0.5 - corner.y))
+  low = (corner + vec2(across.low, down.low)) / size
+  high = (corner + vec2(across.high, down.high)) / size
+  top = texture.sample(low).mix(texture.sample(vec2(high.x, low.y)), across.share)
+  bottom = texture.sample(vec2(low.x, high.y)).mix(texture.sample(high), across.share)
+  top.mix(bottom, down.share)
+}
+
+// Where to take two samples along one axis, and the second one's share of the result.
+data Taps { low: F32, high: F32, share: F32 }
+
+fn spline_taps(t: F32) -> Taps {
+  (first, last) = ((1 - t).powi(3) / 6, t.powi(3) / 6)
+  second = (3 * t.powi(3) - 6 * t * t + 4) / 6
+  share = 1 - first - second
+  Taps { low: second / (first + second) - 0.5, high: last / share + 1.5, share }
+}

@@ -1,0 +1,48 @@
+// What all the shaders share: the moonlight, the plankton's colors, and the state of this frame.
+import shading {
+  Camera2d, Rgb, Vec2, Vec3, floor, fract, noise, random, rgb, saturate, smoothstep, vec2, vec3,
+}
+
+// `pixel` is the width of one of the picture's pixels, in cells. `plankton` goes from 0 in a calm
+// to 1 in a great wave, and `breaker` is how many rows out to sea that wave's crest is.
+pub data Scene { camera: Camera2d, pixel: F32, time: F32, plankton: F32, breaker: F32 }
+
+// The moon is low, so every groove has a bright side and a long shadow.
+pub const to_moon = vec3(-0.9, 0.24, 0.36)
+pub const moonlight = rgb(0.92, 0.92, 0.88)
+pub const skylight = rgb(0.045, 0.095, 0.24)
+
+// The light on a surface, where `moon` is 0 in shadow and 1 outside it.
+pub fn lighting(normal: Vec3, moon: F32) -> Rgb {
+  moonlight * (saturate(normal.dot(to_moon)) * moon) + skylight * (0.4 + 0.6 * normal.z)
+}
+
+// How much of the moon a shiny surface mirrors to the viewer, who is straight above it.
+pub fn glint(normal: Vec3, sharpness: F32) -> F32 {
+  halfway = (to_moon + vec3(0, 0, 1)).normalize_or_zero()
+  max(normal.dot(halfway), 0.001).pow(sharpness)
+}
+
+pub fn normal_of(slope: Vec2) -> Vec3 { Vec3.of(-slope, 1).normalize_or_zero() }
+
+// Faint plankton are deep blue, and bright ones run through turquoise to white.
+pub fn plankton_light(amount: F32) -> Rgb {
+  rgb(0.004, 0.16, 1.0) * amount + rgb(0.02, 0.36, 0.3) * (amount * amount)
+}
+
+// A random number from 0 to 1 for the unit square that a point is in.
+pub fn random_in(point: Vec2) -> F32 {
+  spread = (point.map(floor) * vec2(0.1031, 0.1137)).map(fract)
+  stirred = spread + spread.dot(vec2(spread.y, spread.x) + 33.33)
+  fract((stirred.x + stirred.y) * stirred.x)
+}
+
+// Twinkling specks, `spacing` cells apart. They're never drawn smaller than a pixel.
+pub fn Scene.specks(self, point: Vec2, spacing: F32, rate: F32) -> F32 {
+  place = point / spacing
+  luck = random_in(place)
+  center = vec2(fract(luck * 17), fract(luck * 131)) * 0.5 + 0.25
+  radius = min(0.05 + 1.1 * @pixel / spacing, 0.4)
+  twinkle = 0.5 + 0.5 * (@time * rate * (0.5 + luck) + luck * 400).sin()
+  smoothstep(radius, 0, (place.map(fract) - center).length()) * twinkle * twinkle * luck * luck
+}

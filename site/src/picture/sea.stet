@@ -1,0 +1,114 @@
+// The water: the open sea with the moon in it, the swash, and the light in the grooves.
+import shading { Rgb, Vec2, abs, cos, exp, mix, noise, rgb, saturate, sin, smoothstep, vec2 }
+import ../night/bearings { moon_column }
+import ./maps { Relief, Wetness }
+import ./scene { Scene, moonlight, plankton_light }
+
+const deep = rgb(0.003, 0.011, 0.04)
+const shallows = rgb(0.3, 0.62, 0.8)
+const moon_gold = rgb(1.0, 0.74, 0.42)
+
+// A point of the picture, and what's there. `offshore` is its distance beyond the calm sea's edge.
+pub data Spot { point: Vec2, offshore: F32, ground: Relief, wet: Wetness }
+
+// Adds the water and its light to the color of the sand.
+pub fn over(sand: Rgb, now: Scene, spot: Spot) -> Rgb {
+  if spot.wet.afterglow < 0.002 { return sand }
+  stranded = sand + plankton_light(afterglow(now, spot))
+  if spot.wet.cover < 0.02 { return stranded }
+
+  // The swash is a sheet with a sharp edge, but a thread of water has to show in a narrow groove.
+  inland = smoothstep(-6, -20, spot.offshore)
+  cover = smoothstep(mix(0.3, 0.05, inland), 0.55, spot.wet.cover)
+  under = (sand * shallows).mix(deep, 1 - exp(-max(spot.offshore + 6, 2) * 0.1))
+  lit = plankton_light(groove_light(now, spot))
+  stranded.mix(under + lit + surface(now, spot) * (1 - inland * 0.8), cover)
+}
+
+// Plankton that a wave has left behind. They gather in the low places, and at the water's old edge.
+fn afterglow(now: Scene, spot: Spot) -> F32 {
+  low = smoothstep(0.15, -0.6, spot.ground.height)
+  wash = mix(0.07, 0.3, max(low, smoothstep(-10, -26, spot.offshore) * 0.7))
+  specks = now.specks(spot.point, 1.1, 1.6) + now.specks(spot.point, 0.37, 2.2) * 0.5
+  spot.wet.afterglow * (wash + specks * (0.7 + wash * 4))
+}
+
+// The deeper a groove is, the brighter it shines, and pulses run up the tree from the sea.
+fn groove_light(now: Scene, spot: Spot) -> F32 {
+  depth = smoothstep(0.1, -0.9, spot.ground.height)
+  from_root = (spot.point - vec2(moon_column, 190)).length()
+  pulse = 0.85 + 0.3 * sin(from_root * 0.09 - now.time * 2.6)
+
+  // Bright threads follow the contours of the groove, and so run the way that it does.
+  swirl = noise(spot.point * vec2(0.42, 0.2) + vec2(0, now.time * 1.3))
+  threads = (1 - abs(sin(spot.ground.height * 3 + swirl * 4.5))).powi(2)
+  steady = (0.22 + depth * (0.3 + threads * 0.95)) * pulse + now.specks(spot.point, 0.9, 6) * 1.8
+  shown = mix(depth * smoothstep(12, -4, spot.offshore), 1, smoothstep(-8, -22, spot.offshore))
+  (steady + spot.wet.front * 2) * shown * mix(0.4, 1, now.plankton)
+}
+
+fn surface(now: Scene, spot: Spot) -> Rgb {
+  if spot.offshore < -26 { return shading.black }
+  slope = swell(spot, now.time)
+  sky = rgb(0.012, 0.024, 0.06) * saturate(0.35 + slope.y * 0.55)
+  froth = foam(now, spot)
+  drifting = now.specks(spot.point + slope * 0.6, 2.1, 1.3) * (0.5 + now.plankton * 1.5)
+  glow = froth * (0.3 + now.plankton * 0.9)
+    + drifting
+    + now.plankton * 0.16 * exp(-abs(spot.offshore + 4) * 0.09)
+  sky
+    + moon_in_water(spot, slope)
+    + moonlight * (froth * 0.13)
+    + plankton_light(glow + breaker(now, spot))
+}
+
+// The slope of the sea's surface: a long swell that rolls in, with a chop on it.
+fn swell(spot: Spot, time: F32) -> Vec2 {
+  at = vec2(spot.point.x, mix(spot.point.y, spot.offshore, 0.6))
+  roll = cos(at.y * 0.42 + time * 1.57 + noise(at * 0.03) * 6)
+  chop = noise(at * vec2(0.13, 0.6) + vec2(time * 0.2, time * 0.8)) - 0.5
+  crinkle = noise(at * vec2(0.42, 1.7) + vec2(-time * 0.5, time * 1.3 + chop * 2)) - 0.5
+  vec2(chop * 1.2 + crinkle, roll * 0.4 + chop * 0.8 - crinkle * 0.9)
+}
+
+// The moon's own disc, which the swell breaks up, and the glitter that spreads around it.
+fn moon_in_water(spot: Spot, slope: Vec2) -> Rgb {
+  offset = spot.point - vec2(moon_column - 44, 203)
+  distance = (offset + slope * vec2(5.5, 3)).length()
+  halo = exp(-(offset / vec2(30, 20)).length())
+  glitter = smoothstep(0.95 - halo * 0.9, 1.15 - halo * 0.9, slope.y) * halo
+  moon_gold * (
+    (smoothstep(7, 6, distance) * 1.7 + glitter * 1.5 + halo * halo * 0.12)
+      * smoothstep(0, 10, spot.offshore)
+  )
+}
+
+// A line of foam at the water's edge, with lace trailing behind it.
+fn foam(now: Scene, spot: Spot) -> F32 {
+  edge = smoothstep(0.98, 0.55, spot.wet.cover)
+  near = saturate(
+    exp(-abs(spot.offshore + 1) * mix(0.26, 0.09, now.plankton)) * 0.75 + spot.wet.front * 0.4
+  )
+  (edge + lace(spot.point, now.time) * near * near) * smoothstep(-26, -18, spot.offshore)
+}
+
+// A net of thin, drifting lines.
+fn lace(point: Vec2, time: F32) -> F32 {
+  at = (point * vec2(0.16, 0.34) + vec2(0, sin(time * 1.57) * 0.3)).rotate(vec2(0.8, 0.6))
+  warp = noise(at.rotate(vec2(1.9, 0.9)) - time * 0.2)
+  wide = noise(at + warp * 0.6 + time * 0.1)
+  smoothstep(0.09, 0, abs(wide * 0.7 + warp * 0.3 - 0.5))
+    + 0.5 * smoothstep(0.1, 0, abs(warp - wide))
+}
+
+// The crest of a great wave, with a bright face and a long wake.
+fn breaker(now: Scene, spot: Spot) -> F32 {
+  behind = spot.offshore
+    - now.breaker
+    + noise(vec2(spot.point.x * 0.03, 3)) * 8
+    + noise(spot.point * 0.4) * 1.5
+    - 4
+  if behind < 0 or behind > 50 { return 0 }
+  wake = exp(-behind * 0.5) * 2 + exp(-behind * 0.13) * (0.3 + 0.7 * lace(spot.point, now.time))
+  wake * smoothstep(0, 1.2, behind) * now.plankton * smoothstep(-8, 2, spot.offshore)
+}
