@@ -1,62 +1,55 @@
-// The page: it steps the world 60 times a second, and draws it on each frame.
+// The page: a canvas that fills the window, with a few words and controls over it.
 import browser
-import gpu
-import graphics
-import shading { Camera2d, vec2 }
-import ./night/tide { ticks_per_second }
-import ./night/world { World }
-import ./picture/painter
-import ./rules/grid
+import extra/gestures { Motion }
+import extra/zoomable/buttons { Buttons }
+import ./page/hands
+import ./page/session
+import ./page/toolbar { Toolbar }
+import ./page/viewpoint { closest_zoom }
 
-const tick_ms = 1000.0 / F64(ticks_per_second)
+live window_size = hands.seen.window.to_f64()
 
-var screen: HTMLCanvasElement? = none
-var has_gpu: Bool? = none
-
-// A browser may take its GPU away, as after a long sleep, and then have none for a while.
-task find_gpu {
-  loop {
-    @has_gpu = await gpu.start()
-    if @has_gpu == true {
-      await gpu.lost()
-      @has_gpu = none
-    }
-
-    await sleep(2s)
-  }
-}
-
-task play {
-  run while @screen is some(canvas)
-
-  var night = World(1)
-  var last_frame = await Window.next_frame(), unspent_ms = tick_ms / 4
-  loop {
-    now = await Window.next_frame()
-
-    // A hidden tab gets no frames, so the time to catch up on is limited.
-    unspent_ms = min(unspent_ms + now - last_frame, 6.25 * tick_ms)
-    last_frame = now
-    if @has_gpu != true { continue }
-    while unspent_ms >= tick_ms {
-      night.step()
-      unspent_ms -= tick_ms
-    }
-
-    graphics.resize_to_display(canvas, most_pixels: 2_600_000)
-    shape = vec2(F32(canvas.width), F32(canvas.height))
-    size = shape * min(grid.size.x / shape.x, grid.size.y / shape.y)
-    painter.draw(night, Camera2d { top_left: (grid.size - size) / 2, size }, canvas)
-  }
+fn press_key(event: KeyEvent) {
+  motion = gestures.key(event, @window_size.x, @window_size.y) else return
+  event.prevent_default()
+  hands.move_view(motion)
 }
 
 view Page() {
-  <main>
+  <main class="dark" on.keydown={press_key(event)}>
     <canvas
       role="img"
       aria-label="A moonlit beach, where thousands of baby turtles pour down to a glowing sea."
-      on.mount={@screen = element}
+      on.mount={session.show_on(element)}
+      on.pointerdown={hands.put_down(event)}
+      on.pointermove={hands.slide(event)}
+      on.pointerup={hands.lift(event)}
+      on.pointercancel={hands.cancel(event)}
+      on.wheel.prevent={hands.move_view(gestures.wheel(event, always_zooms: true))}
+      on.contextmenu={event.prevent_default()}
     ></canvas>
-    if @has_gpu == false { <p>"This page needs WebGPU."</p> }
+    <header>
+      <h1>"A River of Hatchlings"</h1>
+      if session.has_gpu == false {
+        <p role="alert">"This page needs WebGPU."</p>
+      } else {
+        <p class="tally">
+          "{session.tally.crossing.with_commas()} crossing · {session.tally.home.with_commas()} home"
+        </p>
+        <p class="hint">"Drag to shape the sand. Scroll or pinch to look closer."</p>
+      }
+    </header>
+    <Toolbar/>
+    <div class="zoom">
+      <Buttons
+        can_zoom_in={hands.seen.zoom < closest_zoom}
+        can_zoom_out={hands.seen.zoom > 1}
+        on.zoom={hands.move_view(Motion {
+          x: @window_size.x / 2,
+          y: @window_size.y / 2,
+          scale: value,
+        })}
+      />
+    </div>
   </main>
 }

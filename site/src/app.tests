@@ -1,4 +1,5 @@
 import test_tabs { BrowserTab, TestColor, css, open_blank_tab, open_tab, wait }
+import ./rules/grid
 
 with test_tabs
 
@@ -59,4 +60,35 @@ test "a great wave lights the tracks, and not the sand beside them" {
   look(tab)
   expect 8 <= colors_along(tab, 110, 200, 260).count(is_glowing) <= 50
   expect not colors_along(tab, 12, 200, 220).any(is_glowing)
+}
+
+fn drag(tab: BrowserTab, from: (Int, Int), to: (Int, Int)) {
+  tab.point_at(css("canvas"), F64(2 * from.0), F64(2 * from.1))
+  tab.pointer_down()
+  tab.point_at(css("canvas"), F64(2 * to.0), F64(2 * to.1))
+  tab.pointer_up()
+}
+
+test "light runs up a scooped channel and lingers, but doesn't pass a dam or reach a lone pit" {
+  set_time_limit(6m)
+  tab = open_beach()
+  wait(7s)
+  drag(tab, (20, 190), (20, 100))
+  drag(tab, (320, 182), (320, 110))
+  drag(tab, (140, 120), (140, 140))
+  tab.click("Heap")
+  drag(tab, (305, 142), (335, 142))
+  tab.click("Call a wave")
+  wait(6s)
+  expect tab.is_disabled("Call a wave")
+  look(tab)
+  expect is_glowing(color_of(tab, 20, 120)) and not is_glowing(color_of(tab, 32, 140))
+  expect is_glowing(color_of(tab, 320, 155)) and not is_glowing(color_of(tab, 320, 125))
+  expect not is_glowing(color_of(tab, 140, 130))
+
+  wait(18s)
+  expect tab.is_enabled("Call a wave")
+  look(tab)
+  (lingering, never_lit) = (color_of(tab, 20, 140), color_of(tab, 34, 140))
+  expect lingering.b > never_lit.b + 20 and not is_glowing(lingering)
 }

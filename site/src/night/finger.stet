@@ -11,13 +11,26 @@ pub table Tool | ring: F32 | grains: F32 {
   heap         | 3.4       | 900
 }
 
-pub data Press { tool: Tool, at: Vec2, radius: F32 }
+pub fn Tool.opposite(self) -> Tool {
+  if self == :scoop { :heap } else { :scoop }
+}
+
+// `force` goes from 0 to 1.
+pub data Press { tool: Tool, at: Vec2, radius: F32, force: F32 = 1 }
+
+// The presses along a drag. A cell's length of it has the force of one, however fast it's drawn.
+pub fn Press.dragged_to(self, end: Vec2) -> List<Press> {
+  length = (end - @at).length()
+  count = length.ceil().to_int_clamped(1, 1000)
+  force = min(length / F32(count), 1)
+  List.filled_by(count, k => Press { ..self, at: @at.mix(end, F32(k + 1) / F32(count)), force })
+}
 
 // A number of grains that a cell has still to give, or to take.
 data Share { cell: Cell, grains: Int }
 
 pub fn Press.apply(self, edit beach: Sand, land: Coast) {
-  patch = @shares(land, (_, distance) => smoothstep(1, 0.15, distance) * @tool.grains)
+  patch = @shares(land, (_, distance) => smoothstep(1, 0.15, distance) * @tool.grains * @force)
 
   // A scoop leaves nothing in a groove, so a channel stays open behind the finger and joins any
   // that it meets.

@@ -34,11 +34,9 @@ test "thousands hatch, a wave lights their tracks, and the backwash takes the st
   expect lit_inland(world) > 2000
 }
 
-// Drags a finger along a row, or down a column, as many times as is asked.
 fn drag(edit world: World, tool: finger.Tool, from: Vec2, to: Vec2, times: Int = 1) {
-  length = (to - from).length().to_int_clamped(1, 1000)
-  for k in 0..length * times {
-    world.touch(Press { tool, at: from.mix(to, F32(k % length) / F32(length)), radius: 4 })
+  for _ in 0..times {
+    for press in (Press { tool, at: from, radius: 4 }).dragged_to(to) { world.touch(press) }
   }
 }
 

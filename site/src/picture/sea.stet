@@ -42,7 +42,7 @@ fn groove_light(now: Scene, spot: Spot) -> F32 {
   // Bright threads follow the contours of the groove, and so run the way that it does.
   swirl = noise(spot.point * vec2(0.42, 0.2) + vec2(0, now.time * 1.3))
   threads = (1 - abs(sin(spot.ground.height * 3 + swirl * 4.5))).powi(2)
-  steady = (0.22 + depth * (0.3 + threads * 0.95)) * pulse + now.specks(spot.point, 0.9, 6) * 1.8
+  steady = (0.32 + depth * (0.42 + threads * 1.1)) * pulse + now.specks(spot.point, 0.9, 6) * 1.8
   shown = mix(depth * smoothstep(12, -4, spot.offshore), 1, smoothstep(-8, -22, spot.offshore))
   (steady + spot.wet.front * 2) * shown * mix(0.4, 1, now.plankton)
 }

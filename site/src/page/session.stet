@@ -1,0 +1,84 @@
+// Runs the night: it steps the world 60 times a second, and draws it on each frame.
+import browser
+import gpu
+import graphics
+import shading { vec2 }
+import ../night/tide { Lull, ticks_per_second }
+import ../night/world { World }
+import ../picture/painter
+import ./hands
+
+const tick_ms = 1000.0 / F64(ticks_per_second)
+
+// A hidden tab gets no frames, and a slow one gets few, so the time to catch up on is limited.
+const longest_frame_ms = 6.5 * tick_ms
+
+pub data Tally { crossing: Int = 0, home: Int = 0, is_calm: Bool = true }
+
+pub var has_gpu: Bool? = none
+pub var tally = Tally {}
+pub var lull: Lull = tide.usual_lull
+
+var screen: HTMLCanvasElement? = none
+var seed = 1
+var is_wave_called = false
+
+pub fn show_on(canvas: HTMLCanvasElement) { @screen = canvas }
+pub fn set_lull(seconds: Lull) { @lull = seconds }
+pub fn call_wave() { @is_wave_called = true }
+pub fn find_another_beach() { @seed += 1 + Random.below(1_000_000) }
+
+// A browser may take its GPU away, as after a long sleep, and then have none for a while.
+task find_gpu {
+  loop {
+    @has_gpu = await gpu.start()
+    if @has_gpu == true {
+      await gpu.lost()
+      @has_gpu = none
+    }
+
+    await sleep(2s)
+  }
+}
+
+// The world is kept on the CPU, so it just waits while there's no GPU.
+task play {
+  run while @screen is some(canvas)
+  restart on @seed
+
+  var night = World(@seed)
+  var last_frame = await Window.next_frame(), unspent_ms = tick_ms / 4
+  loop {
+    now = await Window.next_frame()
+    elapsed_ms = min(now - last_frame, longest_frame_ms)
+    last_frame = now
+    if @has_gpu != true { continue }
+
+    graphics.resize_to_display(canvas, most_pixels: 2_600_000)
+    hands.resize(vec2(F32(canvas.client_width), F32(canvas.client_height)))
+    unspent_ms += elapsed_ms
+    while unspent_ms >= tick_ms {
+      tick(edit night)
+      unspent_ms -= tick_ms
+    }
+
+    painter.draw(night, hands.seen.camera(), canvas)
+  }
+}
+
+fn tick(edit night: World) {
+  night.nesting_width = hands.seen.widest().x
+  night.sea.lull = @lull
+  if replace(edit @is_wave_called, false) { night.sea.call_wave() }
+  for press in hands.take_presses() { night.touch(press) }
+  night.step()
+
+  // Numbers that changed on every frame couldn't be read.
+  if night.ticks % 10 == 1 {
+    @tally = Tally {
+      crossing: night.turtles.crawlers.size,
+      home: night.turtles.home,
+      is_calm: night.sea.is_calm(),
+    }
+  }
+}

@@ -1,0 +1,56 @@
+// Which part of the beach the window shows. The beach always fills the window.
+import shading { Camera2d, Vec2, clamp, exp, vec2 }
+import extra/gestures { Motion }
+import ../rules/grid
+
+pub const closest_zoom: F32 = 12
+
+// `window` is in the page's pixels. At a `zoom` of 1, as much of the beach shows as can.
+pub type Viewpoint {
+  pub readonly center: Vec2 = grid.size / 2,
+  pub readonly zoom: F32 = 1,
+  pub readonly window: Vec2 = grid.size,
+}
+
+pub fn Viewpoint.new() -> Viewpoint { Viewpoint {} }
+
+// How many cells across and down the window shows when it's zoomed all the way out.
+pub fn Viewpoint.widest(self) -> Vec2 {
+  @window * min(grid.size.x / @window.x, grid.size.y / @window.y)
+}
+
+pub fn Viewpoint.camera(self) -> Camera2d {
+  size = @widest() / @zoom
+  Camera2d { top_left: @center - size / 2, size }
+}
+
+pub fn Viewpoint.point_under(self, pixel: Vec2) -> Vec2 {
+  camera = @camera()
+  camera.top_left + camera.size * pixel / @window
+}
+
+pub fn Viewpoint.resize(edit self, window: Vec2) {
+  @window = window.max(vec2(1, 1))
+  @stay_on_beach()
+}
+
+// Pans and zooms so that the sand under a gesture stays under it.
+pub fn Viewpoint.follow(edit self, motion: Motion) {
+  now_at = vec2(F32(motion.x), F32(motion.y))
+  held = @point_under(now_at - vec2(F32(motion.dx), F32(motion.dy)))
+  @zoom = clamp(@zoom * F32(motion.scale), 1, closest_zoom)
+  @center += held - @point_under(now_at)
+  @stay_on_beach()
+}
+
+// Eases part of the way toward another view.
+pub fn Viewpoint.glide(edit self, center: Vec2, zoom: F32, seconds: F32) {
+  @center = @center.mix(center, 1 - exp(-seconds * 2.5))
+  @zoom = clamp(@zoom * (zoom / @zoom).pow(1 - exp(-seconds * 1.8)), 1, closest_zoom)
+  @stay_on_beach()
+}
+
+fn Viewpoint.stay_on_beach(edit self) {
+  half = @camera().size / 2
+  @center = @center.max(half).min(grid.size - half)
+}
