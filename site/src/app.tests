@@ -1,4 +1,6 @@
+import shading
 import test_tabs { BrowserTab, TestColor, css, open_blank_tab, open_tab, wait }
+import ./night/world { World }
 import ./rules/grid
 
 with test_tabs
@@ -32,6 +34,7 @@ fn colors_along(tab: BrowserTab, row: Int, from: Int, to: Int) -> List<TestColor
 fn is_sand(color: TestColor) -> Bool { 70 < color.r < 180 and (color.b - color.r).abs() < 40 }
 fn is_dark_water(color: TestColor) -> Bool { color.b > 2 * color.r and color.b < 110 }
 fn is_glowing(color: TestColor) -> Bool { color.b > 170 and color.b > color.r + 90 }
+fn is_hatchling(color: TestColor) -> Bool { color.r < 60 and color.b < 60 }
 fn is_moon(color: TestColor) -> Bool { color.r > 220 and color.r > color.b }
 
 test "without a GPU, the page says what it needs" {
@@ -91,4 +94,34 @@ test "light runs up a scooped channel and lingers, but doesn't pass a dam or rea
   look(tab)
   (lingering, never_lit) = (color_of(tab, 20, 140), color_of(tab, 34, 140))
   expect lingering.b > never_lit.b + 20 and not is_glowing(lingering)
+}
+
+// The page's first world as it should be after this long.
+fn twin_after(time: Duration) -> World {
+  var twin = World(1)
+  for _ in 0..time.ms() * 6 / 100 { twin.step() }
+  twin
+}
+
+fn color_at(tab: BrowserTab, point: shading.Vec2) -> TestColor {
+  tab.color_at(css("canvas"), F64(2 * point.x), F64(2 * point.y))
+}
+
+test "hatchlings are drawn where they are, stir up light in the sea, and are counted" {
+  set_time_limit(6m)
+  tab = open_beach()
+  wait(24s)
+  look(tab)
+  turtles = twin_after(24200ms).turtles
+  for k in 0..20 {
+    expect is_hatchling(color_at(tab, turtles.crawlers[1000 + k * 150].position()))
+  }
+
+  wakes = List.filled_by(20, k => turtles.swimmers[k * 10].from + shading.vec2(0, 8))
+  expect wakes.count(point => color_at(tab, point).b > 110) >= 10
+
+  // The page last counted them one tick ago.
+  counted = twin_after(24190ms).turtles
+  (crossing, home) = (counted.crawlers.size.with_commas(), counted.home.with_commas())
+  expect tab.texts(css(".tally")) == ["{crossing} crossing · {home} home"]
 }

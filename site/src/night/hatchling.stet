@@ -26,7 +26,7 @@ pub type Hatchling {
   to: Vec2,
   ticks_left: Size = 0,
   stride_ticks: Size = 1,
-  strides: F32 = 0,
+  age: Size = 0,
 }
 
 pub fn Hatchling.new(cell: Cell, land: Coast, edit rng: Rng) -> Hatchling {
@@ -46,8 +46,13 @@ pub fn Hatchling.new(cell: Cell, land: Coast, edit rng: Rng) -> Hatchling {
 
 fn Hatchling.progress(self) -> F32 { 1 - F32(@ticks_left) / F32(@stride_ticks) }
 pub fn Hatchling.position(self) -> Vec2 { @from.mix(@to, @progress()) }
-pub fn Hatchling.facing(self) -> Vec2 { @last_heading.mix(@heading, @progress()) }
-pub fn Hatchling.strides_taken(self) -> F32 { @strides + @progress() }
+
+pub fn Hatchling.facing(self) -> Vec2 {
+  @last_heading.mix(@heading, @progress()).normalize() else vec2(0, 1)
+}
+
+// How many times it has rowed with its flippers. A quick hatchling does so three times a second.
+pub fn Hatchling.strokes(self) -> F32 { F32(@age) / (20 + 8 * @nature) }
 
 pub spec fn Hatchling.way_left(self, land: Coast) -> ((Int, Int, Int, Int), Int) {
   (@journey.way_left(land), @ticks_left)
@@ -68,6 +73,7 @@ pub fn Hatchling.step(
     @way_left(land) < (old self).way_left(land)
   }
 
+  @age += 1
   if @ticks_left > 0 {
     @ticks_left -= 1
     return
@@ -91,7 +97,7 @@ fn Hatchling.urge(self, around: Surroundings) -> Vec2 {
   bearing = around.bearings[@journey.cell]
   if @is_riding { return bearing * 0.5 + around.current(@journey.cell) }
 
-  whim = (noise(vec2(@strides * 0.06, @nature * 999)) - 0.5) * (1 + 2.5 * @nature.powi(6))
+  whim = (noise(vec2(@strokes() * 0.22, @nature * 999)) - 0.5) * (1 + 2.5 * @nature.powi(6))
   impatience = 1 - F32(@journey.patience) / full_patience
   bearing.rotate(direction(whim * (1 - impatience))) * (0.8 + 2 * impatience)
 }
@@ -105,7 +111,6 @@ fn Hatchling.stride(edit self, land: Coast, edit beach: Sand) {
 
   // One that's held up by a steep step faces it, and rows on the spot.
   @heading = (goal - @from).normalize_or_zero()
-  @strides += 1
   if @journey.cell != target { return }
   @to = goal
   if not @is_riding { erosion.wear_track(edit beach, start, target, @heading) }

@@ -23,7 +23,7 @@ pub fn color(now: Scene, point: Vec2, ground: Relief, damp: F32) -> Rgb {
 fn moon_through_clouds(point: Vec2, time: F32) -> F32 {
   pool = smoothstep(1.25, 0.1, ((point - vec2(205, 140)) / vec2(250, 165)).length())
   cloud = noise(point * vec2(0.009, 0.016) + vec2(time * 0.025, 0))
-  (0.2 + 0.8 * pool) * (0.72 + 0.4 * cloud)
+  (0.1 + 0.9 * pool) * (0.72 + 0.4 * cloud)
 }
 
 // The slope of the ripples that the wind has left, in patches.

@@ -1,12 +1,13 @@
 // Draws the world, from the sand up.
 import browser
 import graphics { Frame, RenderPass }
-import shading { Camera2d, Rgb, Vec2, noise, smoothstep, rgb, transparent, white }
+import shading { Camera2d, Rgb, Vec2, noise, smoothstep, transparent }
 import ../night/landscape { Shore }
 import ../night/tide { Tide, ticks_per_second }
 import ../night/world { World }
 import ./dry_sand
 import ./film
+import ./herd { Herd }
 import ./maps { Maps }
 import ./scene { Scene }
 import ./sea { Spot }
@@ -23,10 +24,11 @@ pub fn draw(night: World, camera: Camera2d, canvas: HTMLCanvasElement) {
   }
 
   charts = Maps(night, edit frame)
-  shore = night.scenery.shore
+  (shore, turtles) = (night.scenery.shore, Herd(night.turtles))
   exposed = frame.render_to_texture(frame.width, frame.height, transparent, (edit pass) => {
     pass.camera = camera
     pass.fill(pixel => beach_color(now, charts, shore, pixel.position_2d()))
+    turtles.draw(edit pass, now)
   })
 
   film.develop(frame, exposed)
@@ -36,10 +38,7 @@ fn beach_color(now: Scene, charts: Maps, shore: Shore, point: Vec2) -> Rgb {
   // Water is looked up a little to one side, so that its edge is ragged and doesn't follow cells.
   ragged = point + (noise(point * 0.7) - 0.5) * 0.7
   (ground, wet) = (charts.relief_at(point), charts.wetness_at(ragged))
-
-  // The eye adjusts to a great wave's light, and the moonlit sand seems to dim.
-  sand =
-    dry_sand.color(now, point, ground, wet.damp) * white.mix(rgb(0.16, 0.24, 0.38), now.plankton)
+  sand = dry_sand.color(now, point, ground, wet.damp) * now.dimming()
   sea.over(sand, now, Spot { point, offshore: point.y - shore.row_at(point.x), ground, wet })
 }
 

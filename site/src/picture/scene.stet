@@ -9,8 +9,11 @@ pub data Scene { camera: Camera2d, pixel: F32, time: F32, plankton: F32, breaker
 
 // The moon is low, so every groove has a bright side and a long shadow.
 pub const to_moon = vec3(-0.9, 0.24, 0.36)
-pub const moonlight = rgb(0.92, 0.92, 0.88)
-pub const skylight = rgb(0.045, 0.095, 0.24)
+pub const moonlight = rgb(1.15, 1.0, 0.8)
+pub const skylight = rgb(0.03, 0.075, 0.23)
+
+// The eye adjusts to a great wave's light, and all that's moonlit seems to dim by this much.
+pub fn Scene.dimming(self) -> Rgb { shading.white.mix(rgb(0.17, 0.25, 0.4), @plankton) }
 
 // The light on a surface, where `moon` is 0 in shadow and 1 outside it.
 pub fn lighting(normal: Vec3, moon: F32) -> Rgb {

@@ -14,7 +14,8 @@ pub data Spot { point: Vec2, offshore: F32, ground: Relief, wet: Wetness }
 // Adds the water and its light to the color of the sand.
 pub fn over(sand: Rgb, now: Scene, spot: Spot) -> Rgb {
   if spot.wet.afterglow < 0.002 { return sand }
-  stranded = sand + plankton_light(afterglow(now, spot))
+  stranded =
+    sand * (1 - 0.6 * smoothstep(0, 0.5, spot.wet.afterglow)) + plankton_light(afterglow(now, spot))
   if spot.wet.cover < 0.02 { return stranded }
 
   // The swash is a sheet with a sharp edge, but a thread of water has to show in a narrow groove.
@@ -28,7 +29,7 @@ pub fn over(sand: Rgb, now: Scene, spot: Spot) -> Rgb {
 // Plankton that a wave has left behind. They gather in the low places, and at the water's old edge.
 fn afterglow(now: Scene, spot: Spot) -> F32 {
   low = smoothstep(0.15, -0.6, spot.ground.height)
-  wash = mix(0.07, 0.3, max(low, smoothstep(-10, -26, spot.offshore) * 0.7))
+  wash = mix(0.07, 0.55, max(low, smoothstep(-10, -26, spot.offshore) * 0.7))
   specks = now.specks(spot.point, 1.1, 1.6) + now.specks(spot.point, 0.37, 2.2) * 0.5
   spot.wet.afterglow * (wash + specks * (0.7 + wash * 4))
 }
