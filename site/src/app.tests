@@ -35,13 +35,15 @@ fn is_sand(color: TestColor) -> Bool { 70 < color.r < 180 and (color.b - color.r
 fn is_dark_water(color: TestColor) -> Bool { color.b > 2 * color.r and color.b < 110 }
 fn is_glowing(color: TestColor) -> Bool { color.b > 170 and color.b > color.r + 90 }
 fn is_hatchling(color: TestColor) -> Bool { color.r < 60 and color.b < 60 }
+fn is_grass(color: TestColor) -> Bool { color.g > color.r + 5 and color.g + 8 > color.b }
+fn is_wood(color: TestColor) -> Bool { color.r * 10 > color.b * 11 }
 fn is_moon(color: TestColor) -> Bool { color.r > 220 and color.r > color.b }
 
 test "without a GPU, the page says what it needs" {
   expect open_tab("/").is_visible("This page needs WebGPU.")
 }
 
-test "the first screen has sand above, and the sea with the moon in it below" {
+test "the first screen has grass, sand, driftwood, and the sea with the moon in it" {
   set_time_limit(4m)
   tab = open_beach()
   wait(500ms)
@@ -49,7 +51,29 @@ test "the first screen has sand above, and the sea with the moon in it below" {
   expect is_sand(color_of(tab, 224, 150))
   expect is_dark_water(color_of(tab, 330, 210))
   expect colors_along(tab, 203, 186, 198).any(is_moon)
+  expect colors_along(tab, 2, 140, 200).count(is_grass) > 5
+  for limb in World(1).scenery.limbs.filter(limb => limb.to_radius > 1.5) {
+    expect is_wood(color_at(tab, limb.from.mix(limb.to, 0.5) + shading.vec2(0, 0.6)))
+  }
+
   expect not tab.is_visible("This page needs WebGPU.")
+}
+
+test "the night waits while the GPU is lost, and is drawn again when it's back" {
+  set_time_limit(4m)
+  tab = open_beach()
+  wait(4s)
+  tab.lose_gpu(missing_for: 3s)
+  wait(200ms)
+  tally = tab.texts(css(".tally"))
+  wait(1s)
+  expect tab.texts(css(".tally")) == tally
+
+  wait(4s)
+  look(tab)
+  trunk = World(1).scenery.limbs[0]
+  expect is_wood(color_at(tab, trunk.from.mix(trunk.to, 0.5) + shading.vec2(0, 0.6)))
+  expect tab.texts(css(".tally")) != tally
 }
 
 test "a great wave lights the tracks, and not the sand beside them" {

@@ -5,7 +5,7 @@ import graphics
 import shading { vec2 }
 import ../night/tide { Lull, ticks_per_second }
 import ../night/world { World }
-import ../picture/painter
+import ../picture/painter { Painter }
 import ./hands
 
 const tick_ms = 1000.0 / F64(ticks_per_second)
@@ -20,6 +20,7 @@ pub var tally = Tally {}
 pub var lull: Lull = tide.usual_lull
 
 var screen: HTMLCanvasElement? = none
+var is_gpu_new = false
 var seed = 1
 var is_wave_called = false
 
@@ -33,6 +34,7 @@ task find_gpu {
   loop {
     @has_gpu = await gpu.start()
     if @has_gpu == true {
+      @is_gpu_new = true
       await gpu.lost()
       @has_gpu = none
     }
@@ -46,13 +48,14 @@ task play {
   run while @screen is some(canvas)
   restart on @seed
 
-  var night = World(@seed)
+  var night = World(@seed), artist: Painter? = none
   var last_frame = await Window.next_frame(), unspent_ms = tick_ms / 4
   loop {
     now = await Window.next_frame()
     elapsed_ms = min(now - last_frame, longest_frame_ms)
     last_frame = now
     if @has_gpu != true { continue }
+    if replace(edit @is_gpu_new, false) or artist is none { artist = Painter(night.scenery) }
 
     graphics.resize_to_display(canvas, most_pixels: 2_600_000)
     hands.resize(vec2(F32(canvas.client_width), F32(canvas.client_height)))
@@ -62,7 +65,7 @@ task play {
       unspent_ms -= tick_ms
     }
 
-    painter.draw(night, hands.seen.camera(), canvas)
+    if artist is some(ready) { ready.draw(night, hands.seen.camera(), canvas) }
   }
 }
 

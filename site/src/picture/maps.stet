@@ -17,6 +17,9 @@ pub data Relief { height: F32, slope: Vec2, moon: F32 }
 // `damp` where it has only just left, and `afterglow` where it has been at all.
 pub data Wetness { cover: F32, front: F32, damp: F32, afterglow: F32 }
 
+// A point of the picture, and what's there. `offshore` is its distance beyond the calm sea's edge.
+pub data Spot { point: Vec2, offshore: F32, ground: Relief, wet: Wetness }
+
 pub fn Maps.new(night: World, edit frame: Frame) -> Maps {
   cells = gpu.Buffer.of(pack(night))
   heights = frame.render_to_texture(columns, rows, transparent, (edit pass) => {

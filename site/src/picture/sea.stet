@@ -1,15 +1,12 @@
 // The water: the open sea with the moon in it, the swash, and the light in the grooves.
 import shading { Rgb, Vec2, abs, cos, exp, mix, noise, rgb, saturate, sin, smoothstep, vec2 }
 import ../night/bearings { moon_column }
-import ./maps { Relief, Wetness }
+import ./maps { Spot }
 import ./scene { Scene, moonlight, plankton_light }
 
 const deep = rgb(0.003, 0.011, 0.04)
 const shallows = rgb(0.3, 0.62, 0.8)
 const moon_gold = rgb(1.0, 0.74, 0.42)
-
-// A point of the picture, and what's there. `offshore` is its distance beyond the calm sea's edge.
-pub data Spot { point: Vec2, offshore: F32, ground: Relief, wet: Wetness }
 
 // Adds the water and its light to the color of the sand.
 pub fn over(sand: Rgb, now: Scene, spot: Spot) -> Rgb {

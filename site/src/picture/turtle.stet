@@ -5,7 +5,7 @@ import shading {
   Quad, Rgb, Rgba, Vec2, abs, black, direction, fract, mix, rgb, saturate, sign, sin, smoothstep,
   vec2,
 }
-import ./scene { Scene, glint, lighting, moonlight, normal_of, to_moon }
+import ./scene { Scene, glint, lighting, moonlight, normal_of, shadow, to_moon }
 
 const shell_brown = rgb(0.095, 0.06, 0.04)
 const shell_olive = rgb(0.045, 0.062, 0.055)
@@ -55,7 +55,7 @@ pub fn Turtle.shadow_at(self, now: Scene, point: Vec2) -> Rgba {
   sharp = smoothstep(0.12, -0.1, outline) * 0.6
   spread = smoothstep(1.7, 0.3, (point + to_moon.xy() * 0.3 - @at).length()) * 0.55
   darkness = mix(sharp, spread, smoothstep(0.07, 0.22, now.pixel))
-  rgb(0.002, 0.004, 0.012).with_alpha(darkness * @opacity * (1 - @afloat))
+  shadow.with_alpha(darkness * @opacity * (1 - @afloat))
 }
 
 // ## Shapes

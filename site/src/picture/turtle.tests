@@ -1,12 +1,4 @@
-import shading { Camera2d }
-
-const close_up = Scene {
-  camera: Camera2d { top_left: vec2(0, 0), size: vec2(20, 20) },
-  pixel: 0.01,
-  time: 0,
-  plankton: 0,
-  breaker: 0,
-}
+const close_up = Scene { pixel: 0.01, time: 0, plankton: 0, breaker: 0 }
 
 // Whether a turtle that's heading down the picture covers a point `ahead` of it and to one `side`.
 fn covers(stroke: F32, ahead: F32, side: F32, afloat: F32 = 0) -> Bool {
