@@ -34,7 +34,7 @@ fn colors_along(tab: BrowserTab, row: Int, from: Int, to: Int) -> List<TestColor
 fn is_sand(color: TestColor) -> Bool { 70 < color.r < 180 and (color.b - color.r).abs() < 40 }
 fn is_dark_water(color: TestColor) -> Bool { color.b > 2 * color.r and color.b < 110 }
 fn is_glowing(color: TestColor) -> Bool { color.b > 170 and color.b > color.r + 90 }
-fn is_hatchling(color: TestColor) -> Bool { color.r < 60 and color.b < 60 }
+fn is_hatchling(color: TestColor) -> Bool { color.r < 70 and color.b < 70 }
 fn is_grass(color: TestColor) -> Bool { color.g > color.r + 5 and color.g + 8 > color.b }
 fn is_wood(color: TestColor) -> Bool { color.r * 10 > color.b * 11 }
 fn is_moon(color: TestColor) -> Bool { color.r > 220 and color.r > color.b }
@@ -141,7 +141,8 @@ test "hatchlings are drawn where they are, stir up light in the sea, and are cou
     expect is_hatchling(color_at(tab, turtles.crawlers[1000 + k * 150].position()))
   }
 
-  wakes = List.filled_by(20, k => turtles.swimmers[k * 10].from + shading.vec2(0, 8))
+  near_surface = turtles.swimmers.filter(one => one.depth() < 0.4)[..20]
+  wakes = near_surface.map(one => one.position() - one.facing() * 1.5)
   expect wakes.count(point => color_at(tab, point).b > 110) >= 10
 
   // The page last counted them one tick ago.

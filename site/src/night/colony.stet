@@ -1,21 +1,15 @@
 // All of the hatchlings, from the nest to the sea.
 import random { Rng }
-import shading { Vec2 }
 import ../rules/coast { Coast }
 import ../rules/grid { cell_count }
 import ../rules/sand { Sand }
 import ./hatchling { Hatchling }
 import ./nests { Nest }
 import ./steering { Surroundings }
+import ./swimmer { Swimmer, swimming_ticks }
 
 // No more nests are laid while this many are on the sand or under it, which bounds a tick's work.
 const most_waiting = 5000
-
-// How long a hatchling stays in sight once it's in the sea.
-pub const swimming_ticks = 200
-
-// One that's home. It entered the sea at `from`, `age` ticks ago.
-pub data Swimmer { from: Vec2, heading: Vec2, nature: F32, age: Size = 0 }
 
 // `crowd` has the number of crawlers in each cell.
 pub type Colony {

@@ -5,7 +5,7 @@ import ../rules/sand { Sand }
 import ../rules/water { groove_level }
 
 // Bellies wear a groove no deeper than this.
-const groove_floor = sand.level - 1000
+pub const groove_floor = sand.level - 1000
 
 // Sand slides down any step that's higher than this.
 const steepest_step = 800
@@ -49,15 +49,37 @@ const settling_ticks = 16
 pub fn settle(edit beach: Sand, untouched: Sand, is_breezy: Bool, tick: Size) {
   for row in tick % settling_ticks..rows by settling_ticks {
     for cell in row * columns..(row + 1) * columns {
-      even_out(edit beach, untouched, is_breezy, cell, grid.right(cell))
-      even_out(edit beach, untouched, is_breezy, cell, grid.below(cell))
+      slump(edit beach, cell, grid.right(cell))
+      slump(edit beach, cell, grid.below(cell))
+      if is_breezy {
+        blow(edit beach, untouched, cell, 6 + tick / settling_ticks * 7 % 30)
+      }
     }
   }
 }
 
-fn even_out(edit beach: Sand, untouched: Sand, is_breezy: Bool, a: Cell, b: Cell) {
+fn slump(edit beach: Sand, a: Cell, b: Cell) {
   rise = beach.rise(a, b)
-  var grains = (rise - rise.clamp(-steepest_step, steepest_step)) / 4
-  if is_breezy { grains += (rise - untouched.rise(a, b)) / 5 }
+  if rise.abs() > steepest_step {
+    trade(edit beach, a, b, (rise - rise.clamp(-steepest_step, steepest_step)) / 4)
+  }
+}
+
+// Grains creep to the next cell, and a few fly `hop` cells. Without those, a wide bed would never
+// fill in, and the tree would grow fatter all night.
+fn blow(edit beach: Sand, untouched: Sand, cell: Cell, hop: Size) {
+  downwind = cell + min(hop, columns - 1 - cell % columns)
+  for (other, slowness) in [(grid.right(cell), 6), (grid.below(cell), 6), (downwind, 90)] {
+    trade(
+      edit beach,
+      cell,
+      other,
+      (beach.rise(cell, other) - untouched.rise(cell, other)) / slowness,
+    )
+  }
+}
+
+// Gives grains to `a` from `b`, or the other way if the number is negative.
+fn trade(edit beach: Sand, a: Cell, b: Cell, grains: Int) {
   if grains > 0 { beach.move(b, a, grains) } else if grains < 0 { beach.move(a, b, -grains) }
 }

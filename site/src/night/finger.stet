@@ -26,22 +26,18 @@ pub fn Press.dragged_to(self, end: Vec2) -> List<Press> {
   List.filled_by(count, k => Press { ..self, at: @at.mix(end, F32(k + 1) / F32(count)), force })
 }
 
+// Where most of a ring is missing, as by the sea, this keeps the rest from growing spikes.
+const most_for_ring_cell = 300
+
 // A number of grains that a cell has still to give, or to take.
 data Share { cell: Cell, grains: Int }
 
 pub fn Press.apply(self, edit beach: Sand, land: Coast) {
-  patch = @shares(land, (_, distance) => smoothstep(1, 0.15, distance) * @tool.grains * @force)
-
-  // A scoop leaves nothing in a groove, so a channel stays open behind the finger and joins any
-  // that it meets.
-  var ring = @shares(land, (cell, distance) => {
-    if @tool == :scoop and beach.heights[cell] < groove_level { return 0 }
-    smoothstep(0.9, 1.3, distance) * smoothstep(@tool.ring, 1.3, distance) * 1000
-  })
-
+  patch = @shares(land, (_, offset) => smoothstep(1, 0.15, offset.length()) * @tool.grains * @force)
+  var ring = @shares(land, (cell, offset) => @tool.ring_weight(offset, beach.heights[cell]) * 1000)
   (patch_total, ring_total) = (patch.sum(share => share.grains), ring.sum(share => share.grains))
   for edit share in ring {
-    share.grains = min(share.grains * patch_total / ring_total, 300)
+    share.grains = min((share.grains * patch_total).ceil_div(ring_total), most_for_ring_cell)
   }
 
   match @tool {
@@ -50,15 +46,25 @@ pub fn Press.apply(self, edit beach: Sand, land: Coast) {
   }
 }
 
-// The cells of the beach near the press for which `grains(cell, distance in radii)` is 1 or more.
-fn Press.shares(self, land: Coast, grains: fn(Cell, F32) -> F32) -> List<Share> {
+fn Tool.ring_weight(self, offset: Vec2, height: Int) -> F32 {
+  weight = smoothstep(0.9, 1.3, offset.length()) * smoothstep(@ring, 1.3, offset.length())
+  match self {
+    // Nothing is left in a groove, so a channel stays open and joins any that it meets.
+    :scoop => if height < groove_level { 0 } else { weight }
+    // Sand comes from the seaward side, since a moat all round would lead water past a dam.
+    :heap => weight * smoothstep(-0.5, 0.5, offset.y)
+  }
+}
+
+// The cells of the beach near the press for which `grains(cell, offset in radii)` is 1 or more.
+fn Press.shares(self, land: Coast, grains: fn(Cell, Vec2) -> F32) -> List<Share> {
   reach = @radius * @tool.ring
   (first, last) = (grid.cell_at(@at - reach), grid.cell_at(@at + reach))
   var found = List<Share>()
   for row in first / columns..=last / columns {
     for column in first % columns..=last % columns {
       cell = row * columns + column
-      amount = grains(cell, (grid.center(cell) - @at).length() / @radius).to_int_clamped(0, 1000)
+      amount = grains(cell, (grid.center(cell) - @at) / @radius).to_int_clamped(0, 1000)
       if amount > 0 and land.is_open(cell) and not land.is_sea(cell) {
         found.push(Share { cell, grains: amount })
       }

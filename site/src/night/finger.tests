@@ -30,3 +30,7 @@ test "a press anywhere leaves the sea floor and the driftwood alone" (tool: Tool
   for row in 0..100 { expect beach.heights[at(3, row)] == sand.level }
   expect beach.heights[at(0, 100)..].all(height => height == sand.level)
 }
+
+test "a heap digs no moat on its landward side" {
+  expect drag_along_row_50(:heap).heights[..at(0, 47)].all(height => height >= sand.level)
+}

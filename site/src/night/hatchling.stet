@@ -14,12 +14,20 @@ import ./steering { Outlook, Surroundings }
 // A stride is just short of a cell, so it always ends in one that touches the last.
 const stride_length: F32 = 0.95
 
+pub type Gait = crawling | paddling | riding
+
+table gait_for(is_wet: Bool, is_backwash: Bool) -> Gait {
+  false | _     => :crawling
+  true  | false => :paddling
+  true  | true  => :riding
+}
+
 // It's partway through a stride from `from` to `to`, with `ticks_left` of `stride_ticks` to go.
 // `nature` is a random number from 0 to 1, which sets its size, its pace and how far it strays.
 pub type Hatchling {
   pub readonly journey: Journey,
   pub readonly nature: F32,
-  pub readonly is_riding: Bool = false,
+  pub readonly gait: Gait = :crawling,
   heading: Vec2,
   last_heading: Vec2,
   from: Vec2,
@@ -80,13 +88,13 @@ pub fn Hatchling.step(
   }
 
   (@from, @last_heading) = (@to, @heading)
-  @is_riding = around.is_backwash and around.flood.is_wet(@journey.cell)
+  @gait = gait_for(around.flood.is_wet(@journey.cell), around.is_backwash)
   outlook = Outlook { at: @from, heading: @heading, urge: @urge(around) }
   @heading = outlook.choose_heading(around.land, beach, crowd, edit rng)
 
   crowd[@journey.cell] -= 1
   @stride(around.land, edit beach)
-  @stride_ticks = @pace(crowd[@journey.cell])
+  @stride_ticks = @pace(crowd[@journey.cell], beach.heights[@journey.cell])
   @ticks_left = @stride_ticks - 1
   crowd[@journey.cell] += 1
 }
@@ -95,7 +103,7 @@ pub fn Hatchling.step(
 // without getting nearer to the sea, the more single-minded it is.
 fn Hatchling.urge(self, around: Surroundings) -> Vec2 {
   bearing = around.bearings[@journey.cell]
-  if @is_riding { return bearing * 0.5 + around.current(@journey.cell) }
+  if @gait == :riding { return bearing * 0.5 + around.current(@journey.cell) }
 
   whim = (noise(vec2(@strokes() * 0.22, @nature * 999)) - 0.5) * (1 + 2.5 * @nature.powi(6))
   impatience = 1 - F32(@journey.patience) / full_patience
@@ -113,14 +121,17 @@ fn Hatchling.stride(edit self, land: Coast, edit beach: Sand) {
   @heading = (goal - @from).normalize_or_zero()
   if @journey.cell != target { return }
   @to = goal
-  if not @is_riding { erosion.wear_track(edit beach, start, target, @heading) }
+  if @gait != :riding { erosion.wear_track(edit beach, start, target, @heading) }
 }
 
-// How many ticks a stride takes. A crush slows it, which is what makes the stream viscous.
-fn Hatchling.pace(self, others_in_cell: Int) -> Size {
-  if @is_riding {
-    2
-  } else {
-    5 + (@nature * 3).to_int_clamped(0, 2) + others_in_cell.clamp(0, 3)
-  }
+// How many ticks a stride takes. A crush slows it, which makes the stream viscous, and so does a
+// hollow that's deeper than any groove, which makes it pool.
+fn Hatchling.pace(self, others_in_cell: Int, height: sand.Height) -> Size {
+  if @gait == :riding { return 2 }
+  briskly = 4 + (@nature * 3).to_int_clamped(0, 2)
+  is_scrabbling = @to == @from
+  if @gait == :paddling or is_scrabbling { return briskly }
+  is_content = @journey.patience > full_patience - 8
+  dawdling = if is_content { ((erosion.groove_floor - height) / 50).clamp(0, 12) } else { 0 }
+  briskly + 1 + others_in_cell.clamp(0, 2) + dawdling
 }

@@ -40,3 +40,8 @@ test "the backwash carries a hatchling home in less than half the time" {
   channel = sand_of((column, _) => if (column - 100).abs() <= 2 { 3300 } else { 4000 })
   expect cross(100, channel, 1, is_backwash: true).ticks * 2 < cross(100, channel, 1).ticks
 }
+
+test "a hatchling lingers in a hollow" {
+  hollow = sand_of((_, row) => 4000 - max(0, 1800 - 150 * (row - 70).abs()))
+  expect cross(100, hollow, 1).ticks > cross(100, Sand.flat(), 1).ticks + 60
+}

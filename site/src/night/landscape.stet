@@ -1,6 +1,6 @@
 // Lays out a beach from a seed: its shore, its dunes and hollows, and its driftwood.
 import random { Rng }
-import shading { Vec2, direction, exp, noise, saturate, sin, smoothstep, vec2 }
+import shading { Vec2, direction, noise, saturate, sin, smoothstep, vec2 }
 import ../rules/coast { Ground }
 import ../rules/grid { cell_count }
 import ../rules/sand { Height }
@@ -102,7 +102,7 @@ pub fn Landscape.heights(self) -> List<Height> {
   List<Height>.filled_by(cell_count, cell => {
     point = grid.center(cell)
     drift = point + @shore.bend * 40
-    swells = noise(drift * 0.05) * 0.2 + noise(drift * 0.13) * 0.07
+    swells = noise(drift * 0.05) * 0.12 + noise(drift * 0.13) * 0.05
     dunes =
       smoothstep(22 + 16 * noise(drift * 0.02), -4, point.y) * (1.5 + 5.5 * noise(drift * 0.045))
     sea_floor = smoothstep(2, 40, point.y - @shore.row_at(point.x)) * 4
@@ -113,5 +113,5 @@ pub fn Landscape.heights(self) -> List<Height> {
 
 fn Hollow.depth_at(self, point: Vec2) -> F32 {
   offset = (point - @center) / vec2(@radius * 1.3, @radius)
-  exp(-offset.length_squared()) * 1.1
+  smoothstep(1.6, 0.2, offset.length() + 0.7 * noise(point * 0.14) - 0.35) * 1.7
 }

@@ -13,10 +13,11 @@ pub data Nest { center: Vec2, radius: F32, eggs: Size, age: Int }
 // A few great nests and many small ones, in a crown that's `width` cells across.
 pub fn clutch(width: F32, land: Coast, edit rng: Rng) -> List<Nest> {
   count = (width / 6.5).to_int_clamped(27, 63)
+  first_great = rng.between(1, 7)
   all = List.filled_by(count, k => {
-    is_great = k % 9 == 4
+    is_great = k % 9 == first_great
     eggs = if is_great { rng.between(700, 950) } else { rng.between(8, 45) }
-    latest = (if is_great { 4 } else { 16 }) * ticks_per_second
+    latest = (if is_great { 3 } else { 18 }) * ticks_per_second
     across = (F32(k) + between(edit rng, 0, 1)) / F32(count) - 0.5
     row = 26
       + 150 * across * across
@@ -26,7 +27,7 @@ pub fn clutch(width: F32, land: Coast, edit rng: Rng) -> List<Nest> {
       center,
       radius: sqrt(F32(eggs)) * 0.14,
       eggs,
-      age: -rng.between(ticks_per_second, latest),
+      age: -rng.between(ticks_per_second / 2, latest),
     }
   })
 
@@ -36,7 +37,7 @@ pub fn clutch(width: F32, land: Coast, edit rng: Rng) -> List<Nest> {
 // Where a hatchling comes up during this tick, if one does. A full nest pours, and the last few
 // trickle out long after the rest. Those are the stragglers.
 pub fn Nest.opening(self, edit rng: Rng) -> Cell? {
-  if @age < 0 or @eggs == 0 or not rng.chance(0.015 + F64(@eggs) / 380) { return none }
+  if @age < 0 or @eggs == 0 or not rng.chance(0.007 + F64(@eggs) / 330) { return none }
   grid.cell_at(
     @center + direction(between(edit rng, 0, tau)) * @radius * sqrt(between(edit rng, 0, 1))
   )

@@ -21,7 +21,7 @@ pub table Phase | ticks: Int {
 // How many seconds the sea stays calm between two great waves.
 pub type Lull = Int where 10 <= it <= 60
 
-pub const usual_lull = 28
+pub const usual_lull = 30
 
 // `age` is how many ticks the phase has lasted, and `calm` how many the lull has.
 pub type Tide {

@@ -93,4 +93,7 @@ fn World.is_time_to_lay(self) -> Bool {
 }
 
 // A breeze follows each great wave too. It softens the old tracks, so that each tree is a new one.
-fn World.is_breezy(self) -> Bool { @sea.is_calm() and @sea.calm < 6 * ticks_per_second }
+fn World.is_breezy(self) -> Bool {
+  has_had_a_wave = @sea.calm < @ticks
+  has_had_a_wave and @sea.is_calm() and @sea.calm < 6 * ticks_per_second
+}

@@ -43,7 +43,7 @@ fn drag(edit world: World, tool: finger.Tool, from: Vec2, to: Vec2, times: Int =
 // One nest, on a beach where no other will be laid and no great wave will come for a while.
 fn world_with_one_nest() -> World {
   var world = World(1)
-  while world.is_breezy() { world.sea.step() }
+  for _ in 0..7 * ticks_per_second { world.sea.step() }
   world.turtles.lay([nests.Nest { center: shading.vec2(225, 95), radius: 3, eggs: 300, age: 0 }])
   world
 }

@@ -52,5 +52,6 @@ fn color_at(limb: Limb, now: Scene, point: Vec2, charts: Maps) -> Rgba {
 // Long fibers that run the length of the wood. The finest show only with `detail`.
 fn grain_at(point: Vec2, across: F32, detail: F32) -> F32 {
   twist = across + noise(point * 0.22) * 0.5
-  noise(vec2(twist * 4, point.x * 0.06)) * 0.6 + mix(0.5, noise(vec2(twist * 17, point.x * 0.2)), detail) * 0.4
+  noise(vec2(twist * 4, point.x * 0.06)) * 0.6
+    + mix(0.5, noise(vec2(twist * 17, point.x * 0.2)), detail) * 0.4
 }

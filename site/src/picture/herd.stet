@@ -1,10 +1,12 @@
 // Draws all of the hatchlings, and the nests that they come from.
 import gpu
 import graphics { RenderPass }
-import shading { Quad, Rgb, Rgba, Vec2, exp, fract, gray, noise, saturate, sin, smoothstep, vec2 }
-import ../night/colony { Colony, Swimmer, swimming_ticks }
+import math { tau }
+import shading { Quad, Rgb, Rgba, Vec2, gray, noise, saturate, sin, smoothstep }
+import ../night/colony { Colony }
 import ../night/hatchling { Hatchling }
 import ../night/nests { Nest }
+import ../night/swimmer { Swimmer }
 import ./scene { Scene, plankton_light, to_moon }
 import ./turtle { Turtle }
 
@@ -17,7 +19,7 @@ pub type Herd {
 pub fn Herd.new(turtles: Colony) -> Herd {
   var crawling = List<Turtle>(), afloat = turtles.swimmers.map(swimming)
   for crawler in turtles.crawlers {
-    if crawler.is_riding {
+    if crawler.gait != :crawling {
       afloat.push(on_the_beach(crawler))
     } else {
       crawling.push(on_the_beach(crawler))
@@ -64,27 +66,21 @@ fn on_the_beach(crawler: Hatchling) -> Turtle {
   Turtle {
     at: crawler.position(),
     facing: crawler.facing(),
-    stroke: crawler.strokes() * 6.283 + crawler.nature * 50,
+    stroke: crawler.strokes() * tau + crawler.nature * 50,
     nature: crawler.nature,
-    afloat: if crawler.is_riding { 1 } else { 0 },
+    afloat: if crawler.gait != :crawling { 1 } else { 0 },
     opacity: saturate(crawler.strokes() * 1.5),
   }
 }
 
-// A swimmer turns out to sea, each on its own course, and slowly dives.
-fn swimming(swimmer: Swimmer) -> Turtle {
-  progress = F32(swimmer.age) / swimming_ticks
-  course = vec2((fract(swimmer.nature * 91) - 0.5) * 1.8, 1)
-  turned = 1 - exp(-progress * 4)
+fn swimming(one: Swimmer) -> Turtle {
   Turtle {
-    at: swimmer.from
-      + (course * progress + (swimmer.heading - course) * (turned / 4))
-        * (34 - 12 * swimmer.nature),
-    facing: swimmer.heading.mix(course, turned).normalize() else course,
-    stroke: progress * 40 + swimmer.nature * 50,
-    nature: swimmer.nature,
+    at: one.position(),
+    facing: one.facing(),
+    stroke: one.depth() * 40 + one.nature * 50,
+    nature: one.nature,
     afloat: 1,
-    opacity: smoothstep(1, 0.3, progress),
+    opacity: smoothstep(1, 0.3, one.depth()),
   }
 }
 

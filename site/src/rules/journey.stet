@@ -11,7 +11,7 @@ import ./sand { Sand }
 pub const max_climb = 380
 
 // How many strides a hatchling will take without getting any nearer.
-pub const full_patience = 60
+pub const full_patience = 48
 
 type Patience = Int where 0 <= it <= full_patience
 

@@ -4,7 +4,7 @@ import ./grid { Cell, cell_count, columns }
 import ./sand { Sand }
 
 // Open sand soaks a wave up, so beyond the swash the water runs only in what's been dug this low.
-pub const groove_level = sand.level - 200
+pub const groove_level = sand.level - 110
 
 // No wave is deeper than this, so a ridge of this height keeps any of them out.
 pub const highest_level = sand.level + 1500
