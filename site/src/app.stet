@@ -9,8 +9,16 @@ import ./page/viewpoint { closest_zoom }
 
 live window_size = hands.seen.window.to_f64()
 
+live hint = match session.followed {
+  none => "Drag to shape the sand. Scroll or pinch to look closer."
+  some(one) =>
+    "Hatchling {one.number.with_commas()} is {if one.is_home { "home" } else { "on its way" }}."
+}
+
+// The keys move the view even while a button has the focus.
 fn press_key(event: KeyEvent) {
-  motion = gestures.key(event, @window_size.x, @window_size.y) else return
+  motion = gestures.key(KeyEvent { ..event, target_is_self: true }, @window_size.x, @window_size.y)
+    else return
   event.prevent_default()
   hands.move_view(motion)
 }
@@ -36,7 +44,7 @@ view Page() {
         <p class="tally">
           "{session.tally.crossing.with_commas()} crossing · {session.tally.home.with_commas()} home"
         </p>
-        <p class="hint">"Drag to shape the sand. Scroll or pinch to look closer."</p>
+        <p class="hint">{@hint}</p>
       }
     </header>
     <Toolbar/>

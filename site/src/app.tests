@@ -150,3 +150,55 @@ test "hatchlings are drawn where they are, stir up light in the sea, and are cou
   (crossing, home) = (counted.crawlers.size.with_commas(), counted.home.with_commas())
   expect tab.texts(css(".tally")) == ["{crossing} crossing · {home} home"]
 }
+
+test "following a hatchling brings it close, and names it" {
+  set_time_limit(4m)
+  tab = open_beach()
+  tab.click("Follow one")
+  wait(8s)
+  look(tab)
+  expect tab.texts(css(".hint")) == ["Hatchling 1 is on its way."]
+
+  // The camera trails a little behind it. From afar it would be four pixels long.
+  near_middle = List.filled_by(
+    15 * 10,
+    k => tab.color_at(css("canvas"), F64(406 + k % 15 * 6), F64(224 + k / 15 * 6)),
+  )
+  expect near_middle.count(is_hatchling) >= 4 and near_middle.any(color => not is_hatchling(color))
+
+  tab.click("Follow one")
+  expect tab.is_enabled("Zoom out")
+  wait(3s)
+  expect tab.is_disabled("Zoom out")
+  expect tab.texts(css(".hint")) == ["Drag to shape the sand. Scroll or pinch to look closer."]
+}
+
+test "the wheel, a pinch and the keys all zoom" {
+  set_time_limit(4m)
+  tab = open_beach()
+  wait(300ms)
+  tab.scroll_by(css("canvas"), 0, -200)
+  expect tab.is_enabled("Zoom out")
+  tab.press_in("Scoop", "0")
+  expect tab.is_disabled("Zoom out")
+
+  tab.finger_down(css("canvas"), 400, 200)
+  tab.finger_down(css("canvas"), 450, 200, finger: 2)
+  tab.finger_move(css("canvas"), 550, 200, finger: 2)
+  expect tab.is_enabled("Zoom out")
+}
+
+test "the slider brings the wave sooner, and a new beach starts the count again" {
+  set_time_limit(4m)
+  tab = open_beach()
+  tab.type("Seconds between great waves", "10")
+  expect tab.is_visible("10 s")
+  wait(9s)
+  expect tab.is_enabled("Call a wave")
+  wait(2s)
+  expect tab.is_disabled("Call a wave")
+
+  tab.click("New beach")
+  wait(400ms)
+  expect tab.texts(css(".tally")) == ["0 crossing · 0 home"]
+}

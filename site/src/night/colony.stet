@@ -60,6 +60,7 @@ fn Colony.swim(edit self, land: Coast) {
     if not land.is_sea(crawler.journey.cell) { continue }
     @crowd[crawler.journey.cell] -= 1
     @swimmers.push(Swimmer {
+      number: crawler.number,
       from: crawler.position(),
       heading: crawler.facing(),
       nature: crawler.nature,
@@ -78,8 +79,8 @@ fn Colony.hatch(edit self, land: Coast, edit rng: Rng) {
     cell = nest.opening(edit rng) else continue
     if not land.is_open(cell) { continue }
     nest.eggs -= 1
-    @crawlers.push(Hatchling(cell, land, edit rng))
     @hatched += 1
+    @crawlers.push(Hatchling(@hatched, cell, land, edit rng))
     @crowd[cell] += 1
   }
 

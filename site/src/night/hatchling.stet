@@ -22,9 +22,11 @@ table gait_for(is_wet: Bool, is_backwash: Bool) -> Gait {
   true  | true  => :riding
 }
 
+// `number` is its place in the order of hatching, from 1.
 // It's partway through a stride from `from` to `to`, with `ticks_left` of `stride_ticks` to go.
 // `nature` is a random number from 0 to 1, which sets its size, its pace and how far it strays.
 pub type Hatchling {
+  pub readonly number: Int,
   pub readonly journey: Journey,
   pub readonly nature: F32,
   pub readonly gait: Gait = :crawling,
@@ -37,12 +39,13 @@ pub type Hatchling {
   age: Size = 0,
 }
 
-pub fn Hatchling.new(cell: Cell, land: Coast, edit rng: Rng) -> Hatchling {
+pub fn Hatchling.new(number: Int, cell: Cell, land: Coast, edit rng: Rng) -> Hatchling {
   claim result.journey.cell == cell
 
   (at, heading) = (grid.center(cell), direction(between(edit rng, 0, tau)))
   nature = between(edit rng, 0, 1)
   Hatchling {
+    number,
     journey: Journey(cell, land),
     nature,
     heading,

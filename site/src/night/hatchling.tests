@@ -13,7 +13,7 @@ fn cross(column: Int, take beach: Sand, seed: Int, is_backwash: Bool = false) ->
   }
 
   bearings = List.filled(grid.cell_count, vec2(0, 1))
-  var turtle = Hatchling(at(column, 40), land, edit rng), ticks = 0
+  var turtle = Hatchling(1, at(column, 40), land, edit rng), ticks = 0
   turtle.heading = vec2(0, 1)
   while not land.is_sea(turtle.journey.cell) {
     turtle.step(

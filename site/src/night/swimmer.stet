@@ -5,7 +5,7 @@ import shading { Vec2, exp, fract, vec2 }
 pub const swimming_ticks = 200
 
 // It entered the sea at `from`, `age` ticks ago.
-pub data Swimmer { from: Vec2, heading: Vec2, nature: F32, age: Size = 0 }
+pub data Swimmer { number: Int, from: Vec2, heading: Vec2, nature: F32, age: Size = 0 }
 
 // How far it has dived, from 0 to 1.
 pub fn Swimmer.depth(self) -> F32 { F32(@age) / swimming_ticks }

@@ -11,6 +11,11 @@ const presses_per_poke = 4
 const ticks_before_digging = 14
 const ticks_per_press = 4
 
+const following_zoom: F32 = 7
+
+pub type Gaze = free | following | returning
+
+pub var gaze = Gaze.free
 pub var tool = Tool.scoop
 pub var seen = Viewpoint()
 
@@ -27,7 +32,28 @@ pub fn resize(window: Vec2) {
   if window != @seen.window { @seen.resize(window) }
 }
 
-pub fn move_view(motion: Motion) { @seen.follow(motion) }
+pub fn move_view(motion: Motion) {
+  @gaze = :free
+  @seen.follow(motion)
+}
+
+pub fn toggle_following() {
+  @gaze = if @gaze == :following { :returning } else { :following }
+}
+
+// Moves a view that's gliding by itself. It holds still while a finger is in the sand.
+pub fn glide(companion: Vec2?, seconds: F32) {
+  if @grip is not none { return }
+  match @gaze {
+    :free => return
+    :following => @seen.glide(companion else return, following_zoom, seconds)
+    :returning => {
+      // Aiming a little too far out makes it arrive.
+      @seen.glide(@seen.center, 0.9, seconds)
+      if @seen.zoom == 1 { @gaze = :free }
+    }
+  }
+}
 
 // One finger or the main button shapes the sand. Two fingers or another button move the view.
 pub fn put_down(event: PointerEvent) {

@@ -6,6 +6,7 @@ import shading { vec2 }
 import ../night/tide { Lull, ticks_per_second }
 import ../night/world { World }
 import ../picture/painter { Painter }
+import ./companion { Companion }
 import ./hands
 
 const tick_ms = 1000.0 / F64(ticks_per_second)
@@ -17,6 +18,7 @@ pub data Tally { crossing: Int = 0, home: Int = 0, is_calm: Bool = true }
 
 pub var has_gpu: Bool? = none
 pub var tally = Tally {}
+pub var followed: Companion? = none
 pub var lull: Lull = tide.usual_lull
 
 var screen: HTMLCanvasElement? = none
@@ -65,6 +67,13 @@ task play {
       unspent_ms -= tick_ms
     }
 
+    @followed = if hands.gaze == :following {
+      companion.find(@followed, night.turtles)
+    } else {
+      none
+    }
+
+    hands.glide(@followed?.at, F32(elapsed_ms / 1000))
     if artist is some(ready) { ready.draw(night, hands.seen.camera(), canvas) }
   }
 }

@@ -21,6 +21,13 @@ pub view Toolbar() {
       on.click={hands.choose(:heap)}
     />
     <Control
+      label="Follow one"
+      icon={icons.turtle}
+      data-tip="Go with one hatchling to the sea"
+      aria-pressed={hands.gaze == :following}
+      on.click={hands.toggle_following()}
+    />
+    <Control
       label="Call a wave"
       icon={icons.waves}
       data-tip="Bring the next great wave now"
@@ -34,6 +41,7 @@ pub view Toolbar() {
         min="10"
         max="60"
         value={session.lull}
+        on.keydown={event.stop_propagation()}
         on.input={session.set_lull(value)}
       />
       <span>"{session.lull} s"</span>

@@ -50,7 +50,8 @@ pub fn Viewpoint.glide(edit self, center: Vec2, zoom: F32, seconds: F32) {
   @stay_on_beach()
 }
 
+// Stays inside the widest view, which is where the nests are.
 fn Viewpoint.stay_on_beach(edit self) {
-  half = @camera().size / 2
-  @center = @center.max(half).min(grid.size - half)
+  slack = (@widest() - @camera().size) / 2
+  @center = @center.max(grid.size / 2 - slack).min(grid.size / 2 + slack)
 }
