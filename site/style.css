@@ -7,6 +7,7 @@ canvas { position: fixed; inset: 0; width: 100%; height: 100%; touch-action: non
 
 /* The words lie on the beach, and a finger goes straight through them. */
 header { position: fixed; top: 1rem; left: 1.25rem; right: 1.25rem; pointer-events: none; text-shadow: 0 1px 8px #020614, 0 0 2px #020614; }
+header::before { content: ""; position: absolute; z-index: -1; top: -1rem; left: -1.25rem; width: 36rem; height: 12rem; background: radial-gradient(farthest-side at 0 0, #040a1cc0 35%, transparent); }
 header h1 { margin: 0; font: italic 400 1.5rem/1.3 "Iowan Old Style", Palatino, Georgia, serif; color: #f6ecd8; }
 header p { margin: 0; font-size: 0.85rem; }
 .tally { color: #9fdcff; font-variant-numeric: tabular-nums; }
@@ -22,4 +23,5 @@ header p { margin: 0; font-size: 0.85rem; }
 .lull { display: flex; align-items: center; gap: 0.4rem; padding: 0 0.4rem; font-size: 0.8rem; white-space: nowrap; color: inherit; }
 .lull input { width: 4.5rem; }
 
-.zoom { position: fixed; right: 0.25rem; bottom: 3.5rem; width: 10rem; opacity: 0.7; }
+.zoom { position: fixed; right: 0.25rem; bottom: 3.5rem; width: 10rem; }
+.zoom button { border-radius: 2rem; color: inherit; background: #040a1cb0; }

@@ -37,13 +37,14 @@ fn is_glowing(color: TestColor) -> Bool { color.b > 170 and color.b > color.r + 
 fn is_hatchling(color: TestColor) -> Bool { color.r < 70 and color.b < 70 }
 fn is_grass(color: TestColor) -> Bool { color.g > color.r + 5 and color.g + 8 > color.b }
 fn is_wood(color: TestColor) -> Bool { color.r * 10 > color.b * 11 }
+fn is_halo(color: TestColor) -> Bool { color.r > 130 and color.r > color.b + 45 }
 fn is_moon(color: TestColor) -> Bool { color.r > 220 and color.r > color.b }
 
 test "without a GPU, the page says what it needs" {
   expect open_tab("/").is_visible("This page needs WebGPU.")
 }
 
-test "the first screen has grass, sand, driftwood, and the sea with the moon in it" {
+test "the first screen has grass, sand, driftwood, boiling nests, and the moon in the sea" {
   set_time_limit(4m)
   tab = open_beach()
   wait(500ms)
@@ -56,7 +57,17 @@ test "the first screen has grass, sand, driftwood, and the sea with the moon in 
     expect is_wood(color_at(tab, limb.from.mix(limb.to, 0.5) + shading.vec2(0, 0.6)))
   }
 
+  // Boiling sand has far deeper shadows than the wind's ripples do.
+  nest = twin_after(700ms).turtles.nests.filter(one => one.eggs > 500 and one.age < 0)[2].center
+  (column, row) = (nest.x.to_int_clamped(), nest.y.to_int_clamped())
+  expect contrast(colors_along(tab, row, column - 5, column + 5))
+    > 2 * contrast(colors_along(tab, row, column + 14, column + 24))
   expect not tab.is_visible("This page needs WebGPU.")
+}
+
+fn contrast(colors: [TestColor]) -> Int {
+  blues = colors.map(color => color.b).sorted()
+  blues[blues.size - 1] - blues[0]
 }
 
 test "the night waits while the GPU is lost, and is drawn again when it's back" {
@@ -161,10 +172,11 @@ test "following a hatchling brings it close, and names it" {
 
   // The camera trails a little behind it. From afar it would be four pixels long.
   near_middle = List.filled_by(
-    15 * 10,
-    k => tab.color_at(css("canvas"), F64(406 + k % 15 * 6), F64(224 + k / 15 * 6)),
+    20 * 14,
+    k => tab.color_at(css("canvas"), F64(400 + k % 20 * 5), F64(224 + k / 20 * 5)),
   )
-  expect near_middle.count(is_hatchling) >= 4 and near_middle.any(color => not is_hatchling(color))
+  expect near_middle.count(is_hatchling) >= 6 and near_middle.any(is_sand)
+  expect near_middle.any(is_halo)
 
   tab.click("Follow one")
   expect tab.is_enabled("Zoom out")

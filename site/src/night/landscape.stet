@@ -113,5 +113,5 @@ pub fn Landscape.heights(self) -> List<Height> {
 
 fn Hollow.depth_at(self, point: Vec2) -> F32 {
   offset = (point - @center) / vec2(@radius * 1.3, @radius)
-  smoothstep(1.6, 0.2, offset.length() + 0.7 * noise(point * 0.14) - 0.35) * 1.7
+  smoothstep(2.3, 0.1, offset.length() + 0.6 * noise(point * 0.1) - 0.3).powi(2) * 1.8
 }

@@ -74,7 +74,9 @@ task play {
     }
 
     hands.glide(@followed?.at, F32(elapsed_ms / 1000))
-    if artist is some(ready) { ready.draw(night, hands.seen.camera(), canvas) }
+    if artist is some(ready) {
+      ready.draw(night, hands.seen.camera(), @followed?.at, canvas)
+    }
   }
 }
 

@@ -6,7 +6,7 @@ import ../night/landscape { Limb }
 import ./maps { Maps }
 import ./scene { Scene, lighting, normal_of, plankton_light, shadow, to_moon }
 
-const bleached = rgb(0.42, 0.3, 0.21)
+const bleached = rgb(0.42, 0.32, 0.24)
 const cracked = rgb(0.09, 0.055, 0.04)
 
 pub fn draw(limbs: gpu.Buffer<Limb>, edit pass: RenderPass, now: Scene, charts: Maps) {
@@ -45,7 +45,8 @@ fn color_at(limb: Limb, now: Scene, point: Vec2, charts: Maps) -> Rgba {
   beside = charts.wetness_at(spine + lengthwise.perpendicular() * (across * (radius + 3)))
   light = lighting(normal, 1) * now.dimming() * 1.1
     + plankton_light(beside.afterglow * across * across * 0.7)
-  tint = cracked.mix(bleached, smoothstep(0.28, 0.62, grain))
+  tint =
+    cracked.mix(bleached, smoothstep(0.28, 0.62, grain)) * (0.75 + 0.5 * noise(point * vec2(3, 9)))
   (tint * light).with_alpha(smoothstep(now.pixel, -now.pixel, outline))
 }
 

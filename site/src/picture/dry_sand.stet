@@ -3,10 +3,10 @@ import shading { Rgb, Vec2, cos, noise, rgb, smoothstep, vec2 }
 import ./maps { Spot }
 import ./scene { Scene, glint, lighting, moonlight, normal_of }
 
-const dry = rgb(0.5, 0.48, 0.45)
+const dry = rgb(0.58, 0.56, 0.53)
 
 // What's just under the surface is darker, which is why tracks show even in flat light.
-const dug = rgb(0.3, 0.28, 0.29)
+const dug = rgb(0.2, 0.2, 0.24)
 
 pub fn color(now: Scene, spot: Spot) -> Rgb {
   (point, ground) = (spot.point, spot.ground)
@@ -19,7 +19,7 @@ pub fn color(now: Scene, spot: Spot) -> Rgb {
   slope = ground.slope * (1 + 1.6 / (1 + 8 * ground.slope.length()))
   normal = normal_of(slope + ripples(point) * (is_undisturbed * (1 - damp) * (0.3 + patches)))
   tint =
-    dry.mix(dug, smoothstep(0.1, -0.9, ground.height)) * (grain(now, point) * (1 - 0.62 * damp))
+    dry.mix(dug, smoothstep(0.3, -1.7, ground.height)) * (grain(now, point) * (1 - 0.62 * damp))
   moon = ground.moon * moon_through_clouds(point, now.time)
   shine = now.specks(point, 2.3, 0.8).powi(2) * 0.8 + glint(normal, 14) * damp * 0.12
   (tint * lighting(normal, moon) + moonlight * (shine * moon)) * now.dimming()

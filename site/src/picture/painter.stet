@@ -9,6 +9,7 @@ import ./driftwood
 import ./dry_sand
 import ./film
 import ./grass { Blade }
+import ./halo
 import ./herd { Herd }
 import ./maps { Maps, Spot }
 import ./prints { Prints }
@@ -26,7 +27,13 @@ pub fn Painter.new(scenery: Landscape) -> Painter {
   }
 }
 
-pub fn Painter.draw(self, night: World, camera: Camera2d, canvas: HTMLCanvasElement) {
+pub fn Painter.draw(
+  self,
+  night: World,
+  camera: Camera2d,
+  followed: Vec2?,
+  canvas: HTMLCanvasElement,
+) {
   var frame = Frame.new(canvas)
   now = Scene(night, camera, frame.height)
   (charts, turtles, shore) = (Maps(night, edit frame), Herd(night.turtles), night.scenery.shore)
@@ -37,6 +44,7 @@ pub fn Painter.draw(self, night: World, camera: Camera2d, canvas: HTMLCanvasElem
     turtles.draw(edit pass, now)
     driftwood.draw(@limbs, edit pass, now, charts)
     grass.draw(@blades, edit pass, now)
+    if followed is some(at) { halo.draw(at, edit pass, now) }
   })
 
   film.develop(frame, exposed)

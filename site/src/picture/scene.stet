@@ -50,7 +50,7 @@ pub fn normal_of(slope: Vec2) -> Vec3 { Vec3.of(-slope, 1).normalize_or_zero() }
 
 // Faint plankton are deep blue, and bright ones run through turquoise to white.
 pub fn plankton_light(amount: F32) -> Rgb {
-  rgb(0.004, 0.16, 1.0) * amount + rgb(0.02, 0.36, 0.3) * (amount * amount)
+  rgb(0.004, 0.16, 1.0) * amount + rgb(0.035 * amount, 0.34, 0.3) * (amount * amount)
 }
 
 // A random number from 0 to 1 for the unit square that a point is in.
@@ -62,7 +62,7 @@ pub fn random_in(point: Vec2) -> F32 {
 
 // Twinkling specks, `spacing` cells apart. They're never drawn smaller than a pixel.
 pub fn Scene.specks(self, point: Vec2, spacing: F32, rate: F32) -> F32 {
-  place = point / spacing
+  place = point.rotate(vec2(0.86, 0.51)) / spacing
   luck = random_in(place)
   center = vec2(fract(luck * 17), fract(luck * 131)) * 0.5 + 0.25
   radius = min(0.05 + 1.1 * @pixel / spacing, 0.4)

@@ -1,6 +1,7 @@
-// The water: the open sea with the moon in it, the swash, and the light in the grooves.
+// The water: the open sea with the moon in it, the foam and the swash.
 import shading { Rgb, Vec2, abs, cos, exp, mix, noise, rgb, saturate, sin, smoothstep, vec2 }
 import ../night/bearings { moon_column }
+import ./glow
 import ./maps { Spot }
 import ./scene { Scene, moonlight, plankton_light }
 
@@ -11,53 +12,30 @@ const moon_gold = rgb(1.0, 0.74, 0.42)
 // Adds the water and its light to the color of the sand.
 pub fn over(sand: Rgb, now: Scene, spot: Spot) -> Rgb {
   if spot.wet.afterglow < 0.002 { return sand }
-  stranded =
-    sand * (1 - 0.6 * smoothstep(0, 0.5, spot.wet.afterglow)) + plankton_light(afterglow(now, spot))
+  stranded = sand * (1 - 0.75 * smoothstep(0, 0.45, spot.wet.afterglow))
+    + plankton_light(glow.left_behind(now, spot))
   if spot.wet.cover < 0.02 { return stranded }
 
   // The swash is a sheet with a sharp edge, but a thread of water has to show in a narrow groove.
   inland = smoothstep(-6, -20, spot.offshore)
-  cover = smoothstep(mix(0.3, 0.05, inland), 0.55, spot.wet.cover)
+  cover = smoothstep(mix(0.3, 0.22, inland), 0.62, spot.wet.cover)
   under = (sand * shallows).mix(deep, 1 - exp(-max(spot.offshore + 6, 2) * 0.1))
-  lit = plankton_light(groove_light(now, spot))
+  lit = plankton_light(glow.in_groove(now, spot))
   stranded.mix(under + lit + surface(now, spot) * (1 - inland * 0.8), cover)
-}
-
-// Plankton that a wave has left behind. They gather in the low places, and at the water's old edge.
-fn afterglow(now: Scene, spot: Spot) -> F32 {
-  low = smoothstep(0.15, -0.6, spot.ground.height)
-  wash = mix(0.07, 0.55, max(low, smoothstep(-10, -26, spot.offshore) * 0.7))
-  specks = now.specks(spot.point, 1.1, 1.6) + now.specks(spot.point, 0.37, 2.2) * 0.5
-  spot.wet.afterglow * (wash + specks * (0.7 + wash * 4))
-}
-
-// The deeper a groove is, the brighter it shines, and pulses run up the tree from the sea.
-fn groove_light(now: Scene, spot: Spot) -> F32 {
-  depth = smoothstep(0.1, -0.9, spot.ground.height)
-  from_root = (spot.point - vec2(moon_column, 190)).length()
-  pulse = 0.85 + 0.3 * sin(from_root * 0.09 - now.time * 2.6)
-
-  // Bright threads follow the contours of the groove, and so run the way that it does.
-  swirl = noise(spot.point * vec2(0.42, 0.2) + vec2(0, now.time * 1.3))
-  threads = (1 - abs(sin(spot.ground.height * 3 + swirl * 4.5))).powi(2)
-  steady = (0.32 + depth * (0.42 + threads * 1.1)) * pulse + now.specks(spot.point, 0.9, 6) * 1.8
-  shown = mix(depth * smoothstep(12, -4, spot.offshore), 1, smoothstep(-8, -22, spot.offshore))
-  (steady + spot.wet.front * 2) * shown * mix(0.4, 1, now.plankton)
 }
 
 fn surface(now: Scene, spot: Spot) -> Rgb {
   if spot.offshore < -26 { return shading.black }
-  slope = swell(spot, now.time)
-  sky = rgb(0.012, 0.024, 0.06) * saturate(0.35 + slope.y * 0.55)
-  froth = foam(now, spot)
-  drifting = now.specks(spot.point + slope * 0.6, 2.1, 1.3) * (0.5 + now.plankton * 1.5)
-  glow = froth * (0.3 + now.plankton * 0.9)
-    + drifting
-    + now.plankton * 0.16 * exp(-abs(spot.offshore + 4) * 0.09)
-  sky
-    + moon_in_water(spot, slope)
-    + moonlight * (froth * 0.13)
-    + plankton_light(glow + breaker(now, spot))
+  (slope, froth) = (swell(spot, now.time), foam(now, spot))
+  sky = rgb(0.012, 0.03, 0.075) * saturate(0.3 + slope.y * 0.6)
+  reflected = sky + moon_in_water(spot, slope) + moonlight * (froth * 0.06)
+
+  // The plankton drift in shoals, and a great wave brings a haze of them to the shore.
+  shoal = noise(spot.point * vec2(0.025, 0.07) + now.time * 0.08).powi(2)
+  drifting = now.specks(spot.point + slope * 0.3, 2.1, 1.3) * shoal * (2 + now.plankton * 2)
+  haze = (0.04 + now.plankton * 0.14) * exp(-abs(spot.offshore + 2) * 0.1)
+  reflected
+    + plankton_light(froth * (0.6 + now.plankton * 0.6) + drifting + haze + breaker(now, spot))
 }
 
 // The slope of the sea's surface: a long swell that rolls in, with a chop on it.
