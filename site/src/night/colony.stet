@@ -25,10 +25,11 @@ pub type Colony {
 
 pub fn Colony.new() -> Colony { Colony { crowd: List.filled(cell_count, 0) } }
 
-pub fn Colony.eggs(self) -> Int { @nests.sum(nest => Int(nest.eggs)) }
+// How many are on the sand or under it.
+pub fn Colony.waiting(self) -> Int { @crawlers.size + @nests.sum(nest => Int(nest.eggs)) }
 
 pub fn Colony.lay(edit self, clutch: [Nest]) {
-  if @crawlers.size + @eggs() < most_waiting { @nests.extend(clutch) }
+  if @waiting() < most_waiting { @nests.extend(clutch) }
 }
 
 pub spec fn Colony.keeps_off_driftwood(self, land: Coast) -> Bool {
@@ -54,17 +55,13 @@ pub fn Colony.step(edit self, around: Surroundings, edit beach: Sand, edit rng: 
 }
 
 fn Colony.swim(edit self, land: Coast) {
-  for edit swimmer in @swimmers { swimmer.age += 1 }
-  @swimmers.retain(swimmer => swimmer.age < swimming_ticks)
-  for crawler in @crawlers {
-    if not land.is_sea(crawler.journey.cell) { continue }
-    @crowd[crawler.journey.cell] -= 1
-    @swimmers.push(Swimmer {
-      number: crawler.number,
-      from: crawler.position(),
-      heading: crawler.facing(),
-      nature: crawler.nature,
-    })
+  for edit one in @swimmers { one.age += 1 }
+  @swimmers.retain(one => one.age < swimming_ticks)
+
+  arrived = @crawlers.filter(crawler => land.is_sea(crawler.journey.cell))
+  for one in arrived {
+    @crowd[one.journey.cell] -= 1
+    @swimmers.push(Swimmer { number: one.number, from: one.position(), heading: one.facing(), nature: one.nature })
   }
 
   before = @crawlers.size

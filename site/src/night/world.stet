@@ -85,11 +85,10 @@ pub fn World.step(edit self) {
   erosion.settle(edit @beach, @untouched, @is_breezy(), @ticks)
 }
 
-// A hatching follows each great wave, and a long lull has room for a second.
+// A hatching follows each great wave. In a long lull, another comes when the beach is emptying.
 fn World.is_time_to_lay(self) -> Bool {
-  @sea.is_calm()
-    and (@sea.calm == 0
-      or (@sea.lull >= 45 and @sea.calm == (@sea.lull - tide.usual_lull) * ticks_per_second))
+  has_time = @sea.lull - @sea.calm / ticks_per_second > 15
+  @sea.is_calm() and (@sea.calm == 0 or (has_time and @turtles.waiting() < 2000))
 }
 
 // A breeze follows each great wave too. It softens the old tracks, so that each tree is a new one.

@@ -43,7 +43,7 @@ fn drag(edit world: World, tool: finger.Tool, from: Vec2, to: Vec2, times: Int =
 // One nest, on a beach where no other will be laid and no great wave will come for a while.
 fn world_with_one_nest() -> World {
   var world = World(1)
-  for _ in 0..7 * ticks_per_second { world.sea.step() }
+  for _ in 0..20 * ticks_per_second { world.sea.step() }
   world.turtles.lay([nests.Nest { center: shading.vec2(225, 95), radius: 3, eggs: 300, age: 0 }])
   world
 }
@@ -83,4 +83,14 @@ fn crawlers_beyond_ridge(world: World) -> Int {
   world.turtles.crawlers.count(
     crawler => crawler.position().x > 215 and 128 < crawler.position().y < 145
   )
+}
+
+test "the beach doesn't stand empty in the longest lull" {
+  set_time_limit(120s)
+  var world = narrow_world()
+  world.sea.lull = 60
+  for _ in 0..12 {
+    run(edit world, 5)
+    expect world.turtles.crawlers.size > 300
+  }
 }

@@ -54,45 +54,39 @@ task play {
   var last_frame = await Window.next_frame(), unspent_ms = tick_ms / 4
   loop {
     now = await Window.next_frame()
-    elapsed_ms = min(now - last_frame, longest_frame_ms)
+    unspent_ms = min(unspent_ms + now - last_frame, longest_frame_ms)
     last_frame = now
-    if @has_gpu != true { continue }
-    if replace(edit @is_gpu_new, false) or artist is none { artist = Painter(night.scenery) }
 
-    graphics.resize_to_display(canvas, most_pixels: 2_600_000)
+    // A fast screen has frames between ticks, when there's nothing new to draw.
+    if @has_gpu != true or unspent_ms < tick_ms { continue }
     hands.resize(vec2(F32(canvas.client_width), F32(canvas.client_height)))
-    unspent_ms += elapsed_ms
     while unspent_ms >= tick_ms {
-      tick(edit night)
+      apply_controls(edit night)
+      night.step()
+      watch(night)
       unspent_ms -= tick_ms
     }
 
-    @followed = if hands.gaze == :following {
-      companion.find(@followed, night.turtles)
-    } else {
-      none
-    }
-
-    hands.glide(@followed?.at, F32(elapsed_ms / 1000))
-    if artist is some(ready) {
-      ready.draw(night, hands.seen.camera(), @followed?.at, canvas)
-    }
+    graphics.resize_to_display(canvas, most_pixels: 2_600_000)
+    if replace(edit @is_gpu_new, false) or artist is none { artist = Painter(night.scenery) }
+    if artist is some(ready) { ready.draw(night, hands.seen.camera(), @followed?.at, canvas) }
   }
 }
 
-fn tick(edit night: World) {
+fn apply_controls(edit night: World) {
   night.nesting_width = hands.seen.widest().x
   night.sea.lull = @lull
   if replace(edit @is_wave_called, false) { night.sea.call_wave() }
   for press in hands.take_presses() { night.touch(press) }
-  night.step()
+}
+
+fn watch(night: World) {
+  turtles = night.turtles
+  @followed = if hands.gaze == :following { companion.find(@followed, turtles) } else { none }
+  hands.glide(@followed?.at, 1.0 / ticks_per_second)
 
   // Numbers that changed on every frame couldn't be read.
   if night.ticks % 10 == 1 {
-    @tally = Tally {
-      crossing: night.turtles.crawlers.size,
-      home: night.turtles.home,
-      is_calm: night.sea.is_calm(),
-    }
+    @tally = Tally { crossing: turtles.crawlers.size, home: turtles.home, is_calm: night.sea.is_calm() }
   }
 }
