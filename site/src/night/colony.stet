@@ -41,7 +41,7 @@ pub spec fn Colony.has_advanced_from(self, before: Colony, land: Coast) -> Bool 
   ashore = before.crawlers.filter(crawler => not land.is_sea(crawler.journey.cell))
   @home == before.home + before.crawlers.size - ashore.size
     and @crawlers.size >= ashore.size
-    and every k in 0..ashore.size { @crawlers[k].way_left(land) < ashore[k].way_left(land) }
+    and every k in 0..ashore.size { @crawlers[k].has_advanced_from(ashore[k], land) }
 }
 
 pub fn Colony.step(edit self, around: Surroundings, edit beach: Sand, edit rng: Rng) {
@@ -61,7 +61,12 @@ fn Colony.swim(edit self, land: Coast) {
   arrived = @crawlers.filter(crawler => land.is_sea(crawler.journey.cell))
   for one in arrived {
     @crowd[one.journey.cell] -= 1
-    @swimmers.push(Swimmer { number: one.number, from: one.position(), heading: one.facing(), nature: one.nature })
+    @swimmers.push(Swimmer {
+      number: one.number,
+      from: one.position(),
+      heading: one.facing(),
+      nature: one.nature,
+    })
   }
 
   before = @crawlers.size

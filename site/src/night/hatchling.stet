@@ -65,8 +65,12 @@ pub fn Hatchling.facing(self) -> Vec2 {
 // How many times it has rowed with its flippers. A quick hatchling does so three times a second.
 pub fn Hatchling.strokes(self) -> F32 { F32(@age) / (20 + 8 * @nature) }
 
-pub spec fn Hatchling.way_left(self, land: Coast) -> ((Int, Int, Int, Int), Int) {
-  (@journey.way_left(land), @ticks_left)
+// It's the same hatchling, it hasn't jumped, and it has either made headway on its journey or is
+// nearer to its next stride.
+pub spec fn Hatchling.has_advanced_from(self, before: Hatchling, land: Coast) -> Bool {
+  @number == before.number
+    and grid.are_touching(before.journey.cell, @journey.cell)
+    and (@journey.way_left(land), @ticks_left) < (before.journey.way_left(land), before.ticks_left)
 }
 
 // Moves on by one tick.
@@ -80,9 +84,7 @@ pub fn Hatchling.step(
   spec land = around.land
   spec start = old @journey.cell
   claim if land.is_open(start) { land.is_open(@journey.cell) }
-  claim if land.is_open(start) and not land.is_sea(start) {
-    @way_left(land) < (old self).way_left(land)
-  }
+  claim if land.is_open(start) and not land.is_sea(start) { @has_advanced_from(old self, land) }
 
   @age += 1
   if @ticks_left > 0 {

@@ -64,6 +64,7 @@ table after(phase: Phase) -> Phase {
 // Drives the water up the beach, or draws it back so that it's gone when the phase ends.
 pub fn Tide.move_water(self, edit flood: Water, shore: Shore, land: Coast, beach: Sand) {
   claim if (old flood).comes_from(land) { flood.comes_from(land) }
+  claim flood.has_run_fairly_from(old flood, beach)
 
   ticks_left = @phase.ticks - @age
   match @phase {

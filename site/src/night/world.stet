@@ -62,8 +62,10 @@ pub fn World.touch(edit self, press: Press) {
 
 // Moves the world on by one tick.
 pub fn World.step(edit self) {
+  claim terminates
   claim identical(@land, old @land)
   claim @turtles.has_advanced_from(old @turtles, @land)
+  claim @flood.has_run_fairly_from(old @flood, old @beach)
   claim every cell: Cell {
     @flood.is_wet(cell) or @glow.glows[cell] <= (old @glow).glows[cell]
   }

@@ -94,3 +94,18 @@ test "the beach doesn't stand empty in the longest lull" {
     expect world.turtles.crawlers.size > 300
   }
 }
+
+test "on another beach, all of the first hatching gets home despite wild meddling" {
+  set_time_limit(4m)
+  var world = narrow_world(seed: 7), rng = random.new(7)
+  for second in 0..30 {
+    from = shading.vec2(F32(rng.between(-20, 468)), F32(rng.between(-20, 244)))
+    drag(edit world, finger.Tool.all[second % 2], from, shading.vec2(224, F32(rng.below(224))))
+    if second == 20 { world.sea.call_wave() }
+    run(edit world, 1)
+  }
+
+  first_hatching = world.turtles.hatched
+  run(edit world, 60)
+  expect world.turtles.crawlers.all(crawler => crawler.number > first_hatching)
+}

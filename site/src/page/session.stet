@@ -69,7 +69,9 @@ task play {
 
     graphics.resize_to_display(canvas, most_pixels: 2_600_000)
     if replace(edit @is_gpu_new, false) or artist is none { artist = Painter(night.scenery) }
-    if artist is some(ready) { ready.draw(night, hands.seen.camera(), @followed?.at, canvas) }
+    if artist is some(ready) {
+      ready.draw(night, hands.seen.camera(), @followed?.at, canvas)
+    }
   }
 }
 
@@ -87,6 +89,10 @@ fn watch(night: World) {
 
   // Numbers that changed on every frame couldn't be read.
   if night.ticks % 10 == 1 {
-    @tally = Tally { crossing: turtles.crawlers.size, home: turtles.home, is_calm: night.sea.is_calm() }
+    @tally = Tally {
+      crossing: turtles.crawlers.size,
+      home: turtles.home,
+      is_calm: night.sea.is_calm(),
+    }
   }
 }

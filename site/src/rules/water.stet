@@ -58,11 +58,24 @@ pub spec fn Water.comes_from(self, land: Coast) -> Bool {
 // The cell that the backwash runs to from a wet one.
 pub fn Water.downstream(self, cell: Cell) -> Cell { grid.least_beside(cell, @arrivals) }
 
+spec fn Water.is_wet_beside(self, cell: Cell) -> Bool {
+  @is_wet(grid.above(cell))
+    or @is_wet(grid.below(cell))
+    or @is_wet(grid.left(cell))
+    or @is_wet(grid.right(cell))
+}
+
 spec fn Water.can_run_to(self, cell: Cell, crest: Crest, land: Coast, beach: Sand) -> Bool {
-  sides = [grid.above(cell), grid.below(cell), grid.left(cell), grid.right(cell)]
-  land.is_open(cell)
-    and beach.heights[cell] < crest.level(cell)
-    and sides.any(side => @is_wet(side))
+  land.is_open(cell) and beach.heights[cell] < crest.level(cell) and @is_wet_beside(cell)
+}
+
+// Whatever the wave's shape, any new water came from a wet cell beside it, and isn't on a ridge.
+pub spec fn Water.has_run_fairly_from(self, before: Water, beach: Sand) -> Bool {
+  every cell: Cell {
+    if @is_wet(cell) and not before.is_wet(cell) {
+      before.is_wet_beside(cell) and beach.heights[cell] < highest_level
+    }
+  }
 }
 
 // Runs one cell farther, everywhere that it can and nowhere else.
@@ -73,10 +86,7 @@ pub fn Water.advance(edit self, crest: Crest, land: Coast, beach: Sand) {
     @is_wet(cell) == (before.is_wet(cell) or before.can_run_to(cell, crest, land, beach))
   }
 
-  claim every cell: Cell {
-    if beach.heights[cell] >= highest_level { @is_wet(cell) == before.is_wet(cell) }
-  }
-
+  claim @has_run_fairly_from(before, beach)
   claim if before.comes_from(land) { @comes_from(land) }
 
   now = @clock + 1
