@@ -9,12 +9,6 @@ import ./page/viewpoint { closest_zoom }
 
 live window_size = hands.seen.window.to_f64()
 
-live hint = match session.followed {
-  none => "Drag to shape the sand. Scroll or pinch to look closer."
-  some(one) =>
-    "Hatchling {one.number.with_commas()} is {if one.is_home { "home" } else { "on its way" }}."
-}
-
 // The keys move the view even while a button has the focus.
 fn press_key(event: KeyEvent) {
   motion = gestures.key(KeyEvent { ..event, target_is_self: true }, @window_size.x, @window_size.y)
@@ -41,23 +35,37 @@ view Page() {
       if session.has_gpu == false {
         <p role="alert">"This page needs WebGPU."</p>
       } else {
-        <p class="tally">
-          "{session.tally.crossing.with_commas()} crossing · {session.tally.home.with_commas()} home"
-        </p>
-        <p class="hint">{@hint}</p>
+        <Caption/>
       }
     </header>
-    <Toolbar/>
-    <div class="zoom">
-      <Buttons
-        can_zoom_in={hands.seen.zoom < closest_zoom}
-        can_zoom_out={hands.seen.zoom > 1}
-        on.zoom={hands.move_view(Motion {
-          x: @window_size.x / 2,
-          y: @window_size.y / 2,
-          scale: value,
-        })}
-      />
-    </div>
+    if session.has_gpu != false {
+      <Toolbar/>
+      <ZoomButtons/>
+    }
   </main>
+}
+
+view Caption() {
+  (crossing, home) = (session.tally.crossing.with_commas(), session.tally.home.with_commas())
+
+  <p class="tally">"{crossing} crossing · {home} home"</p>
+  <p class="hint">
+    match session.followed {
+      none => "Drag to shape the sand. Scroll or pinch to look closer."
+      some(one) if one.is_home => "Hatchling {one.number.with_commas()} is home."
+      some(one) => "Hatchling {one.number.with_commas()} is on its way."
+    }
+  </p>
+}
+
+view ZoomButtons() {
+  live middle = @window_size / 2
+
+  <div class="zoom">
+    <Buttons
+      can_zoom_in={hands.seen.zoom < closest_zoom}
+      can_zoom_out={hands.seen.zoom > 1}
+      on.zoom={hands.move_view(Motion { x: @middle.x, y: @middle.y, scale: value })}
+    />
+  </div>
 }

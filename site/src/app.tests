@@ -41,7 +41,9 @@ fn is_halo(color: TestColor) -> Bool { color.r > 130 and color.r > color.b + 45 
 fn is_moon(color: TestColor) -> Bool { color.r > 220 and color.r > color.b }
 
 test "without a GPU, the page says what it needs" {
-  expect open_tab("/").is_visible("This page needs WebGPU.")
+  tab = open_tab("/")
+  expect tab.is_visible("A River of Hatchlings") and tab.is_visible("This page needs WebGPU.")
+  expect not tab.is_visible("Scoop")
 }
 
 test "the first screen has grass, sand, driftwood, boiling nests, and the moon in the sea" {
@@ -87,14 +89,15 @@ test "the night waits while the GPU is lost, and is drawn again when it's back" 
   expect tab.texts(css(".tally")) != tally
 }
 
-test "a great wave lights the tracks, and not the sand beside them" {
+test "a great wave rolls in, and then lights the tracks and not the sand beside them" {
   set_time_limit(6m)
   tab = open_beach()
-  wait(29s)
+  wait(31500ms)
   look(tab)
+  expect List.filled_by(25, k => color_of(tab, 330, 188 + k)).count(is_glowing) >= 3
   expect not colors_along(tab, 110, 200, 260).any(is_glowing)
 
-  wait(7s)
+  wait(4500ms)
   look(tab)
   expect 8 <= colors_along(tab, 110, 200, 260).count(is_glowing) <= 50
   expect not colors_along(tab, 12, 200, 220).any(is_glowing)
@@ -213,4 +216,18 @@ test "the slider brings the wave sooner, and a new beach starts the count again"
   tab.click("New beach")
   wait(400ms)
   expect tab.texts(css(".tally")) == ["0 crossing · 0 home"]
+}
+
+test "a poke leaves a pit and a held heap a mound, each lit from the moon's side" {
+  set_time_limit(4m)
+  tab = open_beach()
+  wait(300ms)
+  drag(tab, (180, 140), (180, 140))
+  tab.click("Heap")
+  tab.point_at(css("canvas"), 2 * 230, 2 * 140)
+  tab.pointer_down()
+  wait(600ms)
+  look(tab)
+  expect color_of(tab, 177, 140).r + 30 < color_of(tab, 183, 140).r
+  expect color_of(tab, 227, 140).r > color_of(tab, 233, 140).r + 30
 }

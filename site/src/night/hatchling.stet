@@ -22,9 +22,9 @@ table gait_for(is_wet: Bool, is_backwash: Bool) -> Gait {
   true  | true  => :riding
 }
 
-// `number` is its place in the order of hatching, from 1.
-// It's partway through a stride from `from` to `to`, with `ticks_left` of `stride_ticks` to go.
-// `nature` is a random number from 0 to 1, which sets its size, its pace and how far it strays.
+// `number` is its place in the order of hatching, from 1. `nature` is a random number from 0 to 1,
+// which sets its size, its pace and how far it strays. It's partway through a stride from `from` to
+// `to`, with `ticks_left` of `stride_ticks` to go.
 pub type Hatchling {
   pub readonly number: Int,
   pub readonly journey: Journey,

@@ -24,8 +24,11 @@ pub fn over(sand: Rgb, now: Scene, spot: Spot) -> Rgb {
   stranded.mix(under + lit + surface(now, spot) * (1 - inland * 0.8), cover)
 }
 
+// No swash comes farther inland than this, so beyond it the water has no foam or swell.
+const swash_limit: F32 = -26
+
 fn surface(now: Scene, spot: Spot) -> Rgb {
-  if spot.offshore < -26 { return shading.black }
+  if spot.offshore < swash_limit { return shading.black }
   (slope, froth) = (swell(spot, now.time), foam(now, spot))
   sky = rgb(0.012, 0.03, 0.075) * saturate(0.3 + slope.y * 0.6)
   reflected = sky + moon_in_water(spot, slope) + moonlight * (froth * 0.06)
@@ -53,10 +56,8 @@ fn moon_in_water(spot: Spot, slope: Vec2) -> Rgb {
   distance = (offset + slope * vec2(5.5, 3)).length()
   halo = exp(-(offset / vec2(30, 20)).length())
   glitter = smoothstep(0.95 - halo * 0.9, 1.15 - halo * 0.9, slope.y) * halo
-  moon_gold * (
-    (smoothstep(7, 6, distance) * 1.7 + glitter * 1.5 + halo * halo * 0.12)
-      * smoothstep(0, 10, spot.offshore)
-  )
+  brightness = smoothstep(7, 6, distance) * 1.7 + glitter * 1.5 + halo * halo * 0.12
+  moon_gold * (brightness * smoothstep(0, 10, spot.offshore))
 }
 
 // A line of foam at the water's edge, with lace trailing behind it.
@@ -65,7 +66,8 @@ fn foam(now: Scene, spot: Spot) -> F32 {
   near = saturate(
     exp(-abs(spot.offshore + 1) * mix(0.26, 0.09, now.plankton)) * 0.75 + spot.wet.front * 0.4
   )
-  (edge + lace(spot.point, now.time) * near * near) * smoothstep(-26, -18, spot.offshore)
+  (edge + lace(spot.point, now.time) * near * near)
+    * smoothstep(swash_limit, swash_limit + 8, spot.offshore)
 }
 
 // A net of thin, drifting lines.
@@ -79,11 +81,8 @@ fn lace(point: Vec2, time: F32) -> F32 {
 
 // The crest of a great wave, with a bright face and a long wake.
 fn breaker(now: Scene, spot: Spot) -> F32 {
-  behind = spot.offshore
-    - now.breaker
-    + noise(vec2(spot.point.x * 0.03, 3)) * 8
-    + noise(spot.point * 0.4) * 1.5
-    - 4
+  wobble = noise(vec2(spot.point.x * 0.03, 3)) * 8 + noise(spot.point * 0.4) * 1.5 - 4
+  behind = spot.offshore - now.breaker + wobble
   if behind < 0 or behind > 50 { return 0 }
   wake = exp(-behind * 0.5) * 2 + exp(-behind * 0.13) * (0.3 + 0.7 * lace(spot.point, now.time))
   wake * smoothstep(0, 1.2, behind) * now.plankton * smoothstep(-8, 2, spot.offshore)
