@@ -218,16 +218,38 @@ test "the slider brings the wave sooner, and a new beach starts the count again"
   expect tab.texts(css(".tally")) == ["0 crossing · 0 home"]
 }
 
-test "a poke leaves a pit and a held heap a mound, each lit from the moon's side" {
+test "a poke leaves a pit and a hold with Shift a mound, each lit from the moon's side" {
   set_time_limit(4m)
   tab = open_beach()
   wait(300ms)
   drag(tab, (180, 140), (180, 140))
-  tab.click("Heap")
+  tab.key_down("shift")
   tab.point_at(css("canvas"), 2 * 230, 2 * 140)
   tab.pointer_down()
   wait(600ms)
   look(tab)
   expect color_of(tab, 177, 140).r + 30 < color_of(tab, 183, 140).r
   expect color_of(tab, 227, 140).r > color_of(tab, 233, 140).r + 30
+}
+
+// The top of a shell is darker than sand or a wake, but catches more light than a shadow does.
+fn is_shell(color: TestColor) -> Bool { color.r >= 15 and color.b < 90 }
+
+test "up close, each hatchling has a shell, on the sand and in the sea" {
+  set_time_limit(6m)
+  tab = open_beach()
+  wait(24s)
+  for _ in 0..2 { tab.press("+") }
+  for _ in 0..10 { tab.press("down") }
+  look(tab)
+
+  // The window now has eight pixels for each cell, from this corner.
+  corner = shading.vec2(168, 140)
+  turtles = twin_after(24200ms).turtles
+  crawling = turtles.crawlers.filter(one => one.gait == :crawling).map(one => one.position())
+  swimming = turtles.swimmers.filter(one => one.depth() < 0.25).map(one => one.position())
+  for places in [crawling, swimming] {
+    shown = places.map(place => place - corner).filter(at => 40 < at.x < 110 and 2 < at.y < 54)
+    expect shown[..12].all(at => is_shell(color_at(tab, at * 4)))
+  }
 }
