@@ -33,7 +33,7 @@ panics is only tested.
   driftwood. So if the rim of a patch of beach is dry, all of it is.
 - **Water runs wherever it can, and nowhere else.** Each advance wets exactly the open cells that
   are beside water and below the wave's level there. No wave runs onto a ridge that stands a cell
-  and a half above the beach.
+  and a half above the beach. How high each wave stands below that, and when, is only tested.
 - **Only water brings light.** A dry cell never gets brighter.
 
 Heights are measured from the beach's even slope, which a wave's momentum is taken to carry it up.
