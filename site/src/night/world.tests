@@ -85,6 +85,32 @@ fn crawlers_beyond_ridge(world: World) -> Int {
   )
 }
 
+test "riders that a dam leaves dry aren't carried over it, and get home on foot" {
+  set_time_limit(120s)
+  var world = World(1)
+  drag(edit world, :scoop, shading.vec2(331, 185), shading.vec2(331, 30))
+  world.sea.call_wave()
+  run(edit world, 10)
+  world.turtles.lay([nests.Nest { center: shading.vec2(331, 80), radius: 1, eggs: 100, age: 0 }])
+  run(edit world, 2)
+  expect riders_above(world, 140) > 20 and world.turtles.home == 0
+
+  drag(edit world, :heap, shading.vec2(318, 149), shading.vec2(345, 149))
+  for _ in 0..2 { world.step() }  // A rider finishes the stride that it has begun.
+  while world.sea.phase == :backwash {
+    expect riders_above(world, 151) == 0
+    world.step()
+  }
+
+  world.sea.step()  // The first tick of the calm would lay more nests.
+  run_without_tide(edit world, 45)
+  expect world.turtles.home == 100
+}
+
+fn riders_above(world: World, row: F32) -> Int {
+  world.turtles.crawlers.count(crawler => crawler.gait == :riding and crawler.position().y < row)
+}
+
 test "the beach doesn't stand empty in the longest lull" {
   set_time_limit(120s)
   var world = narrow_world()
