@@ -66,6 +66,7 @@ pub fn World.step(edit self) {
   claim identical(@land, old @land)
   claim @turtles.has_advanced_from(old @turtles, @land)
   claim @flood.has_run_fairly_from(old @flood, old @beach)
+  claim @flood.keeps_off_ridges(@land, old @beach)
   claim every cell: Cell {
     @flood.is_wet(cell) or @glow.glows[cell] <= (old @glow).glows[cell]
   }

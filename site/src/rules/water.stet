@@ -55,6 +55,13 @@ pub spec fn Water.comes_from(self, land: Coast) -> Bool {
   }
 }
 
+// Apart from the sea, there's no water on sand that's higher than any wave, whenever it came.
+pub spec fn Water.keeps_off_ridges(self, land: Coast, beach: Sand) -> Bool {
+  every cell: Cell {
+    if @is_wet(cell) and not land.is_sea(cell) { beach.heights[cell] < highest_level }
+  }
+}
+
 // The cell that the backwash runs to from a wet one.
 pub fn Water.downstream(self, cell: Cell) -> Cell { grid.least_beside(cell, @arrivals) }
 
