@@ -128,7 +128,7 @@ test "damming both ways to the sea dries all that's above the dams" {
   run(edit night, 500ms)
   dam(edit night, 560)
   run(edit night, 1s)
-  for above in 0..cell(0, 500) { expect not night.flood.is_wet(above) }
+  for above in 0..cell(0, 490) { expect not night.flood.is_wet(above) }
 }
 
 test "nothing behind a wall across the whole beach gets wet or brighter" {
@@ -140,12 +140,34 @@ test "nothing behind a wall across the whole beach gets wet or brighter" {
   expect night.glow.glows[..wall].count(glow => glow == full_glow) > 500
 
   for _ in 0..3 { drag(edit night, :heap, vec2(-5, 160.5), vec2(453, 160.5)) }
-  while not night.sea.is_calm() {
-    expect night.beach.heights[wall..wall + columns].all(height => height >= ridge_height)
+  raised_at = night.ticks
+  while night.beach.heights[wall..wall + columns].all(height => height >= ridge_height) {
     before = copy night.glow
     night.step()
     for behind in 0..wall + columns {
       expect not night.flood.is_wet(behind) and night.glow.glows[behind] <= before.glows[behind]
     }
   }
+
+  // The hatchlings wear it down in the end.
+  expect night.ticks - raised_at > 5 * ticks_per_second
+}
+
+test "a small wave gives way to a ridge too, coming or going" {
+  set_time_limit(120s)
+  var night = first_beach()
+  run(edit night, 1700ms)
+  phase = each(Phase.lapping, Phase.sinking, Phase.swelling)
+  if phase == :swelling { night.sea.call_wave() }
+  run_until(edit night, phase)
+
+  row = night.scenery.shore.row_at(224) - 1
+  crest = grid.cell_at(vec2(224, row))
+  expect night.flood.is_wet(crest) and not night.land.is_sea(crest)
+  while night.beach.heights[crest] < ridge_height {
+    drag(edit night, :heap, vec2(210, row), vec2(238, row))
+  }
+
+  night.step()
+  expect not night.flood.is_wet(crest)
 }

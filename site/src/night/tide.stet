@@ -35,6 +35,7 @@ pub type Tide {
 pub fn Tide.new() -> Tide { Tide {} }
 
 pub fn Tide.is_calm(self) -> Bool { @phase is :lapping | :sinking }
+pub fn Tide.is_running_up(self) -> Bool { @phase is :lapping | :flooding }
 
 // How much of the phase has passed, from 0 to 1.
 pub fn Tide.progress(self) -> F32 { F32(@age) / F32(@phase.ticks) }
@@ -65,7 +66,10 @@ table after(phase: Phase) -> Phase {
 pub fn Tide.move_water(self, edit flood: Water, shore: Shore, land: Coast, beach: Sand) {
   claim if (old flood).comes_from(land) { flood.comes_from(land) }
   claim flood.has_run_fairly_from(old flood, beach)
+  claim flood.keeps_off_ridges(beach)
+  claim if @is_running_up() { flood.has_stayed_if_joined(old flood, beach) }
 
+  flood.give_way_to(beach)
   ticks_left = @phase.ticks - @age
   match @phase {
     :lapping =>

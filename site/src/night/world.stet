@@ -66,7 +66,8 @@ pub fn World.step(edit self) {
   claim identical(@land, old @land)
   claim @turtles.has_advanced_from(old @turtles, @land)
   claim @flood.has_run_fairly_from(old @flood, old @beach)
-  claim @flood.keeps_off_ridges(@land, old @beach)
+  claim @flood.keeps_off_ridges(old @beach)
+  claim if @sea.is_running_up() { @flood.has_stayed_if_joined(old @flood, old @beach) }
   claim every cell: Cell {
     @flood.is_wet(cell) or @glow.glows[cell] <= (old @glow).glows[cell]
   }

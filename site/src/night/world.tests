@@ -102,7 +102,8 @@ test "riders that a dam leaves dry aren't carried over it, and get home on foot"
     world.step()
   }
 
-  world.sea.step()  // The first tick of the calm would lay more nests.
+  // No more nests are laid late in a lull.
+  for _ in 0..20 * ticks_per_second { world.sea.step() }
   run_without_tide(edit world, 45)
   expect world.turtles.home == 100
 }

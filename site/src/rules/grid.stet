@@ -33,6 +33,19 @@ pub fn right(cell: Cell) -> Cell {
   if cell % columns == columns - 1 { cell } else { cell + 1 }
 }
 
+pub fn sides(cell: Cell) -> [Cell; 4] { [below(cell), left(cell), right(cell), above(cell)] }
+
+pub proof fn sides_are_mutual(cell: Cell) {
+  claim every other: Cell {
+    if other != cell {
+      (above(other) == cell) == (below(cell) == other)
+        and (below(other) == cell) == (above(cell) == other)
+        and (left(other) == cell) == (right(cell) == other)
+        and (right(other) == cell) == (left(cell) == other)
+    }
+  }
+}
+
 // Whether two cells are the same, or meet at a side or a corner.
 pub fn are_touching(a: Cell, b: Cell) -> Bool {
   (a % columns - b % columns).abs() <= 1 and (a / columns - b / columns).abs() <= 1
@@ -41,9 +54,8 @@ pub fn are_touching(a: Cell, b: Cell) -> Bool {
 // Of the four cells beside this one, the one that has the least value.
 pub fn least_beside(cell: Cell, values: [Int]) -> Cell {
   require values.size == cell_count
-  spec sides = [below(cell), left(cell), right(cell), above(cell)]
-  claim sides.has(result) and are_touching(cell, result)
-  claim every side in sides { values[result] <= values[side] }
+  claim sides(cell).has(result) and are_touching(cell, result)
+  claim every side in sides(cell) { values[result] <= values[side] }
 
   var least = below(cell)
   if values[left(cell)] < values[least] { least = left(cell) }

@@ -1,5 +1,6 @@
 // Where the water is. It starts in the sea, and runs from cell to cell over sand that's below it.
 import ./coast { Coast }
+import ./dams
 import ./grid { Cell, cell_count, columns }
 import ./sand { Sand }
 
@@ -26,11 +27,13 @@ pub fn Crest.level(self, cell: Cell) -> Int {
   (sand.level + depth).clamp(groove_level, highest_level)
 }
 
-const dry = 100_000
+// This is later than a wave's clock can get, even if each of its ticks brings the longest detour.
+pub const dry = 1_000_000_000
 
 pub type Tick = Int where 0 <= it < dry
 
 // `arrivals` has the time on `clock` when the water reached each cell, or `dry`. It's 0 in the sea.
+// Where a dam has closed the way that it came, it has the time that the way round would have taken.
 pub type Water { pub readonly arrivals: List<Int>, pub readonly clock: Tick = 0 }
   where arrivals.size == cell_count
   claim every cell: Cell { @arrivals[cell] == dry or 0 <= @arrivals[cell] <= @clock }
@@ -56,9 +59,9 @@ pub spec fn Water.comes_from(self, land: Coast) -> Bool {
 }
 
 // Apart from the sea, there's no water on sand that's higher than any wave, whenever it came.
-pub spec fn Water.keeps_off_ridges(self, land: Coast, beach: Sand) -> Bool {
+pub spec fn Water.keeps_off_ridges(self, beach: Sand) -> Bool {
   every cell: Cell {
-    if @is_wet(cell) and not land.is_sea(cell) { beach.heights[cell] < highest_level }
+    if 0 < @arrivals[cell] < dry { beach.heights[cell] < highest_level }
   }
 }
 
@@ -76,11 +79,25 @@ spec fn Water.can_run_to(self, cell: Cell, crest: Crest, land: Coast, beach: San
   land.is_open(cell) and beach.heights[cell] < crest.level(cell) and @is_wet_beside(cell)
 }
 
-// Whatever the wave's shape, any new water came from a wet cell beside it, and isn't on a ridge.
+// Whether there's water beside the cell that was there before, and is still joined to the sea.
+spec fn Water.has_stayed_beside(self, cell: Cell, before: Water) -> Bool {
+  any side in grid.sides(cell) { before.is_wet(side) and @is_wet(side) }
+}
+
+// Whatever the wave's shape, any new water came from water that has stayed, and isn't on a ridge.
 pub spec fn Water.has_run_fairly_from(self, before: Water, beach: Sand) -> Bool {
   every cell: Cell {
     if @is_wet(cell) and not before.is_wet(cell) {
-      before.is_wet_beside(cell) and beach.heights[cell] < highest_level
+      @has_stayed_beside(cell, before) and beach.heights[cell] < highest_level
+    }
+  }
+}
+
+// No water has gone, except from a ridge, or from where none has stayed beside it.
+pub spec fn Water.has_stayed_if_joined(self, before: Water, beach: Sand) -> Bool {
+  every cell: Cell {
+    if before.is_wet(cell) and not @is_wet(cell) {
+      beach.heights[cell] >= highest_level or not @has_stayed_beside(cell, before)
     }
   }
 }
@@ -95,6 +112,7 @@ pub fn Water.advance(edit self, crest: Crest, land: Coast, beach: Sand) {
 
   claim @has_run_fairly_from(before, beach)
   claim if before.comes_from(land) { @comes_from(land) }
+  claim if before.keeps_off_ridges(beach) { @keeps_off_ridges(beach) }
 
   now = @clock + 1
   for cell in 0..cell_count {
@@ -111,6 +129,23 @@ pub fn Water.advance(edit self, crest: Crest, land: Coast, beach: Sand) {
   }
 
   @clock = now
+}
+
+// Leaves any sand that has become a ridge, and all that the ridge cuts off from the sea.
+pub fn Water.give_way_to(edit self, beach: Sand) {
+  spec before = old self
+  claim every cell: Cell { (@arrivals[cell] == 0) == (before.arrivals[cell] == 0) }
+  claim every cell: Cell {
+    may_stay = before.is_wet(cell) and beach.heights[cell] < highest_level
+    @is_wet(cell) == (@arrivals[cell] == 0 or (may_stay and @is_wet_beside(cell)))
+  }
+
+  claim if before.keeps_off_ridges(beach) { identical(self, before) }
+
+  ridges = dams.dry_ridges(beach, edit @arrivals)
+  if ridges.is_empty() { return }
+  behind = dams.dry_behind(ridges, edit @arrivals)
+  dams.refill(behind, edit @arrivals, edit @clock)
 }
 
 // Goes back to where it was at an earlier time, so the last water to arrive is the first to leave.

@@ -56,3 +56,34 @@ test "the twigs drain first and the sea never does, and the light lingers only w
   expect glow.glows[at(10, 70)] == full_glow - 10
   expect glow.glows[at(22, 70)] == 0
 }
+
+test "water gives way to a heap of a cell and a half, and not to a lower one" {
+  height = each(5499, 5500)
+  var flood = wave_over(sand_of(tree))
+  flood.give_way_to(sand_of((column, row) => if row == 80 { height } else { tree(column, row) }))
+  expect flood.is_wet(at(20, 81))
+  for place in [at(20, 80), at(20, 79), at(10, 70)] {
+    expect flood.is_wet(place) == (height == 5499)
+  }
+}
+
+// Two trunks from the shore, with a rung between them on every tenth row.
+fn ladder(column: Int, row: Int) -> sand.Height {
+  is_dug = column == 20 or column == 30 or (row % 10 == 0 and 20 < column < 30)
+  if is_dug and row >= 60 { groove } else { sand.level }
+}
+
+test "water behind a dam turns to the quickest way round, and the rest keeps its way" {
+  before = wave_over(sand_of(ladder), ticks: 45)
+  var flood = copy before
+  flood.give_way_to(sand_of((column, row) => if (column, row) == (20, 75) {
+    6000
+  } else {
+    ladder(column, row)
+  }))
+
+  expect flood.downstream(at(20, 74)) == at(20, 73) and flood.downstream(at(20, 70)) == at(21, 70)
+  expect flood.arrivals[at(20, 74)] == 44 and flood.arrivals[at(20, 60)] == 50
+  expect flood.clock == 50
+  expect flood.arrivals[at(0, 76)..] == before.arrivals[at(0, 76)..]
+}
