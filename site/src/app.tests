@@ -134,6 +134,54 @@ test "light runs up a scooped channel and lingers, but doesn't pass a dam or rea
   expect lingering.b > never_lit.b + 20 and not is_glowing(lingering)
 }
 
+test "a dam that's heaped behind the light is dry at once, and the light above it dims away" {
+  set_time_limit(6m)
+  tab = open_beach()
+  wait(300ms)
+  drag(tab, (320, 182), (320, 30))
+  tab.click("Heap")
+  tab.click("Call a wave")
+  wait(3700ms)
+  drag(tab, (305, 142), (335, 142))
+  look(tab)
+  expect not is_glowing(color_of(tab, 320, 142))
+  cut_off = color_of(tab, 320, 130)
+
+  wait(200ms)
+  look(tab)
+  sinking = color_of(tab, 320, 130)
+
+  wait(200ms)
+  look(tab)
+  sunk = color_of(tab, 320, 130)
+  expect is_glowing(cut_off) and not is_glowing(sunk)
+  expect cut_off.g > sinking.g + 20 and sinking.g > sunk.g + 20
+
+  wait(2s)
+  look(tab)
+  (lingering, never_lit) = (color_of(tab, 320, 130), color_of(tab, 320, 40))
+  expect lingering.b > never_lit.b + 40 and not is_glowing(lingering)
+  expect is_glowing(color_of(tab, 320, 155)) and not is_glowing(color_of(tab, 320, 142))
+}
+
+test "a sheet of swash that's cut off doesn't flare up as it sinks" {
+  set_time_limit(6m)
+  tab = open_beach()
+  wait(35500ms)
+  look(tab)
+  before = colors_along(tab, 166, 365, 373).sum(color => color.g)
+
+  tab.click("Heap")
+  drag(tab, (280, 172), (440, 172))
+  wait(200ms)
+  look(tab)
+  expect colors_along(tab, 166, 365, 373).sum(color => color.g) < before * 11 / 10
+
+  wait(400ms)
+  look(tab)
+  expect colors_along(tab, 166, 365, 373).sum(color => color.g) < before * 2 / 3
+}
+
 // The page's first world as it should be after this long.
 fn twin_after(time: Duration) -> World {
   var twin = World(1)

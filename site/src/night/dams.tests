@@ -3,6 +3,7 @@
 import shading { Vec2, vec2 }
 import ../rules/grid { Cell, columns }
 import ../rules/light { full_glow }
+import ../rules/sheen { full_cover }
 import ../rules/water
 import ./finger { Press, Tool }
 import ./tide { Phase, ticks_per_second }
@@ -63,6 +64,16 @@ test "a dam that's heaped just after the light has passed stops it" {
   expect night.flood.is_wet(cell(960, 560))
 }
 
+test "a crest shows no water, and what's cut off dims away within a second" {
+  set_time_limit(120s)
+  var night = dammed_behind_the_light()
+  for tick in 1..=ticks_per_second {
+    night.step()
+    expect night.shine.covers[cell(960, 500)] == 0
+    expect night.shine.covers[cell(960, 480)] == (if tick <= 50 { 60 - tick } else { 0 })
+  }
+}
+
 test "no light passes a dam that's heaped before the wave, or on its very front" {
   set_time_limit(120s)
   var night = beach_with_channel()
@@ -110,6 +121,7 @@ test "water that has another way to the sea stays until the backwash, and drains
   while night.sea.phase == :flooding {
     expect not night.flood.is_wet(cell(960, 500)) and night.flood.is_wet(cell(960, 560))
     expect way_round.all(place => night.flood.is_wet(place))
+    expect way_round.all(place => night.shine.covers[place] == full_cover)
     night.step()
   }
 

@@ -1,6 +1,7 @@
-import ../rules/beaches { at, sand_of }
+import ../rules/beaches { at, sand_of, straight_coast }
 import ../rules/coast { Ground }
 import ../rules/light
+import ../rules/sheen { Sheen, full_cover }
 
 // The seconds at which great waves begin, in the first three minutes.
 fn great_waves(lull: Lull) -> List<Int> {
@@ -48,4 +49,23 @@ test "only a great wave runs to the top of a channel, and it all drains away" {
   }
 
   expect wet_phases == Set.of([Phase.flooding, Phase.backwash])
+}
+
+test "in an untouched wave, water shows by how far it is from the edge, and none is left behind" {
+  set_time_limit(120s)
+  (shore, land) = (Shore { bend: 0 }, straight_coast((_, _) => false))
+  beach = sand_of((column, _) => if column == 20 { 3000 } else { 4000 })
+  var sea = Tide(), flood = Water(land), shine = Sheen(flood)
+  sea.call_wave()
+  while not sea.is_calm() {
+    sea.step()
+    sea.move_water(edit flood, shore, land, beach)
+    shine.follow(flood, beach, sea.is_running_up())
+    for row in 0..100 {
+      cell = at(20, row)
+      age = flood.clock - flood.arrivals[cell]
+      expect shine.covers[cell] == (age + 1).clamp(0, 12) * full_cover / 12
+      if flood.is_wet(cell) { expect shine.ages[cell] == min(age, 255) }
+    }
+  }
 }

@@ -5,6 +5,7 @@ import ../rules/coast { Coast }
 import ../rules/grid { Cell }
 import ../rules/light { Light }
 import ../rules/sand { Sand }
+import ../rules/sheen { Sheen }
 import ../rules/water { Water }
 import ./bearings
 import ./colony { Colony }
@@ -23,6 +24,7 @@ pub type World {
   pub readonly beach: Sand,
   pub readonly flood: Water,
   pub readonly glow: Light,
+  pub readonly shine: Sheen,
   pub readonly turtles: Colony,
   pub readonly ticks: Size = 0,
   pub sea: Tide,
@@ -45,6 +47,7 @@ pub fn World.new(seed: Int) -> World {
     beach,
     flood,
     glow: Light(),
+    shine: Sheen(flood),
     turtles: Colony(),
     sea: Tide(),
     untouched: beach,
@@ -68,6 +71,7 @@ pub fn World.step(edit self) {
   claim @flood.has_run_fairly_from(old @flood, old @beach)
   claim @flood.keeps_off_ridges(old @beach)
   claim if @sea.is_running_up() { @flood.has_stayed_if_joined(old @flood, old @beach) }
+  claim @shine.has_followed(old @shine, @flood, old @beach, @sea.is_running_up())
   claim every cell: Cell {
     @flood.is_wet(cell) or @glow.glows[cell] <= (old @glow).glows[cell]
   }
@@ -77,6 +81,7 @@ pub fn World.step(edit self) {
   @sea.step()
   @sea.move_water(edit @flood, @scenery.shore, @land, @beach)
   @glow.follow(@flood)
+  @shine.follow(@flood, @beach, @sea.is_running_up())
 
   around = Surroundings {
     land: @land,

@@ -6,16 +6,18 @@ import ../night/world { World }
 import ../rules/grid { cell_count, columns, rows }
 import ../rules/light { full_glow }
 import ../rules/sand
+import ../rules/sheen { full_cover }
 import ./scene { to_moon }
 
-pub type Maps { relief: Texture, water: Texture }
+pub type Maps { relief: Texture, water: Texture, sunk: Texture }
 
 // The sand at a point. `height` is in cells above an untouched beach, and `moon` is 0 in a shadow.
 pub data Relief { height: F32, slope: Vec2, moon: F32 }
 
 // The water at a point, each part from 0 to 1. `front` marks where it has only just arrived,
-// `damp` where it has only just left, and `afterglow` where it has been at all.
-pub data Wetness { cover: F32, front: F32, damp: F32, afterglow: F32 }
+// `damp` where it has only just left, and `afterglow` where it has been at all. `sunk` is the cover
+// that it has lost since a dam cut it off.
+pub data Wetness { cover: F32, front: F32, damp: F32, afterglow: F32, sunk: F32 }
 
 // A point of the picture, and what's there. `offshore` is its distance beyond the calm sea's edge.
 pub data Spot { point: Vec2, offshore: F32, ground: Relief, wet: Wetness }
@@ -23,18 +25,29 @@ pub data Spot { point: Vec2, offshore: F32, ground: Relief, wet: Wetness }
 pub fn Maps.new(night: World, edit frame: Frame) -> Maps {
   cells = gpu.Buffer.of(pack(night))
   heights = frame.render_to_texture(columns, rows, transparent, (edit pass) => {
-    pass.fill(pixel => shading.gray(height_of(word_at(cells, pixel))))
+    pass.fill(pixel => shading.gray(height_of(cells.items()[cell_of(pixel)])))
   })
 
+  (covers, ages) = (gpu.Buffer.of(night.shine.covers), gpu.Buffer.of(night.shine.ages))
   water = frame.render_to_texture(columns, rows, transparent, (edit pass) => {
-    pass.fill_with_alpha(:replace, pixel => wetness_of(word_at(cells, pixel)))
+    pass.fill_with_alpha(:replace, pixel => {
+      cell = cell_of(pixel)
+      wetness_of(cells.items()[cell], covers.items()[cell], ages.items()[cell])
+    })
+  })
+
+  sunk = frame.render_to_texture(columns, rows, transparent, (edit pass) => {
+    pass.fill(pixel => {
+      cell = cell_of(pixel)
+      shading.gray(sunk_of(cells.items()[cell], covers.items()[cell]))
+    })
   })
 
   relief = frame.render_to_texture(columns * 2, rows * 2, transparent, (edit pass) => {
     pass.fill_with_alpha(:replace, pixel => survey(heights, pixel.uv * grid.size))
   })
 
-  Maps { relief, water }
+  Maps { relief, water, sunk }
 }
 
 pub fn Maps.relief_at(self, point: Vec2) -> Relief {
@@ -44,47 +57,37 @@ pub fn Maps.relief_at(self, point: Vec2) -> Relief {
 
 pub fn Maps.wetness_at(self, point: Vec2) -> Wetness {
   texel = sample_smoothly(@water, point, grid.size)
-  Wetness { cover: texel.r, front: texel.g, damp: texel.b, afterglow: texel.a }
+  sunk: F32 = if 0 < texel.r < 1 { sample_smoothly(@sunk, point, grid.size).r } else { 0 }
+  Wetness { cover: texel.r, front: texel.g, damp: texel.b, afterglow: texel.a, sunk }
 }
 
 // ## One word for each cell
-// The low half is its height. The high half is how many ticks it has been dry for, or else
-// `wet_mark` plus how many it has been wet for.
-
-const wet_mark = 0x2000
+// The low half is its height, and the high half is how many ticks it has been dry for.
 
 fn pack(night: World) -> List<u32> {
-  (heights, arrivals, glows) = (night.beach.heights, night.flood.arrivals, night.glow.glows)
-  clock = night.flood.clock
+  (heights, glows) = (night.beach.heights, night.glow.glows)
   var words = List.filled(cell_count, u32(0))
   for cell in 0..cell_count {
-    arrival = arrivals[cell]
-    water = if arrival > clock {
-      full_glow - glows[cell]
-    } else {
-      wet_mark + (if arrival == 0 { full_glow } else { min(clock - arrival, full_glow) })
-    }
-
-    words[cell] = u32(water * 0x10000 + heights[cell])
+    words[cell] = u32((full_glow - glows[cell]) * 0x10000 + heights[cell])
   }
 
   words
 }
 
-fn word_at(cells: gpu.Buffer<u32>, pixel: Fragment) -> u32 {
-  cells.items()[pixel.row() * columns + pixel.column()]
-}
+fn cell_of(pixel: Fragment) -> Int { pixel.row() * columns + pixel.column() }
 
 fn height_of(word: u32) -> F32 { (F32(word & 0xffff) - sand.level) / sand.grains_per_cell }
 
-fn wetness_of(word: u32) -> Rgba {
-  ticks = F32((word >> 16) % wet_mark)
-  if (word >> 16) >= wet_mark {
-    return rgba(saturate((ticks + 1) / 12), exp(-ticks / 22), 1, 1)
-  }
-
+fn wetness_of(word: u32, cover: u8, age: u8) -> Rgba {
+  ticks = F32(word >> 16)
+  front: F32 = if cover == 0 { 0 } else { exp(-F32(age) / 22) }
   afterglow = 0.45 * exp(-ticks / 200) + 0.55 * (1 - ticks / full_glow).powi(3)
-  rgba(0, 0, exp(-ticks / 260), afterglow)
+  rgba(F32(cover) / full_cover, front, exp(-ticks / 260), afterglow)
+}
+
+// Water that's cut off loses one of its cover for each tick that it has been dry.
+fn sunk_of(word: u32, cover: u8) -> F32 {
+  if cover == 0 { 0 } else { F32(word >> 16) / full_cover }
 }
 
 // ## Relief

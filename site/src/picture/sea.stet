@@ -62,7 +62,8 @@ fn moon_in_water(spot: Spot, slope: Vec2) -> Rgb {
 
 // A line of foam at the water's edge, with lace trailing behind it.
 fn foam(now: Scene, spot: Spot) -> F32 {
-  edge = smoothstep(0.98, 0.55, spot.wet.cover)
+  // A sheet that's sinking is thin all over, but its edge is where it was.
+  edge = smoothstep(0.98, 0.55, spot.wet.cover + spot.wet.sunk)
   near = saturate(
     exp(-abs(spot.offshore + 1) * mix(0.26, 0.09, now.plankton)) * 0.75 + spot.wet.front * 0.4
   )
