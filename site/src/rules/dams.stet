@@ -72,16 +72,17 @@ pub fn refill(cells: [Cell], edit arrivals: [Int], edit clock: Tick) {
   claim has_filled_only(cells, old arrivals, arrivals)
   claim every cell in cells { not is_at_waters_edge(cell, arrivals) }
 
-  var may_fill = List.filled(cell_count, false), waiting = Heap<Cell>()
+  // A browser makes a list of bytes far more quickly than one of Bools.
+  var may_fill = List.filled(cell_count, u8(0)), waiting = Heap<Cell>()
   for k, cell in cells {
-    invariant every other: Cell { may_fill[other] == cells[..k].has(other) }
+    invariant every other: Cell { (may_fill[other] == 1) == cells[..k].has(other) }
     invariant every other: Cell {
-      if may_fill[other] and is_at_waters_edge(other, arrivals) {
+      if may_fill[other] == 1 and is_at_waters_edge(other, arrivals) {
         is_beside(other, waiting.items())
       }
     }
 
-    may_fill[cell] = true
+    may_fill[cell] = 1
     source = grid.least_beside(cell, arrivals)
     if arrivals[source] < dry { waiting.push(source, (a, b) => arrivals[a] < arrivals[b]) }
   }
@@ -90,7 +91,7 @@ pub fn refill(cells: [Cell], edit arrivals: [Int], edit clock: Tick) {
     invariant is_in_order(arrivals, clock)
     invariant has_filled_only(cells, old arrivals, arrivals)
     invariant every other: Cell {
-      if may_fill[other] and is_at_waters_edge(other, arrivals) {
+      if may_fill[other] == 1 and is_at_waters_edge(other, arrivals) {
         is_beside(other, waiting.items())
       }
     }
@@ -105,12 +106,12 @@ pub fn refill(cells: [Cell], edit arrivals: [Int], edit clock: Tick) {
       invariant has_filled_only(cells, old arrivals, arrivals)
       invariant arrivals.count(time => time == dry) + waiting.size == work
       invariant every other: Cell {
-        if may_fill[other] and is_at_waters_edge(other, arrivals) {
+        if may_fill[other] == 1 and is_at_waters_edge(other, arrivals) {
           is_beside(other, waiting.items()) or sides(source)[k..].has(other)
         }
       }
 
-      if may_fill[cell] and arrivals[cell] == dry {
+      if may_fill[cell] == 1 and arrivals[cell] == dry {
         (arrivals[cell], clock) = (arrival, max(clock, arrival))
         waiting.push(cell, (a, b) => arrivals[a] < arrivals[b])
       }

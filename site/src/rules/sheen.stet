@@ -57,21 +57,34 @@ pub spec fn Sheen.has_followed(
 pub fn Sheen.follow(edit self, flood: Water, beach: Sand, is_running_up: Bool) {
   claim @has_followed(old self, flood, beach, is_running_up)
 
+  follow_cells(edit @covers, edit @ages, flood, beach, is_running_up)
+}
+
+// In a browser, this loop is a third quicker over slices than over the fields themselves.
+fn follow_cells(
+  edit covers: [Cover],
+  edit ages: [u8],
+  flood: Water,
+  beach: Sand,
+  is_running_up: Bool,
+) {
+  require covers.size == cell_count and ages.size == cell_count
+
   for cell, arrival in flood.arrivals {
-    cover = Int(@covers[cell])
+    cover = Int(covers[cell])
     if (cover == 0 and arrival == water.dry) or (cover == full_cover and arrival == 0) { continue }
 
-    age = if cover == 0 { 0 } else { min(Int(@ages[cell]) + 1, oldest) }
+    age = if cover == 0 { 0 } else { min(Int(ages[cell]) + 1, oldest) }
     if arrival == water.dry {
       is_gone = cover <= thinning or beach.heights[cell] >= highest_level
-      @covers[cell] = if is_gone { 0 } else { u8(cover - 1) }
-      @ages[cell] = u8(age)
+      covers[cell] = if is_gone { 0 } else { u8(cover - 1) }
+      ages[cell] = u8(age)
     } else {
       // A detour can bring the backwash near all at once, so these two only move toward it.
       until_dry: Age = if is_running_up { oldest } else { min(flood.clock - arrival, oldest) }
       wanted = min((until_dry + 1) * welling, full_cover)
-      @covers[cell] = u8(wanted.clamp(cover - thinning, cover + welling))
-      @ages[cell] = u8(until_dry.clamp(age * 7 / 8 - 3, age))
+      covers[cell] = u8(wanted.clamp(cover - thinning, cover + welling))
+      ages[cell] = u8(until_dry.clamp(age * 7 / 8 - 3, age))
     }
   }
 }

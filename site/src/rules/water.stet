@@ -27,6 +27,14 @@ pub fn Crest.level(self, cell: Cell) -> Int {
   (sand.level + depth).clamp(groove_level, highest_level)
 }
 
+// The swash covers no cell before this one.
+fn Crest.swash_start(self) -> Int {
+  claim every cell: Cell { cell >= result or @level(cell) <= groove_level }
+
+  highest_edge = @edges.min() else panic("a crest has an edge in each column")
+  (Int(highest_edge) - (sand.level - groove_level)).floor_div(swash_slope) * columns
+}
+
 // This is later than a wave's clock can get, even if each of its ticks brings the longest detour.
 pub const dry = 1_000_000_000
 
@@ -114,7 +122,7 @@ pub fn Water.advance(edit self, crest: Crest, land: Coast, beach: Sand) {
   claim if before.comes_from(land) { @comes_from(land) }
   claim if before.keeps_off_ridges(beach) { @keeps_off_ridges(beach) }
 
-  now = @clock + 1
+  (now, swash_start) = (@clock + 1, crest.swash_start())
   for cell in 0..cell_count {
     invariant every other: Cell {
       is_reached =
@@ -122,6 +130,8 @@ pub fn Water.advance(edit self, crest: Crest, land: Coast, beach: Sand) {
       @arrivals[other] == (if is_reached { now } else { before.arrivals[other] })
     }
 
+    // This quick test rules out most of the beach.
+    if cell < swash_start and beach.heights[cell] >= groove_level { continue }
     if @arrivals[cell] != dry or beach.heights[cell] >= crest.level(cell) { continue }
     if land.is_open(cell) and @arrivals[grid.least_beside(cell, @arrivals)] < now {
       @arrivals[cell] = now
