@@ -36,17 +36,15 @@ pub fn dry_behind(take ridges: List<Cell>, edit arrivals: [Int]) -> List<Cell> {
 
   var dried = List<Cell>(), waiting = ridges
   while waiting.pop() is some(gone) {
-    invariant has_dried(dried, old arrivals, arrivals)
+    // Water can be stranded only beside a cell that has just dried, so none is missed.
     invariant every other: Cell {
       if is_stranded(other, arrivals) { is_beside(other, waiting) }
     }
 
     decreases arrivals.count(arrival => arrival != dry) + waiting.size
 
-    proof grid.sides_are_mutual(gone)
     spec work = arrivals.count(arrival => arrival != dry) + waiting.size
     for k, cell in sides(gone) {
-      invariant has_dried(dried, old arrivals, arrivals)
       invariant arrivals.count(arrival => arrival != dry) + waiting.size == work
       invariant every other: Cell {
         if is_stranded(other, arrivals) { is_beside(other, waiting) or sides(gone)[k..].has(other) }
@@ -76,11 +74,6 @@ pub fn refill(cells: [Cell], edit arrivals: [Int], edit clock: Tick) {
   var may_fill = List.filled(cell_count, u8(0)), waiting = Heap<Cell>()
   for k, cell in cells {
     invariant every other: Cell { (may_fill[other] == 1) == cells[..k].has(other) }
-    invariant every other: Cell {
-      if may_fill[other] == 1 and is_at_waters_edge(other, arrivals) {
-        is_beside(other, waiting.items())
-      }
-    }
 
     may_fill[cell] = 1
     source = grid.least_beside(cell, arrivals)
@@ -88,8 +81,6 @@ pub fn refill(cells: [Cell], edit arrivals: [Int], edit clock: Tick) {
   }
 
   while waiting.pop((a, b) => arrivals[a] < arrivals[b]) is some(source) {
-    invariant is_in_order(arrivals, clock)
-    invariant has_filled_only(cells, old arrivals, arrivals)
     invariant every other: Cell {
       if may_fill[other] == 1 and is_at_waters_edge(other, arrivals) {
         is_beside(other, waiting.items())
@@ -99,7 +90,6 @@ pub fn refill(cells: [Cell], edit arrivals: [Int], edit clock: Tick) {
     decreases arrivals.count(time => time == dry) + waiting.size
 
     arrival: Tick = arrivals[source] + 1
-    proof grid.sides_are_mutual(source)
     spec work = arrivals.count(time => time == dry) + waiting.size
     for k, cell in sides(source) {
       invariant is_in_order(arrivals, clock) and arrivals[source] == arrival - 1

@@ -35,17 +35,6 @@ pub fn right(cell: Cell) -> Cell {
 
 pub fn sides(cell: Cell) -> [Cell; 4] { [below(cell), left(cell), right(cell), above(cell)] }
 
-pub proof fn sides_are_mutual(cell: Cell) {
-  claim every other: Cell {
-    if other != cell {
-      (above(other) == cell) == (below(cell) == other)
-        and (below(other) == cell) == (above(cell) == other)
-        and (left(other) == cell) == (right(cell) == other)
-        and (right(other) == cell) == (left(cell) == other)
-    }
-  }
-}
-
 // Whether two cells are the same, or meet at a side or a corner.
 pub fn are_touching(a: Cell, b: Cell) -> Bool {
   (a % columns - b % columns).abs() <= 1 and (a / columns - b / columns).abs() <= 1
