@@ -29,13 +29,15 @@ pub fn Press.dragged_to(self, end: Vec2) -> List<Press> {
 // Where most of a ring is missing, as by the sea, this keeps the rest from growing spikes.
 const most_for_ring_cell = 300
 
+const largest_share = 1000
+
 // A number of grains that a cell has still to give, or to take.
-data Share { cell: Cell, grains: Int }
+data Share { cell: Cell, grains: Int } where 0 <= grains <= largest_share
 
 pub fn Press.apply(self, edit beach: Sand, land: Coast) {
   patch = @shares(land, (_, offset) => smoothstep(1, 0.15, offset.length()) * @tool.grains * @force)
   var ring = @shares(land, (cell, offset) => @tool.ring_weight(offset, beach.heights[cell]) * 1000)
-  (patch_total, ring_total) = (patch.sum(share => share.grains), ring.sum(share => share.grains))
+  (patch_total, ring_total) = (total(patch), total(ring))
   for edit share in ring {
     share.grains = min((share.grains * patch_total).ceil_div(ring_total), most_for_ring_cell)
   }
@@ -44,6 +46,14 @@ pub fn Press.apply(self, edit beach: Sand, land: Coast) {
     :scoop => hand_over(patch, ring, edit beach)
     :heap => hand_over(ring, patch, edit beach)
   }
+}
+
+fn total(shares: [Share]) -> Int {
+  require shares.size <= grid.cell_count
+  proved require every share in shares { share.grains > 0 }
+  claim shares.size <= result <= shares.size * largest_share
+
+  shares.sum(share => share.grains)
 }
 
 fn Tool.ring_weight(self, offset: Vec2, height: Int) -> F32 {
@@ -57,14 +67,21 @@ fn Tool.ring_weight(self, offset: Vec2, height: Int) -> F32 {
 }
 
 // The cells of the beach near the press for which `grains(cell, offset in radii)` is 1 or more.
-fn Press.shares(self, land: Coast, grains: fn(Cell, Vec2) -> F32) -> List<Share> {
+inline fn Press.shares(self, land: Coast, grains: fn(Cell, Vec2) -> F32) -> List<Share> {
+  claim result.size <= grid.cell_count
+  claim every share in result { share.grains > 0 }
+
   reach = @radius * @tool.ring
   (first, last) = (grid.cell_at(@at - reach), grid.cell_at(@at + reach))
   var found = List<Share>()
   for row in first / columns..=last / columns {
+    invariant found.size <= row * columns
+
     for column in first % columns..=last % columns {
+      invariant found.size <= row * columns + column
+
       cell = row * columns + column
-      amount = grains(cell, (grid.center(cell) - @at) / @radius).to_int_clamped(0, 1000)
+      amount = grains(cell, (grid.center(cell) - @at) / @radius).to_int_clamped(0, largest_share)
       if amount > 0 and land.is_open(cell) and not land.is_sea(cell) {
         found.push(Share { cell, grains: amount })
       }

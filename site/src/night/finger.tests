@@ -34,3 +34,17 @@ test "a press anywhere leaves the sea floor and the driftwood alone" (tool: Tool
 test "a heap digs no moat on its landward side" {
   expect drag_along_row_50(:heap).heights[..at(0, 47)].all(height => height >= sand.level)
 }
+
+test "a press of any size or force, even one that's no number, leaves the sea floor alone" {
+  odd = each(F32(0), -1, 1e30, F32(0) / 0)
+  land = straight_coast((_, _) => false)
+  var beach = Sand.flat()
+  for tool in Tool.all {
+    usual = Press { tool, at: vec2(20, 99), radius: 4 }
+    Press { ..usual, at: vec2(odd, odd) }.apply(edit beach, land)
+    Press { ..usual, radius: odd }.apply(edit beach, land)
+    Press { ..usual, force: odd }.apply(edit beach, land)
+  }
+
+  expect beach.heights[at(0, 100)..].all(height => height == sand.level)
+}

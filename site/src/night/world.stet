@@ -57,6 +57,9 @@ pub fn World.new(seed: Int) -> World {
 }
 
 pub fn World.touch(edit self, press: Press) {
+  claim terminates
+  claim never panics
+
   // A finger moves only sand.
   claim identical(self, World { ..old self, beach: @beach })
 
