@@ -14,6 +14,9 @@ import ./steering { Outlook, Surroundings }
 // A stride is just short of a cell, so it always ends in one that touches the last.
 const stride_length: F32 = 0.95
 
+// No stride takes more ticks than this.
+const longest_stride = 21
+
 pub type Gait = crawling | paddling | riding
 
 table gait_for(is_wet: Bool, is_backwash: Bool) -> Gait {
@@ -38,6 +41,8 @@ pub type Hatchling {
   stride_ticks: Size = 1,
   age: Size = 0,
 }
+  claim @ticks_left < @stride_ticks <= longest_stride
+  claim grid.holds(@journey.cell, @to) and grid.holds(@journey.cell, @from, margin: 1.001)
 
 pub fn Hatchling.new(number: Int, cell: Cell, land: Coast, edit rng: Rng) -> Hatchling {
   claim result.journey.cell == cell
@@ -56,7 +61,15 @@ pub fn Hatchling.new(number: Int, cell: Cell, land: Coast, edit rng: Rng) -> Hat
 }
 
 fn Hatchling.progress(self) -> F32 { 1 - F32(@ticks_left) / F32(@stride_ticks) }
-pub fn Hatchling.position(self) -> Vec2 { @from.mix(@to, @progress()) }
+
+// It's drawn at most a cell outside the one that it's in, and ends each stride inside that. The
+// hundredths allow for rounding.
+pub fn Hatchling.position(self) -> Vec2 {
+  claim grid.holds(@journey.cell, result, margin: 1.01)
+  claim if @ticks_left == 0 { grid.holds(@journey.cell, result, margin: 0.01) }
+
+  @from.mix(@to, @progress())
+}
 
 pub fn Hatchling.facing(self) -> Vec2 {
   @last_heading.mix(@heading, @progress()).normalize() else vec2(0, 1)
@@ -116,11 +129,16 @@ fn Hatchling.urge(self, around: Surroundings) -> Vec2 {
 }
 
 fn Hatchling.stride(edit self, land: Coast, edit beach: Sand) {
+  proved require grid.holds(@journey.cell, @from)
+
   (start, hope) = (@journey.cell, @from + @heading * stride_length)
   wish = grid.cell_at(hope)
   target = @journey.target(wish, land)
-  goal = if target == wish { hope } else { grid.center(target) }
+
+  // A hope that's past the edge of the beach isn't in the cell that it wishes for.
+  goal = if target == wish and grid.holds(wish, hope) { hope } else { grid.center(target) }
   @journey.stride(wish, land, edit beach)
+  proof grid.nearly_holds(start, @journey.cell, @from)
 
   // One that's held up by a steep step faces it, and rows on the spot.
   @heading = (goal - @from).normalize_or_zero()

@@ -45,3 +45,20 @@ test "a hatchling lingers in a hollow" {
   hollow = sand_of((_, row) => 4000 - max(0, 1800 - 150 * (row - 70).abs()))
   expect cross(100, hollow, 1).ticks > cross(100, Sand.flat(), 1).ticks + 60
 }
+
+test "a hatchling that pushes against the edge of the beach is still drawn in its cell" {
+  (start, bearing) =
+    each((at(1, 40), vec2(-1, 0)), (at(446, 40), vec2(1, 0)), (at(100, 1), vec2(0, -1)))
+  land = straight_coast((_, _) => false)
+  (flood, bearings) = (Water(land), List.filled(grid.cell_count, bearing))
+  around = Surroundings { land, bearings, flood, is_backwash: false }
+  var beach = Sand.flat(), rng = random.new(1), crowd = List.filled(grid.cell_count, 0)
+  var turtle = Hatchling(1, start, land, edit rng)
+  for _ in 0..600 {
+    before = turtle.position()
+    turtle.step(around, edit beach, edit crowd, edit rng)
+    expect grid.are_touching(grid.cell_at(turtle.position()), turtle.journey.cell)
+    expect (turtle.position() - grid.center(turtle.journey.cell)).length() < 2.2
+    expect (turtle.position() - before).length() < 1
+  }
+}

@@ -7,6 +7,7 @@ import ../night/colony { Colony }
 import ../night/hatchling { Hatchling }
 import ../night/nests { Nest }
 import ../night/swimmer { Swimmer }
+import ../rules/grid
 import ./scene { Scene, plankton_light, to_moon }
 import ./turtle { Turtle }
 
@@ -63,6 +64,8 @@ fn draw_bodies(bodies: gpu.Buffer<Turtle>, edit pass: RenderPass, now: Scene) {
 }
 
 fn on_the_beach(crawler: Hatchling) -> Turtle {
+  claim grid.holds(crawler.journey.cell, result.at, margin: 1.01)
+
   Turtle {
     at: crawler.position(),
     facing: crawler.facing(),

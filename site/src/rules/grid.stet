@@ -16,6 +16,12 @@ pub fn cell_at(point: Vec2) -> Cell {
 
 pub fn center(cell: Cell) -> Vec2 { vec2(F32(cell % columns) + 0.5, F32(cell / columns) + 0.5) }
 
+// Whether a point is in a cell, or at most `margin` beyond its sides.
+pub fn holds(cell: Cell, point: Vec2, margin: F32 = 0) -> Bool {
+  (x, y) = (F32(cell % columns), F32(cell / columns))
+  x - margin <= point.x <= x + 1 + margin and y - margin <= point.y <= y + 1 + margin
+}
+
 // These four give the cell itself where the grid ends, so nothing wraps around or falls off.
 pub fn above(cell: Cell) -> Cell {
   if cell < columns { cell } else { cell - columns }
@@ -38,6 +44,11 @@ pub fn sides(cell: Cell) -> [Cell; 4] { [below(cell), left(cell), right(cell), a
 // Whether two cells are the same, or meet at a side or a corner.
 pub fn are_touching(a: Cell, b: Cell) -> Bool {
   (a % columns - b % columns).abs() <= 1 and (a / columns - b / columns).abs() <= 1
+}
+
+pub proof fn nearly_holds(a: Cell, b: Cell, point: Vec2) {
+  require are_touching(a, b) and holds(a, point)
+  claim holds(b, point, margin: 1.001)
 }
 
 // Of the four cells beside this one, the one that has the least value.
