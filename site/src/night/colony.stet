@@ -11,7 +11,9 @@ import ./swimmer { Swimmer, swimming_ticks }
 // No more nests are laid while this many are on the sand or under it, which bounds a tick's work.
 const most_waiting = 5000
 
-// `crowd` has the number of crawlers in each cell.
+spec data Total { eggs: Int }
+
+// `crowd` has the number of crawlers in each cell, and `laid` counts every egg that there has been.
 pub type Colony {
   pub readonly nests: List<Nest> = [],
   pub readonly crawlers: List<Hatchling> = [],
@@ -19,9 +21,16 @@ pub type Colony {
   pub readonly hatched: Int = 0,
   pub readonly home: Int = 0,
   crowd: List<Int>,
+  laid: ProofOnly<Total> = proof_only(Total { eggs: 0 }),
 }
   // No hatchling is ever lost.
   claim @hatched == @crawlers.size + @home
+  // Nor is any egg.
+  claim @laid.eggs == eggs_in(@nests) + @hatched
+
+spec fn eggs_in(clutch: [Nest]) -> Int { clutch.sum(nest => Int(nest.eggs)) }
+
+pub spec fn Colony.eggs_laid(self) -> Int { @laid.eggs }
 
 pub fn Colony.new() -> Colony { Colony { crowd: List.filled(cell_count, 0) } }
 
@@ -29,11 +38,32 @@ pub fn Colony.new() -> Colony { Colony { crowd: List.filled(cell_count, 0) } }
 pub fn Colony.waiting(self) -> Int { @crawlers.size + @nests.sum(nest => Int(nest.eggs)) }
 
 pub fn Colony.lay(edit self, clutch: [Nest]) {
-  if @waiting() < most_waiting { @nests.extend(clutch) }
+  claim identical(@nests, old @nests + (if old @waiting() < most_waiting { clutch } else { [] }))
+
+  if @waiting() >= most_waiting { return }
+  @nests.extend(clutch)
+  @laid = proof_only(Total { eggs: @laid.eggs + eggs_in(clutch) })
 }
 
 pub spec fn Colony.keeps_off_driftwood(self, land: Coast) -> Bool {
   every crawler in @crawlers { land.is_open(crawler.journey.cell) }
+}
+
+pub spec fn Colony.can_hatch(self, land: Coast) -> Bool {
+  every nest in @nests { nest.can_hatch(land) }
+}
+
+// How many will have hatched after this many more ticks, with the worst of luck.
+pub spec fn Colony.sure_to_hatch(self, ticks: Int) -> Int { @hatched + eggs_due(@nests, ticks) }
+
+spec fn eggs_due(clutch: [Nest], ticks: Int) -> Int {
+  clutch.sum(nest => if nest.most_ticks_left() <= ticks { Int(nest.eggs) } else { 0 })
+}
+
+// No egg has been struck from the count, and each is a tick nearer to hatching.
+pub spec fn Colony.has_ripened_from(self, before: Colony) -> Bool {
+  @eggs_laid() >= before.eggs_laid()
+    and every ticks: Size { @sure_to_hatch(ticks) >= before.sure_to_hatch(ticks + 1) }
 }
 
 // Those that were in the sea are now home, and all the others are still here and have made headway.
@@ -45,8 +75,9 @@ pub spec fn Colony.has_advanced_from(self, before: Colony, land: Coast) -> Bool 
 }
 
 pub fn Colony.step(edit self, around: Surroundings, edit beach: Sand, edit rng: Rng) {
-  proved require @keeps_off_driftwood(around.land)
-  claim @keeps_off_driftwood(around.land)
+  proved require @keeps_off_driftwood(around.land) and @can_hatch(around.land)
+  claim @keeps_off_driftwood(around.land) and @can_hatch(around.land)
+  claim @has_ripened_from(old self) and @eggs_laid() == (old self).eggs_laid()
   claim @has_advanced_from(old self, around.land)
 
   @swim(around.land)
@@ -74,13 +105,19 @@ fn Colony.swim(edit self, land: Coast) {
   @home += before - @crawlers.size
 }
 
-// One that comes up under driftwood stays in its nest, and tries again.
 fn Colony.hatch(edit self, land: Coast, edit rng: Rng) {
-  for edit nest in @nests {
-    nest.age += 1
-    cell = nest.opening(edit rng) else continue
-    if not land.is_open(cell) { continue }
-    nest.eggs -= 1
+  proved require @can_hatch(land)
+  claim @can_hatch(land) and @has_ripened_from(old self)
+
+  spec before = old @nests
+  for k in 0..@nests.size {
+    invariant @nests.size == before.size and identical(@nests[k..], before[k..])
+    invariant @laid.eggs == eggs_in(@nests) + @hatched
+    invariant every ticks: Size {
+      @hatched + eggs_due(@nests[..k], ticks) >= old @hatched + eggs_due(before[..k], ticks + 1)
+    }
+
+    cell = @nests[k].step(land, edit rng) else continue
     @hatched += 1
     @crawlers.push(Hatchling(@hatched, cell, land, edit rng))
     @crowd[cell] += 1

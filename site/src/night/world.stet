@@ -35,6 +35,7 @@ pub type World {
 }
   claim @flood.comes_from(@land)
   claim @turtles.keeps_off_driftwood(@land)
+  claim @turtles.can_hatch(@land)
 
 pub fn World.new(seed: Int) -> World {
   var rng = random.new(seed)
@@ -71,6 +72,7 @@ pub fn World.step(edit self) {
   claim terminates
   claim identical(@land, old @land)
   claim @turtles.has_advanced_from(old @turtles, @land)
+  claim @turtles.has_ripened_from(old @turtles)
   claim @flood.has_run_fairly_from(old @flood, old @beach)
   claim @flood.keeps_off_ridges(old @beach)
   claim if @sea.is_running_up() { @flood.has_stayed_if_joined(old @flood, old @beach) }
