@@ -1,7 +1,8 @@
 // All of the hatchlings, from the nest to the sea.
 import random { Rng }
 import ../rules/coast { Coast }
-import ../rules/grid { cell_count }
+import ../rules/counter
+import ../rules/grid { Cell, cell_count }
 import ../rules/sand { Sand }
 import ./hatchling { Hatchling }
 import ./nests { Nest }
@@ -18,15 +19,22 @@ pub type Colony {
   pub readonly nests: List<Nest> = [],
   pub readonly crawlers: List<Hatchling> = [],
   pub readonly swimmers: List<Swimmer> = [],
-  pub readonly hatched: Int = 0,
-  pub readonly home: Int = 0,
-  crowd: List<Int>,
+  pub readonly hatched: Size = 0,
+  pub readonly home: Size = 0,
+  crowd: List<Size>,
   laid: ProofOnly<Total> = proof_only(Total { eggs: 0 }),
-}
+} where crowd.size == cell_count
   // No hatchling is ever lost.
   claim @hatched == @crawlers.size + @home
   // Nor is any egg.
   claim @laid.eggs == eggs_in(@nests) + @hatched
+  claim @crawlers.size + eggs_in(@nests) < most_waiting + nests.largest_clutch * nests.most_eggs
+  claim every cell: Cell { @crowd[cell] == count_in(cell, @crawlers) }
+  claim every one in @swimmers { one.age < swimming_ticks }
+
+spec fn count_in(cell: Cell, crawlers: [Hatchling]) -> Int {
+  crawlers.count(one => one.journey.cell == cell)
+}
 
 spec fn eggs_in(clutch: [Nest]) -> Int { clutch.sum(nest => Int(nest.eggs)) }
 
@@ -35,9 +43,15 @@ pub spec fn Colony.eggs_laid(self) -> Int { @laid.eggs }
 pub fn Colony.new() -> Colony { Colony { crowd: List.filled(cell_count, 0) } }
 
 // How many are on the sand or under it.
-pub fn Colony.waiting(self) -> Int { @crawlers.size + @nests.sum(nest => Int(nest.eggs)) }
+pub fn Colony.waiting(self) -> Int {
+  claim never panics
+
+  @crawlers.size + @nests.sum(nest => Int(nest.eggs))
+}
 
 pub fn Colony.lay(edit self, clutch: [Nest]) {
+  proved require clutch.size <= nests.largest_clutch
+  proved require every nest in clutch { nest.eggs <= nests.most_eggs }
   claim identical(@nests, old @nests + (if old @waiting() < most_waiting { clutch } else { [] }))
 
   if @waiting() >= most_waiting { return }
@@ -90,7 +104,16 @@ fn Colony.swim(edit self, land: Coast) {
   @swimmers.retain(one => one.age < swimming_ticks)
 
   arrived = @crawlers.filter(crawler => land.is_sea(crawler.journey.cell))
-  for one in arrived {
+  prove every cell: Cell {
+    count_in(cell, arrived) == (if land.is_sea(cell) { count_in(cell, @crawlers) } else { 0 })
+  }
+
+  for k, one in arrived {
+    invariant every cell: Cell {
+      @crowd[cell] == count_in(cell, @crawlers) - count_in(cell, arrived[..k])
+    }
+
+    prove count_in(one.journey.cell, arrived[..k]) < count_in(one.journey.cell, arrived)
     @crowd[one.journey.cell] -= 1
     @swimmers.push(Swimmer {
       number: one.number,
@@ -118,7 +141,7 @@ fn Colony.hatch(edit self, land: Coast, edit rng: Rng) {
     }
 
     cell = @nests[k].step(land, edit rng) else continue
-    @hatched += 1
+    @hatched = counter.next(@hatched)
     @crawlers.push(Hatchling(@hatched, cell, land, edit rng))
     @crowd[cell] += 1
   }

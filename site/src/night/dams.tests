@@ -45,7 +45,7 @@ fn dam(edit night: World, x: F32) {
 
 fn dammed_behind_the_light() -> World {
   var night = beach_with_channel()
-  night.sea.call_wave()
+  night.call_wave()
   while not night.flood.is_wet(cell(960, 440)) { night.step() }
   dam(edit night, 960)
   night
@@ -77,7 +77,7 @@ test "a crest shows no water, and what's cut off dims away within a second" {
 test "no light passes a dam that's heaped before the wave, or on its very front" {
   set_time_limit(120s)
   var night = beach_with_channel()
-  night.sea.call_wave()
+  night.call_wave()
   delay = each(0ms, 3100ms)
   run(edit night, delay)
   dam(edit night, 960)
@@ -105,7 +105,7 @@ fn lit_loop() -> World {
   drag(edit night, :scoop, point(960, 620), point(960, 250))
   drag(edit night, :scoop, point(560, 620), point(560, 250))
   drag(edit night, :scoop, point(560, 250), point(960, 250))
-  night.sea.call_wave()
+  night.call_wave()
   run(edit night, 5600ms)
   for joining in cell(560, 250)..=cell(960, 250) { expect night.flood.is_wet(joining) }
   night
@@ -170,7 +170,7 @@ test "a small wave gives way to a ridge too, coming or going" {
   var night = first_beach()
   run(edit night, 1700ms)
   phase = each(Phase.lapping, Phase.sinking, Phase.swelling)
-  if phase == :swelling { night.sea.call_wave() }
+  if phase == :swelling { night.call_wave() }
   run_until(edit night, phase)
 
   row = night.scenery.shore.row_at(224) - 1

@@ -4,6 +4,7 @@ import math { tau }
 import random { Rng }
 import shading { Vec2, direction, noise, vec2 }
 import ../rules/coast { Coast }
+import ../rules/counter
 import ../rules/grid { Cell }
 import ../rules/journey { Journey, full_patience }
 import ../rules/sand { Sand }
@@ -91,15 +92,25 @@ pub fn Hatchling.step(
   edit self,
   around: Surroundings,
   edit beach: Sand,
-  edit crowd: [Int],
+  edit crowd: [Size],
   edit rng: Rng,
 ) {
+  require crowd.size == grid.cell_count
+  proved require crowd[@journey.cell] > 0 and every count in crowd { count < Size.largest() }
   spec land = around.land
   spec start = old @journey.cell
+  claim never panics except [counter.overflow]
+  claim every cell: Cell {
+    crowd[cell]
+      == (old crowd)[cell]
+        - (if cell == start { 1 } else { 0 })
+        + (if cell == @journey.cell { 1 } else { 0 })
+  }
+
   claim if land.is_open(start) { land.is_open(@journey.cell) }
   claim if land.is_open(start) and not land.is_sea(start) { @has_advanced_from(old self, land) }
 
-  @age += 1
+  @age = counter.next(@age)
   if @ticks_left > 0 {
     @ticks_left -= 1
     return

@@ -3,10 +3,14 @@ import ../rules/water { Crest, Water }
 
 data Arrival { column: Int, ticks: Int }
 
+fn alone_in(start: Cell) -> List<Size> {
+  List<Size>.filled_by(grid.cell_count, cell => if cell == start { 1 } else { 0 })
+}
+
 // Sends one hatchling down the beach alone, from row 40. A backwash fills any groove first.
 fn cross(column: Int, take beach: Sand, seed: Int, is_backwash: Bool = false) -> Arrival {
   land = straight_coast((_, _) => false)
-  var flood = Water(land), rng = random.new(seed), crowd = List.filled(grid.cell_count, 0)
+  var flood = Water(land), rng = random.new(seed), crowd = alone_in(at(column, 40))
   if is_backwash {
     crest = Crest { edges: List.filled(grid.columns, 100 * water.swash_slope), reach: 100 }
     for _ in 0..70 { flood.advance(crest, land, beach) }
@@ -52,7 +56,7 @@ test "a hatchling that pushes against the edge of the beach is still drawn in it
   land = straight_coast((_, _) => false)
   (flood, bearings) = (Water(land), List.filled(grid.cell_count, bearing))
   around = Surroundings { land, bearings, flood, is_backwash: false }
-  var beach = Sand.flat(), rng = random.new(1), crowd = List.filled(grid.cell_count, 0)
+  var beach = Sand.flat(), rng = random.new(1), crowd = alone_in(start)
   var turtle = Hatchling(1, start, land, edit rng)
   for _ in 0..600 {
     before = turtle.position()

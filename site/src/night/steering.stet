@@ -10,6 +10,7 @@ import ./landscape { between }
 
 // What a hatchling can sense but can't change.
 pub data Surroundings { land: read Coast, bearings: [Vec2], flood: read Water, is_backwash: Bool }
+  where bearings.size == grid.cell_count
 
 // The way that the backwash runs from a wet cell.
 pub fn Surroundings.current(self, cell: Cell) -> Vec2 {
@@ -27,7 +28,15 @@ const glances: [Vec2; _] = [
 
 // Looks a few ways ahead, and turns most of the way to the one that's most inviting. `crowd` has
 // the number of hatchlings in each cell.
-pub fn Outlook.choose_heading(self, land: Coast, beach: Sand, crowd: [Int], edit rng: Rng) -> Vec2 {
+pub fn Outlook.choose_heading(
+  self,
+  land: Coast,
+  beach: Sand,
+  crowd: [Size],
+  edit rng: Rng,
+) -> Vec2 {
+  require crowd.size == grid.cell_count
+
   ahead = @heading.rotate(direction(between(edit rng, -0.25, 0.25)))
   var best = ahead, best_appeal: F32 = -1e9
   for glance in glances {
@@ -39,7 +48,9 @@ pub fn Outlook.choose_heading(self, land: Coast, beach: Sand, crowd: [Int], edit
   (ahead + best * 2).normalize_or_zero()
 }
 
-fn Outlook.appeal(self, way: Vec2, land: Coast, beach: Sand, crowd: [Int]) -> F32 {
+fn Outlook.appeal(self, way: Vec2, land: Coast, beach: Sand, crowd: [Size]) -> F32 {
+  require crowd.size == grid.cell_count
+
   (near, far) = (grid.cell_at(@at + way * 1.1), grid.cell_at(@at + way * 2.2))
   height = F32(beach.heights[far]) / sand.grains_per_cell
   wood: F32 = if land.is_open(far) { 0 } else { 3 }

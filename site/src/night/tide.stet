@@ -2,9 +2,10 @@
 import math { pi }
 import shading { noise, saturate, sin, vec2 }
 import ../rules/coast { Coast }
+import ../rules/counter
 import ../rules/grid { columns, rows }
 import ../rules/sand { Sand }
-import ../rules/water { Crest, Water }
+import ../rules/water { Crest, Tick, Water }
 import ./landscape { Shore }
 
 pub const ticks_per_second = 60
@@ -31,6 +32,7 @@ pub type Tide {
   waves: Size = 0,
   pub lull: Lull = usual_lull,
 }
+  claim @age < @phase.ticks and @calm < 60 * ticks_per_second
 
 pub fn Tide.new() -> Tide { Tide {} }
 
@@ -46,13 +48,17 @@ pub fn Tide.call_wave(edit self) {
 }
 
 pub fn Tide.step(edit self) {
-  @age += 1
-  if @is_calm() { @calm += 1 }
-  if @calm >= @lull * ticks_per_second { @call_wave() }
-  if @age < @phase.ticks { return }
+  if @is_calm() {
+    if @calm + 1 >= @lull * ticks_per_second { return @call_wave() }
+    @calm += 1
+  }
 
-  (@phase, @age) = (after(@phase), 0)
-  if @phase is :lapping | :flooding { @waves += 1 }
+  if @age + 1 < @phase.ticks {
+    @age += 1
+  } else {
+    (@phase, @age) = (after(@phase), 0)
+    if @phase is :lapping | :flooding { @waves = counter.next(@waves) }
+  }
 }
 
 table after(phase: Phase) -> Phase {
@@ -62,21 +68,53 @@ table after(phase: Phase) -> Phase {
   :sinking or :backwash => :lapping
 }
 
+// The water's clock starts from 0 with each wave, and is back there by the last tick of an ebb. No
+// wave lasts long enough for it to run out, even if each tick brings the longest detour.
+pub spec fn Tide.keeps_time_with(self, flood: Water) -> Bool {
+  flood.clock <= (if @has_ebbed() { 0 } else { (ticks_before(@phase) + @age + 1) * longest_tick })
+}
+
+pub spec fn Tide.has_ebbed(self) -> Bool { not @is_running_up() and @age == @phase.ticks - 1 }
+
+// The most that the water's clock can gain in a tick, by a detour and then an advance.
+const longest_tick = water.longest_detour + 1
+
+// The longest that water can have been on the beach when a phase begins. A great wave may be called
+// at any moment of a small one.
+spec fn ticks_before(phase: Phase) -> Int {
+  match phase {
+    :lapping | :flooding => 0
+    :sinking => Phase.lapping.ticks
+    :swelling => Phase.lapping.ticks + Phase.sinking.ticks
+    :backwash => Phase.flooding.ticks
+  }
+}
+
 // Drives the water up the beach, or draws it back so that it's gone when the phase ends.
 pub fn Tide.move_water(self, edit flood: Water, shore: Shore, land: Coast, beach: Sand) {
+  proved require flood.clock <= (ticks_before(@phase) + @age) * longest_tick
+  claim @keeps_time_with(flood)
+  claim never panics
   claim if (old flood).comes_from(land) { flood.comes_from(land) }
   claim flood.has_run_fairly_from(old flood, beach)
   claim flood.keeps_off_ridges(beach)
   claim if @is_running_up() { flood.has_stayed_if_joined(old flood, beach) }
 
   flood.give_way_to(beach)
-  ticks_left = @phase.ticks - @age
   match @phase {
     :lapping =>
       flood.advance(@crest(shore, 4.5 * slowing(@progress()), u16(@age / 14)), land, beach)
     :flooding => flood.advance(@crest(shore, 15 * slowing(@progress() * 4), rows), land, beach)
-    else => flood.retreat_to(flood.clock * (ticks_left - 1) / ticks_left)
+    else => flood.retreat_to(wound_back(flood.clock, @phase.ticks - @age))
   }
+}
+
+// Takes an even share off the water's clock, so that the last tick leaves none.
+fn wound_back(clock: Tick, ticks_left: Int) -> Tick {
+  require 1 <= ticks_left <= Phase.flooding.ticks
+  claim if ticks_left == 1 or clock == 0 { result == 0 } else { result < clock }
+
+  clock * (ticks_left - 1) / ticks_left
 }
 
 // Goes from 0 to 1 as water does up a slope, quickly at first and then coming to rest.

@@ -2,6 +2,7 @@
 import random { Rng }
 import shading { Vec2 }
 import ../rules/coast { Coast }
+import ../rules/counter
 import ../rules/grid { Cell }
 import ../rules/light { Light }
 import ../rules/sand { Sand }
@@ -14,7 +15,7 @@ import ./finger { Press }
 import ./landscape { Landscape }
 import ./nests
 import ./steering { Surroundings }
-import ./tide { Tide, ticks_per_second }
+import ./tide { Lull, Tide, ticks_per_second }
 
 // `untouched` is the sand as it was at first. Nests are laid across the middle `nesting_width`
 // columns, so that a narrow window shows them all.
@@ -27,12 +28,13 @@ pub type World {
   pub readonly shine: Sheen,
   pub readonly turtles: Colony,
   pub readonly ticks: Size = 0,
-  pub sea: Tide,
+  pub readonly sea: Tide,
   pub nesting_width: F32 = grid.size.x,
   untouched: Sand,
   ways: List<Vec2>,
   rng: Rng,
-}
+} where ways.size == grid.cell_count
+  claim @sea.keeps_time_with(@flood)
   claim @flood.comes_from(@land)
   claim @turtles.keeps_off_driftwood(@land)
   claim @turtles.can_hatch(@land)
@@ -67,9 +69,13 @@ pub fn World.touch(edit self, press: Press) {
   press.apply(edit @beach, @land)
 }
 
+pub fn World.set_lull(edit self, seconds: Lull) { @sea.lull = seconds }
+pub fn World.call_wave(edit self) { @sea.call_wave() }
+
 // Moves the world on by one tick.
 pub fn World.step(edit self) {
   claim terminates
+  claim never panics except [counter.overflow]
   claim identical(@land, old @land)
   claim @turtles.has_advanced_from(old @turtles, @land)
   claim @turtles.has_ripened_from(old @turtles)
@@ -82,7 +88,7 @@ pub fn World.step(edit self) {
   }
 
   if @is_time_to_lay() { @turtles.lay(nests.clutch(@nesting_width, @land, edit @rng)) }
-  @ticks += 1
+  @ticks = counter.next(@ticks)
   @sea.step()
   @sea.move_water(edit @flood, @scenery.shore, @land, @beach)
   @glow.follow(@flood)

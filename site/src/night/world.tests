@@ -89,7 +89,7 @@ test "riders that a dam leaves dry aren't carried over it, and get home on foot"
   set_time_limit(120s)
   var world = World(1)
   drag(edit world, :scoop, shading.vec2(331, 185), shading.vec2(331, 30))
-  world.sea.call_wave()
+  world.call_wave()
   run(edit world, 10)
   world.turtles.lay([nests.Nest { center: shading.vec2(331, 80), radius: 1, eggs: 100, age: 0 }])
   run(edit world, 2)
@@ -115,7 +115,7 @@ fn riders_above(world: World, row: F32) -> Int {
 test "the beach doesn't stand empty in the longest lull" {
   set_time_limit(120s)
   var world = narrow_world()
-  world.sea.lull = 60
+  world.set_lull(60)
   for _ in 0..12 {
     run(edit world, 5)
     expect world.turtles.crawlers.size > 300
@@ -128,7 +128,7 @@ test "on another beach, all of the first hatching gets home despite wild meddlin
   for second in 0..30 {
     from = shading.vec2(F32(rng.between(-20, 468)), F32(rng.between(-20, 244)))
     drag(edit world, finger.Tool.all[second % 2], from, shading.vec2(224, F32(rng.below(224))))
-    if second == 20 { world.sea.call_wave() }
+    if second == 20 { world.call_wave() }
     run(edit world, 1)
   }
 

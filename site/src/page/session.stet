@@ -77,8 +77,8 @@ task play {
 
 fn apply_controls(edit night: World) {
   night.nesting_width = hands.seen.widest().x
-  night.sea.lull = @lull
-  if replace(edit @is_wave_called, false) { night.sea.call_wave() }
+  night.set_lull(@lull)
+  if replace(edit @is_wave_called, false) { night.call_wave() }
   for press in hands.take_presses() { night.touch(press) }
 }
 

@@ -2,7 +2,7 @@
 // Water's arrivals. After the first, they visit only the water that came by way of the ridge.
 import ./grid { Cell, cell_count, sides }
 import ./sand { Sand }
-import ./water { Tick, dry, highest_level }
+import ./water { Tick, dry, highest_level, longest_detour }
 
 // Dries the beach wherever it's higher than any wave, and returns the cells that it dried.
 pub fn dry_ridges(beach: Sand, edit arrivals: [Int]) -> List<Cell> {
@@ -65,7 +65,9 @@ pub fn dry_behind(take ridges: List<Cell>, edit arrivals: [Int]) -> List<Cell> {
 // runs first, so each is reached by its quickest way, and the clock is moved on to allow for that.
 pub fn refill(cells: [Cell], edit arrivals: [Int], edit clock: Tick) {
   require arrivals.size == cell_count
-  proved require is_in_order(arrivals, clock)
+  proved require is_in_order(arrivals, clock) and clock + longest_detour + 1 < dry
+  claim never panics
+  claim clock <= old clock + longest_detour
   claim is_in_order(arrivals, clock)
   claim has_filled_only(cells, old arrivals, arrivals)
   claim every cell in cells { not is_at_waters_edge(cell, arrivals) }
@@ -81,6 +83,9 @@ pub fn refill(cells: [Cell], edit arrivals: [Int], edit clock: Tick) {
   }
 
   while waiting.pop((a, b) => arrivals[a] < arrivals[b]) is some(source) {
+    // The clock gains at most one for each cell that's filled.
+    invariant clock + arrivals.count(time => time == dry) <= old clock + longest_detour
+    invariant every other in waiting.items() { arrivals[other] < dry }
     invariant every other: Cell {
       if may_fill[other] == 1 and is_at_waters_edge(other, arrivals) {
         is_beside(other, waiting.items())
@@ -89,10 +94,13 @@ pub fn refill(cells: [Cell], edit arrivals: [Int], edit clock: Tick) {
 
     decreases arrivals.count(time => time == dry) + waiting.size
 
+    prove arrivals[source] <= clock
     arrival: Tick = arrivals[source] + 1
     spec work = arrivals.count(time => time == dry) + waiting.size
     for k, cell in sides(source) {
       invariant is_in_order(arrivals, clock) and arrivals[source] == arrival - 1
+      invariant clock + arrivals.count(time => time == dry) <= old clock + longest_detour
+      invariant every other in waiting.items() { arrivals[other] < dry }
       invariant has_filled_only(cells, old arrivals, arrivals)
       invariant arrivals.count(time => time == dry) + waiting.size == work
       invariant every other: Cell {

@@ -35,7 +35,10 @@ fn Crest.swash_start(self) -> Int {
   (Int(highest_edge) - (sand.level - groove_level)).floor_div(swash_slope) * columns
 }
 
-// This is later than a wave's clock can get, even if each of its ticks brings the longest detour.
+// A way round a dam can't be longer than one through every cell.
+pub const longest_detour = cell_count
+
+// This is later than a wave's clock can get, as `Tide.keeps_time_with` shows.
 pub const dry = 1_000_000_000
 
 pub type Tick = Int where 0 <= it < dry
@@ -118,6 +121,7 @@ pub fn Water.advance(edit self, crest: Crest, land: Coast, beach: Sand) {
     @is_wet(cell) == (before.is_wet(cell) or before.can_run_to(cell, crest, land, beach))
   }
 
+  claim @clock == before.clock + 1
   claim @has_run_fairly_from(before, beach)
   claim if before.comes_from(land) { @comes_from(land) }
   claim if before.keeps_off_ridges(beach) { @keeps_off_ridges(beach) }
@@ -143,7 +147,9 @@ pub fn Water.advance(edit self, crest: Crest, land: Coast, beach: Sand) {
 
 // Leaves any sand that has become a ridge, and all that the ridge cuts off from the sea.
 pub fn Water.give_way_to(edit self, beach: Sand) {
+  require @clock + longest_detour + 1 < dry
   spec before = old self
+  claim @clock <= before.clock + longest_detour
   claim every cell: Cell { (@arrivals[cell] == 0) == (before.arrivals[cell] == 0) }
   claim every cell: Cell {
     may_stay = before.is_wet(cell) and beach.heights[cell] < highest_level
