@@ -26,7 +26,12 @@ pub type Colony {
 } where crowd.size == cell_count
   // No hatchling is ever lost.
   claim @hatched == @crawlers.size + @home
-  // Nor is any egg.
+  // The crawlers are in order of hatching, so no two have one number.
+  claim every k in 0..@crawlers.size {
+    @crawlers[k].number <= @hatched
+      and every j in 0..k { @crawlers[j].number < @crawlers[k].number }
+  }
+  // No egg is lost either.
   claim @laid.eggs == eggs_in(@nests) + @hatched
   claim @crawlers.size + eggs_in(@nests) < most_waiting + nests.largest_clutch * nests.most_eggs
   claim every cell: Cell { @crowd[cell] == count_in(cell, @crawlers) }
@@ -80,12 +85,23 @@ pub spec fn Colony.has_ripened_from(self, before: Colony) -> Bool {
     and every ticks: Size { @sure_to_hatch(ticks) >= before.sure_to_hatch(ticks + 1) }
 }
 
+spec fn Colony.ashore(self, land: Coast) -> [Hatchling] {
+  @crawlers.filter(crawler => not land.is_sea(crawler.journey.cell))
+}
+
 // Those that were in the sea are now home, and all the others are still here and have made headway.
 pub spec fn Colony.has_advanced_from(self, before: Colony, land: Coast) -> Bool {
-  ashore = before.crawlers.filter(crawler => not land.is_sea(crawler.journey.cell))
+  ashore = before.ashore(land)
   @home == before.home + before.crawlers.size - ashore.size
     and @crawlers.size >= ashore.size
     and every k in 0..ashore.size { @crawlers[k].has_advanced_from(ashore[k], land) }
+    and @hatched >= before.hatched
+    and every k in ashore.size..@crawlers.size { @crawlers[k].number > before.hatched }
+}
+
+// The first `count` to hatch will all be home after this many more ticks.
+pub spec fn Colony.will_be_home(self, count: Int, ticks: Int, land: Coast) -> Bool {
+  every one in @crawlers { one.number > count or one.most_ticks_left(land) < ticks }
 }
 
 pub fn Colony.step(edit self, around: Surroundings, edit beach: Sand, edit rng: Rng) {
@@ -95,11 +111,13 @@ pub fn Colony.step(edit self, around: Surroundings, edit beach: Sand, edit rng: 
   claim @has_advanced_from(old self, around.land)
 
   @swim(around.land)
-  for edit crawler in @crawlers { crawler.step(around, edit beach, edit @crowd, edit rng) }
+  @crawl(around, edit beach, edit rng)
   @hatch(around.land, edit rng)
 }
 
 fn Colony.swim(edit self, land: Coast) {
+  claim identical(@crawlers, (old self).ashore(land))
+
   for edit one in @swimmers { one.age += 1 }
   @swimmers.retain(one => one.age < swimming_ticks)
 
@@ -128,9 +146,27 @@ fn Colony.swim(edit self, land: Coast) {
   @home += before - @crawlers.size
 }
 
+fn Colony.crawl(edit self, around: Surroundings, edit beach: Sand, edit rng: Rng) {
+  spec land = around.land
+  spec before = old @crawlers
+  proved require every one in @crawlers {
+    around.land.is_open(one.journey.cell) and not around.land.is_sea(one.journey.cell)
+  }
+
+  claim @keeps_off_driftwood(land) and @crawlers.size == before.size
+  claim every k in 0..before.size { @crawlers[k].has_advanced_from(before[k], land) }
+
+  for edit crawler in @crawlers { crawler.step(around, edit beach, edit @crowd, edit rng) }
+}
+
 fn Colony.hatch(edit self, land: Coast, edit rng: Rng) {
   proved require @can_hatch(land)
+  spec elders = old @crawlers
   claim @can_hatch(land) and @has_ripened_from(old self)
+  claim @crawlers.size >= elders.size and identical(@crawlers[..elders.size], elders)
+  claim every k in elders.size..@crawlers.size {
+    @crawlers[k].number > old @hatched and land.is_open(@crawlers[k].journey.cell)
+  }
 
   spec before = old @nests
   for k in 0..@nests.size {
@@ -147,4 +183,28 @@ fn Colony.hatch(edit self, land: Coast, edit rng: Rng) {
   }
 
   @nests.retain(nest => nest.eggs > 0)
+}
+
+pub proof fn all_will_hatch(turtles: Colony, land: Coast) {
+  require turtles.can_hatch(land)
+  claim turtles.sure_to_hatch(nests.longest_wait) == turtles.eggs_laid()
+  claim turtles.sure_to_hatch(0) == turtles.hatched
+}
+
+pub proof fn draws_nearer(before: Colony, after: Colony, count: Int, ticks: Int, land: Coast) {
+  require after.has_advanced_from(before, land) and count <= before.hatched
+  require before.will_be_home(count, ticks, land)
+  claim after.will_be_home(count, ticks - 1, land)
+}
+
+// All that hatched before the eldest on the beach are home.
+pub proof fn elders_are_home(turtles: Colony) {
+  claim if turtles.crawlers.first() is some(eldest) {
+    turtles.home >= eldest.number - 1
+  } else {
+    turtles.home == turtles.hatched
+  }
+
+  size = turtles.crawlers.size
+  prove every k in 0..size { turtles.crawlers[size - 1 - k].number <= turtles.hatched - k }
 }

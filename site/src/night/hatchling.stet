@@ -15,8 +15,9 @@ import ./steering { Outlook, Surroundings }
 // A stride is just short of a cell, so it always ends in one that touches the last.
 const stride_length: F32 = 0.95
 
-// No stride takes more ticks than this.
+// The most ticks that a stride can take, and that the whole way to the sea can.
 const longest_stride = 21
+pub const longest_crossing = journey.longest_journey * longest_stride
 
 pub type Gait = crawling | paddling | riding
 
@@ -79,12 +80,18 @@ pub fn Hatchling.facing(self) -> Vec2 {
 // How many times it has rowed with its flippers. A quick hatchling does so three times a second.
 pub fn Hatchling.strokes(self) -> F32 { F32(@age) / (20 + 8 * @nature) }
 
-// It's the same hatchling, it hasn't jumped, and it has either made headway on its journey or is
-// nearer to its next stride.
+// With the worst of luck and of meddling, it's in the sea after this many more ticks.
+pub spec fn Hatchling.most_ticks_left(self, land: Coast) -> Int {
+  claim 0 <= result < longest_crossing
+
+  @journey.most_strides_left(land) * longest_stride + @ticks_left
+}
+
+// It's the same hatchling, it hasn't jumped, and it has made headway.
 pub spec fn Hatchling.has_advanced_from(self, before: Hatchling, land: Coast) -> Bool {
   @number == before.number
     and grid.are_touching(before.journey.cell, @journey.cell)
-    and (@journey.way_left(land), @ticks_left) < (before.journey.way_left(land), before.ticks_left)
+    and @most_ticks_left(land) < before.most_ticks_left(land)
 }
 
 // Moves on by one tick.

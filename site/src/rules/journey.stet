@@ -13,6 +13,7 @@ pub const max_climb = 380
 // How many strides a hatchling will take without getting any nearer.
 pub const full_patience = 48
 
+type Steps = Int where 0 <= it <= coast.no_way
 type Patience = Int where 0 <= it <= full_patience
 
 // How many grains the next scrabble can pull down.
@@ -22,7 +23,7 @@ type Effort = Int where 0 <= it <= sand.max_height
 pub type Journey {
   pub readonly cell: Cell,
   pub readonly patience: Patience = full_patience,
-  nearest: Size,
+  nearest: Steps,
   effort: Effort = 0,
 }
 
@@ -32,12 +33,19 @@ pub fn Journey.new(cell: Cell, land: Coast) -> Journey {
   Journey { cell, nearest: land.steps[cell] }
 }
 
-// What still lies between a hatchling and the sea, with the weightiest part first. None of the
-// parts can be negative, so this can't go on shrinking for ever.
-pub spec fn Journey.way_left(self, land: Coast) -> (Int, Int, Int, Int) {
-  claim result.0 >= 0 and result.1 >= 0 and result.2 >= 0 and result.3 >= 0
+// The most strides that it can take to get up one step, to follow a shortest way, to get nearer
+// than ever before, and to reach the sea. These are far more than it ever does take.
+const longest_climb = sand.max_height + 1
+const longest_march = (coast.no_way + 1) * longest_climb
+const longest_gain = full_patience + longest_march + 1
+pub const longest_journey = (coast.no_way + 1) * longest_gain
 
-  (@nearest, @patience, land.steps[@cell], sand.max_height - @effort)
+// With the worst of luck and of meddling, it's in the sea after this many more strides.
+pub spec fn Journey.most_strides_left(self, land: Coast) -> Int {
+  claim 0 <= result < longest_journey
+
+  marching = land.steps[@cell] * longest_climb + sand.max_height - @effort
+  @nearest * longest_gain + (if @patience > 0 { @patience + longest_march } else { marching })
 }
 
 // Takes one stride, toward `wish` if that's allowed.
@@ -46,7 +54,7 @@ pub fn Journey.stride(edit self, wish: Cell, land: Coast, edit beach: Sand) {
 
   // It always makes headway, whatever it wishes and however the sand lies.
   claim if land.is_open(from) and not land.is_sea(from) {
-    @way_left(land) < (old self).way_left(land)
+    @most_strides_left(land) < (old self).most_strides_left(land)
   }
 
   // It doesn't cheat, by jumping, crossing driftwood or climbing a wall that's still standing.

@@ -1,0 +1,33 @@
+import random
+import shading { vec2 }
+import ./finger { Tool }
+
+// A press somewhere on every tick, and now and then one of the other deeds.
+fn mischief(tick: Size) -> List<Deed> {
+  var rng = random.new(tick)
+  at = vec2(F32(rng.between(-5, 453)), F32(rng.between(-5, 229)))
+  other: Deed = match rng.below(1500) {
+    0 => :call_wave
+    1..=3 => :set_lull(rng.between(10, 60))
+    else => :resize(F32(rng.below(200)))
+  }
+
+  [:touch(Press { tool: Tool.all[tick % 2], at, radius: 4.5 }), other]
+}
+
+test "with a press on every tick, eggs hatch within a minute and are home within another" {
+  set_time_limit(6m)
+  var night = World(3)
+  deeds = List.filled_by(7200, mischief)
+  night.step()
+  laid = night.turtles.waiting()
+  expect laid > 2000
+
+  play(edit night, 3600, deeds)
+  hatched = night.turtles.hatched
+  expect hatched >= laid and night.turtles.nests.all(nest => nest.age < 2500)
+
+  play(edit night, 3600, deeds[3600..])
+  expect night.turtles.home >= hatched
+  expect night.turtles.crawlers.all(one => one.number > hatched)
+}
