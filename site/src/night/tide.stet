@@ -3,7 +3,7 @@ import math { pi }
 import shading { noise, saturate, sin, vec2 }
 import ../rules/coast { Coast }
 import ../rules/counter
-import ../rules/grid { columns, rows }
+import ../rules/grid { Cell, columns, rows }
 import ../rules/sand { Sand }
 import ../rules/water { Crest, Tick, Water }
 import ./landscape { Shore }
@@ -20,9 +20,10 @@ pub table Phase | ticks: Int {
 }
 
 // How many seconds the sea stays calm between two great waves.
-pub type Lull = Int where 10 <= it <= 60
+pub type Lull = Int where 10 <= it <= longest_lull
 
 pub const usual_lull = 30
+const longest_lull = 60
 
 // `age` is how many ticks the phase has lasted, and `calm` how many the lull has.
 pub type Tide {
@@ -32,7 +33,7 @@ pub type Tide {
   waves: Size = 0,
   pub lull: Lull = usual_lull,
 }
-  claim @age < @phase.ticks and @calm < 60 * ticks_per_second
+  claim @age < @phase.ticks and @calm < longest_lull * ticks_per_second
 
 pub fn Tide.new() -> Tide { Tide {} }
 
@@ -42,12 +43,55 @@ pub fn Tide.is_running_up(self) -> Bool { @phase is :lapping | :flooding }
 // How much of the phase has passed, from 0 to 1.
 pub fn Tide.progress(self) -> F32 { F32(@age) / F32(@phase.ticks) }
 
+// At the slowest pace, a great wave begins to flood after this many more ticks.
+spec fn Tide.most_ticks_to_flood(self) -> Int {
+  claim 0 < result < 78 * ticks_per_second
+
+  from_calm = longest_lull * ticks_per_second + Phase.swelling.ticks
+  match @phase {
+    :flooding => from_calm + Phase.backwash.ticks + @phase.ticks - @age
+    :backwash => from_calm + @phase.ticks - @age
+    :lapping | :sinking => from_calm - @calm
+    :swelling => @phase.ticks - @age
+  }
+}
+
+// An ebb ends within this many more ticks.
+spec fn Tide.most_ticks_to_ebb(self) -> Int {
+  claim 0 < result < 16 * ticks_per_second
+
+  Phase.flooding.ticks + Phase.backwash.ticks - ticks_before(@phase) - @age
+}
+
+// The tide never stalls. A flood has just begun or the next is nearer, and likewise an ebb's end.
+// Nor is a flood cut short.
+pub spec fn Tide.has_advanced_from(self, before: Tide) -> Bool {
+  ((@phase == :flooding and @age == 0) or @most_ticks_to_flood() < before.most_ticks_to_flood())
+    and (before.has_ebbed() or @most_ticks_to_ebb() < before.most_ticks_to_ebb())
+    and @flood_ticks_left() >= before.flood_ticks_left() - 1
+}
+
+spec fn Tide.flood_ticks_left(self) -> Int {
+  if @phase == :flooding { @phase.ticks - @age } else { 0 }
+}
+
+// Neither a flood nor an ebb has been put off, and no flood has been cut short.
+pub spec fn Tide.is_no_later_than(self, before: Tide) -> Bool {
+  @most_ticks_to_flood() <= before.most_ticks_to_flood()
+    and @most_ticks_to_ebb() <= before.most_ticks_to_ebb()
+    and @flood_ticks_left() == before.flood_ticks_left()
+}
+
 // Starts a great wave, unless there's one already.
 pub fn Tide.call_wave(edit self) {
+  claim @is_no_later_than(old self)
+
   if @is_calm() { (@phase, @age, @calm) = (:swelling, 0, 0) }
 }
 
 pub fn Tide.step(edit self) {
+  claim @has_advanced_from(old self)
+
   if @is_calm() {
     if @calm + 1 >= @lull * ticks_per_second { return @call_wave() }
     @calm += 1
@@ -90,6 +134,26 @@ spec fn ticks_before(phase: Phase) -> Int {
   }
 }
 
+// A wave runs wherever it can. An ebb wets nothing, and ends with no water on the beach.
+pub spec fn Tide.has_moved(
+  self,
+  before: Water,
+  flood: Water,
+  shore: Shore,
+  land: Coast,
+  beach: Sand,
+) -> Bool {
+  if @is_running_up() {
+    flood.has_run_all_it_can(before, @wave(shore), land, beach)
+  } else {
+    every cell: Cell {
+      if flood.is_wet(cell) {
+        before.is_wet(cell) and (flood.arrivals[cell] == 0 or not @has_ebbed())
+      }
+    }
+  }
+}
+
 // Drives the water up the beach, or draws it back so that it's gone when the phase ends.
 pub fn Tide.move_water(self, edit flood: Water, shore: Shore, land: Coast, beach: Sand) {
   proved require flood.clock <= (ticks_before(@phase) + @age) * longest_tick
@@ -97,16 +161,28 @@ pub fn Tide.move_water(self, edit flood: Water, shore: Shore, land: Coast, beach
   claim never panics
   claim if (old flood).comes_from(land) { flood.comes_from(land) }
   claim flood.has_run_fairly_from(old flood, beach)
+  claim @has_moved(old flood, flood, shore, land, beach)
+  claim if @phase == :flooding { flood.has_run_up_grooves(old flood, land, beach) }
   claim flood.keeps_off_ridges(beach)
   claim if @is_running_up() { flood.has_stayed_if_joined(old flood, beach) }
 
   flood.give_way_to(beach)
-  match @phase {
-    :lapping =>
-      flood.advance(@crest(shore, 4.5 * slowing(@progress()), u16(@age / 14)), land, beach)
-    :flooding => flood.advance(@crest(shore, 15 * slowing(@progress() * 4), rows), land, beach)
-    else => flood.retreat_to(wound_back(flood.clock, @phase.ticks - @age))
+  if @is_running_up() {
+    flood.advance(@wave(shore), land, beach)
+  } else {
+    flood.retreat_to(wound_back(flood.clock, @phase.ticks - @age))
   }
+}
+
+// The shape of the wave that's running up. A great one stands above every groove on the beach.
+fn Tide.wave(self, shore: Shore) -> Crest {
+  claim never panics
+  claim if @phase == :flooding {
+    every cell: Cell { result.level(cell) >= water.groove_level }
+  }
+
+  if @phase == :flooding { return @crest(shore, 15 * slowing(@progress() * 4), rows) }
+  @crest(shore, 4.5 * slowing(@progress()), u16(@age / 14))
 }
 
 // Takes an even share off the water's clock, so that the last tick leaves none.

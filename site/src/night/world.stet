@@ -69,8 +69,17 @@ pub fn World.touch(edit self, press: Press) {
   press.apply(edit @beach, @land)
 }
 
-pub fn World.set_lull(edit self, seconds: Lull) { @sea.lull = seconds }
-pub fn World.call_wave(edit self) { @sea.call_wave() }
+pub fn World.set_lull(edit self, seconds: Lull) {
+  claim @sea.is_no_later_than(old @sea)
+
+  @sea.lull = seconds
+}
+
+pub fn World.call_wave(edit self) {
+  claim @sea.is_no_later_than(old @sea)
+
+  @sea.call_wave()
+}
 
 // Moves the world on by one tick.
 pub fn World.step(edit self) {
@@ -79,10 +88,14 @@ pub fn World.step(edit self) {
   claim identical(@land, old @land)
   claim @turtles.has_advanced_from(old @turtles, @land)
   claim @turtles.has_ripened_from(old @turtles)
+  claim @sea.has_advanced_from(old @sea)
+  claim @sea.has_moved(old @flood, @flood, @scenery.shore, @land, old @beach)
+  claim if @sea.phase == :flooding { @flood.has_run_up_grooves(old @flood, @land, old @beach) }
   claim @flood.has_run_fairly_from(old @flood, old @beach)
   claim @flood.keeps_off_ridges(old @beach)
   claim if @sea.is_running_up() { @flood.has_stayed_if_joined(old @flood, old @beach) }
   claim @shine.has_followed(old @shine, @flood, old @beach, @sea.is_running_up())
+  claim @glow.has_followed(old @glow, @flood)
   claim every cell: Cell {
     @flood.is_wet(cell) or @glow.glows[cell] <= (old @glow).glows[cell]
   }

@@ -15,12 +15,17 @@ pub fn Light.new() -> Light {
   Light { glows: List.filled(cell_count, 0) }
 }
 
+// Every wet cell is fully lit, and every dry one has faded by just one.
+pub spec fn Light.has_followed(self, before: Light, flood: Water) -> Bool {
+  every cell: Cell {
+    @glows[cell] == (if flood.is_wet(cell) { full_glow } else { max(before.glows[cell] - 1, 0) })
+  }
+}
+
 // This is the only way to change the light.
 pub fn Light.follow(edit self, flood: Water) {
   spec before = old @glows
-  claim every cell: Cell {
-    @glows[cell] == (if flood.is_wet(cell) { full_glow } else { max(before[cell] - 1, 0) })
-  }
+  claim @has_followed(old self, flood)
 
   // Dry sand never gets brighter.
   claim every cell: Cell { flood.is_wet(cell) or @glows[cell] <= before[cell] }

@@ -33,7 +33,7 @@ pub fn Sheen.new(flood: Water) -> Sheen {
   }
 }
 
-// Water always shows, changes gradually, and doesn't dim while the wave is running up. Where it has
+// Water always shows, changes gradually, and wells up to full while the wave runs up. Where it has
 // gone, a ridge shows none, and anywhere else it sinks by one a tick until it's too thin to see.
 pub spec fn Sheen.has_followed(
   self,
@@ -45,7 +45,8 @@ pub spec fn Sheen.has_followed(
   every cell: Cell {
     (was, now) = (before.covers[cell], @covers[cell])
     if flood.is_wet(cell) {
-      now > 0 and was - (if is_running_up { 0 } else { thinning }) <= now <= was + welling
+      now > 0 and was - thinning <= now <= was + welling
+        and (not is_running_up or now == min(was + welling, full_cover))
     } else if beach.heights[cell] >= highest_level or was <= thinning {
       now == 0
     } else {

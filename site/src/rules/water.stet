@@ -113,6 +113,31 @@ pub spec fn Water.has_stayed_if_joined(self, before: Water, beach: Sand) -> Bool
   }
 }
 
+// Of the cells that were dry, it has wet all that the wave could run to, and no others.
+pub spec fn Water.has_run_all_it_can(
+  self,
+  before: Water,
+  crest: Crest,
+  land: Coast,
+  beach: Sand,
+) -> Bool {
+  every cell: Cell {
+    is_low = land.is_open(cell) and beach.heights[cell] < crest.level(cell)
+    before.is_wet(cell) or @is_wet(cell) == (is_low and @has_stayed_beside(cell, before))
+  }
+}
+
+// Every groove that's beside water is now wet, wherever on the beach it is.
+pub spec fn Water.has_run_up_grooves(self, before: Water, land: Coast, beach: Sand) -> Bool {
+  every cell: Cell {
+    if is_groove(cell, land, beach) and @has_stayed_beside(cell, before) { @is_wet(cell) }
+  }
+}
+
+spec fn is_groove(cell: Cell, land: Coast, beach: Sand) -> Bool {
+  land.is_open(cell) and beach.heights[cell] < groove_level
+}
+
 // Runs one cell farther, everywhere that it can and nowhere else.
 pub fn Water.advance(edit self, crest: Crest, land: Coast, beach: Sand) {
   require @clock + 1 < dry
@@ -194,6 +219,29 @@ pub proof fn dams_hold(water: Water, land: Coast, inside: [Bool], cell: Cell) {
   decreases water.arrivals[cell]
 
   if water.is_wet(cell) { dams_hold(water, land, inside, water.downstream(cell)) }
+}
+
+// Take any groove that winds up from the sea. If water had come as far as its cell `k - 1`, then a
+// tick later it has come as far as cell `k`.
+pub proof fn grooves_fill(
+  before: Water,
+  after: Water,
+  land: Coast,
+  beach: Sand,
+  groove: [Cell],
+  k: Int,
+) {
+  require before.comes_from(land) and after.comes_from(land)
+  require after.has_run_up_grooves(before, land, beach)
+  require 0 <= k < groove.size and land.is_sea(groove[0])
+  require every j in 1..groove.size {
+    is_groove(groove[j], land, beach) and grid.sides(groove[j]).has(groove[j - 1])
+  }
+
+  require every j in 0..k { before.is_wet(groove[j]) }
+  claim every j in 0..k + 1 { after.is_wet(groove[j]) }
+
+  if k > 0 { grooves_fill(before, after, land, beach, groove, k - 1) }
 }
 
 spec fn is_on_rim(cell: Cell, inside: [Bool]) -> Bool {
