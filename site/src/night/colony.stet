@@ -8,6 +8,7 @@ import ./hatchling { Hatchling }
 import ./nests { Nest }
 import ./steering { Surroundings }
 import ./swimmer { Swimmer, swimming_ticks }
+import ./erosion
 
 // No more nests are laid while this many are on the sand or under it, which bounds a tick's work.
 const most_waiting = 5000
@@ -15,6 +16,7 @@ const most_waiting = 5000
 spec data Total { eggs: Int }
 
 // `crowd` has the number of crawlers in each cell, and `laid` counts every egg that there has been.
+// `sands` has the beach before each crawler's turn in the last tick, and after the last turn.
 pub type Colony {
   pub readonly nests: List<Nest> = [],
   pub readonly crawlers: List<Hatchling> = [],
@@ -23,6 +25,7 @@ pub type Colony {
   pub readonly home: Size = 0,
   crowd: List<Size>,
   laid: ProofOnly<Total> = proof_only(Total { eggs: 0 }),
+  sands: ProofOnly<List<Sand>> = proof_only([]),
 } where crowd.size == cell_count
   // No hatchling is ever lost.
   claim @hatched == @crawlers.size + @home
@@ -104,11 +107,26 @@ pub spec fn Colony.will_be_home(self, count: Int, ticks: Int, land: Coast) -> Bo
   every one in @crawlers { one.number > count or one.most_ticks_left(land) < ticks }
 }
 
+// The crawlers took turns on the beach, each as the last had left it, and none climbed a wall.
+pub spec fn Colony.has_climbed_fairly(self, before: Colony, land: Coast, beach: Sand) -> Bool {
+  @has_taken_turns(before.ashore(land), beach)
+}
+
+spec fn Colony.has_taken_turns(self, before: [Hatchling], beach: Sand) -> Bool {
+  @sands.size == before.size + 1
+    and @crawlers.size >= before.size
+    and identical(@sands[0], beach)
+    and every k in 0..before.size {
+      @crawlers[k].has_climbed_fairly(before[k], @sands[k], @sands[k + 1])
+    }
+}
+
 pub fn Colony.step(edit self, around: Surroundings, edit beach: Sand, edit rng: Rng) {
   proved require @keeps_off_driftwood(around.land) and @can_hatch(around.land)
   claim @keeps_off_driftwood(around.land) and @can_hatch(around.land)
   claim @has_ripened_from(old self) and @eggs_laid() == (old self).eggs_laid()
   claim @has_advanced_from(old self, around.land)
+  claim @has_climbed_fairly(old self, around.land, old beach)
 
   @swim(around.land)
   @crawl(around, edit beach, edit rng)
@@ -155,8 +173,20 @@ fn Colony.crawl(edit self, around: Surroundings, edit beach: Sand, edit rng: Rng
 
   claim @keeps_off_driftwood(land) and @crawlers.size == before.size
   claim every k in 0..before.size { @crawlers[k].has_advanced_from(before[k], land) }
+  claim @has_taken_turns(before, old beach)
 
-  for edit crawler in @crawlers { crawler.step(around, edit beach, edit @crowd, edit rng) }
+  @sands = proof_only([beach])
+  for k, edit crawler in @crawlers {
+    invariant @sands.size == k + 1
+      and identical(@sands[0], old beach)
+      and identical(@sands[k], beach)
+    invariant every j in 0..k {
+      @crawlers[j].has_climbed_fairly(before[j], @sands[j], @sands[j + 1])
+    }
+
+    crawler.step(around, edit beach, edit @crowd, edit rng)
+    @sands = proof_only(@sands + [beach])
+  }
 }
 
 fn Colony.hatch(edit self, land: Coast, edit rng: Rng) {
@@ -207,4 +237,25 @@ pub proof fn elders_are_home(turtles: Colony) {
 
   size = turtles.crawlers.size
   prove every k in 0..size { turtles.crawlers[size - 1 - k].number <= turtles.hatched - k }
+}
+
+// If no other is near enough to have changed it, a crawler's step is as it was when the tick began.
+pub proof fn walls_hold(before: Colony, after: Colony, land: Coast, beach: Sand, k: Size) {
+  spec ashore = before.ashore(land)
+
+  require after.has_advanced_from(before, land) and after.has_climbed_fairly(before, land, beach)
+  require k < before.ashore(land).size
+  require every j in 0..k {
+    not grid.are_within(
+      before.ashore(land)[j].journey.cell,
+      before.ashore(land)[k].journey.cell,
+      erosion.farthest_spoil + 1,
+    )
+  }
+
+  spec from = ashore[k].journey.cell
+  spec to = after.crawlers[k].journey.cell
+  claim beach.rise(from, to) <= ashore[k].journey.highest_step()
+
+  prove every j in 0..k + 1 { after.sands[j].rise(from, to) == beach.rise(from, to) }
 }

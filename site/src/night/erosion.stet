@@ -10,8 +10,18 @@ pub const groove_floor = sand.level - 1000
 // Sand slides down any step that's higher than this.
 const steepest_step = 800
 
+const widest_bank = 6
+
+// A belly throws at most this many grains out of a cell, and this many cells from where it was.
+pub const most_spoil = 344
+pub const farthest_spoil = widest_bank + 1
+
 // Water can't run between cells that meet only at a corner, so a slanting stride wears a third.
 pub fn wear_track(edit beach: Sand, from: Cell, to: Cell, forward: Vec2) {
+  proved require grid.are_touching(from, to)
+  claim beach.differs_only_near(old beach, from, farthest_spoil)
+  claim beach.rise(from, to) <= (old beach).rise(from, to) + most_spoil
+
   if from == to { return }
   wear(edit beach, to, forward)
   corner = from / columns * columns + to % columns
@@ -21,6 +31,12 @@ pub fn wear_track(edit beach: Sand, from: Cell, to: Cell, forward: Vec2) {
 // Ploughs sand out of a cell, and leaves it on the bank at either side. The surface is loose and
 // the sand below is packed, so one belly leaves a mark, and it takes hundreds to dig a deep groove.
 fn wear(edit beach: Sand, cell: Cell, forward: Vec2) {
+  claim beach.differs_only_near(old beach, cell, widest_bank)
+  claim beach.heights[cell] <= (old beach).heights[cell]
+  claim every other: Cell {
+    other == cell or 0 <= beach.heights[other] - (old beach).heights[other] <= most_spoil
+  }
+
   loose = (beach.heights[cell] - groove_floor).clamp(0, 1200) / 100
   grains = loose * loose * loose / 10
   if grains == 0 { return }
@@ -30,9 +46,11 @@ fn wear(edit beach: Sand, cell: Cell, forward: Vec2) {
 
 // The lowest cell to one side that isn't a groove, so that one stream doesn't choke another.
 fn bank(beach: Sand, cell: Cell, aside: Vec2) -> Cell {
+  claim grid.are_within(cell, result, widest_bank)
+
   var lowest = cell, lowest_height: Int = sand.max_height
-  for distance in 1..=6 {
-    other = grid.cell_at(grid.center(cell) + aside * F32(distance))
+  for distance in 1..=widest_bank {
+    other = grid.cell_toward(cell, aside * F32(distance), widest_bank)
     height = beach.heights[other] + distance * 70
     if beach.heights[other] >= groove_level and height < lowest_height {
       (lowest, lowest_height) = (other, height)

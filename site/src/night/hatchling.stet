@@ -94,6 +94,16 @@ pub spec fn Hatchling.has_advanced_from(self, before: Hatchling, land: Coast) ->
     and @most_ticks_left(land) < before.most_ticks_left(land)
 }
 
+// It found the sand as `found` and left it as `left`. Any step that it took was low enough once one
+// scrabble was taken off it, and still is, but for what its belly threw up. It moved no far sand.
+pub spec fn Hatchling.has_climbed_fairly(self, before: Hatchling, found: Sand, left: Sand) -> Bool {
+  (from, to) = (before.journey.cell, @journey.cell)
+  found.rise(from, to) <= before.journey.highest_step()
+    and left.rise(from, to) <= journey.max_climb + erosion.most_spoil
+    and @journey.has_scrabbled_fairly_from(before.journey)
+    and left.differs_only_near(found, from, erosion.farthest_spoil)
+}
+
 // Moves on by one tick.
 pub fn Hatchling.step(
   edit self,
@@ -116,6 +126,7 @@ pub fn Hatchling.step(
 
   claim if land.is_open(start) { land.is_open(@journey.cell) }
   claim if land.is_open(start) and not land.is_sea(start) { @has_advanced_from(old self, land) }
+  claim @has_climbed_fairly(old self, old beach, beach)
 
   @age = counter.next(@age)
   if @ticks_left > 0 {
@@ -148,6 +159,7 @@ fn Hatchling.urge(self, around: Surroundings) -> Vec2 {
 
 fn Hatchling.stride(edit self, land: Coast, edit beach: Sand) {
   proved require grid.holds(@journey.cell, @from)
+  claim @has_climbed_fairly(old self, old beach, beach)
 
   (start, hope) = (@journey.cell, @from + @heading * stride_length)
   wish = grid.cell_at(hope)

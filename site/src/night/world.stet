@@ -87,6 +87,7 @@ pub fn World.step(edit self) {
   claim never panics except [counter.overflow]
   claim identical(@land, old @land)
   claim @turtles.has_advanced_from(old @turtles, @land)
+  claim @turtles.has_climbed_fairly(old @turtles, @land, old @beach)
   claim @turtles.has_ripened_from(old @turtles)
   claim @sea.has_advanced_from(old @sea)
   claim @sea.has_moved(old @flood, @flood, @scenery.shore, @land, old @beach)

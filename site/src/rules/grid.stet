@@ -16,6 +16,15 @@ pub fn cell_at(point: Vec2) -> Cell {
 
 pub fn center(cell: Cell) -> Vec2 { vec2(F32(cell % columns) + 0.5, F32(cell / columns) + 0.5) }
 
+// The cell that's `offset` from this one's center, or the nearest to that within `reach`.
+pub inline fn cell_toward(cell: Cell, offset: Vec2, reach: u8) -> Cell {
+  claim are_within(cell, result, reach)
+
+  (point, column, row) = (center(cell) + offset, cell % columns, cell / columns)
+  point.y.to_int_clamped(max(row - reach, 0), min(row + reach, rows - 1)) * columns
+    + point.x.to_int_clamped(max(column - reach, 0), min(column + reach, columns - 1))
+}
+
 // Whether a point is in a cell, or at most `margin` beyond its sides.
 pub fn holds(cell: Cell, point: Vec2, margin: F32 = 0) -> Bool {
   (x, y) = (F32(cell % columns), F32(cell / columns))
@@ -44,6 +53,11 @@ pub fn sides(cell: Cell) -> [Cell; 4] { [below(cell), left(cell), right(cell), a
 // Whether two cells are the same, or meet at a side or a corner.
 pub fn are_touching(a: Cell, b: Cell) -> Bool {
   (a % columns - b % columns).abs() <= 1 and (a / columns - b / columns).abs() <= 1
+}
+
+// Whether two cells are at most this many columns apart, and at most this many rows.
+pub spec fn are_within(a: Cell, b: Cell, reach: Int) -> Bool {
+  (a % columns - b % columns).abs() <= reach and (a / columns - b / columns).abs() <= reach
 }
 
 pub proof fn nearly_holds(a: Cell, b: Cell, point: Vec2) {

@@ -19,6 +19,8 @@ type Patience = Int where 0 <= it <= full_patience
 // How many grains the next scrabble can pull down.
 type Effort = Int where 0 <= it <= sand.max_height
 
+const effort_gain = 3
+
 // `nearest` is the fewest steps from the sea that the hatchling has been.
 pub type Journey {
   pub readonly cell: Cell,
@@ -28,7 +30,7 @@ pub type Journey {
 }
 
 pub fn Journey.new(cell: Cell, land: Coast) -> Journey {
-  claim result.cell == cell
+  claim result.cell == cell and result.effort == 0
 
   Journey { cell, nearest: land.steps[cell] }
 }
@@ -48,6 +50,14 @@ pub spec fn Journey.most_strides_left(self, land: Coast) -> Int {
   @nearest * longest_gain + (if @patience > 0 { @patience + longest_march } else { marching })
 }
 
+// The highest step that its next stride can take, by scrabbling it down first.
+pub spec fn Journey.highest_step(self) -> Int { max_climb + 2 * (@effort + effort_gain) }
+
+// Its strength comes only from scrabbling, a little at a time, and is spent on one step.
+pub spec fn Journey.has_scrabbled_fairly_from(self, before: Journey) -> Bool {
+  @effort <= (if @cell == before.cell { before.effort + effort_gain } else { 0 })
+}
+
 // Takes one stride, toward `wish` if that's allowed.
 pub fn Journey.stride(edit self, wish: Cell, land: Coast, edit beach: Sand) {
   spec from = old @cell
@@ -61,6 +71,9 @@ pub fn Journey.stride(edit self, wish: Cell, land: Coast, edit beach: Sand) {
   claim grid.are_touching(from, @cell)
   claim if land.is_open(from) { land.is_open(@cell) }
   claim beach.heights[@cell] - beach.heights[from] <= max_climb
+  claim (old beach).rise(from, @cell) <= (old self).highest_step()
+  claim beach.differs_only_near(old beach, from, 1)
+  claim @has_scrabbled_fairly_from(old self)
 
   target = @target(wish, land)
   @scrabble(target, edit beach)
@@ -84,6 +97,6 @@ pub fn Journey.target(self, wish: Cell, land: Coast) -> Cell {
 fn Journey.scrabble(edit self, target: Cell, edit beach: Sand) {
   excess = beach.rise(@cell, target) - max_climb
   if excess <= 0 { return }
-  @effort = min(@effort + 3, sand.max_height)
+  @effort = min(@effort + effort_gain, sand.max_height)
   beach.move(target, @cell, min(@effort, excess.ceil_div(2)))
 }

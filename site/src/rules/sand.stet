@@ -49,3 +49,9 @@ pub fn Sand.shaped(wanted: [Height]) -> Sand {
 
 // How far up it is from one cell to another, which is negative if it's down.
 pub fn Sand.rise(self, from: Cell, to: Cell) -> Int { @heights[to] - @heights[from] }
+
+pub spec fn Sand.differs_only_near(self, before: Sand, place: Cell, reach: Int) -> Bool {
+  every cell: Cell {
+    grid.are_within(place, cell, reach) or @heights[cell] == before.heights[cell]
+  }
+}

@@ -45,7 +45,8 @@ pub spec fn Sheen.has_followed(
   every cell: Cell {
     (was, now) = (before.covers[cell], @covers[cell])
     if flood.is_wet(cell) {
-      now > 0 and was - thinning <= now <= was + welling
+      now > 0
+        and was - thinning <= now <= was + welling
         and (not is_running_up or now == min(was + welling, full_cover))
     } else if beach.heights[cell] >= highest_level or was <= thinning {
       now == 0
