@@ -1,3 +1,5 @@
+import ../rules/water { groove_level }
+
 // A narrow hatching has fewer hatchlings, which keeps these tests quick.
 fn narrow_world(seed: Int = 1) -> World {
   var world = World(seed)
@@ -41,10 +43,10 @@ fn drag(edit world: World, tool: finger.Tool, from: Vec2, to: Vec2, times: Int =
 }
 
 // One nest, on a beach where no other will be laid and no great wave will come for a while.
-fn world_with_one_nest() -> World {
+fn world_with_one_nest(eggs: Size = 300) -> World {
   var world = World(1)
   for _ in 0..20 * ticks_per_second { world.sea.step() }
-  world.turtles.lay([nests.Nest { center: shading.vec2(225, 95), radius: 3, eggs: 300, age: 0 }])
+  world.turtles.lay([nests.Nest { center: shading.vec2(225, 95), radius: 3, eggs, age: 0 }])
   world
 }
 
@@ -135,4 +137,55 @@ test "on another beach, all of the first hatching gets home despite wild meddlin
   first_hatching = world.turtles.hatched
   run(edit world, 60)
   expect world.turtles.crawlers.all(crawler => crawler.number > first_hatching)
+}
+
+// The first beach's sea begins just below this row.
+const last_row = 171
+
+// The grooves that lead from a cell toward the sea, without ever turning inland.
+fn grooves_from(start: Cell, world: World) -> Set<Cell> {
+  var found = Set<Cell>(), waiting: List<Cell> = [start]
+  while waiting.pop() is some(cell) {
+    is_groove = world.beach.heights[cell] < groove_level and cell / grid.columns <= last_row
+    if not is_groove or found.has(cell) { continue }
+    found.add(cell)
+    waiting.extend([grid.left(cell), grid.right(cell), grid.below(cell)])
+  }
+
+  found
+}
+
+// How many separate channels cross a row, leaving out the lone tracks that are one cell wide.
+fn channels(grooves: Set<Cell>, row: Int) -> Int {
+  var count = 0
+  for cell in row * grid.columns + 1..(row + 1) * grid.columns - 1 {
+    if not grooves.has(cell - 1) and grooves.has(cell) and grooves.has(cell + 1) { count += 1 }
+  }
+
+  count
+}
+
+test "one tap in a stream's way grows into a branching delta, and a wave lights all of it" {
+  set_time_limit(4m)
+  at = shading.vec2(F32(each(221, 224, 227, 230)), 120)
+  poke = grid.cell_at(at)
+  var poked = world_with_one_nest(eggs: 900), unpoked = world_with_one_nest(eggs: 900)
+  for _ in 0..4 { poked.touch(Press { tool: :scoop, at, radius: 4.5 }) }
+  pit = grooves_from(poke, poked)
+  expect 10 < pit.size < 40
+
+  run_without_tide(edit poked, 25)
+  run_without_tide(edit unpoked, 25)
+  delta = grooves_from(poke, poked)
+  expect delta.size > 10 * pit.size
+  expect channels(delta, last_row) >= 2
+  expect List.filled_by(30, k => channels(delta, last_row - k)).any(count => count >= 3)
+
+  // The stream would have worn other grooves without it.
+  expect delta.count(cell => unpoked.beach.heights[cell] >= groove_level) > 4 * pit.size
+
+  poked.call_wave()
+  run(edit poked, 7)
+  expect poked.flood.is_wet(poke)
+  for cell in grooves_from(poke, poked) { expect poked.glow.glows[cell] == light.full_glow }
 }
