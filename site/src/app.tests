@@ -301,3 +301,16 @@ test "up close, each hatchling has a shell, on the sand and in the sea" {
     expect shown[..12].all(at => is_shell(color_at(tab, at * 4)))
   }
 }
+
+test "a right click leaves the sand alone, where a left one leaves a pit" {
+  set_time_limit(4m)
+  tab = open_beach()
+  wait(300ms)
+  tab.right_click(css("canvas"))
+  look(tab)
+  expect (color_of(tab, 227, 112).r - color_of(tab, 221, 112).r).abs() < 20
+
+  tab.click(css("canvas"))
+  look(tab)
+  expect color_of(tab, 227, 112).r - color_of(tab, 221, 112).r > 30
+}
