@@ -1,6 +1,8 @@
 import shading
 import test_tabs { BrowserTab, TestColor, css, open_blank_tab, open_tab, wait }
 import ./night/world { World }
+import ./page/companion { Companion }
+import ./page/viewpoint { Viewpoint }
 import ./rules/grid
 
 with test_tabs
@@ -313,4 +315,64 @@ test "a right click leaves the sand alone, where a left one leaves a pit" {
   tab.click(css("canvas"))
   look(tab)
   expect color_of(tab, 227, 112).r - color_of(tab, 221, 112).r > 30
+}
+
+// The view of a page that has followed a hatchling from the start, for this long.
+fn following_view(time: Duration) -> Viewpoint {
+  var twin = World(1), seen = Viewpoint(), followed: Companion? = none
+  seen.resize(grid.size * 2)
+  for _ in 0..time.ms() * 6 / 100 {
+    twin.step()
+    followed = companion.find(followed, twin.turtles)
+    if followed is some(one) { seen.glide(one.at, 7, 1.0 / 60) }
+  }
+
+  seen
+}
+
+// How much the sand's brightness ripples along a line. Prints are about a cell apart, so each point
+// is compared with the two that are half a cell away. A groove's smooth shading doesn't count.
+fn rippling(tab: BrowserTab, seen: Viewpoint, from: shading.Vec2, way: shading.Vec2) -> Int {
+  camera = seen.camera()
+  blues = List.filled_by(12, k => {
+    color_at(tab, (from + way * F32(k) / 4 - camera.top_left) / camera.size * grid.size).b
+  })
+
+  List.filled_by(8, k => (2 * blues[k + 2] - blues[k] - blues[k + 4]).abs()).sum()
+}
+
+test "while one is followed, hatchlings leave two rows of flipper prints" {
+  set_time_limit(6m)
+  tab = open_beach()
+  tab.click("Follow one")
+  wait(4500ms)
+
+  // Prints are pressed by drawing, so there are none where a hatchling walked with that turned off.
+  for _ in 0..5 { look(tab) }
+
+  (earlier, later, now) = (twin_after(4700ms), twin_after(5100ms), twin_after(5500ms))
+  seen = following_view(5500ms)
+  var tracks = 0, on_rows = 0, beside = 0
+  for k, one in earlier.turtles.crawlers {
+    // This looks only at tracks that are in view, and that no other hatchling is standing on.
+    (from, to) = (one.position(), later.turtles.crawlers[k].position())
+    offset = from - seen.center
+    is_shown = offset.x.abs() < 28 and offset.y.abs() < 12 and (to - from).length() > 3
+    if not is_shown
+        or now.turtles.crawlers.any(
+          other => (other.position() - from.mix(to, 0.4)).length() < 2.5
+        ) {
+      continue
+    }
+
+    way = (to - from).normalize_or_zero()
+    tracks += 1
+    for aside in [way.perpendicular(), -way.perpendicular()] {
+      on_rows += rippling(tab, seen, from + aside * 0.45, way)
+      beside += rippling(tab, seen, from + aside * 1.4, way)
+    }
+  }
+
+  expect tracks >= 2
+  expect on_rows > 3 * beside
 }
