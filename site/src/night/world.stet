@@ -40,6 +40,8 @@ pub type World {
   claim @turtles.can_hatch(@land)
 
 pub fn World.new(seed: Int) -> World {
+  claim never panics
+
   var rng = random.new(seed)
   scenery = Landscape(edit rng)
   (land, beach) = (Coast(scenery.ground()), Sand.shaped(scenery.heights()))
