@@ -356,14 +356,10 @@ test "while one is followed, hatchlings leave two rows of flipper prints" {
   for k, one in earlier.turtles.crawlers {
     // This looks only at tracks that are in view, and that no other hatchling is standing on.
     (from, to) = (one.position(), later.turtles.crawlers[k].position())
-    offset = from - seen.center
+    (offset, middle) = (from - seen.center, from.mix(to, 0.4))
     is_shown = offset.x.abs() < 28 and offset.y.abs() < 12 and (to - from).length() > 3
-    if not is_shown
-        or now.turtles.crawlers.any(
-          other => (other.position() - from.mix(to, 0.4)).length() < 2.5
-        ) {
-      continue
-    }
+    is_covered = now.turtles.crawlers.any(other => (other.position() - middle).length() < 2.5)
+    if not is_shown or is_covered { continue }
 
     way = (to - from).normalize_or_zero()
     tracks += 1

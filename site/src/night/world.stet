@@ -88,15 +88,21 @@ pub fn World.step(edit self) {
   claim terminates
   claim never panics except [counter.overflow]
   claim identical(@land, old @land)
+
+  // Hatchlings and eggs make headway, without cheating. homecoming.stet goes on from here.
   claim @turtles.has_advanced_from(old @turtles, @land)
   claim @turtles.has_climbed_fairly(old @turtles, @land, old @beach)
   claim @turtles.has_ripened_from(old @turtles)
+
+  // Water runs wherever it can and nowhere else, and drains again.
   claim @sea.has_advanced_from(old @sea)
   claim @sea.has_moved(old @flood, @flood, @scenery.shore, @land, old @beach)
   claim if @sea.phase == :flooding { @flood.has_run_up_grooves(old @flood, @land, old @beach) }
   claim @flood.has_run_fairly_from(old @flood, old @beach)
   claim @flood.keeps_off_ridges(old @beach)
   claim if @sea.is_running_up() { @flood.has_stayed_if_joined(old @flood, old @beach) }
+
+  // Light follows the water, and lingers.
   claim @shine.has_followed(old @shine, @flood, old @beach, @sea.is_running_up())
   claim @glow.has_followed(old @glow, @flood)
   claim every cell: Cell {
