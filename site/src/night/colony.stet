@@ -140,16 +140,11 @@ fn Colony.swim(edit self, land: Coast) {
   @swimmers.retain(one => one.age < swimming_ticks)
 
   arrived = @crawlers.filter(crawler => land.is_sea(crawler.journey.cell))
-  prove every cell: Cell {
-    count_in(cell, arrived) == (if land.is_sea(cell) { count_in(cell, @crawlers) } else { 0 })
-  }
-
   for k, one in arrived {
     invariant every cell: Cell {
       @crowd[cell] == count_in(cell, @crawlers) - count_in(cell, arrived[..k])
     }
 
-    prove count_in(one.journey.cell, arrived[..k]) < count_in(one.journey.cell, arrived)
     @crowd[one.journey.cell] -= 1
     @swimmers.push(Swimmer {
       number: one.number,

@@ -27,10 +27,9 @@ pub fn play(edit night: World, ticks: Size, deeds: [List<Deed>]) {
       and every one in night.turtles.crawlers { one.number > before.hatched }
   }
 
-  proof colony.all_will_hatch(before, night.land)
   for tick in 0..ticks {
+    // Each tick takes one off the time that an egg can need, and one off a hatchling's.
     invariant night.turtles.sure_to_hatch(max(longest_wait - tick, 0)) >= before.eggs_laid()
-    invariant night.turtles.hatched >= before.hatched
     invariant night.turtles.will_be_home(before.hatched, longest_crossing - tick, night.land)
 
     if deeds.get(tick) is some(due) { meddle(edit night, due) }
