@@ -18,31 +18,43 @@ the backwash, a breeze softens the tracks, and the next hatching crosses the aft
 
 ## The rules
 ### Proved
-These are proved of the world's cells, for every tick and touch that doesn't panic. That none
-panics is only tested.
+These are proved of the world's cells, for every tick and touch.
 
+- **The night doesn't break down.** No new beach, touch or tick panics, and each touch and tick
+  ends. The water's clock can't run out, however many detours dams give it. The one exception is a
+  count of ticks, waves or hatchlings that reaches 2^56.
 - **Sand is never made or lost,** whatever moves it.
 - **A finger moves only sand.** A touch changes nothing else in the world.
-- **No hatchling is lost.** Each that has hatched is on the beach or is counted as home, and it's
-  counted only once it's in the sea.
-- **Every hatchling makes headway on every tick,** however the sand lies or is reshaped. Headway
-  means that five numbers, none of which can be negative, get smaller in dictionary order. That
-  can't go on for ever, so every hatchling reaches the sea. This last step is plain reasoning and
-  not a claim, and it sets no useful limit on the time.
-- **Hatchlings don't cheat.** One moves at most a cell in a tick, and is never on driftwood. A
-  stride never goes up a step that's too steep until it has been scrabbled down.
+- **No egg or hatchling is lost.** Each that was laid is in a nest, is on the beach or is counted as
+  home, and it's counted only once it's in the sea.
+- **Every egg hatches.** Whatever you do, as many have hatched as had been laid 124 seconds before.
+  Hatching goes by luck, until a nest has been open for 90 seconds and lets one out on each tick.
+- **Every hatchling reaches the sea,** whatever you do to the sand and the tide. The limit that's
+  proved is over a million years, so that they arrive in good time is only tested.
+- **Hatchlings don't cheat.** One moves at most a cell in a tick, and is never on driftwood. It
+  never goes up a step that's too steep until that has been scrabbled down, and its scrabbling gains
+  strength only by three grains a stride. Hatchlings take turns within a tick, so a step is measured
+  as earlier ones left it. If none is within eight cells, that's as it was when the tick began.
+- **A hatchling is shown where it is.** On the beach, its place is at most a cell outside the one
+  that it's in, and is inside that when a stride ends. That's the place which is handed to the
+  shaders. What they draw there, and where one swims once it's home, is only tested.
 - **Water comes only from the sea.** Every wet cell is joined to the sea by wet cells, and none is
   driftwood. So if the rim of a patch of beach is dry, all of it is.
-- **Water runs wherever it can, and nowhere else.** Each advance wets exactly the open cells that
-  are beside water and below the wave's level there. No wave runs onto a ridge that stands a cell
-  and a half above the beach. How high each wave stands below that, and when, is only tested.
+- **Water runs wherever it can, and nowhere else.** While a wave runs up, each tick wets exactly the
+  open cells that are beside water and below the wave's level there. A great wave stands above every
+  groove, so it runs a cell a tick up each that's joined to the sea, for the 520 ticks of its flood.
+  No wave runs onto a ridge that stands a cell and a half above the beach. How far a wave covers
+  open sand, and how far a small one runs, is only tested.
+- **The tide never stalls, and the beach drains.** A great wave floods at least every 78 seconds. An
+  ebb wets nothing, and at least every 16 seconds one ends with no water on the beach.
 - **A dam works whenever it's heaped.** Beach that stands a cell and a half high is dry by the end
   of the next tick, in every phase of the tide, and so is all that it cuts off from the sea. New
   water comes only from water that's still joined. While a wave runs up, lower water that's still
   joined by any wet way stays.
-- **Only water brings light.** A dry cell never gets brighter.
+- **Only water brings light, and the light lingers.** Every wet cell is fully lit. A dry one fades
+  by exactly one part in 7,200 on each tick, so an afterglow lasts for two minutes.
 - **Water doesn't blink or snap off.** Each cell has a cover, which is how much water it shows. A
-  wet cell's never falls while a wave runs up, and falls by at most a sixth of full in any tick. A
+  wet cell's rises to full while a wave runs up, and falls by at most a sixth of full in any tick. A
   ridge has none. Where water is cut off it falls by a sixtieth a tick, down to a last sixth that
   goes at once, so it's gone within a second. How a cover is drawn is only tested.
 
@@ -53,22 +65,30 @@ The calm sea's edge never moves, so sand that slumps past it counts as sea, howe
 - Hatchlings get home in good time: within two minutes, past a trench and a wall that cross the
   whole beach. They wear down walls, turn pits into ramps, prefer grooves, linger in hollows, turn
   aside at ridges and ride the backwash.
-- Nests hatch, the tide keeps its pace, a great wave lights the tracks, and an afterglow lasts
-  until the next wave at any pace.
+- One tap in a stream's way grows into a delta of more than ten times its size, with several
+  channels, which the next wave lights. A stream branches without a poke too, along other lines. A
+  tap that's five cells or more to one side of a stream may never be found, and then stays a pit.
+- Thousands of eggs are laid, the tide keeps the pace that you set, hatchlings wear tracks
+  deep enough for a wave to light, and an afterglow lasts until the next wave at any pace.
 - Water behind a dam drains by its way round, and a wave that's still running up goes through a dam
   that's scooped open. Hatchlings that are left dry go on by foot. The backwash takes the longest
   way first, so a long way round makes the rest of the beach drain later and faster.
 - The shapes that a scoop and a heap leave, and that the beach is open wherever wood doesn't close
   it off.
 - The picture. Page tests run the shaders on a software GPU, and look for the sand, grass, wood,
-  nests, hatchlings, wakes, sea, moon, breaker, lit grooves, sinking water and afterglow. The
-  picture is smoothed and has a bloom, so light shows a little beyond the wet cells. Flipper prints
-  are tested only as a formula.
+  nests, hatchlings, flipper prints, wakes, sea, moon, breaker, lit grooves, sinking water and
+  afterglow. The picture is smoothed and has a bloom, so light shows a little beyond the wet cells.
+  Prints show only from close by. They're pressed as each frame is drawn, so a test's picture has
+  none where hatchlings walked while its drawing was turned off.
+- The controls. A test's tab can't drag with the right button, so that pan is tested by giving its
+  events to page/pointing.stet. In the page itself, a right click is tested to leave the sand alone.
+- That the code in page/ and picture/ doesn't panic. Its guards are checked at run time.
 
 It hasn't been timed on a real GPU.
 
 ## The code
-It's all in site/src. Start with night/world.stet.
+It's all in site/src. Start with night/world.stet, which has the claims on a tick. Those on a whole
+night are in night/homecoming.stet.
 
 | Folder | What's in it |
 |-|-|
