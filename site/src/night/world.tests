@@ -42,6 +42,24 @@ fn drag(edit world: World, tool: finger.Tool, from: Vec2, to: Vec2, times: Int =
   }
 }
 
+// A channel of about 730 cells, which winds across the beach and back. It returns the far end.
+fn dig_long_channel(edit world: World) -> Cell {
+  bends = [(380, 185), (380, 160), (60, 160), (60, 60), (380, 60)].map(
+    ((x, y)) => shading.vec2(F32(x), F32(y))
+  )
+  for k in 1..bends.size { drag(edit world, :scoop, bends[k - 1], bends[k]) }
+  grid.cell_at(bends[bends.size - 1])
+}
+
+test "a great wave lights a long, winding channel to its end" {
+  set_time_limit(120s)
+  var world = World(1)
+  end = dig_long_channel(edit world)
+  world.call_wave()
+  while world.sea.phase != :backwash { world.step() }
+  expect world.glow.glows[end] > 0
+}
+
 // One nest, on a beach where no other will be laid and no great wave will come for a while.
 fn world_with_one_nest(eggs: Size = 300) -> World {
   var world = World(1)
