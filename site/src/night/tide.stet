@@ -75,6 +75,9 @@ spec fn Tide.flood_ticks_left(self) -> Int {
   if @phase == :flooding { @phase.ticks - @age } else { 0 }
 }
 
+// It's the last tick of a great wave's flood.
+pub spec fn Tide.is_at_its_height(self) -> Bool { @flood_ticks_left() == 1 }
+
 // Neither a flood nor an ebb has been put off, and no flood has been cut short.
 pub spec fn Tide.is_no_later_than(self, before: Tide) -> Bool {
   @most_ticks_to_flood() <= before.most_ticks_to_flood()
@@ -163,6 +166,7 @@ pub fn Tide.move_water(self, edit flood: Water, shore: Shore, land: Coast, beach
   claim flood.has_run_fairly_from(old flood, beach)
   claim @has_moved(old flood, flood, shore, land, beach)
   claim if @phase == :flooding { flood.has_run_up_grooves(old flood, land, beach) }
+  claim if @is_at_its_height() { flood.has_filled_grooves(old flood, land, beach) }
   claim flood.keeps_off_ridges(beach)
   claim if @is_running_up() { flood.has_stayed_if_joined(old flood, beach) }
 

@@ -134,6 +134,17 @@ pub spec fn Water.has_run_up_grooves(self, before: Water, land: Coast, beach: Sa
   }
 }
 
+// The water has come to the end of every groove that it's in, or that it was beside before.
+pub spec fn Water.has_filled_grooves(self, before: Water, land: Coast, beach: Sand) -> Bool {
+  every cell: Cell {
+    is_fed = any side in grid.sides(cell) {
+      @is_wet(side) and (before.is_wet(side) or is_groove(side, land, beach))
+    }
+
+    if is_groove(cell, land, beach) and is_fed { @is_wet(cell) }
+  }
+}
+
 spec fn is_groove(cell: Cell, land: Coast, beach: Sand) -> Bool {
   land.is_open(cell) and beach.heights[cell] < groove_level
 }
@@ -242,6 +253,26 @@ pub proof fn grooves_fill(
   claim every j in 0..k + 1 { after.is_wet(groove[j]) }
 
   if k > 0 { grooves_fill(before, after, land, beach, groove, k - 1) }
+}
+
+// Take any groove that winds away from the sea or the swash. However long it is, all of it is wet.
+pub proof fn grooves_end_full(
+  before: Water,
+  after: Water,
+  land: Coast,
+  beach: Sand,
+  groove: [Cell],
+  k: Int,
+) {
+  require after.has_filled_grooves(before, land, beach)
+  require 0 <= k < groove.size and before.is_wet(groove[0]) and after.is_wet(groove[0])
+  require every j in 1..groove.size {
+    is_groove(groove[j], land, beach) and grid.sides(groove[j]).has(groove[j - 1])
+  }
+
+  claim after.is_wet(groove[k])
+
+  if k > 0 { grooves_end_full(before, after, land, beach, groove, k - 1) }
 }
 
 spec fn is_on_rim(cell: Cell, inside: [Bool]) -> Bool {
