@@ -40,17 +40,17 @@ These are proved of the world's cells, for every tick and touch.
   shaders. What they draw there, and where one swims once it's home, is only tested.
 - **Water comes only from the sea.** Every wet cell is joined to the sea by wet cells, and none is
   driftwood. So if the rim of a patch of beach is dry, all of it is.
-- **Water runs wherever it can, and nowhere else.** While a wave runs up, each tick wets exactly the
-  open cells that are beside water and below the wave's level there. A great wave stands above every
-  groove, so it runs a cell a tick up each that's joined to the sea, for the 520 ticks of its flood.
-  No wave runs onto a ridge that stands a cell and a half above the beach. How far a wave covers
+- **Water runs wherever it can, and nowhere else.** While a wave runs up, each tick wets every open
+  cell that's beside water and below the wave's level there, and none that's above that level. It
+  goes just a cell a tick, until a great wave has flooded for five seconds. How far a wave covers
   open sand, and how far a small one runs, is only tested.
+- **A great wave lights every groove that's joined to the sea,** however long. It runs up each at a
+  cell a tick or more, and they're all wet when its flood ends.
 - **The tide never stalls, and the beach drains.** A great wave floods at least every 78 seconds. An
   ebb wets nothing, and at least every 16 seconds one ends with no water on the beach.
 - **A dam works whenever it's heaped.** Beach that stands a cell and a half high is dry by the end
-  of the next tick, in every phase of the tide, and so is all that it cuts off from the sea. New
-  water comes only from water that's still joined. While a wave runs up, lower water that's still
-  joined by any wet way stays.
+  of the next tick, in every phase of the tide, and so is all that it cuts off from the sea. While
+  a wave runs up, lower water that's still joined by any wet way stays.
 - **Only water brings light, and the light lingers.** Every wet cell is fully lit. A dry one fades
   by exactly one part in 7,200 on each tick, so an afterglow lasts for two minutes.
 - **Water doesn't blink or snap off.** Each cell has a cover, which is how much water it shows. A
@@ -71,8 +71,9 @@ The calm sea's edge never moves, so sand that slumps past it counts as sea, howe
 - Thousands of eggs are laid, the tide keeps the pace that you set, hatchlings wear tracks
   deep enough for a wave to light, and an afterglow lasts until the next wave at any pace.
 - Water behind a dam drains by its way round, and a wave that's still running up goes through a dam
-  that's scooped open. Hatchlings that are left dry go on by foot. The backwash takes the longest
-  way first, so a long way round makes the rest of the beach drain later and faster.
+  that's scooped open. Hatchlings that are left dry go on by foot.
+- Light races along a very long groove, and stays at its end for a while. The backwash drains such a
+  groove first and quickly, so that the rest of the beach has most of its usual time.
 - The shapes that a scoop and a heap leave, and that the beach is open wherever wood doesn't close
   it off.
 - The picture. Page tests run the shaders on a software GPU, and look for the sand, grass, wood,

@@ -40,6 +40,10 @@ pub fn Tide.new() -> Tide { Tide {} }
 pub fn Tide.is_calm(self) -> Bool { @phase is :lapping | :sinking }
 pub fn Tide.is_running_up(self) -> Bool { @phase is :lapping | :flooding }
 
+// A cell a tick lights the hatchlings' own tracks in five seconds. After that, a great wave races
+// up any groove that's longer.
+pub fn Tide.is_racing(self) -> Bool { @phase == :flooding and @age >= 5 * ticks_per_second }
+
 // How much of the phase has passed, from 0 to 1.
 pub fn Tide.progress(self) -> F32 { F32(@age) / F32(@phase.ticks) }
 
@@ -123,8 +127,8 @@ pub spec fn Tide.keeps_time_with(self, flood: Water) -> Bool {
 
 pub spec fn Tide.has_ebbed(self) -> Bool { not @is_running_up() and @age == @phase.ticks - 1 }
 
-// The most that the water's clock can gain in a tick, by a detour and then an advance.
-const longest_tick = water.longest_detour + 1
+// The most that the water's clock can gain in a tick, by a race, a detour and an advance.
+const longest_tick = 2 * water.longest_detour + 1
 
 // The longest that water can have been on the beach when a phase begins. A great wave may be called
 // at any moment of a small one.
@@ -147,7 +151,7 @@ pub spec fn Tide.has_moved(
   beach: Sand,
 ) -> Bool {
   if @is_running_up() {
-    flood.has_run_all_it_can(before, @wave(shore), land, beach)
+    flood.has_run_all_it_can(before, @wave(shore), land, beach, @is_racing())
   } else {
     every cell: Cell {
       if flood.is_wet(cell) {
@@ -157,18 +161,25 @@ pub spec fn Tide.has_moved(
   }
 }
 
+// Water that has far to go covers one part in this many of the way on each tick.
+const hurry_ticks = 30
+
 // Drives the water up the beach, or draws it back so that it's gone when the phase ends.
 pub fn Tide.move_water(self, edit flood: Water, shore: Shore, land: Coast, beach: Sand) {
   proved require flood.clock <= (ticks_before(@phase) + @age) * longest_tick
   claim @keeps_time_with(flood)
   claim never panics
   claim if (old flood).comes_from(land) { flood.comes_from(land) }
-  claim flood.has_run_fairly_from(old flood, beach)
+  claim @is_racing() or flood.has_run_fairly_from(old flood, beach)
   claim @has_moved(old flood, flood, shore, land, beach)
   claim if @phase == :flooding { flood.has_run_up_grooves(old flood, land, beach) }
   claim if @is_at_its_height() { flood.has_filled_grooves(old flood, land, beach) }
   claim flood.keeps_off_ridges(beach)
   claim if @is_running_up() { flood.has_stayed_if_joined(old flood, beach) }
+
+  if @is_racing() {
+    flood.race(land, beach, min(@phase.ticks - @age, hurry_ticks))
+  }
 
   flood.give_way_to(beach)
   if @is_running_up() {
@@ -189,12 +200,14 @@ fn Tide.wave(self, shore: Shore) -> Crest {
   @crest(shore, 4.5 * slowing(@progress()), u16(@age / 14))
 }
 
-// Takes an even share off the water's clock, so that the last tick leaves none.
+// Takes an even share off the water's clock, so that the last tick leaves none. A way that's longer
+// than a flood drains first and quickly, so that the rest of the beach isn't left with no time.
 fn wound_back(clock: Tick, ticks_left: Int) -> Tick {
   require 1 <= ticks_left <= Phase.flooding.ticks
   claim if ticks_left == 1 or clock == 0 { result == 0 } else { result < clock }
 
-  clock * (ticks_left - 1) / ticks_left
+  excess = max(clock - Phase.flooding.ticks, 0)
+  (clock - excess / hurry_ticks) * (ticks_left - 1) / ticks_left
 }
 
 // Goes from 0 to 1 as water does up a slope, quickly at first and then coming to rest.

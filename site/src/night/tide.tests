@@ -69,3 +69,31 @@ test "in an untouched wave, water shows by how far it is from the edge, and none
     }
   }
 }
+
+// A short channel in column 10, and one of about 5,000 cells that goes to and fro from column 20.
+fn short_and_long(column: Int, row: Int) -> sand.Height {
+  is_across = row % 8 == 0 and 20 <= column <= 400
+  is_bend = column == (if row / 8 % 2 == 0 { 20 } else { 400 })
+  if is_across or is_bend or column == 10 { 3000 } else { 4000 }
+}
+
+test "a very long groove is raced up and lit for a while, and a short one still drains slowly" {
+  set_time_limit(120s)
+  (shore, land) = (Shore { bend: 0 }, straight_coast((_, _) => false))
+  beach = sand_of(short_and_long)
+  var sea = Tide(), flood = Water(land)
+  var middle_lit = 0, end_lit = 0, short_draining = 0
+  sea.call_wave()
+  while not sea.is_calm() {
+    sea.step()
+    sea.move_water(edit flood, shore, land, beach)
+    if sea.phase == :flooding and flood.is_wet(at(200, 48)) { middle_lit += 1 }
+    if sea.phase == :flooding and flood.is_wet(at(400, 0)) { end_lit += 1 }
+    if sea.phase == :backwash and flood.is_wet(at(10, 99)) and not flood.is_wet(at(10, 0)) {
+      short_draining += 1
+    }
+  }
+
+  expect middle_lit > end_lit + 60 and end_lit > 45
+  expect short_draining > 50
+}

@@ -99,7 +99,7 @@ pub fn World.step(edit self) {
   claim @sea.has_moved(old @flood, @flood, @scenery.shore, @land, old @beach)
   claim if @sea.phase == :flooding { @flood.has_run_up_grooves(old @flood, @land, old @beach) }
   claim if @sea.is_at_its_height() { @flood.has_filled_grooves(old @flood, @land, old @beach) }
-  claim @flood.has_run_fairly_from(old @flood, old @beach)
+  claim @sea.is_racing() or @flood.has_run_fairly_from(old @flood, old @beach)
   claim @flood.keeps_off_ridges(old @beach)
   claim if @sea.is_running_up() { @flood.has_stayed_if_joined(old @flood, old @beach) }
 

@@ -63,11 +63,14 @@ pub fn dry_behind(take ridges: List<Cell>, edit arrivals: [Int]) -> List<Cell> {
 
 // Lets the water that's left run back into as many of the cells as it can reach. The earliest water
 // runs first, so each is reached by its quickest way, and the clock is moved on to allow for that.
-pub fn refill(cells: [Cell], edit arrivals: [Int], edit clock: Tick) {
+// No water sets out before `start`. A racing wave fills its grooves by this too.
+pub fn refill(cells: [Cell], start: Tick, edit arrivals: [Int], edit clock: Tick) {
   require arrivals.size == cell_count
-  proved require is_in_order(arrivals, clock) and clock + longest_detour + 1 < dry
+  proved require is_in_order(arrivals, clock)
+    and start <= clock
+    and clock + longest_detour + 1 < dry
   claim never panics
-  claim clock <= old clock + longest_detour
+  claim old clock <= clock <= old clock + longest_detour
   claim is_in_order(arrivals, clock)
   claim has_filled_only(cells, old arrivals, arrivals)
   claim every cell in cells { not is_at_waters_edge(cell, arrivals) }
@@ -95,10 +98,10 @@ pub fn refill(cells: [Cell], edit arrivals: [Int], edit clock: Tick) {
     decreases arrivals.count(time => time == dry) + waiting.size
 
     prove arrivals[source] <= clock
-    arrival: Tick = arrivals[source] + 1
+    arrival: Tick = max(arrivals[source], start) + 1
     spec work = arrivals.count(time => time == dry) + waiting.size
     for k, cell in sides(source) {
-      invariant is_in_order(arrivals, clock) and arrivals[source] == arrival - 1
+      invariant is_in_order(arrivals, clock) and arrivals[source] < arrival <= clock + 1
       invariant clock + arrivals.count(time => time == dry) <= old clock + longest_detour
       invariant every other in waiting.items() { arrivals[other] < dry }
       invariant has_filled_only(cells, old arrivals, arrivals)

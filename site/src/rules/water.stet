@@ -45,6 +45,7 @@ pub type Tick = Int where 0 <= it < dry
 
 // `arrivals` has the time on `clock` when the water reached each cell, or `dry`. It's 0 in the sea.
 // Where a dam has closed the way that it came, it has the time that the way round would have taken.
+// The clock counts cells of the way, so it runs fast while the water races.
 pub type Water { pub readonly arrivals: List<Int>, pub readonly clock: Tick = 0 }
   where arrivals.size == cell_count
   claim every cell: Cell { @arrivals[cell] == dry or 0 <= @arrivals[cell] <= @clock }
@@ -113,17 +114,21 @@ pub spec fn Water.has_stayed_if_joined(self, before: Water, beach: Sand) -> Bool
   }
 }
 
-// Of the cells that were dry, it has wet all that the wave could run to, and no others.
+// Of the cells that were dry, it has wet all that the wave could run to. It has wet no others,
+// unless it's racing, and then only those that are below it.
 pub spec fn Water.has_run_all_it_can(
   self,
   before: Water,
   crest: Crest,
   land: Coast,
   beach: Sand,
+  is_racing: Bool,
 ) -> Bool {
   every cell: Cell {
     is_low = land.is_open(cell) and beach.heights[cell] < crest.level(cell)
-    before.is_wet(cell) or @is_wet(cell) == (is_low and @has_stayed_beside(cell, before))
+    before.is_wet(cell)
+      or @is_wet(cell) == (is_low and @has_stayed_beside(cell, before))
+      or (is_racing and is_low and @is_wet(cell))
   }
 }
 
@@ -181,6 +186,45 @@ pub fn Water.advance(edit self, crest: Crest, land: Coast, beach: Sand) {
   @clock = now
 }
 
+// Runs on along the grooves, at a pace that would bring it to the end of the longest in `ticks`.
+pub fn Water.race(edit self, land: Coast, beach: Sand, ticks: Int) {
+  require @clock + longest_detour + 1 < dry and ticks >= 1
+  spec before = old self
+  claim @clock <= before.clock + longest_detour
+  claim every cell: Cell {
+    @arrivals[cell] == before.arrivals[cell]
+      or (is_groove(cell, land, beach) and not before.is_wet(cell) and @arrivals[cell] > 0)
+  }
+
+  claim if ticks == 1 {
+    every cell: Cell {
+      if is_groove(cell, land, beach) and @is_wet_beside(cell) { @is_wet(cell) }
+    }
+  }
+
+  // It runs all the way, to find how far that is, and then goes back to this tick's share.
+  now = @clock
+  dams.refill(@dry_grooves(land, beach), now, edit @arrivals, edit @clock)
+  if @clock > now { @retreat_to(now + (@clock - now) / ticks) }
+}
+
+fn Water.dry_grooves(self, land: Coast, beach: Sand) -> List<Cell> {
+  claim every cell: Cell {
+    result.has(cell) == (is_groove(cell, land, beach) and not @is_wet(cell))
+  }
+
+  var found = List<Cell>()
+  for cell, height in beach.heights {
+    invariant every other: Cell {
+      found.has(other) == (other < cell and is_groove(other, land, beach) and not @is_wet(other))
+    }
+
+    if height < groove_level and not @is_wet(cell) and land.is_open(cell) { found.push(cell) }
+  }
+
+  found
+}
+
 // Leaves any sand that has become a ridge, and all that the ridge cuts off from the sea.
 pub fn Water.give_way_to(edit self, beach: Sand) {
   require @clock + longest_detour + 1 < dry
@@ -197,7 +241,7 @@ pub fn Water.give_way_to(edit self, beach: Sand) {
   ridges = dams.dry_ridges(beach, edit @arrivals)
   if ridges.is_empty() { return }
   behind = dams.dry_behind(ridges, edit @arrivals)
-  dams.refill(behind, edit @arrivals, edit @clock)
+  dams.refill(behind, 0, edit @arrivals, edit @clock)
 }
 
 // Goes back to where it was at an earlier time, so the last water to arrive is the first to leave.
