@@ -238,6 +238,15 @@ test "following a hatchling brings it close, and names it" {
   expect tab.texts(css(".hint")) == ["Drag to shape the sand. Scroll or pinch to look closer."]
 }
 
+test "a wide, low window shows the sea" {
+  set_time_limit(4m)
+  tab = open_beach()
+  tab.resize(896, 224)
+  wait(300ms)
+  look(tab)
+  expect is_dark_water(tab.color_at(css("canvas"), 200, 215))
+}
+
 test "the wheel, a pinch and the keys all zoom" {
   set_time_limit(4m)
   tab = open_beach()

@@ -20,3 +20,10 @@ test "no window or gesture shows what's beyond the beach" (
   (first, last) = (seen.point_under(vec2(0, 0)), seen.point_under(seen.window))
   expect first.x > -0.01 and first.y > -0.01 and last.x < 448.01 and last.y < 224.01
 }
+
+test "a hatchling that strays past the side of a phone's screen is followed there" {
+  var seen = Viewpoint()
+  seen.resize(vec2(390, 844))
+  for _ in 0..300 { seen.glide(vec2(290, 175), 7, 1.0 / 60) }
+  expect (seen.center - vec2(290, 175)).length() < 0.1
+}
