@@ -1,3 +1,5 @@
+import ../night/landscape { Shore }
+
 test "zooming keeps the same sand under the pointer" {
   var seen = Viewpoint()
   seen.resize(vec2(896, 448))
@@ -26,4 +28,48 @@ test "a hatchling that strays past the side of a phone's screen is followed ther
   seen.resize(vec2(390, 844))
   for _ in 0..300 { seen.glide(vec2(290, 175), 7, 1.0 / 60) }
   expect (seen.center - vec2(290, 175)).length() < 0.1
+}
+
+// The windows run from 320 to 4,400 pixels wide, and from 240 to 2,280 high.
+fn in_window(wider: u8, higher: u8) -> Viewpoint {
+  var seen = Viewpoint()
+  seen.resize(vec2(320 + 16 * F32(wider), 240 + 8 * F32(higher)))
+  seen
+}
+
+fn shows(seen: Viewpoint, point: Vec2) -> Bool {
+  (first, last) = (seen.point_under(vec2(0, 0)), seen.point_under(seen.window))
+  first.x < point.x < last.x and first.y < point.y < last.y
+}
+
+test "any window shows the shore, at first and after zooming back out" (
+  wider: u8,
+  higher: u8,
+  bend: u8,
+  dx: i16,
+  dy: i16,
+) {
+  shore = vec2(224, Shore { bend: F32(bend) }.row_at(224))
+  var seen = in_window(wider, higher)
+  expect shows(seen, shore)
+
+  seen.follow(Motion { x: 5, y: 5, dx: F64(dx), dy: F64(dy), scale: 8 })
+  seen.follow(Motion { x: 5, y: 5, scale: 0 })
+  expect shows(seen, shore)
+}
+
+test "in any window, any cell can be panned to after one zoom, or followed to" (
+  wider: u8,
+  higher: u8,
+  cell: grid.Cell,
+) {
+  place = grid.center(cell)
+  var panned = in_window(wider, higher), following = in_window(wider, higher)
+  panned.follow(Motion { x: 0, y: 0, scale: 2 })
+  way = ((panned.center - place) / panned.camera().size * panned.window).to_f64()
+  panned.follow(Motion { x: 0, y: 0, dx: way.x, dy: way.y })
+  expect shows(panned, place)
+
+  for _ in 0..300 { following.glide(place, 7, 1.0 / 60) }
+  expect shows(following, place)
 }
