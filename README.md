@@ -12,7 +12,8 @@ the backwash, a breeze softens the tracks, and the next hatching crosses the aft
 - **Dam the light,** even in the middle of a wave. A dam has to stand a cell and a half above the
   beach's even slope. A lower heap that's already wet may stay wet, and let the water by.
 - **Look closer** with the wheel, a pinch, or + and -. Pan with two fingers, the right button or the
-  arrow keys. 0 shows the whole beach.
+  arrow keys. 0 goes back to the widest view. A narrow or low window crops that, but it always has
+  the shore in it, and from closer you can pan to the rest.
 - **Follow one** hatchling down to the sea.
 - **Call a wave,** set the lull between waves with the slider, or start on a **new beach.**
 
@@ -81,7 +82,7 @@ The calm sea's edge never moves, so sand that slumps past it counts as sea, howe
   afterglow. The picture is smoothed and has a bloom, so light shows a little beyond the wet cells.
   Prints show only from close by. They're pressed as each frame is drawn, so a test's picture has
   none where hatchlings walked while its drawing was turned off.
-- The controls. A test's tab can't drag with the right button, so that pan is tested by giving its
+- The controls, and that any window shows the shore and can reach all of the beach. A test's tab can't drag with the right button, so that pan is tested by giving its
   events to page/pointing.stet. In the page itself, a right click is tested to leave the sand alone.
 - That the code in page/ and picture/ doesn't panic. Its guards are checked at run time.
 

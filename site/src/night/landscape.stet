@@ -5,12 +5,15 @@ import ../rules/coast { Ground }
 import ../rules/grid { cell_count }
 import ../rules/sand { Height }
 
+// The row that the shore wanders about, in the middle of the beach.
+pub const cove_row: F32 = 175
+
 // The line where the calm sea meets the sand. It's a cove, and `bend` says how that wanders.
 pub data Shore { bend: F32 }
 
 pub fn Shore.row_at(self, x: F32) -> F32 {
   from_middle = (x - grid.size.x / 2) / grid.size.x
-  175
+  cove_row
     + 44 * from_middle * from_middle
     + 3.5 * sin(x * 0.021 + @bend)
     + 1.3 * sin(x * 0.067 + @bend * 3)

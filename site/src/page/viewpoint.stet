@@ -1,6 +1,7 @@
 // Which part of the beach the window shows. The beach always fills the window.
-import shading { Camera2d, Vec2, clamp, exp, vec2 }
+import shading { Camera2d, Vec2, clamp, exp, saturate, vec2 }
 import extra/gestures { Motion }
+import ../night/landscape { cove_row }
 import ../rules/grid
 
 pub const closest_zoom: F32 = 12
@@ -50,8 +51,15 @@ pub fn Viewpoint.glide(edit self, center: Vec2, zoom: F32, seconds: F32) {
   @stay_on_beach()
 }
 
-// Stays inside the widest view, which is where the nests are.
+// The middle of the widest view. That has the shore equally far down any window, however low it is.
+fn Viewpoint.home(self) -> Vec2 {
+  (grid.size / 2).mix(vec2(grid.size.x / 2, cove_row), 1 - @widest().y / grid.size.y)
+}
+
+// From twice as close the view can go anywhere on the beach, and zooming out draws it back home.
 fn Viewpoint.stay_on_beach(edit self) {
-  slack = (@widest() - @camera().size) / 2
-  @center = @center.max(grid.size / 2 - slack).min(grid.size / 2 + slack)
+  (freedom, half) = (saturate(@zoom - 1), @camera().size / 2)
+  first = (@home() - @widest() / 2).mix(Vec2.zero(), freedom)
+  last = (@home() + @widest() / 2).mix(grid.size, freedom)
+  @center = @center.max(first + half).min(last - half)
 }
