@@ -42,6 +42,16 @@ fn drag(edit world: World, tool: finger.Tool, from: Vec2, to: Vec2, times: Int =
   }
 }
 
+test "a mound that's heaped in a hollow can be scooped away again" {
+  var world = World(1)
+  at = shading.vec2(240, 74)
+  for _ in 0..4 { world.touch(Press { tool: :heap, at, radius: 4.5 }) }
+  expect world.beach.heights[grid.cell_at(at)] > water.highest_level
+
+  for _ in 0..10 { world.touch(Press { tool: :scoop, at, radius: 4.5 }) }
+  expect world.beach.heights[grid.cell_at(at)] < groove_level
+}
+
 // A channel of about 730 cells, which winds across the beach and back. It returns the far end.
 fn dig_long_channel(edit world: World) -> Cell {
   bends = [(380, 185), (380, 160), (60, 160), (60, 60), (380, 60)].map(
