@@ -1,5 +1,5 @@
 import shading { vec2 }
-import ../rules/beaches { at, straight_coast }
+import ../rules/beaches { at, sand_of, straight_coast }
 
 fn drag_along_row_50(tool: Tool) -> Sand {
   land = straight_coast((_, _) => false)
@@ -47,4 +47,25 @@ test "a press of any size or force, even one that's no number, leaves the sea fl
   }
 
   expect beach.heights[at(0, 100)..].all(height => height == sand.level)
+}
+
+test "a press does its whole job, whatever lies around it, and a scoop fills no groove" (
+  tool: Tool,
+  width: u8,
+  closeness: u8,
+) {
+  set_time_limit(120s)
+  around = each(0, 3000, 3880, sand.level, sand.max_height)
+  before = sand_of((column, row) => {
+    distance = vec2(F32(column - 200), F32(row - 50)).length()
+    if 2 < distance < F32(width) / 6 { around } else { sand.level }
+  })
+
+  var beach = copy before
+  press = Press { tool, at: vec2(200.5, 50.5), radius: 4.5 - F32(closeness) / 119 }
+  press.apply(edit beach, straight_coast((_, _) => false))
+  expect beach.heights[at(200, 50)] == (if tool == :scoop { 3700 } else { 4900 })
+  for cell, height in before.heights {
+    if tool == :scoop and height < groove_level { expect beach.heights[cell] <= height }
+  }
 }
