@@ -75,8 +75,9 @@ The calm sea's edge never moves, so sand that slumps past it counts as sea, howe
   that's scooped open. Hatchlings that are left dry go on by foot.
 - Light races along a very long groove, and stays at its end for a while. The backwash drains such a
   groove first and quickly, so that the rest of the beach has most of its usual time.
-- The shapes that a scoop and a heap leave, and that the beach is open wherever wood doesn't close
-  it off.
+- The shapes that a scoop and a heap leave, and that both work in a hollow and at the waterline,
+  where they trade sand from farther off. A scoop may go no deeper in a wide groove.
+- That the beach is open wherever wood doesn't close it off.
 - The picture. Page tests run the shaders on a software GPU, and look for the sand, grass, wood,
   nests, hatchlings, flipper prints, wakes, sea, moon, breaker, lit grooves, sinking water and
   afterglow. The picture is smoothed and has a bloom, so light shows a little beyond the wet cells.

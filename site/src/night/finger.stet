@@ -29,6 +29,9 @@ pub fn Press.dragged_to(self, end: Vec2) -> List<Press> {
 // Where most of a ring is missing, as by the sea, this keeps the rest from growing spikes.
 const most_for_ring_cell = 300
 
+// A ring that's short of sand or of room is tried at each of these sizes in turn.
+const widenings: [F32; _] = [2, 4, 8, 16]
+
 const largest_share = 1000
 
 // A number of grains that a cell has still to give, or to take.
@@ -36,16 +39,40 @@ data Share { cell: Cell, grains: Int } where 0 <= grains <= largest_share
 
 pub fn Press.apply(self, edit beach: Sand, land: Coast) {
   patch = @shares(land, (_, offset) => smoothstep(1, 0.15, offset.length()) * @tool.grains * @force)
-  var ring = @shares(land, (cell, offset) => @tool.ring_weight(offset, beach.heights[cell]) * 1000)
-  (patch_total, ring_total) = (total(patch), total(ring))
-  for edit share in ring {
-    share.grains = min((share.grains * patch_total).ceil_div(ring_total), most_for_ring_cell)
+  if patch.is_empty() { return }
+  wanted = total(patch)
+  var ring = @ring(wanted, 1, beach, land)
+
+  // A ring that can't trade it all is widened, unless a scoop has its groove already.
+  if @tool == :heap or beach.heights[grid.cell_at(@at)] >= groove_level {
+    for times in widenings {
+      if total(ring) >= wanted { break }
+      ring = @ring(wanted, times, beach, land)
+    }
   }
 
   match @tool {
     :scoop => hand_over(patch, ring, edit beach)
     :heap => hand_over(ring, patch, edit beach)
   }
+}
+
+// Shares some grains out round the ring, or as many as it can trade. `widening` scales the ring.
+fn Press.ring(self, grains: Size, widening: F32, beach: Sand, land: Coast) -> List<Share> {
+  proved require 0 < grains <= grid.cell_count * largest_share
+  claim result.size <= grid.cell_count
+  claim every share in result { share.grains > 0 }
+
+  var ring = Press { ..self, radius: @radius * widening }.shares(land, (cell, offset) => {
+    @tool.ring_weight(offset, beach.heights[cell], widening > 1) * 1000
+  })
+
+  weight = total(ring)
+  for edit share in ring {
+    share.grains = min((share.grains * grains).ceil_div(weight), most_for_ring_cell)
+  }
+
+  ring
 }
 
 fn total(shares: [Share]) -> Int {
@@ -56,13 +83,19 @@ fn total(shares: [Share]) -> Int {
   shares.sum(share => share.grains)
 }
 
-fn Tool.ring_weight(self, offset: Vec2, height: Int) -> F32 {
+fn Tool.ring_weight(self, offset: Vec2, height: Int, is_widened: Bool) -> F32 {
+  if not @can_trade_with(height) { return 0 }
   weight = smoothstep(0.9, 1.3, offset.length()) * smoothstep(@ring, 1.3, offset.length())
+
+  // A heap's sand comes from the seaward side if it can, since a moat would lead water past a dam.
+  if self == :heap and not is_widened { weight * smoothstep(-0.5, 0.5, offset.y) } else { weight }
+}
+
+fn Tool.can_trade_with(self, height: Int) -> Bool {
   match self {
     // Nothing is left in a groove, so a channel stays open and joins any that it meets.
-    :scoop => if height < groove_level { 0 } else { weight }
-    // Sand comes from the seaward side, since a moat all round would lead water past a dam.
-    :heap => weight * smoothstep(-0.5, 0.5, offset.y)
+    :scoop => groove_level <= height <= sand.max_height - most_for_ring_cell
+    :heap => height >= most_for_ring_cell
   }
 }
 

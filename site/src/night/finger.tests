@@ -1,26 +1,27 @@
 import shading { vec2 }
 import ../rules/beaches { at, sand_of, straight_coast }
 
-fn drag_along_row_50(tool: Tool) -> Sand {
+fn drag_along(row: Int, tool: Tool) -> Sand {
   land = straight_coast((_, _) => false)
   var beach = Sand.flat()
   for column in 100..140 {
-    Press { tool, at: vec2(F32(column), 50.5), radius: 4 }.apply(edit beach, land)
+    Press { tool, at: vec2(F32(column), F32(row) + 0.5), radius: 4 }.apply(edit beach, land)
   }
 
   beach
 }
 
 test "a scoop leaves a channel that water can run along, between two banks" {
-  beach = drag_along_row_50(:scoop)
+  beach = drag_along(50, :scoop)
   for column in 100..140 { expect beach.heights[at(column, 50)] < groove_level }
   expect beach.heights[at(120, 45)] > 4300 and beach.heights[at(120, 55)] > 4300
   expect beach.heights[at(120, 60)] == sand.level
 }
 
-test "a heap leaves a ridge that's higher than any wave" {
-  beach = drag_along_row_50(:heap)
-  for column in 102..138 { expect beach.heights[at(column, 50)] > water.highest_level }
+test "a heap leaves a ridge that's higher than any wave, even at the waterline" {
+  row = each(50, 95, 96, 97, 98, 99)
+  beach = drag_along(row, :heap)
+  for column in 102..138 { expect beach.heights[at(column, row)] > water.highest_level }
 }
 
 test "a press anywhere leaves the sea floor and the driftwood alone" (tool: Tool, x: i16, y: i8) {
@@ -32,7 +33,7 @@ test "a press anywhere leaves the sea floor and the driftwood alone" (tool: Tool
 }
 
 test "a heap digs no moat on its landward side" {
-  expect drag_along_row_50(:heap).heights[..at(0, 47)].all(height => height >= sand.level)
+  expect drag_along(50, :heap).heights[..at(0, 47)].all(height => height >= sand.level)
 }
 
 test "a press of any size or force, even one that's no number, leaves the sea floor alone" {
