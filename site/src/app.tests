@@ -291,6 +291,15 @@ test "a poke leaves a pit and a hold with Shift a mound, each lit from the moon'
   expect color_of(tab, 227, 140).r > color_of(tab, 233, 140).r + 30
 }
 
+test "a poke that's made before the first frame lands under the pointer" {
+  set_time_limit(4m)
+  tab = open_beach()
+  drag(tab, (180, 140), (180, 140))
+  wait(300ms)
+  look(tab)
+  expect color_of(tab, 177, 140).r + 30 < color_of(tab, 183, 140).r
+}
+
 // The top of a shell is darker than sand or a wake, but catches more light than a shadow does.
 fn is_shell(color: TestColor) -> Bool { color.r >= 15 and color.b < 90 }
 
