@@ -300,6 +300,24 @@ test "a poke that's made before the first frame lands under the pointer" {
   expect color_of(tab, 177, 140).r + 30 < color_of(tab, 183, 140).r
 }
 
+test "a poke lands under the pointer after a resize, even if nothing has been drawn since" {
+  set_time_limit(4m)
+  tab = open_beach()
+  tab.resize(500, 700)
+  wait(300ms)
+  match each("playing", "new beach", "no GPU") {
+    "new beach" => tab.click("New beach")
+    "no GPU" => tab.lose_gpu(missing_for: 1s)
+    else => {}
+  }
+
+  tab.resize(2 * grid.columns, 2 * grid.rows)
+  drag(tab, (180, 140), (180, 140))
+  wait(2500ms)
+  look(tab)
+  expect color_of(tab, 177, 140).r + 30 < color_of(tab, 183, 140).r
+}
+
 // The top of a shell is darker than sand or a wake, but catches more light than a shadow does.
 fn is_shell(color: TestColor) -> Bool { color.r >= 15 and color.b < 90 }
 
