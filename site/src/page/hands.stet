@@ -1,5 +1,5 @@
 // Turns the pointer into presses on the sand, and into pans and zooms.
-import shading { Vec2 }
+import shading { Vec2, vec2 }
 import extra/gestures { Motion }
 import ../night/finger { Press, Tool }
 import ./pointing { Hand }
@@ -44,7 +44,12 @@ pub fn glide(companion: Vec2?, seconds: F32) {
   }
 }
 
-pub fn put_down(event: PointerEvent) { @hand.put_down(event, @tool) }
+// This measures the window too, since a finger may come before any frame has.
+pub fn put_down(event: PointerEvent) {
+  resize(vec2(F32(event.width), F32(event.height)))
+  @hand.put_down(event, @tool)
+}
+
 pub fn slide(event: PointerEvent) { move_view(@hand.slide(event, @seen) else return) }
 pub fn lift(event: PointerEvent) { @hand.lift(event, @seen) }
 pub fn cancel(event: PointerEvent) { @hand.cancel(event) }
