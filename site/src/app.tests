@@ -277,6 +277,17 @@ test "the slider brings the wave sooner, and a new beach starts the count again"
   expect tab.texts(css(".tally")) == ["0 crossing · 0 home"]
 }
 
+test "a wave that's called at once on a new beach doesn't stop the hatching" {
+  set_time_limit(4m)
+  tab = open_beach()
+  wait(300ms)
+  tab.click("New beach")
+  tab.click("Call a wave")
+  wait(4s)
+  expect tab.is_disabled("Call a wave")
+  expect tab.texts(css(".tally")) != ["0 crossing · 0 home"]
+}
+
 test "a poke leaves a pit and a hold with Shift a mound, each lit from the moon's side" {
   set_time_limit(4m)
   tab = open_beach()
