@@ -277,14 +277,18 @@ test "the slider brings the wave sooner, and a new beach starts the count again"
   expect tab.texts(css(".tally")) == ["0 crossing · 0 home"]
 }
 
-test "a wave that's called at once on a new beach doesn't stop the hatching" {
+test "no control stops the hatching, even if it's used before a beach's first tick" {
   set_time_limit(4m)
   tab = open_beach()
-  wait(300ms)
-  tab.click("New beach")
-  tab.click("Call a wave")
-  wait(4s)
-  expect tab.is_disabled("Call a wave")
+  if each("first beach", "new beach") == "new beach" {
+    wait(300ms)
+    tab.click("New beach")
+  }
+
+  control = each("Call a wave", "Follow one", "Zoom in")
+  tab.click(control)
+  wait(3s)
+  expect tab.is_disabled("Call a wave") == (control == "Call a wave")
   expect tab.texts(css(".tally")) != ["0 crossing · 0 home"]
 }
 
