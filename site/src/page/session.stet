@@ -63,6 +63,9 @@ task play {
     while unspent_ms >= tick_ms {
       apply_controls(edit night)
       night.step()
+
+      // A wave is called after the tick, since a calm needs its first one to lay its eggs.
+      if replace(edit @is_wave_called, false) { night.call_wave() }
       watch(night)
       unspent_ms -= tick_ms
     }
@@ -78,7 +81,6 @@ task play {
 fn apply_controls(edit night: World) {
   night.nesting_width = hands.seen.widest().x
   night.set_lull(@lull)
-  if replace(edit @is_wave_called, false) { night.call_wave() }
   for press in hands.take_presses() { night.touch(press) }
 }
 
