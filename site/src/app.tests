@@ -262,6 +262,13 @@ test "the wheel, a pinch and the keys all zoom" {
   expect tab.is_enabled("Zoom out")
 }
 
+test "+ zooms while the slider has the focus" {
+  set_time_limit(4m)
+  tab = open_beach()
+  tab.press_in("Seconds between great waves", "+")
+  expect tab.is_enabled("Zoom out")
+}
+
 test "the slider brings the wave sooner, and a new beach starts the count again" {
   set_time_limit(4m)
   tab = open_beach()
