@@ -262,11 +262,21 @@ test "the wheel, a pinch and the keys all zoom" {
   expect tab.is_enabled("Zoom out")
 }
 
-test "+ zooms while the slider has the focus" {
+const slider = "Seconds between great waves"
+const controls: [Str; _] = ["Scoop", "Heap", "Follow one", "Call a wave", slider, "New beach"]
+
+test "the keys zoom whichever control has the focus, and the slider keeps its arrows" {
   set_time_limit(4m)
   tab = open_beach()
-  tab.press_in("Seconds between great waves", "+")
-  expect tab.is_enabled("Zoom out")
+  for control in controls {
+    tab.press_in(control, "+")
+    expect tab.is_enabled("Zoom out")
+    tab.press_in(control, "0")
+    expect tab.is_disabled("Zoom out")
+  }
+
+  tab.press_in(slider, "right")
+  expect tab.is_visible("31 s")
 }
 
 test "the slider brings the wave sooner, and a new beach starts the count again" {
