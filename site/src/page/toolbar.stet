@@ -41,7 +41,7 @@ pub view Toolbar() {
         min="10"
         max="60"
         value={session.lull}
-        on.keydown={event.stop_propagation()}
+        on.keydown={if event.key.starts_with("Arrow") { event.stop_propagation() }}
         on.input={session.set_lull(value)}
       />
       <span>"{session.lull} s"</span>
