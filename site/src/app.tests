@@ -279,6 +279,17 @@ test "the keys zoom whichever control has the focus, and the slider keeps its ar
   expect tab.is_visible("31 s")
 }
 
+test "the toolbar fits on a small phone" {
+  set_time_limit(4m)
+  tab = open_blank_tab()
+  tab.add_gpu()
+  tab.add_touch_screen()
+  tab.resize(320, 600)
+  tab.visit("/")
+  tab.set_gpu_drawing(false)
+  expect tab.bounding_box("Scoop").x >= 0
+}
+
 test "the slider brings the wave sooner, and a new beach starts the count again" {
   set_time_limit(4m)
   tab = open_beach()
