@@ -279,15 +279,20 @@ test "the keys zoom whichever control has the focus, and the slider keeps its ar
   expect tab.is_visible("31 s")
 }
 
-test "the toolbar fits on a small phone" {
+test "every control is inside the window, at any width from a small phone's up" {
   set_time_limit(4m)
   tab = open_blank_tab()
   tab.add_gpu()
   tab.add_touch_screen()
-  tab.resize(320, 600)
   tab.visit("/")
   tab.set_gpu_drawing(false)
-  expect tab.bounding_box("Scoop").x >= 0
+  for width in 320..=800 by 32 {
+    tab.resize(width, 600)
+    for control in controls {
+      box = tab.bounding_box(control)
+      expect box.x >= 0 and box.x + box.width <= F64(width) and box.width >= 24
+    }
+  }
 }
 
 test "the slider brings the wave sooner, and a new beach starts the count again" {
