@@ -21,7 +21,7 @@ header p { margin: 0; font-size: 0.85rem; }
 .controls button { border-radius: 2rem; color: inherit; }
 .controls button[aria-pressed="true"] { color: #fff; background: #38b6ff44; }
 .lull { display: flex; align-items: center; gap: 0.4rem; padding: 0 0.4rem; font-size: 0.8rem; white-space: nowrap; color: inherit; }
-.lull input { width: 4.5rem; }
+.lull input { width: min(4.5rem, 100vw - 17rem); }
 
 .zoom { position: fixed; right: 0.25rem; bottom: 3.5rem; width: 10rem; }
 .zoom button { border-radius: 2rem; color: inherit; background: #040a1cb0; }
