@@ -111,8 +111,6 @@ inline fn Press.shares(self, land: Coast, grains: fn(Cell, Vec2) -> F32) -> List
     invariant found.size <= row * columns
 
     for column in first % columns..=last % columns {
-      invariant found.size <= row * columns + column
-
       cell = row * columns + column
       amount = grains(cell, (grid.center(cell) - @at) / @radius).to_int_clamped(0, largest_share)
       if amount > 0 and land.is_open(cell) and not land.is_sea(cell) {
