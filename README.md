@@ -7,6 +7,15 @@ the backwash, a breeze softens the tracks, and the next hatching crosses the aft
 
     stet run    # serves it at http://127.0.0.1:8080, for a browser that has WebGPU
 
+## Open questions for the owner
+- **Should the keyboard shape the sand?** Today it works every control and moves the view, but only
+  a pointer can scoop or heap. It would need a fingertip on the screen that keys move and press.
+- **Should every poke grow into a delta?** Today only one that a stream finds does. Of 60 taps at
+  random on the first beach, 13 were still unlit after the first wave. Hatchlings could be drawn to
+  a pit from farther off, which would change the shape of every tree.
+- **Should a heap be able to push the sea back?** Today the calm sea's edge never moves, so the
+  seaward foot of a tower at the waterline stays under water, and a finger can't reach it.
+
 ## What you can do
 - **Drag, tap or hold** to scoop a channel or heap a ridge. Shift swaps the two.
 - **Dam the light,** even in the middle of a wave. A dam has to stand a cell and a half above the
@@ -25,7 +34,8 @@ These are proved of the world's cells, for every tick and touch.
   ends. The water's clock can't run out, however many detours dams give it. The one exception is a
   count of ticks, waves or hatchlings that reaches 2^56.
 - **Sand is never made or lost,** whatever moves it.
-- **A finger moves only sand.** A touch changes nothing else in the world.
+- **A finger moves only sand.** A touch changes nothing else in the world. What it does to the sand
+  is only tested.
 - **No egg or hatchling is lost.** Each that was laid is in a nest, is on the beach or is counted as
   home, and it's counted only once it's in the sea.
 - **Every egg hatches.** Whatever you do, as many have hatched as had been laid 124 seconds before.
@@ -42,9 +52,9 @@ These are proved of the world's cells, for every tick and touch.
 - **Water comes only from the sea.** Every wet cell is joined to the sea by wet cells, and none is
   driftwood. So if the rim of a patch of beach is dry, all of it is.
 - **Water runs wherever it can, and nowhere else.** While a wave runs up, each tick wets every open
-  cell that's beside water and below the wave's level there, and none that's above that level. It
-  goes just a cell a tick, until a great wave has flooded for five seconds. How far a wave covers
-  open sand, and how far a small one runs, is only tested.
+  cell that's beside water and below the wave's level there, and no dry one that's above it. Water
+  goes just a cell a tick, except once a great wave has flooded for five seconds. How far a wave
+  covers open sand, and how far a small one runs, is only tested.
 - **A great wave lights every groove that's joined to the sea,** however long. It runs up each at a
   cell a tick or more, and they're all wet when its flood ends.
 - **The tide never stalls, and the beach drains.** A great wave floods at least every 78 seconds. An
@@ -76,14 +86,17 @@ The calm sea's edge never moves, so sand that slumps past it counts as sea, howe
 - Light races along a very long groove, and stays at its end for a while. The backwash drains such a
   groove first and quickly, so that the rest of the beach has most of its usual time.
 - The shapes that a scoop and a heap leave, and that both work in a hollow and at the waterline,
-  where they trade sand from farther off. A scoop may go no deeper in a wide groove.
+  where they trade sand from farther off. A scoop may go no deeper in a wide groove, and a very
+  slow drag from close by moves less sand than a quick one.
 - That the beach is open wherever wood doesn't close it off.
 - The picture. Page tests run the shaders on a software GPU, and look for the sand, grass, wood,
   nests, hatchlings, flipper prints, wakes, sea, moon, breaker, lit grooves, sinking water and
   afterglow. The picture is smoothed and has a bloom, so light shows a little beyond the wet cells.
   Prints show only from close by. They're pressed as each frame is drawn, so a test's picture has
   none where hatchlings walked while its drawing was turned off.
-- The controls, and that any window shows the shore and can reach all of the beach. A test's tab can't drag with the right button, so that pan is tested by giving its
+- That any window shows the shore, can reach all of the beach, and has room for the toolbar if it's
+  320 pixels wide or more.
+- The controls. A test's tab can't drag with the right button, so that pan is tested by giving its
   events to page/pointing.stet. In the page itself, a right click is tested to leave the sand alone.
 - That the code in page/ and picture/ doesn't panic. Its guards are checked at run time.
 
