@@ -7,17 +7,10 @@ the backwash, a breeze softens the tracks, and the next hatching crosses the aft
 
     stet run    # serves it at http://127.0.0.1:8080, for a browser that has WebGPU
 
-## Open questions for the owner
-- **Should the keyboard shape the sand?** Today it works every control and moves the view, but only
-  a pointer can scoop or heap. It would need a fingertip on the screen that keys move and press.
-- **Should every poke grow into a delta?** Today only one that a stream finds does. Of 60 taps at
-  random on the first beach, 13 were still unlit after the first wave. Hatchlings could be drawn to
-  a pit from farther off, which would change the shape of every tree.
-- **Should a heap be able to push the sea back?** Today the calm sea's edge never moves, so the
-  seaward foot of a tower at the waterline stays under water, and a finger can't reach it.
-
 ## What you can do
 - **Drag, tap or hold** to scoop a channel or heap a ridge. Shift swaps the two.
+- **Wake a river of your own** with a poke or a channel. Switch **Wild nests** off to grow a whole
+  tree on clean sand.
 - **Dam the light,** even in the middle of a wave. A dam has to stand a cell and a half above the
   beach's even slope. A lower heap that's already wet may stay wet, and let the water by.
 - **Look closer** with the wheel, a pinch, or + and -. Pan with two fingers, the right button or the
@@ -27,6 +20,28 @@ the backwash, a breeze softens the tracks, and the next hatching crosses the aft
 - **Call a wave,** set the lull between waves with the slider, or start on a **new beach.**
 
 ## The rules
+### Damp sand, marks and nests
+- **Sand under the fingertip turns damp,** and the ring that it trades with doesn't. The breeze
+  neither takes from damp sand nor adds to it. It still slumps, hatchlings still wear it, and water
+  goes by height alone. It dries five minutes after its last touch, and pales over the last one.
+- **A mark** is a patch of damp sand, joined side to side, that Scoop was the last to touch. Its
+  head is its cell that's farthest from the sea, by the shortest way round the driftwood. A mark
+  whose head is within ten cells of the sea wakes nothing.
+- **A mark wakes a nest** of 300 eggs at its head, which starts to pour within a second. It does so
+  three seconds after it was last scooped, unless a hatchling was in it during those seconds. The
+  hatching that follows each great wave wakes one in every mark.
+- **It wakes at most one between two great waves,** even if it's scooped again, lengthened, joined
+  or split. What's scooped where a mark has been all heaped over, or has dried, is a new mark.
+- **A nest waits** from a great wave's swelling until the hatching, and for as long as it would put
+  more than 12,000 hatchlings and eggs on the beach. The most lately scooped mark goes first, and
+  one that's waiting keeps its nest if it's scooped again or walked in.
+- **Wild nests** are laid first at a hatching, and only while their switch is on. Those that are
+  laid already still hatch, and New beach leaves the switch as it is. While it's off and the beach
+  has no egg or hatchling, the hint reads "Poke the sand to wake a nest."
+
+Only a pointer shapes the sand, and a heap doesn't push the sea back. Hatchlings aren't drawn to a
+pit from afar, and one backwash drains the whole beach. The owner has settled each of those.
+
 ### Proved
 These are proved of the world's cells, for every tick and touch.
 
