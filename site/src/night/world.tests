@@ -217,3 +217,23 @@ test "one tap in a stream's way grows into a branching delta, and a wave lights 
   expect poked.flood.is_wet(poke)
   for cell in grooves_from(poke, poked) { expect poked.glow.glows[cell] == light.full_glow }
 }
+
+// One number that depends on all of the sand, the light and the hatchlings.
+fn fingerprint(world: World) -> Int {
+  cells = world.turtles.crawlers.map(one => Int(one.journey.cell))
+  var sum = world.turtles.home + world.turtles.waiting()
+  for height in world.beach.heights { sum = (sum * 31 + height) % 1_000_000_007 }
+  for glow in world.glow.glows { sum = (sum * 31 + glow) % 1_000_000_007 }
+  for cell in cells { sum = (sum * 31 + cell) % 1_000_000_007 }
+  sum
+}
+
+// These were recorded before there were marks. Each night has had a wave, a breeze and a hatching.
+test "an untouched night plays just as it always has" {
+  set_time_limit(4m)
+  (seed, lull, seconds, expected) = each((1, 30, 60, 827683493), (5, 60, 90, 633661589))
+  var world = World(seed)
+  world.set_lull(lull)
+  run(edit world, seconds)
+  expect fingerprint(world) == expected
+}
