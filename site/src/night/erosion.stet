@@ -1,5 +1,6 @@
 // The ways in which sand moves by itself, and under a hatchling's belly.
 import shading { Vec2 }
+import ../rules/damp { Damp }
 import ../rules/grid { Cell, columns, rows }
 import ../rules/sand { Sand }
 import ../rules/water { groove_level }
@@ -63,14 +64,15 @@ fn bank(beach: Sand, cell: Cell, aside: Vec2) -> Cell {
 // Each row settles once in this many ticks, which spreads the work out.
 const settling_ticks = 16
 
-// Steep sand slumps. In a breeze, whatever differs from the untouched beach is smoothed away too.
-pub fn settle(edit beach: Sand, untouched: Sand, is_breezy: Bool, tick: Size) {
+// Steep sand slumps. In a breeze, whatever differs from the untouched beach is smoothed away too,
+// unless it's damp.
+pub fn settle(edit beach: Sand, untouched: Sand, moist: Damp, is_breezy: Bool, tick: Size) {
   for row in tick % settling_ticks..rows by settling_ticks {
     for cell in row * columns..(row + 1) * columns {
       slump(edit beach, cell, grid.right(cell))
       slump(edit beach, cell, grid.below(cell))
       if is_breezy {
-        blow(edit beach, untouched, cell, 6 + tick / settling_ticks * 7 % 30)
+        blow(edit beach, untouched, moist, cell, 6 + tick / settling_ticks * 7 % 30)
       }
     }
   }
@@ -85,9 +87,16 @@ fn slump(edit beach: Sand, a: Cell, b: Cell) {
 
 // Grains creep to the next cell, and a few fly `hop` cells. Without those, a wide bed would never
 // fill in, and the tree would grow fatter all night.
-fn blow(edit beach: Sand, untouched: Sand, cell: Cell, hop: Size) {
+fn blow(edit beach: Sand, untouched: Sand, moist: Damp, cell: Cell, hop: Size) {
+  // The breeze never moves damp sand.
+  claim every other: Cell {
+    if moist.has(other) { beach.heights[other] == (old beach).heights[other] }
+  }
+
+  if moist.has(cell) { return }
   downwind = cell + min(hop, columns - 1 - cell % columns)
   for (other, slowness) in [(grid.right(cell), 6), (grid.below(cell), 6), (downwind, 90)] {
+    if moist.has(other) { continue }
     trade(
       edit beach,
       cell,

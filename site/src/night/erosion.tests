@@ -20,10 +20,28 @@ test "a tower slumps in still air, but a groove lasts until there's a breeze" {
   })
 
   untouched = Sand.flat()
-  for tick in 0..300 { settle(edit beach, untouched, false, tick) }
+  for tick in 0..300 { settle(edit beach, untouched, Damp(), false, tick) }
   expect beach.heights[at(50, 50)] < 6000
   expect beach.heights[at(20, 50)] == 3500
 
-  for tick in 0..300 { settle(edit beach, untouched, true, tick) }
+  for tick in 0..300 { settle(edit beach, untouched, Damp(), true, tick) }
   expect beach.heights[at(20, 50)] > groove_level
+}
+
+test "a breeze neither fills a damp groove nor lowers a damp bank, but a damp tower slumps" {
+  before = sand_of((column, row) => match column {
+    20 | 60 => 3500
+    30 => 4500
+    else => if (column, row) == (50, 50) { 9000 } else { sand.level }
+  })
+
+  // These stop short of the shore, where the sea floor slumps.
+  strips = List.filled_by(160, k => at(20 + k % 2 * 10, k / 2))
+  var beach = copy before, moist = Damp()
+  moist.dampen(strips + [at(50, 50)])
+  untouched = Sand.flat()
+  for tick in 0..360 { settle(edit beach, untouched, moist, true, tick) }
+  for cell in strips { expect beach.heights[cell] == before.heights[cell] }
+  expect beach.heights[at(50, 50)] < 6000
+  expect beach.heights[at(60, 50)] > groove_level
 }

@@ -26,6 +26,11 @@ pub fn Press.dragged_to(self, end: Vec2) -> List<Press> {
   List.filled_by(count, k => Press { ..self, at: @at.mix(end, F32(k + 1) / F32(count)), force })
 }
 
+// The cells of the beach that are under the fingertip, however lightly it's pressed.
+pub fn Press.fingertip(self, land: Coast) -> List<Cell> {
+  @shares(land, (_, offset) => if offset.length() < 1 { 1 } else { 0 }).map(share => share.cell)
+}
+
 // Where most of a ring is missing, as by the sea, this keeps the rest from growing spikes.
 const most_for_ring_cell = 300
 

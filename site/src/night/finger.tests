@@ -70,3 +70,14 @@ test "a press does its whole job, whatever lies around it, and a scoop fills no 
     if tool == :scoop and height < groove_level { expect beach.heights[cell] <= height }
   }
 }
+
+test "a fingertip is a disc of open beach without its ring, however lightly it's pressed" {
+  land = straight_coast((column, _) => column == 22)
+  (tool, force) = (each(Tool.scoop, Tool.heap), each(F32(1), 0))
+  under = Press { tool, at: vec2(20.5, 98.5), radius: 2.1, force }.fingertip(land)
+  expect under
+    == [
+      (20, 96), (19, 97), (20, 97), (21, 97), (18, 98), (19, 98), (20, 98), (21, 98), (19, 99),
+      (20, 99), (21, 99),
+    ].map(((column, row)) => at(column, row))
+}

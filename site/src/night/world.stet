@@ -3,6 +3,7 @@ import random { Rng }
 import shading { Vec2 }
 import ../rules/coast { Coast }
 import ../rules/counter
+import ../rules/damp { Damp }
 import ../rules/grid { Cell }
 import ../rules/light { Light }
 import ../rules/sand { Sand }
@@ -23,6 +24,7 @@ pub type World {
   pub readonly scenery: Landscape,
   pub readonly land: Coast,
   pub readonly beach: Sand,
+  pub readonly moist: Damp,
   pub readonly flood: Water,
   pub readonly glow: Light,
   pub readonly shine: Sheen,
@@ -50,6 +52,7 @@ pub fn World.new(seed: Int) -> World {
     scenery,
     land,
     beach,
+    moist: Damp(),
     flood,
     glow: Light(),
     shine: Sheen(flood),
@@ -65,10 +68,11 @@ pub fn World.touch(edit self, press: Press) {
   claim terminates
   claim never panics
 
-  // A finger moves only sand.
-  claim identical(self, World { ..old self, beach: @beach })
+  // A finger moves only sand, and leaves what's under it damp.
+  claim identical(self, World { ..old self, beach: @beach, moist: @moist })
 
   press.apply(edit @beach, @land)
+  @moist.dampen(press.fingertip(@land))
 }
 
 pub fn World.set_lull(edit self, seconds: Lull) {
@@ -93,6 +97,9 @@ pub fn World.step(edit self) {
   claim @turtles.has_advanced_from(old @turtles, @land)
   claim @turtles.has_climbed_fairly(old @turtles, @land, old @beach)
   claim @turtles.has_ripened_from(old @turtles)
+
+  // Damp sand dries by the clock alone.
+  claim @moist.has_aged_from(old @moist)
 
   // Water runs wherever it can and nowhere else, and drains again.
   claim @sea.has_advanced_from(old @sea)
@@ -125,7 +132,8 @@ pub fn World.step(edit self) {
   }
 
   @turtles.step(around, edit @beach, edit @rng)
-  erosion.settle(edit @beach, @untouched, @is_breezy(), @ticks)
+  erosion.settle(edit @beach, @untouched, @moist, @is_breezy(), @ticks)
+  @moist.step()
 }
 
 // A hatching follows each great wave. In a long lull, another comes when the beach is emptying.

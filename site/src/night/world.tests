@@ -162,8 +162,9 @@ test "on another beach, all of the first hatching gets home despite wild meddlin
     run(edit world, 1)
   }
 
+  // No breeze takes these walls down, so it may need all of the two minutes.
   first_hatching = world.turtles.hatched
-  run(edit world, 60)
+  run(edit world, 90)
   expect world.turtles.crawlers.all(crawler => crawler.number > first_hatching)
 }
 
