@@ -19,9 +19,18 @@ header p { margin: 0; font-size: 0.85rem; }
   border: 1px solid #9fdcff22; border-radius: 2rem; background: #040a1cb0;
 }
 .controls button { border-radius: 2rem; color: inherit; }
-.controls button[aria-pressed="true"] { color: #fff; background: #38b6ff44; }
+.controls button:is([aria-pressed="true"], [aria-checked="true"]) { color: #fff; background: #38b6ff44; }
 .lull { display: flex; align-items: center; gap: 0.4rem; padding: 0 0.4rem; font-size: 0.8rem; white-space: nowrap; color: inherit; }
 .lull input { width: min(4.5rem, 100vw - 17rem); }
+
+/* Six buttons and the slider have to fit across a tablet, and across a small phone. */
+@media (max-width: 54rem) {
+  .controls .wide-only { display: none; }
+}
+@media (max-width: 24rem) {
+  .controls { right: 0.4rem; gap: 0; }
+  .controls button { width: 2.1rem; padding-inline: 0; }
+}
 
 .zoom { position: fixed; right: 0.25rem; bottom: 3.5rem; width: 10rem; }
 .zoom button { border-radius: 2rem; color: inherit; background: #040a1cb0; }

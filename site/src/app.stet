@@ -51,6 +51,7 @@ view Caption() {
   <p class="tally">"{crossing} crossing · {home} home"</p>
   <p class="hint">
     match session.followed {
+      _ if session.tally.is_empty and not session.has_wild_nests => "Poke the sand to wake a nest."
       none => "Drag to shape the sand. Scroll or pinch to look closer."
       some(one) if one.is_home => "Hatchling {one.number.with_commas()} is home."
       some(one) => "Hatchling {one.number.with_commas()} is on its way."

@@ -235,7 +235,7 @@ test "following a hatchling brings it close, and names it" {
   expect tab.is_enabled("Zoom out")
   wait(3s)
   expect tab.is_disabled("Zoom out")
-  expect tab.texts(css(".hint")) == ["Drag to shape the sand. Scroll or pinch to look closer."]
+  expect tab.texts(css(".hint")) == [usual_hint]
 }
 
 test "a wide, low window shows the sea" {
@@ -263,7 +263,16 @@ test "the wheel, a pinch and the keys all zoom" {
 }
 
 const slider = "Seconds between great waves"
-const controls: [Str; _] = ["Scoop", "Heap", "Follow one", "Call a wave", slider, "New beach"]
+
+const controls: [Str; _] = [
+  "Scoop",
+  "Heap",
+  "Follow one",
+  "Call a wave",
+  slider,
+  "Wild nests",
+  "New beach",
+]
 
 test "the keys zoom whichever control has the focus, and the slider keeps its arrows" {
   set_time_limit(4m)
@@ -286,7 +295,9 @@ test "every control is inside the window, at any width from a small phone's up" 
   tab.add_touch_screen()
   tab.visit("/")
   tab.set_gpu_drawing(false)
-  for width in 320..=800 by 32 {
+
+  // The last two are the narrowest that have full-sized buttons, and that have their labels.
+  for width in List.filled_by(16, k => 320 + 32 * k) + [385, 865] {
     tab.resize(width, 600)
     for control in controls {
       box = tab.bounding_box(control)
@@ -455,4 +466,33 @@ test "while one is followed, hatchlings leave two rows of flipper prints" {
 
   expect tracks >= 2
   expect on_rows > 3 * beside
+}
+
+const usual_hint = "Drag to shape the sand. Scroll or pinch to look closer."
+const poke_hint = "Poke the sand to wake a nest."
+
+test "with Wild nests off, the beach empties and asks for a poke, and so does a new one" {
+  set_time_limit(6m)
+  tab = open_beach()
+  expect tab.is_checked("Wild nests")
+  wait(5s)
+  tab.click("Wild nests")
+  wait(1s)
+  expect tab.texts(css(".hint")) == [usual_hint]
+
+  wait(69s)
+  laid = twin_after(100ms).turtles.waiting()
+  expect tab.texts(css(".tally")) == ["0 crossing · {laid.with_commas()} home"]
+  expect tab.texts(css(".hint")) == [poke_hint]
+
+  tab.click("New beach")
+  wait(20s)
+  expect not tab.is_checked("Wild nests")
+  expect tab.texts(css(".tally")) == ["0 crossing · 0 home"]
+  expect tab.texts(css(".hint")) == [poke_hint]
+
+  tab.click("Wild nests")
+  expect tab.texts(css(".hint")) == [usual_hint]
+  wait(32s)
+  expect tab.texts(css(".tally")) != ["0 crossing · 0 home"]
 }

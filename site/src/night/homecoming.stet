@@ -9,7 +9,7 @@ import ../rules/counter
 import ./colony
 
 // All that a person can do to a world between two ticks.
-pub type Deed = touch(Press) | call_wave | set_lull(Lull) | resize(width: F32)
+pub type Deed = touch(Press) | call_wave | set_lull(Lull) | resize(width: F32) | set_wild_nests(Bool)
 
 // Plays for some ticks. Before each, it does whatever `deeds` has for that tick.
 pub fn play(edit night: World, ticks: Size, deeds: [List<Deed>]) {
@@ -57,6 +57,7 @@ fn meddle(edit night: World, deeds: [Deed]) {
       :call_wave => night.call_wave()
       :set_lull(seconds) => night.set_lull(seconds)
       :resize(width) => night.nesting_width = width
+      :set_wild_nests(is_on) => night.has_wild_nests = is_on
     }
   }
 }

@@ -18,7 +18,7 @@ import ./nests
 import ./steering { Surroundings }
 import ./tide { Lull, Tide, ticks_per_second }
 
-// `untouched` is the sand as it was at first. Nests are laid across the middle `nesting_width`
+// `untouched` is the sand as it was at first. Wild nests are laid across the middle `nesting_width`
 // columns, so that a narrow window shows them all.
 pub type World {
   pub readonly scenery: Landscape,
@@ -32,6 +32,7 @@ pub type World {
   pub readonly ticks: Size = 0,
   pub readonly sea: Tide,
   pub nesting_width: F32 = grid.size.x,
+  pub has_wild_nests: Bool = true,
   untouched: Sand,
   ways: List<Vec2>,
   rng: Rng,
@@ -117,7 +118,10 @@ pub fn World.step(edit self) {
     @flood.is_wet(cell) or @glow.glows[cell] <= (old @glow).glows[cell]
   }
 
-  if @is_time_to_lay() { @turtles.lay(nests.clutch(@nesting_width, @land, edit @rng)) }
+  if @has_wild_nests and @is_time_to_lay() {
+    @turtles.lay(nests.clutch(@nesting_width, @land, edit @rng))
+  }
+
   @ticks = counter.next(@ticks)
   @sea.step()
   @sea.move_water(edit @flood, @scenery.shore, @land, @beach)

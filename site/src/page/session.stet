@@ -14,12 +14,13 @@ const tick_ms = 1000.0 / F64(ticks_per_second)
 // A hidden tab gets no frames, and a slow one gets few, so the time to catch up on is limited.
 const longest_frame_ms = 6.5 * tick_ms
 
-pub data Tally { crossing: Int = 0, home: Int = 0, is_calm: Bool = true }
+pub data Tally { crossing: Int = 0, home: Int = 0, is_calm: Bool = true, is_empty: Bool = true }
 
 pub var has_gpu: Bool? = none
 pub var tally = Tally {}
 pub var followed: Companion? = none
 pub var lull: Lull = tide.usual_lull
+pub var has_wild_nests = true
 
 var screen: HTMLCanvasElement? = none
 var is_gpu_new = false
@@ -28,6 +29,7 @@ var is_wave_called = false
 
 pub fn show_on(canvas: HTMLCanvasElement) { @screen = canvas }
 pub fn set_lull(seconds: Lull) { @lull = seconds }
+pub fn toggle_wild_nests() { @has_wild_nests = not @has_wild_nests }
 pub fn call_wave() { @is_wave_called = true }
 pub fn find_another_beach() { @seed += 1 + Random.below(1_000_000) }
 
@@ -80,6 +82,7 @@ task play {
 
 fn apply_controls(edit night: World) {
   night.nesting_width = hands.seen.widest().x
+  night.has_wild_nests = @has_wild_nests
   night.set_lull(@lull)
   for press in hands.take_presses() { night.touch(press) }
 }
@@ -95,6 +98,7 @@ fn watch(night: World) {
       crossing: turtles.crawlers.size,
       home: turtles.home,
       is_calm: night.sea.is_calm(),
+      is_empty: turtles.waiting() == 0,
     }
   }
 }

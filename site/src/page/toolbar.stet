@@ -47,6 +47,14 @@ pub view Toolbar() {
       <span>"{session.lull} s"</span>
     </label>
     <Control
+      label="Wild nests"
+      icon={if session.has_wild_nests { icons.egg } else { icons.egg_off }}
+      data-tip="Let nests hatch that you didn't wake"
+      role="switch"
+      aria-checked={session.has_wild_nests}
+      on.click={session.toggle_wild_nests()}
+    />
+    <Control
       label="New beach"
       icon={icons.shell}
       data-tip="Start again on another coast"
