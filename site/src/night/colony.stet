@@ -10,8 +10,11 @@ import ./steering { Surroundings }
 import ./swimmer { Swimmer, swimming_ticks }
 import ./erosion
 
-// No more nests are laid while this many are on the sand or under it, which bounds a tick's work.
+// No wild nests are laid while this many are on the sand or under it, which bounds a tick's work.
 const most_waiting = 5000
+
+// No nest wakes if that would make more than this many.
+pub const most_with_woken = 12_000
 
 spec data Total { eggs: Int }
 
@@ -65,6 +68,15 @@ pub fn Colony.lay(edit self, clutch: [Nest]) {
   if @waiting() >= most_waiting { return }
   @nests.extend(clutch)
   @laid = proof_only(Total { eggs: @laid.eggs + eggs_in(clutch) })
+}
+
+pub fn Colony.has_room_to_wake(self) -> Bool { @waiting() + nests.woken_eggs <= most_with_woken }
+
+pub fn Colony.wake_nest(edit self, head: Cell) {
+  proved require @has_room_to_wake()
+
+  @nests.push(nests.woken(head))
+  @laid = proof_only(Total { eggs: @laid.eggs + nests.woken_eggs })
 }
 
 pub spec fn Colony.keeps_off_driftwood(self, land: Coast) -> Bool {

@@ -9,7 +9,12 @@ import ../rules/counter
 import ./colony
 
 // All that a person can do to a world between two ticks.
-pub type Deed = touch(Press) | call_wave | set_lull(Lull) | resize(width: F32) | set_wild_nests(Bool)
+pub type Deed =
+  | touch(Press)
+  | call_wave
+  | set_lull(Lull)
+  | resize(width: F32)
+  | set_wild_nests(Bool)
 
 // Plays for some ticks. Before each, it does whatever `deeds` has for that tick.
 pub fn play(edit night: World, ticks: Size, deeds: [List<Deed>]) {

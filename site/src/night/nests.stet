@@ -17,8 +17,12 @@ const overdue = 90 * ticks_per_second
 // No egg stays under the sand for more ticks than this, which is just over two minutes.
 pub const longest_wait = longest_delay + overdue + most_eggs
 
+// A nest that wakes in a mark has this many eggs, and swells for just under a second.
+pub const woken_eggs = 300
+pub const swelling_ticks = 54
+
 // `age` is in ticks. It's negative until the first hatchling can break the surface.
-pub data Nest { center: Vec2, radius: F32, eggs: Size, age: Int }
+pub data Nest { center: Vec2, radius: F32, eggs: Size, age: Int, is_woken: Bool = false }
 
 // It has eggs and a way out for them, and isn't behind its time.
 pub spec fn Nest.can_hatch(self, land: Coast) -> Bool {
@@ -53,12 +57,24 @@ pub fn clutch(width: F32, land: Coast, edit rng: Rng) -> List<Nest> {
     center = vec2(grid.size.x / 2 + across * width * 0.9, row)
     delay = rng.between(ticks_per_second / 2, kind.latest * ticks_per_second)
     if land.is_open(grid.cell_at(center)) {
-      laid.push(Nest { center, radius: sqrt(F32(eggs)) * 0.14, eggs, age: -delay })
+      laid.push(Nest { center, radius: radius_for(eggs), eggs, age: -delay })
     }
   }
 
   laid
 }
+
+pub fn woken(head: Cell) -> Nest {
+  Nest {
+    center: grid.center(head),
+    radius: radius_for(woken_eggs),
+    eggs: woken_eggs,
+    age: -swelling_ticks,
+    is_woken: true,
+  }
+}
+
+fn radius_for(eggs: Int) -> F32 { sqrt(F32(eggs)) * 0.14 }
 
 // Moves on by one tick, and returns the cell where a hatchling comes out, if one does. One that
 // comes up under driftwood stays in the nest, and tries again.
@@ -77,8 +93,9 @@ pub fn Nest.step(edit self, land: Coast, edit rng: Rng) -> Cell? {
 }
 
 // A full nest pours, and the last few trickle out long after the rest. Those are the stragglers.
+// Someone is watching a woken nest, so its first hatchling isn't left to luck.
 fn Nest.opening(self, edit rng: Rng) -> Cell? {
-  if @age >= overdue { return grid.cell_at(@center) }
+  if @age >= overdue or (@is_woken and @age == 0) { return grid.cell_at(@center) }
   if @age < 0 or not rng.chance(0.007 + F64(@eggs) / 330) { return none }
   grid.cell_at(
     @center + direction(between(edit rng, 0, tau)) * @radius * sqrt(between(edit rng, 0, 1))

@@ -6,6 +6,7 @@ import ../rules/counter
 import ../rules/damp { Damp }
 import ../rules/grid { Cell }
 import ../rules/light { Light }
+import ../rules/marks { Marks }
 import ../rules/sand { Sand }
 import ../rules/sheen { Sheen }
 import ../rules/water { Water }
@@ -25,6 +26,7 @@ pub type World {
   pub readonly land: Coast,
   pub readonly beach: Sand,
   pub readonly moist: Damp,
+  pub readonly scoops: Marks,
   pub readonly flood: Water,
   pub readonly glow: Light,
   pub readonly shine: Sheen,
@@ -54,6 +56,7 @@ pub fn World.new(seed: Int) -> World {
     land,
     beach,
     moist: Damp(),
+    scoops: Marks(),
     flood,
     glow: Light(),
     shine: Sheen(flood),
@@ -73,7 +76,7 @@ pub fn World.touch(edit self, press: Press) {
   claim identical(self, World { ..old self, beach: @beach, moist: @moist })
 
   press.apply(edit @beach, @land)
-  @moist.dampen(press.fingertip(@land))
+  @moist.dampen(press.fingertip(@land), press.tool == :scoop)
 }
 
 pub fn World.set_lull(edit self, seconds: Lull) {
@@ -122,6 +125,7 @@ pub fn World.step(edit self) {
     @turtles.lay(nests.clutch(@nesting_width, @land, edit @rng))
   }
 
+  @wake_nests()
   @ticks = counter.next(@ticks)
   @sea.step()
   @sea.move_water(edit @flood, @scenery.shore, @land, @beach)
@@ -137,8 +141,28 @@ pub fn World.step(edit self) {
 
   @turtles.step(around, edit @beach, edit @rng)
   erosion.settle(edit @beach, @untouched, @moist, @is_breezy(), @ticks)
-  @moist.step()
+  @scoops.unmake(@moist.step(), @land)
 }
+
+// Brings the marks up to date with the finger and the hatchlings, and wakes those that are due.
+fn World.wake_nests(edit self) {
+  for dab in @moist.fresh {
+    if dab.is_scoop {
+      @scoops.scoop(dab.cells, @land, @ticks)
+    } else {
+      @scoops.unmake(dab.cells, @land)
+    }
+  }
+
+  if @scoops.all.is_empty() { return }
+  for crawler in @turtles.crawlers { @scoops.tread(crawler.journey.cell) }
+  @scoops.ripen(@land, @ticks, @has_a_wave_just_ended())
+  while @sea.is_calm() and @turtles.has_room_to_wake() and @scoops.wake() is some(head) {
+    @turtles.wake_nest(head)
+  }
+}
+
+fn World.has_a_wave_just_ended(self) -> Bool { @sea.is_calm() and @sea.calm == 0 and @ticks > 0 }
 
 // A hatching follows each great wave. In a long lull, another comes when the beach is emptying.
 fn World.is_time_to_lay(self) -> Bool {

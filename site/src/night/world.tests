@@ -95,8 +95,9 @@ test "every hatchling gets past a trench and a wall that cross the whole beach" 
   run_without_tide(edit world, 12)
   expect world.turtles.home == 0
 
+  // The trench has woken a nest of its own.
   run_without_tide(edit world, 108)
-  expect world.turtles.home == 300
+  expect world.turtles.home == 600
 }
 
 test "a ridge turns the stream aside" {
@@ -132,7 +133,8 @@ test "riders that a dam leaves dry aren't carried over it, and get home on foot"
     world.step()
   }
 
-  // No more nests are laid late in a lull.
+  // No more nests are laid late in a lull, and none wakes if the channel is no longer a mark.
+  world.scoops = Marks()
   for _ in 0..20 * ticks_per_second { world.sea.step() }
   run_without_tide(edit world, 45)
   expect world.turtles.home == 100

@@ -6,9 +6,16 @@ pub const drying_ticks = 18_000
 
 pub type Dampness = u16 where it <= drying_ticks
 
-// `ticks_left` has how long each cell will stay damp. `longest` spares a dry beach any work.
-pub type Damp { pub readonly ticks_left: List<Dampness>, longest: Dampness = 0 }
-  where ticks_left.size == cell_count
+// The cells that one tool has dampened, with no other in between.
+pub data Dab { cells: List<Cell>, is_scoop: Bool }
+
+// `ticks_left` has how long each cell will stay damp, and `fresh` what has been dampened since the
+// last tick, in order. `longest` spares a dry beach any work.
+pub type Damp {
+  pub readonly ticks_left: List<Dampness>,
+  pub readonly fresh: List<Dab> = [],
+  longest: Dampness = 0,
+} where ticks_left.size == cell_count
   claim every cell: Cell { @ticks_left[cell] <= @longest }
 
 pub fn Damp.new() -> Damp {
@@ -26,11 +33,13 @@ pub spec fn Damp.has_spread_to(self, before: Damp, cells: [Cell]) -> Bool {
   }
 }
 
-pub fn Damp.dampen(edit self, cells: [Cell]) {
+pub fn Damp.dampen(edit self, cells: [Cell], is_scoop: Bool) {
   claim @has_spread_to(old self, cells)
 
   @longest = drying_ticks
   for cell in cells { @ticks_left[cell] = drying_ticks }
+  if @fresh.last()?.is_scoop != is_scoop { @fresh.push(Dab { cells: [], is_scoop }) }
+  @fresh[@fresh.size - 1].cells.extend(cells)
 }
 
 // Every damp cell is just one tick nearer to being dry.
@@ -38,13 +47,18 @@ pub spec fn Damp.has_aged_from(self, before: Damp) -> Bool {
   every cell: Cell { @ticks_left[cell] == max(before.ticks_left[cell] - 1, 0) }
 }
 
-// Moves on by one tick.
-pub fn Damp.step(edit self) {
+// Moves on by one tick, and returns the cells that have just dried.
+pub fn Damp.step(edit self) -> List<Cell> {
   claim @has_aged_from(old self)
 
-  if @longest == 0 { return }
+  @fresh.clear()
+  var dried = List<Cell>()
+  if @longest == 0 { return dried }
   @longest -= 1
-  for edit left in @ticks_left {
+  for cell, edit left in @ticks_left {
+    if left == 1 { dried.push(cell) }
     if left > 0 { left -= 1 }
   }
+
+  dried
 }

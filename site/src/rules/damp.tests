@@ -1,17 +1,17 @@
+fn pass(edit damp: Damp, ticks: Int) {
+  for _ in 0..ticks { expect damp.step() == [] }
+}
+
 test "sand dries five minutes after its last touch" {
   var damp = Damp()
-  damp.dampen([7, 8])
-  for _ in 0..60 { damp.step() }
-  damp.dampen([8])
-  for _ in 0..299 * 60 - 1 { damp.step() }
+  damp.dampen([7, 8], is_scoop: true)
+  pass(edit damp, 60)
+  damp.dampen([8], is_scoop: false)
+  pass(edit damp, 299 * 60 - 1)
   expect not damp.has(6) and damp.has(7)
+  expect damp.step() == [7] and not damp.has(7)
 
-  damp.step()
-  expect not damp.has(7)
-
-  for _ in 0..59 { damp.step() }
+  pass(edit damp, 59)
   expect damp.has(8)
-
-  damp.step()
-  expect not damp.has(8)
+  expect damp.step() == [8] and not damp.has(8)
 }

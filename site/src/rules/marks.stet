@@ -1,6 +1,7 @@
 // A mark is a patch of damp sand, joined side to side, that Scoop was the last to touch. Each can
 // wake one nest between two great waves.
 import ./coast { Coast }
+import ./counter
 import ./grid { Cell, cell_count, sides }
 
 // A mark wakes a nest three seconds after it was last scooped.
@@ -13,12 +14,18 @@ pub const foreshore = 10
 // `due` while it waits for its turn to wake a nest, and then `spent` until the next hatching.
 pub type Stage = resting | stirring | due | spent
 
-// `head` is its cell that's farthest from the sea.
-pub data Mark { head: Cell, scooped_at: Size, stage: Stage }
+// `head` is its cell that's farthest from the sea, and `nests` is how many it has woken.
+pub data Mark { head: Cell, scooped_at: Size, stage: Stage, nests: Size = 0 }
+
+// The most lately scooped goes first. Marks that were scooped together take turns.
+fn Mark.goes_before(self, other: Mark) -> Bool {
+  @scooped_at > other.scooped_at or (@scooped_at == other.scooped_at and @nests < other.nests)
+}
 
 // When two marks become one, it takes the later of their stages, so it's spent if either was.
 fn Mark.join(edit self, other: Mark) {
   @scooped_at = max(@scooped_at, other.scooped_at)
+  @nests = max(@nests, other.nests)
   if Int(other.stage) > Int(@stage) { @stage = other.stage }
 }
 
@@ -101,11 +108,11 @@ pub fn Marks.wake(edit self) -> Cell? {
   var chosen: Size? = none
   for k, mark in @all {
     if mark.stage != :due { continue }
-    if chosen is some(best) and @all[best].scooped_at >= mark.scooped_at { continue }
+    if chosen is some(best) and not mark.goes_before(@all[best]) { continue }
     chosen = k
   }
 
   edit woken = @all[try chosen]
-  woken.stage = :spent
+  (woken.stage, woken.nests) = (:spent, counter.next(woken.nests))
   woken.head
 }

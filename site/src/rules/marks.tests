@@ -81,3 +81,11 @@ test "marks that wait for room keep their nests, and the most lately scooped goe
   marks.tread(at(2, 50))
   expect woken(edit marks, 210) == [at(4, 50), at(6, 50), at(2, 50)]
 }
+
+test "of marks that were scooped together, one that had no room goes first at the next hatching" {
+  var marks = Marks()
+  marks.scoop([at(2, 50), at(4, 50)], land, 0)
+  marks.ripen(land, 180, false)
+  expect marks.wake() == at(2, 50)
+  expect woken(edit marks, 3000, is_hatching: true) == [at(4, 50), at(2, 50)]
+}

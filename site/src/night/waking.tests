@@ -1,0 +1,201 @@
+// Nests that wake in marks, on the first beach and with the widest view's fingertip.
+import shading { Vec2, vec2 }
+import ../rules/grid
+import ../rules/sand
+import ./finger { Press, Tool }
+import ./nests
+import ./tide { ticks_per_second }
+import ./world { World }
+
+const fingertip: F32 = 4.5
+const spot = vec2(343, 73)
+
+// A beach with no wild nests, one second into the night.
+fn clean_world() -> World {
+  var world = World(1)
+  world.has_wild_nests = false
+  _ = run_to(edit world, 1)
+  world
+}
+
+fn tap(edit world: World, tool: Tool, at: Vec2) {
+  for _ in 0..4 { world.touch(Press { tool, at, radius: fingertip }) }
+}
+
+fn drag(edit world: World, tool: Tool, from: Vec2, to: Vec2) {
+  for press in (Press { tool, at: from, radius: fingertip }).dragged_to(to) { world.touch(press) }
+}
+
+// `tick` is how many had gone by when the nest woke.
+data Waking { tick: Int, at: Vec2 }
+
+// Plays until the night is this old, and returns the nests that woke.
+fn run_to(edit world: World, seconds: Int) -> List<Waking> {
+  var found = List<Waking>()
+  while world.ticks < seconds * ticks_per_second {
+    (tick, was_calm) = (world.ticks, world.sea.is_calm())
+    world.step()
+    for nest in world.turtles.nests {
+      if not nest.is_woken or nest.age != 1 - nests.swelling_ticks { continue }
+      expect nest.eggs == 300 and was_calm and world.turtles.waiting() <= 12_000
+      found.push(Waking { tick, at: nest.center })
+    }
+  }
+
+  found
+}
+
+fn eggs_laid(world: World) -> Int { world.turtles.waiting() + world.turtles.home }
+
+// To the nearest second.
+fn seconds_of(wakings: [Waking]) -> List<Int> { wakings.map(one => (one.tick + 30) / 60) }
+
+// The most channels that cross any row side by side, leaving out tracks that are one cell wide.
+fn most_channels(world: World) -> Int {
+  most = List.filled_by(150, row => {
+    wet = List.filled_by(grid.columns, column => world.flood.is_wet(row * grid.columns + column))
+    List.filled_by(grid.columns - 2, k => not wet[k] and wet[k + 1] and wet[k + 2]).count(it => it)
+  })
+
+  most.max() else 0
+}
+
+test "a tap on clean sand wakes a nest at its head in three seconds, and grows a lit delta" {
+  set_time_limit(2m)
+  var world = clean_world()
+  tap(edit world, :scoop, spot)
+  pit = Press { tool: :scoop, at: spot, radius: fingertip }.fingertip(world.land)
+  expect run_to(edit world, 4) == [] and eggs_laid(world) == 0
+
+  [woken] = run_to(edit world, 5) else panic("one nest wakes")
+  head = grid.cell_at(woken.at)
+  expect woken.tick == 240 and eggs_laid(world) == 300 and world.turtles.hatched > 0
+  expect pit.has(head) and pit.all(cell => world.land.steps[cell] <= world.land.steps[head])
+
+  // No swash comes above row 150.
+  expect run_to(edit world, 40) == [] and world.flood.is_wet(grid.cell_at(spot))
+  expect world.glow.glows[..150 * grid.columns].count(glow => glow > 0) > 11 * pit.size
+  expect most_channels(world) >= 3
+}
+
+test "a mark wakes one nest at each hatching until it's dry, and then the breeze fills it" {
+  set_time_limit(6m)
+  var world = clean_world()
+  tap(edit world, :scoop, spot)
+  expect seconds_of(run_to(edit world, 15)) == [4]
+
+  tap(edit world, :scoop, spot)
+  expect seconds_of(run_to(edit world, 314)) == [48, 96, 144, 191, 239, 287]
+  expect world.moist.has(grid.cell_at(spot))
+  expect run_to(edit world, 315) == [] and world.moist.ticks_left.all(left => left == 0)
+
+  expect run_to(edit world, 334) == []
+  floor = world.beach.heights[grid.cell_at(spot)]
+  expect run_to(edit world, 342) == [] and eggs_laid(world) == 2100
+  expect world.beach.heights[grid.cell_at(spot)] > floor + 300
+}
+
+test "a channel wakes a nest at its upper end, a ridge wakes none, and both outlast two breezes" {
+  set_time_limit(4m)
+  var world = clean_world()
+  drag(edit world, :scoop, vec2(420, 120), vec2(420, 185))
+  drag(edit world, :heap, vec2(15, 140), vec2(45, 140))
+  woken = run_to(edit world, 103)
+  expect seconds_of(woken) == [4, 48, 96]
+  expect woken.all(one => (one.at - vec2(420, 117)).length() < 3)
+  expect world.beach.heights[grid.cell_at(vec2(420, 160))] <= sand.level - 800
+  expect world.beach.heights[grid.cell_at(vec2(30, 140))] >= sand.level + 1500
+}
+
+// Of the hatchlings that are far from the sea, the place of one that has the most company.
+fn thick_of_a_stream(world: World) -> Vec2 {
+  inland = world.turtles.crawlers.filter(one => world.land.steps[one.journey.cell] >= 50)
+  places = inland.map(one => one.position())
+  places[..300].max_by(place => places.count(other => (other - place).length() < 4))
+    else panic("there are hatchlings")
+}
+
+test "a tap in a stream wakes nothing until the hatching, which lays its wild nests first" {
+  set_time_limit(4m)
+  var world = World(1)
+  _ = run_to(edit world, 15)
+  at = thick_of_a_stream(world)
+  tap(edit world, :scoop, at)
+  expect run_to(edit world, 47) == []
+
+  before = eggs_laid(world)
+  [woken] = run_to(edit world, 48) else panic("one nest wakes")
+  expect (woken.at - at).length() < fingertip and eggs_laid(world) > before + 5000
+  expect world.turtles.nests.last()?.is_woken == true
+}
+
+test "a tap by the sea never wakes a nest, and nor does one that's heaped over" {
+  set_time_limit(2m)
+  var world = clean_world()
+  tap(edit world, :scoop, vec2(300, world.scenery.shore.row_at(300) - 5))
+  tap(edit world, :scoop, spot)
+  expect run_to(edit world, 2) == [] and world.scoops.all.size == 2
+
+  tap(edit world, :heap, spot)
+  expect run_to(edit world, 50) == [] and eggs_laid(world) == 0
+}
+
+test "a tap that's made in a great wave, or just before one, wakes one nest at the hatching" {
+  set_time_limit(4m)
+  var world = clean_world()
+  _ = run_to(edit world, each(27, 35, 47))
+  tap(edit world, :scoop, spot)
+  expect seconds_of(run_to(edit world, 55)) == [48]
+}
+
+test "a tap before a beach's first tick waits its three seconds" {
+  var world = World(1)
+  tap(edit world, :scoop, vec2(420, 140))
+  expect seconds_of(run_to(edit world, 4)) == [3]
+}
+
+test "a spent mark wakes no more, even if it's lengthened and split between two ticks" {
+  set_time_limit(2m)
+  var world = clean_world()
+  tap(edit world, :scoop, spot)
+  expect run_to(edit world, 5).size == 1
+
+  drag(edit world, :scoop, spot, spot + vec2(60, 0))
+  drag(edit world, :heap, spot + vec2(30, -10), spot + vec2(30, 10))
+  expect seconds_of(run_to(edit world, 50)) == [48, 48]
+}
+
+test "of fifty marks, forty wake at once, and the others as hatchlings get home" {
+  set_time_limit(4m)
+
+  // From high up the beach, too few are home before the wave, and the last wait for the hatching.
+  (row, seconds) = each((132, 30), (40, 49))
+  var world = clean_world()
+  places = List.filled_by(75, k => vec2(F32(30 + k % 25 * 16), F32(row - k / 25 * 14)))
+  taps = places.filter(at => world.scenery.limbs.all(limb => limb.distance(at) > 6))[..50]
+  for at in taps { tap(edit world, :scoop, at) }
+  first = run_to(edit world, 5)
+  expect first.map(one => one.tick) == List.filled(40, 240) and eggs_laid(world) == 12_000
+
+  later = run_to(edit world, seconds)
+  expect later.size >= 10 and later[0].tick > 10 * ticks_per_second
+  for at in taps {
+    expect (first + later[..10]).count(one => (one.at - at).length() < fingertip) == 1
+  }
+}
+
+test "wild nests aren't crowded out of a hatching, and the most lately scooped marks share the rest" {
+  set_time_limit(4m)
+  var world = World(1)
+  _ = run_to(edit world, 46)
+  for k in 0..25 {
+    tap(edit world, :scoop, vec2(F32(30 + k * 16), 40))
+    world.step()
+  }
+
+  woken = run_to(edit world, 48)
+  expect 10 < woken.size < 20 and world.turtles.waiting() > 11_700
+  for k, one in woken {
+    expect (one.at.x - F32(30 + (24 - k) * 16)).abs() < fingertip
+  }
+}
