@@ -128,12 +128,13 @@ test "light runs up a scooped channel and lingers, but doesn't pass a dam or rea
   expect is_glowing(color_of(tab, 20, 120)) and not is_glowing(color_of(tab, 32, 140))
   expect is_glowing(color_of(tab, 320, 155)) and not is_glowing(color_of(tab, 320, 125))
   expect not is_glowing(color_of(tab, 140, 130))
+  flooded = color_of(tab, 20, 140)
 
   wait(18s)
   expect tab.is_enabled("Call a wave")
   look(tab)
   (lingering, never_lit) = (color_of(tab, 20, 140), color_of(tab, 34, 140))
-  expect lingering.b > never_lit.b + 20 and not is_glowing(lingering)
+  expect lingering.b > never_lit.b + 20 and lingering.g + 40 < flooded.g
 }
 
 test "a dam that's heaped behind the light is dry at once, and the light above it dims away" {
@@ -495,4 +496,29 @@ test "with Wild nests off, the beach empties and asks for a poke, and so does a 
   expect tab.texts(css(".hint")) == [usual_hint]
   wait(32s)
   expect tab.texts(css(".tally")) != ["0 crossing · 0 home"]
+}
+
+// The red of a stretch of sand, as a percentage of that 20 rows above it, since clouds dim both.
+fn paleness(tab: BrowserTab, row: Int, from: Int, to: Int) -> Int {
+  (here, above) = (colors_along(tab, row, from, to), colors_along(tab, row - 20, from, to))
+  100 * here.sum(color => color.r) / above.sum(color => color.r)
+}
+
+test "a fresh ridge is dark, and pales over the last of its five minutes" {
+  set_time_limit(10m)
+  tab = open_beach()
+  tab.click("Wild nests")
+  tab.click("Heap")
+  drag(tab, (190, 140), (240, 140))
+  wait(240s)
+  look(tab)
+  damp = paleness(tab, 140, 205, 225)
+
+  wait(27s)
+  look(tab)
+  drying = paleness(tab, 140, 205, 225)
+
+  wait(34s)
+  look(tab)
+  expect drying > damp + 5 and paleness(tab, 140, 205, 225) > drying + 5
 }

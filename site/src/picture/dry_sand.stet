@@ -8,6 +8,9 @@ const dry = rgb(0.58, 0.56, 0.53)
 // What's just under the surface is darker, which is why tracks show even in flat light.
 const dug = rgb(0.2, 0.2, 0.24)
 
+// What's left of the sand's color where a finger has turned it damp.
+const dampened = rgb(0.56, 0.5, 0.48)
+
 pub fn color(now: Scene, spot: Spot) -> Rgb {
   (point, ground) = (spot.point, spot.ground)
   patches = noise(point * 0.022 + 7)
@@ -18,8 +21,8 @@ pub fn color(now: Scene, spot: Spot) -> Rgb {
   // Gentle slopes are exaggerated, as they seem to be under a light that's grazing.
   slope = ground.slope * (1 + 1.6 / (1 + 8 * ground.slope.length()))
   normal = normal_of(slope + ripples(point) * (is_undisturbed * (1 - damp) * (0.3 + patches)))
-  tint =
-    dry.mix(dug, smoothstep(0.3, -1.7, ground.height)) * (grain(now, point) * (1 - 0.62 * damp))
+  tint = dry.mix(dug, smoothstep(0.3, -1.7, ground.height))
+    * shading.white.mix(dampened, spot.worked.dampness) * (grain(now, point) * (1 - 0.62 * damp))
   moon = ground.moon * moon_through_clouds(point, now.time)
   shine = now.specks(point, 2.3, 0.8).powi(2) * 0.8 + glint(normal, 14) * damp * 0.12
   (tint * lighting(normal, moon) + moonlight * (shine * moon)) * now.dimming()

@@ -3,13 +3,14 @@ import gpu
 import graphics { Fragment, Frame, Texture }
 import shading { Rgba, Vec2, exp, floor, rgba, saturate, smoothstep, transparent, vec2 }
 import ../night/world { World }
+import ../rules/damp { Dampness }
 import ../rules/grid { cell_count, columns, rows }
 import ../rules/light { full_glow }
 import ../rules/sand
 import ../rules/sheen { full_cover }
 import ./scene { to_moon }
 
-pub type Maps { relief: Texture, water: Texture, sunk: Texture }
+pub type Maps { relief: Texture, water: Texture, sunk: Texture, handiwork: Texture }
 
 // The sand at a point. `height` is in cells above an untouched beach, and `moon` is 0 in a shadow.
 pub data Relief { height: F32, slope: Vec2, moon: F32 }
@@ -19,8 +20,11 @@ pub data Relief { height: F32, slope: Vec2, moon: F32 }
 // that it has lost since a dam cut it off.
 pub data Wetness { cover: F32, front: F32, damp: F32, afterglow: F32, sunk: F32 }
 
+// What a finger has left at a point, from 0 to 1.
+pub data Handiwork { dampness: F32 }
+
 // A point of the picture, and what's there. `offshore` is its distance beyond the calm sea's edge.
-pub data Spot { point: Vec2, offshore: F32, ground: Relief, wet: Wetness }
+pub data Spot { point: Vec2, offshore: F32, ground: Relief, wet: Wetness, worked: Handiwork }
 
 pub fn Maps.new(night: World, edit frame: Frame) -> Maps {
   cells = gpu.Buffer.of(pack(night))
@@ -47,7 +51,12 @@ pub fn Maps.new(night: World, edit frame: Frame) -> Maps {
     pass.fill_with_alpha(:replace, pixel => survey(heights, pixel.uv * grid.size))
   })
 
-  Maps { relief, water, sunk }
+  ticks_left = gpu.Buffer.of(night.moist.ticks_left)
+  handiwork = frame.render_to_texture(columns, rows, transparent, (edit pass) => {
+    pass.fill(pixel => shading.gray(dampness_around(ticks_left.items(), pixel.uv * grid.size)))
+  })
+
+  Maps { relief, water, sunk, handiwork }
 }
 
 pub fn Maps.relief_at(self, point: Vec2) -> Relief {
@@ -59,6 +68,27 @@ pub fn Maps.wetness_at(self, point: Vec2) -> Wetness {
   texel = sample_smoothly(@water, point, grid.size)
   sunk: F32 = if 0 < texel.r < 1 { sample_smoothly(@sunk, point, grid.size).r } else { 0 }
   Wetness { cover: texel.r, front: texel.g, damp: texel.b, afterglow: texel.a, sunk }
+}
+
+pub fn Maps.handiwork_at(self, point: Vec2) -> Handiwork {
+  Handiwork { dampness: sample_smoothly(@handiwork, point, grid.size).r }
+}
+
+// ## Damp sand
+
+// It pales over its last minute.
+const paling_ticks = 3600
+
+// The average of nine cells, which softens a patch's edge.
+fn dampness_around(ticks_left: [Dampness], point: Vec2) -> F32 {
+  var sum: F32 = 0
+  for k in 0..9 {
+    near = point + vec2(F32(k % 3 - 1), F32(k / 3 - 1))
+    cell = near.y.to_int_clamped(0, rows - 1) * columns + near.x.to_int_clamped(0, columns - 1)
+    sum += saturate(F32(ticks_left[cell]) / paling_ticks)
+  }
+
+  sum / 9
 }
 
 // ## One word for each cell

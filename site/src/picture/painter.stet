@@ -54,6 +54,7 @@ fn beach_color(now: Scene, charts: Maps, tracks: Prints, shore: Shore, point: Ve
   // Water is looked up a little to one side, so that its edge is ragged and doesn't follow cells.
   ragged = point + (noise(point * 0.7) - 0.5) * 0.7
   (ground, wet) = (charts.relief_at(point), charts.wetness_at(ragged))
-  spot = Spot { point, offshore: point.y - shore.row_at(point.x), ground, wet }
+  worked = charts.handiwork_at(ragged)
+  spot = Spot { point, offshore: point.y - shore.row_at(point.x), ground, wet, worked }
   sea.over(dry_sand.color(now, spot) * tracks.shade_at(now, point), now, spot)
 }
