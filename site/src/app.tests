@@ -522,3 +522,22 @@ test "a fresh ridge is dark, and pales over the last of its five minutes" {
   look(tab)
   expect drying > damp + 5 and paleness(tab, 140, 205, 225) > drying + 5
 }
+
+fn is_gold(color: TestColor) -> Bool { color.r > 120 and color.r > color.b }
+
+test "in a great wave, a ridge stands gold above its shadow, and a channel and a dune don't" {
+  set_time_limit(6m)
+  tab = open_beach()
+  tab.click("Wild nests")
+  drag(tab, (320, 182), (320, 110))
+  tab.click("Heap")
+  drag(tab, (190, 140), (240, 140))
+  drag(tab, (280, 110), (280, 150))
+  tab.click("Call a wave")
+  wait(6s)
+  look(tab)
+  expect colors_along(tab, 140, 200, 230).all(is_gold) and is_gold(color_of(tab, 279, 130))
+  expect color_of(tab, 215, 134).b + 10 < color_of(tab, 215, 120).b
+  expect is_glowing(color_of(tab, 320, 130)) and not colors_along(tab, 130, 310, 330).any(is_gold)
+  expect not colors_along(tab, 8, 250, 290).any(is_gold)
+}

@@ -1,7 +1,7 @@
 // Moonlit sand.
-import shading { Rgb, Vec2, cos, noise, rgb, smoothstep, vec2 }
+import shading { Rgb, Vec2, Vec3, cos, noise, rgb, saturate, smoothstep, vec2 }
 import ./maps { Spot }
-import ./scene { Scene, glint, lighting, moonlight, normal_of }
+import ./scene { Scene, glint, lighting, moonlight, normal_of, to_surf }
 
 const dry = rgb(0.58, 0.56, 0.53)
 
@@ -25,7 +25,15 @@ pub fn color(now: Scene, spot: Spot) -> Rgb {
     * shading.white.mix(dampened, spot.worked.dampness) * (grain(now, point) * (1 - 0.62 * damp))
   moon = ground.moon * moon_through_clouds(point, now.time)
   shine = now.specks(point, 2.3, 0.8).powi(2) * 0.8 + glint(normal, 14) * damp * 0.12
-  (tint * lighting(normal, moon) + moonlight * (shine * moon)) * now.dimming()
+  moonlit = (tint * lighting(normal, moon) + moonlight * (shine * moon)) * now.dimming()
+  (moonlit + tint * on_ridge(now, normal) * spot.worked.ridge) * (1 - 0.6 * spot.worked.lee)
+}
+
+// The light that only a ridge is high enough to catch. It keeps its gold while a wave dims the
+// rest.
+fn on_ridge(now: Scene, normal: Vec3) -> Rgb {
+  facing = saturate(normal.dot(to_surf))
+  moonlight * ((0.1 + facing * facing * 0.85) * (1 + 0.5 * now.plankton))
 }
 
 // The light is strongest up the middle of the beach, and thin clouds drift across it.

@@ -1,14 +1,14 @@
 // Sends the world's cells to the GPU, and turns them into smooth maps for the shaders to read.
 import gpu
 import graphics { Fragment, Frame, Texture }
-import shading { Rgba, Vec2, exp, floor, rgba, saturate, smoothstep, transparent, vec2 }
+import shading { Rgba, Vec2, exp, floor, rgb, rgba, saturate, smoothstep, transparent, vec2 }
 import ../night/world { World }
 import ../rules/damp { Dampness }
 import ../rules/grid { cell_count, columns, rows }
 import ../rules/light { full_glow }
 import ../rules/sand
 import ../rules/sheen { full_cover }
-import ./scene { to_moon }
+import ./scene { to_moon, to_surf }
 
 pub type Maps { relief: Texture, water: Texture, sunk: Texture, handiwork: Texture }
 
@@ -20,13 +20,15 @@ pub data Relief { height: F32, slope: Vec2, moon: F32 }
 // that it has lost since a dam cut it off.
 pub data Wetness { cover: F32, front: F32, damp: F32, afterglow: F32, sunk: F32 }
 
-// What a finger has left at a point, from 0 to 1.
-pub data Handiwork { dampness: F32 }
+// What a finger has left at a point, each part from 0 to 1. `ridge` is how far the sand stands up,
+// and `lee` how deep it is in a ridge's shadow.
+pub data Handiwork { dampness: F32, ridge: F32, lee: F32 }
 
 // A point of the picture, and what's there. `offshore` is its distance beyond the calm sea's edge.
 pub data Spot { point: Vec2, offshore: F32, ground: Relief, wet: Wetness, worked: Handiwork }
 
-pub fn Maps.new(night: World, edit frame: Frame) -> Maps {
+// `untouched` has each cell's height on a new beach.
+pub fn Maps.new(night: World, untouched: gpu.Buffer<u16>, edit frame: Frame) -> Maps {
   cells = gpu.Buffer.of(pack(night))
   heights = frame.render_to_texture(columns, rows, transparent, (edit pass) => {
     pass.fill(pixel => shading.gray(height_of(cells.items()[cell_of(pixel)])))
@@ -51,9 +53,20 @@ pub fn Maps.new(night: World, edit frame: Frame) -> Maps {
     pass.fill_with_alpha(:replace, pixel => survey(heights, pixel.uv * grid.size))
   })
 
+  piles = frame.render_to_texture(columns, rows, transparent, (edit pass) => {
+    pass.fill(pixel => {
+      cell = cell_of(pixel)
+      shading.gray(pile_of(cells.items()[cell], untouched.items()[cell]))
+    })
+  })
+
   ticks_left = gpu.Buffer.of(night.moist.ticks_left)
   handiwork = frame.render_to_texture(columns, rows, transparent, (edit pass) => {
-    pass.fill(pixel => shading.gray(dampness_around(ticks_left.items(), pixel.uv * grid.size)))
+    pass.fill(pixel => {
+      point = pixel.uv * grid.size
+      ridge = smoothstep(0.8, 2.2, height_at(piles, point))
+      rgb(dampness_around(ticks_left.items(), point), ridge, lee_at(piles, point) * (1 - ridge))
+    })
   })
 
   Maps { relief, water, sunk, handiwork }
@@ -71,7 +84,8 @@ pub fn Maps.wetness_at(self, point: Vec2) -> Wetness {
 }
 
 pub fn Maps.handiwork_at(self, point: Vec2) -> Handiwork {
-  Handiwork { dampness: sample_smoothly(@handiwork, point, grid.size).r }
+  texel = sample_smoothly(@handiwork, point, grid.size)
+  Handiwork { dampness: texel.r, ridge: texel.g, lee: texel.b }
 }
 
 // ## Damp sand
@@ -89,6 +103,25 @@ fn dampness_around(ticks_left: [Dampness], point: Vec2) -> F32 {
   }
 
   sum / 9
+}
+
+// ## Ridges
+
+// How high sand has been piled. A dune doesn't count, and nor does sand that only fills a hollow.
+fn pile_of(word: u32, untouched: u16) -> F32 {
+  min(height_of(word), height_of(word) - height_of(untouched))
+}
+
+fn lee_at(piles: Texture, point: Vec2) -> F32 {
+  here = max(height_at(piles, point), 0)
+  var lee: F32 = 0
+  for k in 1..=6 {
+    distance = F32(k) * 1.5
+    above = height_at(piles, point + to_surf.xy() * distance) - here
+    lee = max(lee, smoothstep(0.5, 1.6, above - distance * 0.22))
+  }
+
+  lee
 }
 
 // ## One word for each cell

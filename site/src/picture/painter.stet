@@ -17,12 +17,18 @@ import ./scene { Scene }
 import ./sea
 
 // What stays on the GPU from frame to frame. If the GPU is lost, make another.
-pub type Painter { limbs: gpu.Buffer<Limb>, blades: gpu.Buffer<Blade>, tracks: Prints }
+pub type Painter {
+  limbs: gpu.Buffer<Limb>,
+  blades: gpu.Buffer<Blade>,
+  untouched: gpu.Buffer<u16>,
+  tracks: Prints,
+}
 
 pub fn Painter.new(scenery: Landscape) -> Painter {
   Painter {
     limbs: gpu.Buffer.of(scenery.limbs),
     blades: gpu.Buffer.of(grass.plant(scenery)),
+    untouched: gpu.Buffer.of(scenery.heights().map(height => u16(height))),
     tracks: Prints(),
   }
 }
@@ -36,7 +42,8 @@ pub fn Painter.draw(
 ) {
   var frame = Frame.new(canvas)
   now = Scene(night, camera, frame.height)
-  (charts, turtles, shore) = (Maps(night, edit frame), Herd(night.turtles), night.scenery.shore)
+  (charts, turtles, shore) =
+    (Maps(night, @untouched, edit frame), Herd(night.turtles), night.scenery.shore)
   @tracks.press(turtles.crawling, charts, night.ticks)
   exposed = frame.render_to_texture(frame.width, frame.height, transparent, (edit pass) => {
     pass.camera = camera

@@ -29,6 +29,10 @@ pub const moonlight = rgb(1.15, 0.98, 0.78)
 pub const skylight = rgb(0.04, 0.06, 0.16)
 pub const shadow = rgb(0.003, 0.006, 0.016)
 
+// A ridge along the shore lies end on to the moon. So whatever is piled up is also lit from the
+// surf, which gives it a bright face and a shadow whichever way it runs.
+pub const to_surf = vec3(-0.64, 0.57, 0.52)
+
 // The eye adjusts to a great wave's light, and all that's moonlit seems to dim by this much.
 pub fn Scene.dimming(self) -> Rgb { shading.white.mix(rgb(0.17, 0.25, 0.4), @plankton) }
 
