@@ -541,3 +541,25 @@ test "in a great wave, a ridge stands gold above its shadow, and a channel and a
   expect is_glowing(color_of(tab, 320, 130)) and not colors_along(tab, 130, 310, 330).any(is_gold)
   expect not colors_along(tab, 8, 250, 290).any(is_gold)
 }
+
+test "a poke on a clean beach wakes a nest, which swells pale before any hatchling shows" {
+  set_time_limit(6m)
+  tab = open_beach()
+  tab.click("Wild nests")
+  wait(1s)
+  drag(tab, (343, 73), (343, 73))
+  wait(2700ms)
+  look(tab)
+  expect not colors_along(tab, 69, 320, 370).any(is_gold)
+  expect tab.texts(css(".hint")) == [poke_hint]
+
+  wait(500ms)
+  look(tab)
+  expect colors_along(tab, 69, 339, 351).count(is_gold) >= 5
+  expect colors_along(tab, 69, 354, 366).any(color => color.r > color_of(tab, 375, 69).r + 30)
+  expect tab.texts(css(".tally")) == ["0 crossing · 0 home"]
+  expect tab.texts(css(".hint")) == [usual_hint]
+
+  wait(500ms)
+  expect tab.texts(css(".tally")) != ["0 crossing · 0 home"]
+}

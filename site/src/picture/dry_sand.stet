@@ -51,7 +51,7 @@ fn ripples(point: Vec2) -> Vec2 {
 }
 
 // Finer grains come into view as the camera nears.
-fn grain(now: Scene, point: Vec2) -> F32 {
+pub fn grain(now: Scene, point: Vec2) -> F32 {
   askew = point.rotate(vec2(0.8, 0.6))
   coarse = (noise(askew * 2.7) - 0.5) * 0.16
   fine = (noise(askew * 13) - 0.5) * 0.45 * smoothstep(0.16, 0.04, now.pixel)

@@ -2,13 +2,13 @@
 import gpu
 import graphics { RenderPass }
 import math { tau }
-import shading { Quad, Rgb, Rgba, Vec2, gray, noise, saturate, sin, smoothstep }
+import shading { Quad, Rgba, Vec2, noise, saturate, smoothstep }
 import ../night/colony { Colony }
 import ../night/hatchling { Hatchling }
-import ../night/nests { Nest }
 import ../night/swimmer { Swimmer }
 import ../rules/grid
-import ./scene { Scene, plankton_light, to_moon }
+import ./boil { Boil }
+import ./scene { Scene, plankton_light }
 import ./turtle { Turtle }
 
 pub type Herd {
@@ -27,16 +27,16 @@ pub fn Herd.new(turtles: Colony) -> Herd {
     }
   }
 
-  boils = gpu.Buffer.of(turtles.nests.map(boil_of))
+  boils = gpu.Buffer.of(turtles.nests.map(nest => Boil(nest)))
   Herd { crawling: gpu.Buffer.of(crawling), afloat: gpu.Buffer.of(afloat), boils }
 }
 
 pub fn Herd.draw(self, edit pass: RenderPass, now: Scene) {
   pass.draw_quads(
     @boils,
-    :multiply,
-    boil => Quad.square(boil.center, boil.radius),
-    (pixel, boil) => boil.shade_at(now, pixel.position_2d()).opaque(),
+    :alpha,
+    one => one.quad(),
+    (pixel, one) => one.color_at(now, pixel.position_2d()),
   )
   pass.draw_quads(
     @crawling,
@@ -101,28 +101,4 @@ fn wake_at(one: Turtle, uv: Vec2, point: Vec2) -> Rgba {
   width = 0.08 + 0.5 * uv.x
   shape = smoothstep(width, 0, (uv.y - 0.5).abs()) * uv.x * smoothstep(1, 0.75, uv.x)
   plankton_light(0.8).with_alpha(shape * one.opacity * (0.15 + 0.6 * noise(point * 2.5)))
-}
-
-// ## Boiling sand
-
-data Boil { center: Vec2, radius: F32, vigor: F32 }
-
-// A nest starts to stir a couple of seconds before it opens, and calms as it empties.
-fn boil_of(nest: Nest) -> Boil {
-  vigor =
-    smoothstep(-200, -60, F32(nest.age)) * smoothstep(0, 10 + nest.radius * 20, F32(nest.eggs))
-  Boil { center: nest.center, radius: 2 + nest.radius * 2.4, vigor }
-}
-
-// Blisters rise and sink, bright toward the moon and dark away from it, in sand that's turned over.
-fn Boil.shade_at(self, now: Scene, point: Vec2) -> Rgb {
-  strength = @vigor * smoothstep(@radius, @radius * 0.3, (point - @center).length())
-  tilt = @blisters(point, now.time) - @blisters(point + to_moon.xy() * 0.4, now.time)
-  mound = (point - @center).dot(to_moon.xy()) / @radius
-  gray(max(1 + strength * (tilt * 2.2 + mound * 1.3 - 0.2), 0.15))
-}
-
-fn Boil.blisters(self, point: Vec2, time: F32) -> F32 {
-  noise(point * 0.8)
-    * sin(noise(point * 0.45 + 9) * 9 + time * 6 - (point - @center).length() * 0.5)
 }
