@@ -55,7 +55,9 @@ pub fn Colony.new() -> Colony { Colony { crowd: List.filled(cell_count, 0) } }
 
 // How many are on the sand or under it.
 pub fn Colony.waiting(self) -> Int {
+  claim terminates
   claim never panics
+  claim result == @eggs_laid() - @home
 
   @crawlers.size + @nests.sum(nest => Int(nest.eggs))
 }
@@ -64,6 +66,7 @@ pub fn Colony.lay(edit self, clutch: [Nest]) {
   proved require clutch.size <= nests.largest_clutch
   proved require every nest in clutch { nest.eggs <= nests.most_eggs }
   claim identical(@nests, old @nests + (if old @waiting() < most_waiting { clutch } else { [] }))
+  claim @has_only_gained_nests(old self)
 
   if @waiting() >= most_waiting { return }
   @nests.extend(clutch)
@@ -74,9 +77,18 @@ pub fn Colony.has_room_to_wake(self) -> Bool { @waiting() + nests.woken_eggs <= 
 
 pub fn Colony.wake_nest(edit self, head: Cell) {
   proved require @has_room_to_wake()
+  claim identical(@nests, old @nests + [nests.woken(head)]) and @has_only_gained_nests(old self)
 
   @nests.push(nests.woken(head))
   @laid = proof_only(Total { eggs: @laid.eggs + nests.woken_eggs })
+}
+
+pub spec fn Colony.has_only_gained_nests(self, before: Colony) -> Bool {
+  identical(self, Colony { ..before, nests: @nests, laid: @laid })
+    and @nests.size >= before.nests.size
+    and identical(@nests[..before.nests.size], before.nests)
+    and @eggs_laid() >= before.eggs_laid()
+    and every ticks: Size { @sure_to_hatch(ticks) >= before.sure_to_hatch(ticks) }
 }
 
 pub spec fn Colony.keeps_off_driftwood(self, land: Coast) -> Bool {

@@ -28,6 +28,8 @@ pub fn Press.dragged_to(self, end: Vec2) -> List<Press> {
 
 // The cells of the beach that are under the fingertip, however lightly it's pressed.
 pub fn Press.fingertip(self, land: Coast) -> List<Cell> {
+  claim every cell in result { land.is_open(cell) }
+
   @shares(land, (_, offset) => if offset.length() < 1 { 1 } else { 0 }).map(share => share.cell)
 }
 
@@ -107,7 +109,7 @@ fn Tool.can_trade_with(self, height: Int) -> Bool {
 // The cells of the beach near the press for which `grains(cell, offset in radii)` is 1 or more.
 inline fn Press.shares(self, land: Coast, grains: fn(Cell, Vec2) -> F32) -> List<Share> {
   claim result.size <= grid.cell_count
-  claim every share in result { share.grains > 0 }
+  claim every share in result { share.grains > 0 and land.is_open(share.cell) }
 
   reach = @radius * @tool.ring
   (first, last) = (grid.cell_at(@at - reach), grid.cell_at(@at + reach))

@@ -65,6 +65,10 @@ pub fn clutch(width: F32, land: Coast, edit rng: Rng) -> List<Nest> {
 }
 
 pub fn woken(head: Cell) -> Nest {
+  claim grid.cell_at(result.center) == head and result.eggs == 300
+  claim result.is_woken and -ticks_per_second < result.age < 0
+
+  proof grid.center_is_inside(head)
   Nest {
     center: grid.center(head),
     radius: radius_for(woken_eggs),
@@ -84,6 +88,7 @@ pub fn Nest.step(edit self, land: Coast, edit rng: Rng) -> Cell? {
   claim if result is some(cell) { land.is_open(cell) }
   claim @most_ticks_left() < (old self).most_ticks_left()
   claim @eggs == 0 or @can_hatch(land)
+  claim @age == old @age + 1 and (result is not none or not @is_woken or @age != 0)
 
   @age += 1
   cell = try @opening(edit rng)

@@ -43,6 +43,13 @@ pub type World {
   claim @flood.comes_from(@land)
   claim @turtles.keeps_off_driftwood(@land)
   claim @turtles.can_hatch(@land)
+  claim @scoops.has_true_heads(@land)
+  claim every cell: Cell {
+    if @scoops.has(cell) { @moist.has(cell) }
+  }
+  claim every cell: Cell {
+    if @moist.has(cell) { @land.is_open(cell) }
+  }
 
 pub fn World.new(seed: Int) -> World {
   claim never panics
@@ -74,6 +81,7 @@ pub fn World.touch(edit self, press: Press) {
 
   // A finger moves only sand, and leaves what's under it damp.
   claim identical(self, World { ..old self, beach: @beach, moist: @moist })
+  claim @moist.has_spread_to(old @moist, press.fingertip(@land))
 
   press.apply(edit @beach, @land)
   @moist.dampen(press.fingertip(@land), press.tool == :scoop)
@@ -105,6 +113,23 @@ pub fn World.step(edit self) {
   // Damp sand dries by the clock alone.
   claim @moist.has_aged_from(old @moist)
 
+  // No egg is laid in a great wave. Without wild nests, the beach is never overfilled, and none is
+  // laid on one that's dry.
+  spec laid = (old @turtles).eggs_laid()
+  claim if @turtles.eggs_laid() > laid { (old @sea).is_calm() }
+  claim if @turtles.eggs_laid() > laid and not @has_wild_nests {
+    @turtles.eggs_laid() - @turtles.home <= 12_000 and any cell: Cell { (old @moist).has(cell) }
+  }
+
+  // A mark that has woken a nest is spent until the hatching, but for what's heaped on or dries.
+  claim (old self).has_a_wave_just_ended() or every cell: Cell {
+    if (old @scoops).is_at(cell, :spent)
+        and not is_heaped_on(cell, (old @moist).fresh)
+        and @moist.has(cell) {
+      @scoops.is_at(cell, :spent)
+    }
+  }
+
   // Water runs wherever it can and nowhere else, and drains again.
   claim @sea.has_advanced_from(old @sea)
   claim @sea.has_moved(old @flood, @flood, @scenery.shore, @land, old @beach)
@@ -125,6 +150,7 @@ pub fn World.step(edit self) {
     @turtles.lay(nests.clutch(@nesting_width, @land, edit @rng))
   }
 
+  @tend_marks()
   @wake_nests()
   @ticks = counter.next(@ticks)
   @sea.step()
@@ -144,9 +170,28 @@ pub fn World.step(edit self) {
   @scoops.unmake(@moist.step(), @land)
 }
 
-// Brings the marks up to date with the finger and the hatchlings, and wakes those that are due.
-fn World.wake_nests(edit self) {
-  for dab in @moist.fresh {
+// Brings the marks up to date with the finger, the hatchlings and the time.
+fn World.tend_marks(edit self) {
+  claim identical(self, World { ..old self, scoops: @scoops })
+  claim @scoops.has_no_nest_due_by_the_sea(@land)
+  claim @has_a_wave_just_ended() or every cell: Cell {
+    if (old @scoops).is_at(cell, :spent) and not is_heaped_on(cell, @moist.fresh) {
+      @scoops.is_at(cell, :spent)
+    }
+  }
+
+  // The hatching that follows a great wave owes a nest to every mark that's inland.
+  claim if @has_a_wave_just_ended() {
+    every mark in @scoops.all { (mark.stage == :due) == (@land.steps[mark.head] > 10) }
+  }
+
+  for k, dab in @moist.fresh {
+    invariant every cell: Cell {
+      if (old @scoops).is_at(cell, :spent) and not is_heaped_on(cell, @moist.fresh[..k]) {
+        @scoops.is_at(cell, :spent)
+      }
+    }
+
     if dab.is_scoop {
       @scoops.scoop(dab.cells, @land, @ticks)
     } else {
@@ -157,8 +202,57 @@ fn World.wake_nests(edit self) {
   if @scoops.all.is_empty() { return }
   for crawler in @turtles.crawlers { @scoops.tread(crawler.journey.cell) }
   @scoops.ripen(@land, @ticks, @has_a_wave_just_ended())
-  while @sea.is_calm() and @turtles.has_room_to_wake() and @scoops.wake() is some(head) {
-    @turtles.wake_nest(head)
+}
+
+spec fn is_heaped_on(cell: Cell, dabs: [damp.Dab]) -> Bool {
+  any dab in dabs { not dab.is_scoop and dab.cells.has(cell) }
+}
+
+fn World.wake_nests(edit self) {
+  proved require @scoops.has_no_nest_due_by_the_sea(@land)
+  spec earlier = (old @turtles).nests.size
+  claim terminates
+  claim identical(self, World { ..old self, scoops: @scoops, turtles: @turtles })
+  claim @turtles.has_only_gained_nests(old @turtles)
+  claim @scoops.has_the_shape_of(old @scoops) and @scoops.has_stayed_spent(old @scoops)
+
+  // A nest wakes only in a calm, only if there's room, and only at a mark's head that's inland.
+  claim @turtles.eggs_laid() == (old @turtles).eggs_laid()
+    or (@sea.is_calm()
+      and @turtles.eggs_laid() - @turtles.home <= 12_000
+      and any cell: Cell { @moist.has(cell) })
+  claim @has_woken_fairly(earlier, old @scoops)
+
+  // None is kept waiting for any other reason.
+  claim if @sea.is_calm() and @turtles.eggs_laid() - @turtles.home <= 12_000 - 300 {
+    every mark in @scoops.all { mark.stage != :due }
+  }
+
+  while @sea.is_calm() and @turtles.has_room_to_wake() {
+    invariant @scoops.has_no_nest_due_by_the_sea(@land)
+    invariant @turtles.has_only_gained_nests(old @turtles)
+    invariant @scoops.has_the_shape_of(old @scoops) and @scoops.has_stayed_spent(old @scoops)
+    invariant every cell: Cell {
+      if @scoops.is_at(cell, :due) { (old @scoops).is_at(cell, :due) }
+    }
+
+    invariant @has_woken_fairly(earlier, old @scoops)
+    decreases max(colony.most_with_woken + @turtles.home - @turtles.eggs_laid(), 0)
+
+    @turtles.wake_nest(@scoops.wake() else return)
+  }
+}
+
+// Each nest from `first` on is at the head of a mark of its own, which was due and is now spent.
+spec fn World.has_woken_fairly(self, first: Size, before: Marks) -> Bool {
+  every k in first..@turtles.nests.size {
+    head = grid.cell_at(@turtles.nests[k].center)
+    @turtles.nests[k].eggs == 300
+      and @land.steps[head] > 10
+      and @scoops.is_head(head)
+      and before.is_at(head, :due)
+      and @scoops.is_at(head, :spent)
+      and every j in first..k { grid.cell_at(@turtles.nests[j].center) != head }
   }
 }
 

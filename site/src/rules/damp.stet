@@ -17,6 +17,9 @@ pub type Damp {
   longest: Dampness = 0,
 } where ticks_left.size == cell_count
   claim every cell: Cell { @ticks_left[cell] <= @longest }
+  claim every dab in @fresh {
+    every cell in dab.cells { @has(cell) }
+  }
 
 pub fn Damp.new() -> Damp {
   claim every cell: Cell { not result.has(cell) }
@@ -49,7 +52,10 @@ pub spec fn Damp.has_aged_from(self, before: Damp) -> Bool {
 
 // Moves on by one tick, and returns the cells that have just dried.
 pub fn Damp.step(edit self) -> List<Cell> {
-  claim @has_aged_from(old self)
+  claim @has_aged_from(old self) and @fresh.is_empty()
+  claim every cell: Cell {
+    result.has(cell) == ((old self).has(cell) and not @has(cell))
+  }
 
   @fresh.clear()
   var dried = List<Cell>()

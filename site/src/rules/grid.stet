@@ -16,6 +16,13 @@ pub fn cell_at(point: Vec2) -> Cell {
 
 pub fn center(cell: Cell) -> Vec2 { vec2(F32(cell % columns) + 0.5, F32(cell / columns) + 0.5) }
 
+pub proof fn center_is_inside(cell: Cell) {
+  claim cell_at(center(cell)) == cell
+
+  prove every column in 0..columns { (F32(column) + 0.5).to_int_clamped(0, columns - 1) == column }
+  prove every row in 0..rows { (F32(row) + 0.5).to_int_clamped(0, rows - 1) == row }
+}
+
 // The cell that's `offset` from this one's center, or the nearest to that within `reach`.
 pub inline fn cell_toward(cell: Cell, offset: Vec2, reach: u8) -> Cell {
   claim are_within(cell, result, reach)
@@ -49,6 +56,10 @@ pub fn right(cell: Cell) -> Cell {
 }
 
 pub fn sides(cell: Cell) -> [Cell; 4] { [below(cell), left(cell), right(cell), above(cell)] }
+
+pub proof fn sides_are_mutual(cell: Cell) {
+  claim every side in sides(cell) { sides(side).has(cell) }
+}
 
 // Whether two cells are the same, or meet at a side or a corner.
 pub fn are_touching(a: Cell, b: Cell) -> Bool {

@@ -34,14 +34,76 @@ const unmarked = -1
 // `owners` has the place in `all` of the mark that each cell is in.
 pub type Marks { pub readonly all: List<Mark> = [], owners: List<Int> }
   where owners.size == cell_count
+  claim is_owned(@owners, @all.size)
+  claim every k in 0..@all.size { @owners[@all[k].head] == k }
+  // Marked cells that lie side by side are in one mark.
+  claim every cell: Cell {
+    every side in sides(cell) {
+      not @has(cell) or not @has(side) or @owners[side] == @owners[cell]
+    }
+  }
 
-pub fn Marks.new() -> Marks { Marks { owners: List.filled(cell_count, unmarked) } }
+spec fn is_owned(owners: [Int], count: Int) -> Bool {
+  every owner in owners { unmarked <= owner < count }
+}
+
+pub fn Marks.new() -> Marks {
+  claim every cell: Cell { not result.has(cell) }
+
+  Marks { owners: List.filled(cell_count, unmarked) }
+}
+
+pub spec fn Marks.has(self, cell: Cell) -> Bool { @owners[cell] != unmarked }
+
+// Whether the cell is in a mark that's at this stage.
+pub spec fn Marks.is_at(self, cell: Cell, stage: Stage) -> Bool {
+  @has(cell) and @all[@owners[cell]].stage == stage
+}
+
+pub spec fn Marks.is_head(self, cell: Cell) -> Bool {
+  @has(cell) and @all[@owners[cell]].head == cell
+}
+
+pub spec fn Marks.has_true_heads(self, land: Coast) -> Bool {
+  every cell: Cell {
+    if @has(cell) { land.steps[cell] <= land.steps[@all[@owners[cell]].head] }
+  }
+}
+
+pub spec fn Marks.has_no_nest_due_by_the_sea(self, land: Coast) -> Bool {
+  every mark in @all { mark.stage != :due or land.steps[mark.head] > 10 }
+}
+
+// What's left of each spent mark is still spent, and so is any mark that it's now a part of.
+pub spec fn Marks.has_stayed_spent(self, before: Marks) -> Bool {
+  every cell: Cell {
+    if before.is_at(cell, :spent) and @has(cell) { @is_at(cell, :spent) }
+  }
+}
+
+// Only stages have changed.
+pub spec fn Marks.has_the_shape_of(self, before: Marks) -> Bool {
+  @owners == before.owners
+    and @all.size == before.all.size
+    and every k in 0..@all.size { @all[k].head == before.all[k].head }
+}
 
 // Makes, lengthens or joins marks, on the tick `now`.
 pub fn Marks.scoop(edit self, cells: [Cell], land: Coast, now: Size) {
+  claim every cell: Cell { @has(cell) == ((old self).has(cell) or cells.has(cell)) }
+  claim @has_stayed_spent(old self)
+  claim if (old self).has_true_heads(land) { @has_true_heads(land) }
+
   fresh = Mark { head: cells.first() else return, scooped_at: now, stage: :stirring }
   var pieces = @all + [fresh], owners = @owners
-  for cell in cells {
+  for k, cell in cells {
+    invariant pieces.size == @all.size + 1
+      and every j in 0..@all.size { @all[j].stage != :spent or pieces[j].stage == :spent }
+    invariant every other: Cell {
+      owners[other]
+        == (if not @has(other) and cells[..k].has(other) { @all.size } else { @owners[other] })
+    }
+
     if owners[cell] == unmarked {
       owners[cell] = @all.size
     } else {
@@ -55,46 +117,165 @@ pub fn Marks.scoop(edit self, cells: [Cell], land: Coast, now: Size) {
 // Takes out cells that were heaped on or have dried. Each part of a mark that's split keeps its
 // stage.
 pub fn Marks.unmake(edit self, cells: [Cell], land: Coast) {
+  claim every cell: Cell { @has(cell) == ((old self).has(cell) and not cells.has(cell)) }
+  claim @has_stayed_spent(old self)
+  claim if (old self).has_true_heads(land) { @has_true_heads(land) }
+
   if cells.all(cell => @owners[cell] == unmarked) { return }
   var owners = @owners
-  for cell in cells { owners[cell] = unmarked }
+  for k, cell in cells {
+    invariant every other: Cell {
+      owners[other] == (if cells[..k].has(other) { unmarked } else { @owners[other] })
+    }
+
+    owners[cell] = unmarked
+  }
+
   self = survey(@all, owners, land)
 }
 
 // Makes one mark of each patch, from the pieces that its cells were in.
 fn survey(pieces: [Mark], former: [Int], land: Coast) -> Marks {
   require former.size == cell_count
+  proved require is_owned(former, pieces.size)
+  claim terminates
+  claim never panics
+  claim result.has_true_heads(land)
+  claim every cell: Cell { result.has(cell) == (former[cell] != unmarked) }
+  claim every cell: Cell {
+    if result.has(cell) and pieces[former[cell]].stage == :spent { result.is_at(cell, :spent) }
+  }
 
   var all = List<Mark>(), owners = List.filled(cell_count, unmarked)
   for start in 0..cell_count {
-    if former[start] == unmarked or owners[start] != unmarked { continue }
-    var mark = Mark { ..pieces[former[start]], head: start }, waiting: List<Cell> = [start]
-    owners[start] = all.size
-    while waiting.pop() is some(cell) {
-      mark.join(pieces[former[cell]])
-      if land.steps[cell] > land.steps[mark.head] { mark.head = cell }
-      for side in sides(cell) {
-        if former[side] != unmarked and owners[side] == unmarked {
-          owners[side] = all.size
-          waiting.push(side)
-        }
+    invariant is_owned(owners, all.size)
+    invariant every k in 0..all.size { owners[all[k].head] == k }
+    invariant every cell in 0..start { former[cell] == unmarked or owners[cell] != unmarked }
+    invariant every cell: Cell {
+      if owners[cell] != unmarked {
+        former[cell] != unmarked
+          and has_spread(cell, former, owners)
+          and all[owners[cell]].covers(cell, pieces[former[cell]], land)
       }
     }
 
-    all.push(mark)
+    if former[start] != unmarked and owners[start] == unmarked {
+      all.push(fill(start, all.size, pieces, former, land, edit owners))
+    }
   }
 
   Marks { all, owners }
 }
 
+// Gives a number to all of the patch that `start` is in, and returns its mark.
+fn fill(
+  start: Cell,
+  number: Size,
+  pieces: [Mark],
+  former: [Int],
+  land: Coast,
+  edit owners: [Int],
+) -> Mark {
+  require former.size == cell_count and owners.size == cell_count
+  proved require is_owned(former, pieces.size) and is_owned(owners, number)
+  proved require former[start] != unmarked and owners[start] == unmarked
+  proved require every cell: Cell { owners[cell] == unmarked or has_spread(cell, former, owners) }
+  claim has_numbered(number, former, old owners, owners)
+  claim owners[start] == number and owners[result.head] == number
+  claim every cell: Cell {
+    if owners[cell] == number {
+      has_spread(cell, former, owners) and result.covers(cell, pieces[former[cell]], land)
+    }
+  }
+
+  var mark = Mark { ..pieces[former[start]], head: start }, waiting: List<Cell> = [start]
+  owners[start] = number
+  while waiting.pop() is some(cell) {
+    invariant has_numbered(number, former, old owners, owners)
+    invariant owners[start] == number and owners[mark.head] == number
+    invariant every other in waiting { owners[other] == number }
+    invariant every other: Cell {
+      if owners[other] == number and not waiting.has(other) {
+        has_spread(other, former, owners) and mark.covers(other, pieces[former[other]], land)
+      }
+    }
+
+    decreases owners.count(owner => owner == unmarked) + waiting.size
+
+    mark.join(pieces[former[cell]])
+    if land.steps[cell] > land.steps[mark.head] { mark.head = cell }
+
+    // No earlier patch is beside this one, or it would have spread here.
+    proof grid.sides_are_mutual(cell)
+    prove every side in sides(cell) { (old owners)[side] == unmarked }
+    spread(cell, former, edit owners, edit waiting)
+  }
+
+  mark
+}
+
+// Gives a cell's number to those beside it that need one, and puts them in `waiting`.
+fn spread(cell: Cell, former: [Int], edit owners: [Int], edit waiting: List<Cell>) {
+  require former.size == cell_count and owners.size == cell_count
+  proved require owners[cell] != unmarked
+  claim has_numbered((old owners)[cell], former, old owners, owners)
+  claim every side in sides(cell) { former[side] == unmarked or owners[side] != unmarked }
+  claim every other: Cell {
+    waiting.has(other) == ((old waiting).has(other) or owners[other] != (old owners)[other])
+  }
+
+  claim owners.count(owner => owner == unmarked) + waiting.size
+    == (old owners).count(owner => owner == unmarked) + (old waiting).size
+
+  for side in sides(cell) {
+    if former[side] != unmarked and owners[side] == unmarked {
+      owners[side] = owners[cell]
+      waiting.push(side)
+    }
+  }
+}
+
+spec fn has_numbered(number: Int, former: [Int], before: [Int], after: [Int]) -> Bool {
+  require former.size == cell_count and before.size == cell_count and after.size == cell_count
+
+  every cell: Cell {
+    after[cell] == before[cell]
+      or (before[cell] == unmarked and former[cell] != unmarked and after[cell] == number)
+  }
+}
+
+spec fn has_spread(cell: Cell, former: [Int], owners: [Int]) -> Bool {
+  require former.size == cell_count and owners.size == cell_count
+
+  every side in sides(cell) { former[side] == unmarked or owners[side] == owners[cell] }
+}
+
+// It has taken in a cell, which was in `piece`.
+spec fn Mark.covers(self, cell: Cell, piece: Mark, land: Coast) -> Bool {
+  land.steps[cell] <= land.steps[@head] and (piece.stage != :spent or @stage == :spent)
+}
+
 // A hatchling is in this cell.
 pub fn Marks.tread(edit self, cell: Cell) {
+  claim @has_the_shape_of(old self) and @has_stayed_spent(old self)
+  claim not @is_at(cell, :stirring)
+
   owner = @owners[cell]
   if owner != unmarked and @all[owner].stage == :stirring { @all[owner].stage = :resting }
 }
 
 // Call this once a tick. At the hatching that follows a great wave, every mark is owed a nest.
 pub fn Marks.ripen(edit self, land: Coast, now: Size, is_hatching: Bool) {
+  claim @has_the_shape_of(old self)
+  claim is_hatching or @has_stayed_spent(old self)
+  claim every k, mark in old @all {
+    (@all[k].stage == :due)
+      == (land.steps[mark.head] > 10
+        and (is_hatching
+          or mark.stage == :due
+          or (mark.stage == :stirring and now >= mark.scooped_at + 3 * 60)))
+  }
+
   for edit mark in @all {
     has_stirred = mark.stage == :stirring and now - mark.scooped_at >= stirring_ticks
     if is_hatching or has_stirred or mark.stage == :due {
@@ -105,6 +286,19 @@ pub fn Marks.ripen(edit self, land: Coast, now: Size, is_hatching: Bool) {
 
 // Of the marks that are due, spends the one that was most lately scooped, and returns its head.
 pub fn Marks.wake(edit self) -> Cell? {
+  claim @has_the_shape_of(old self)
+  claim (result is none) == (old @all).all(mark => mark.stage != :due)
+  claim if result is some(head) { (old self).is_at(head, :due) and @is_head(head) }
+  claim every k, mark in old @all {
+    @all[k].stage == (if result == mark.head { :spent } else { mark.stage })
+  }
+
+  claim if result is some(head) {
+    every mark in old @all {
+      mark.stage != :due or mark.scooped_at <= (old @all)[@owners[head]].scooped_at
+    }
+  }
+
   var chosen: Size? = none
   for k, mark in @all {
     if mark.stage != :due { continue }
