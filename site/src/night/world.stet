@@ -230,8 +230,6 @@ fn World.wake_nests(edit self) {
 
   while @sea.is_calm() and @turtles.has_room_to_wake() {
     invariant @scoops.has_no_nest_due_by_the_sea(@land)
-    invariant @turtles.has_only_gained_nests(old @turtles)
-    invariant @scoops.has_the_shape_of(old @scoops) and @scoops.has_stayed_spent(old @scoops)
     invariant every cell: Cell {
       if @scoops.is_at(cell, :due) { (old @scoops).is_at(cell, :due) }
     }

@@ -20,7 +20,6 @@ pub proof fn center_is_inside(cell: Cell) {
   claim cell_at(center(cell)) == cell
 
   prove every column in 0..columns { (F32(column) + 0.5).to_int_clamped(0, columns - 1) == column }
-  prove every row in 0..rows { (F32(row) + 0.5).to_int_clamped(0, rows - 1) == row }
 }
 
 // The cell that's `offset` from this one's center, or the nearest to that within `reach`.

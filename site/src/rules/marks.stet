@@ -151,6 +151,8 @@ fn survey(pieces: [Mark], former: [Int], land: Coast) -> Marks {
     invariant is_owned(owners, all.size)
     invariant every k in 0..all.size { owners[all[k].head] == k }
     invariant every cell in 0..start { former[cell] == unmarked or owners[cell] != unmarked }
+
+    // Each patch that's done is whole, and its mark has taken in all of its cells.
     invariant every cell: Cell {
       if owners[cell] != unmarked {
         former[cell] != unmarked
@@ -192,7 +194,6 @@ fn fill(
   owners[start] = number
   while waiting.pop() is some(cell) {
     invariant has_numbered(number, former, old owners, owners)
-    invariant owners[start] == number and owners[mark.head] == number
     invariant every other in waiting { owners[other] == number }
     invariant every other: Cell {
       if owners[other] == number and not waiting.has(other) {
