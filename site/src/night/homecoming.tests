@@ -9,6 +9,7 @@ fn mischief(tick: Size) -> List<Deed> {
   other: Deed = match rng.below(1500) {
     0 => :call_wave
     1..=3 => :set_lull(rng.between(10, 60))
+    4..=5 => :set_wild_nests(rng.chance(0.5))
     else => :resize(F32(rng.below(200)))
   }
 
