@@ -7,6 +7,13 @@ the backwash, a breeze softens the tracks, and the next hatching crosses the aft
 
     stet run    # serves it at http://127.0.0.1:8080, for a browser that has WebGPU
 
+## Open questions for the owner
+- **Should woken hatchlings be able to cancel a hatching's wild nests?** As before, no wild nest is
+  laid while 5,000 hatchlings and eggs are on the beach, and woken ones count. With 15 to 200 marks
+  that never happened at the usual lull, and happened once in eight hatchings at the shortest.
+- **Should the 12,000 hold back wild nests too?** It only holds back woken ones, so wild nests that
+  are laid on a beach with nearly 5,000 can take it past that, as they always could.
+
 ## What you can do
 - **Drag, tap or hold** to scoop a channel or heap a ridge. Shift swaps the two.
 - **Wake a river of your own** with a poke or a channel. Switch **Wild nests** off to grow a whole
@@ -34,7 +41,8 @@ the backwash, a breeze softens the tracks, and the next hatching crosses the aft
   or split. What's scooped where a mark has been all heaped over, or has dried, is a new mark.
 - **A nest waits** from a great wave's swelling until the hatching, and for as long as it would put
   more than 12,000 hatchlings and eggs on the beach. The most lately scooped mark goes first, and
-  one that's waiting keeps its nest if it's scooped again or walked in.
+  in a tie the one that has woken fewest. One that's waiting keeps its nest if it's scooped again or
+  walked in.
 - **Wild nests** are laid first at a hatching, and only while their switch is on. Those that are
   laid already still hatch, and New beach leaves the switch as it is. While it's off and the beach
   has no egg or hatchling, the hint reads "Poke the sand to wake a nest."
@@ -47,11 +55,25 @@ These are proved of the world's cells, for every tick and touch.
 
 - **The night doesn't break down.** No new beach, touch or tick panics, and each touch and tick
   ends. The water's clock can't run out, however many detours dams give it. The one exception is a
-  count of ticks, waves or hatchlings that reaches 2^56.
+  count of ticks, waves, nests or hatchlings that reaches 2^56.
 - **Sand is never made or lost,** whatever moves it.
-- **A finger moves only sand.** A touch changes nothing else in the world. What it does to the sand
-  is only tested.
-- **No egg or hatchling is lost.** Each that was laid is in a nest, is on the beach or is counted as
+- **A finger moves only sand.** A touch changes the sand's shape and its dampness, and nothing else
+  in the world. The shape that it leaves, and which cells are under it, is only tested.
+- **Damp sand dries five minutes after its last touch,** to the tick.
+- **The breeze never moves damp sand.** That's proved of each gust, on one cell. A whole breeze,
+  with the slumping that goes on during it, is only tested.
+- **A mark is damp sand, and its head is its farthest cell from the sea.** Marked cells that lie
+  side by side are in one mark. That patches which are apart are separate marks, and that a mark
+  has just the cells which Scoop touched last, is only tested.
+- **A nest wakes only where and when it may.** It has 300 eggs, lies at the head of a mark that was
+  due one, more than ten cells from the sea, and makes no more than 12,000 hatchlings and eggs. No
+  egg of any kind is laid in a great wave, or on a dry beach with Wild nests off.
+- **A mark that's due isn't kept waiting** in a calm, if there's room. The hatching after a great
+  wave makes every inland mark due. The three seconds, a hatchling's visit, and who goes first are
+  partly proved, one step at a time, and are only tested as a whole.
+- **A mark that has woken a nest is spent until the hatching,** and so is any mark that has one of
+  its cells, unless that cell was heaped on or dried in between. A spent mark wakes nothing.
+- **No egg or hatchling is lost.** Each that was laid or woken is in a nest, is on the beach or is counted as
   home, and it's counted only once it's in the sea.
 - **Every egg hatches.** Whatever you do, as many have hatched as had been laid 124 seconds before.
   Hatching goes by luck, until a nest has been open for 90 seconds and lets one out on each tick.
@@ -92,8 +114,12 @@ The calm sea's edge never moves, so sand that slumps past it counts as sea, howe
   whole beach. They wear down walls, turn pits into ramps, prefer grooves, linger in hollows, turn
   aside at ridges and ride the backwash.
 - One tap in a stream's way grows into a delta of more than ten times its size, with several
-  channels, which the next wave lights. A stream branches without a poke too, along other lines. A
-  tap that's five cells or more to one side of a stream may never be found, and then stays a pit.
+  channels, which the next wave lights. So does a tap on clean sand, by the nest that it wakes. One
+  by the shore has no room for that, and a pit high on a dune is above any wave, so only its tracks
+  are lit. A stream branches without a poke too, along other lines.
+- Marks wake the nests that a slow model of their rules says. A woken nest pours within a second,
+  wild nests are laid first, and a channel and a ridge outlast two breezes.
+- Two untouched nights play exactly as they did before there were marks.
 - Thousands of eggs are laid, the tide keeps the pace that you set, hatchlings wear tracks
   deep enough for a wave to light, and an afterglow lasts until the next wave at any pace.
 - Water behind a dam drains by its way round, and a wave that's still running up goes through a dam
@@ -105,10 +131,11 @@ The calm sea's edge never moves, so sand that slumps past it counts as sea, howe
   slow drag from close by moves less sand than a quick one.
 - That the beach is open wherever wood doesn't close it off.
 - The picture. Page tests run the shaders on a software GPU, and look for the sand, grass, wood,
-  nests, hatchlings, flipper prints, wakes, sea, moon, breaker, lit grooves, sinking water and
-  afterglow. The picture is smoothed and has a bloom, so light shows a little beyond the wet cells.
-  Prints show only from close by. They're pressed as each frame is drawn, so a test's picture has
-  none where hatchlings walked while its drawing was turned off.
+  nests, hatchlings, flipper prints, wakes, sea, moon, breaker, lit grooves, sinking water,
+  afterglow, damp sand, a ridge in a wave and a waking nest. The picture is smoothed and has a
+  bloom, so light shows a little beyond the wet cells. Prints show only from close by. They're
+  pressed as each frame is drawn, so a test's picture has none where hatchlings walked while its
+  drawing was turned off.
 - That any window shows the shore, can reach all of the beach, and has room for the toolbar if it's
   320 pixels wide or more.
 - The controls. A test's tab can't drag with the right button, so that pan is tested by giving its
@@ -123,7 +150,7 @@ night are in night/homecoming.stet.
 
 | Folder | What's in it |
 |-|-|
-| rules/ | Sand, the coast, a journey, water, dams and light, in whole numbers, with their claims |
+| rules/ | Sand, its dampness and marks, the coast, a journey, water, dams and light, in whole numbers, with their claims |
 | night/ | The landscape, the tide, nests, steering, erosion and the finger, all on the CPU |
 | picture/ | The shaders, starting from painter.stet. There are no images |
 | page/ | The frame loop, the pointer, the camera and the toolbar |
@@ -133,4 +160,5 @@ night are in night/homecoming.stet.
 
 The page uses Stet's look, icons, tooltips, extra/gestures and extra/zoomable's buttons. It leaves
 out `Zoomable` itself, which scales markup and takes a one-finger drag for panning, and
-widgets/shortcuts, since the only keys are the view's, which extra/gestures reads.
+widgets/shortcuts, since the only keys are the view's, which extra/gestures reads. Wild nests is
+a button with a switch's role, since the look's checkbox and an icon wouldn't fit a small phone.
