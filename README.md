@@ -7,17 +7,11 @@ the backwash, a breeze softens the tracks, and the next hatching crosses the aft
 
     stet run    # serves it at http://127.0.0.1:8080, for a browser that has WebGPU
 
-## Open questions for the owner
-- **Should woken hatchlings be able to cancel a hatching's wild nests?** As before, no wild nest is
-  laid while 5,000 hatchlings and eggs are on the beach, and woken ones count. With 15 to 200 marks
-  that never happened at the usual lull, and happened once in eight hatchings at the shortest.
-- **Should the 12,000 hold back wild nests too?** It only holds back woken ones, so wild nests that
-  are laid on a beach with nearly 5,000 can take it past that, as they always could.
-
 ## What you can do
 - **Drag, tap or hold** to scoop a channel or heap a ridge. Shift swaps the two.
 - **Wake a river of your own** with a poke or a channel. Switch **Wild nests** off to grow a whole
   tree on clean sand.
+- **Undo** a slip, with the button, Ctrl+Z or Cmd+Z.
 - **Dam the light,** even in the middle of a wave. A dam has to stand a cell and a half above the
   beach's even slope. A lower heap that's already wet may stay wet, and let the water by.
 - **Look closer** with the wheel, a pinch, or + and -. Pan with two fingers, the right button or the
@@ -48,7 +42,22 @@ the backwash, a breeze softens the tracks, and the next hatching crosses the aft
   has no egg or hatchling, the hint reads "Poke the sand to wake a nest."
 
 Only a pointer shapes the sand, and a heap doesn't push the sea back. Hatchlings aren't drawn to a
-pit from afar, and one backwash drains the whole beach. The owner has settled each of those.
+pit from afar, and one backwash drains the whole beach. No wild nest is laid while 5,000 hatchlings
+and eggs are on the beach, counting woken ones, and the 12,000 holds back only woken nests. The
+owner has settled each of those.
+
+### Undo
+- **A stroke** is all that one finger did to the sand between going down and lifting. A pan, a pinch
+  or a tap in the sea that touched no sand isn't one.
+- **Undo takes back the latest stroke,** and then the one before, up to ten. Each can be taken back
+  until five minutes after it ended, even in a great wave. There's no redo. It's disabled while a
+  finger is in the sand and when there's nothing to take back, and New beach forgets every stroke.
+- **The sand that the stroke moved is back in the shape that it had,** by the next tick, and no
+  channel, bank, ridge or moat of the stroke's shows. The rest of the beach keeps its tracks.
+- **Each cell is as damp as it would be without the stroke.** So a mark that it made is gone, and
+  wakes no more nests. One that it heaped over is back, and waits for the next hatching.
+- **The night isn't turned back.** The hatchlings, eggs, tally, tide and afterglow go on from where
+  they were, and a night in which Undo is never used plays as if there were none.
 
 ### Proved
 These are proved of the world's cells, for every tick and touch.
