@@ -240,3 +240,17 @@ test "an untouched night plays just as it always has" {
   run(edit world, seconds)
   expect fingerprint(world) == expected
 }
+
+// This was recorded before there was an Undo.
+test "a night with strokes but no Undo plays just as it always has" {
+  set_time_limit(4m)
+  var world = narrow_world(), rng = random.new(3)
+  for k in 0..14 {
+    from = shading.vec2(F32(rng.between(100, 350)), F32(rng.between(30, 180)))
+    drag(edit world, finger.Tool.all[k % 2], from, from.mix(shading.vec2(224, 100), F32(k) / 12))
+    run(edit world, k % 3 * 4)
+  }
+
+  run(edit world, 10)
+  expect fingerprint(world) == 187464542
+}
