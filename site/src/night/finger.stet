@@ -44,9 +44,12 @@ const largest_share = 1000
 // A number of grains that a cell has still to give, or to take.
 data Share { cell: Cell, grains: Int } where 0 <= grains <= largest_share
 
-pub fn Press.apply(self, edit beach: Sand, land: Coast) {
+pub data Move { from: Cell, to: Cell, grains: Size }
+
+// Returns the moves that it made, in order.
+pub fn Press.apply(self, edit beach: Sand, land: Coast) -> ignorable List<Move> {
   patch = @shares(land, (_, offset) => smoothstep(1, 0.15, offset.length()) * @tool.grains * @force)
-  if patch.is_empty() { return }
+  if patch.is_empty() { return [] }
   wanted = total(patch)
   var ring = @ring(wanted, 1, beach, land)
 
@@ -129,16 +132,20 @@ inline fn Press.shares(self, land: Coast, grains: fn(Cell, Vec2) -> F32) -> List
   found
 }
 
-fn hand_over(givers: [Share], take takers: List<Share>, edit beach: Sand) {
+fn hand_over(givers: [Share], take takers: List<Share>, edit beach: Sand) -> List<Move> {
+  var moves = List<Move>()
   for giver in givers {
     var left = giver.grains
     while left > 0 and takers.pop() is some(taker) {
       grains = min(left, taker.grains)
       beach.move(giver.cell, taker.cell, grains)
+      moves.push(Move { from: giver.cell, to: taker.cell, grains })
       left -= grains
       if grains < taker.grains {
         takers.push(Share { ..taker, grains: taker.grains - grains })
       }
     }
   }
+
+  moves
 }

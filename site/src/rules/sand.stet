@@ -9,7 +9,7 @@ pub const max_height = 12_000
 
 pub type Height = Int where 0 <= it <= max_height
 
-// Other modules can change the sand only by `move`, so this holds whatever they do.
+// Other modules can change the sand only by the functions here, so this holds whatever they do.
 pub type Sand { pub readonly heights: List<Height> } where heights.size == cell_count
   claim @heights.sum() == level * cell_count
 
@@ -45,6 +45,25 @@ pub fn Sand.shaped(wanted: [Height]) -> Sand {
   }
 
   sand
+}
+
+// On any coast, the last 24 rows are far enough out to sea that their floor doesn't show.
+pub const deep_water = cell_count - 24 * grid.columns
+
+// Takes the wanted shape. The floor of the deep water shares out any sand that's left over, and
+// gives up any that's lacking.
+pub fn Sand.reshape(edit self, take wanted: List<Height>) {
+  require wanted.size == cell_count
+
+  var spare = level * cell_count - wanted.sum()
+  for cell in reverse 0..cell_count {
+    share = spare / max(cell + 1 - deep_water, 1)
+    height = (wanted[cell] + share).clamp(0, max_height)
+    spare -= height - wanted[cell]
+    wanted[cell] = height
+  }
+
+  @heights = wanted
 }
 
 // How far up it is from one cell to another, which is negative if it's down.

@@ -1,0 +1,60 @@
+// What one stroke has done to the sand. That doesn't stay where the finger put it: a heap slumps,
+// and a breeze draws a moat out for dozens of cells. So this keeps two beaches on which nothing
+// else happens, one with the stroke and one without, and they differ wherever its sand has got to.
+import ../rules/damp { Damp }
+import ../rules/grid { cell_count }
+import ../rules/sand { Height, Sand }
+import ./erosion
+import ./finger { Move }
+
+// `is_moved` says which cells the finger itself took from or gave to.
+pub type Imprint { before: Sand, after: Sand, is_moved: List<Bool> }
+  where is_moved.size == cell_count
+
+pub fn Imprint.new(beach: Sand) -> Imprint {
+  Imprint { before: beach, after: beach, is_moved: List.filled(cell_count, false) }
+}
+
+pub fn Imprint.add(edit self, moves: [Move]) {
+  for move in moves {
+    @after.move(move.from, move.to, move.grains)
+    (@is_moved[move.from], @is_moved[move.to]) = (true, true)
+  }
+}
+
+// Call this once a tick. Both beaches slump, and a breeze blows only what the stroke moved.
+pub fn Imprint.settle(edit self, moist: Damp, is_breezy: Bool, tick: Size) {
+  erosion.settle(edit @before, @after, moist, false, tick)
+  erosion.settle(edit @after, @before, moist, is_breezy, tick)
+}
+
+// Puts back each cell that the finger moved. Any other goes back only by as much as could be the
+// stroke's doing, so that it keeps its tracks.
+pub fn Imprint.erase(self, edit beach: Sand) {
+  (raised, lowered) = (scattered(@after, @before), scattered(@before, @after))
+  beach.reshape(List<Height>.filled_by(cell_count, cell => {
+    (was, now) = (@before.heights[cell], beach.heights[cell])
+    if @is_moved[cell] { was } else { was.clamp(now - raised[cell], now + lowered[cell]) }
+  }))
+}
+
+// How far one beach stands above another, with a skirt round that for the sand that hatchlings have
+// scrabbled down and ploughed aside.
+fn scattered(upper: Sand, lower: Sand) -> List<Height> {
+  var most = List<Height>.filled_by(cell_count, cell => {
+    max(upper.heights[cell] - lower.heights[cell], 0)
+  })
+
+  for cell in 0..cell_count {
+    most[cell] = max(most[cell], skirt(max(most[grid.above(cell)], most[grid.left(cell)])))
+  }
+
+  for cell in reverse 0..cell_count {
+    most[cell] = max(most[cell], skirt(max(most[grid.below(cell)], most[grid.right(cell)])))
+  }
+
+  most
+}
+
+// A skirt's height one cell farther out. A pit's ends within 12 cells, and any within 22.
+fn skirt(height: Height) -> Height { max(height * 4 / 5 - 20, 0) }
