@@ -50,6 +50,17 @@ pub spec fn Damp.has_aged_from(self, before: Damp) -> Bool {
   every cell: Cell { @ticks_left[cell] == max(before.ticks_left[cell] - 1, 0) }
 }
 
+// How it would be after this many ticks with no touch.
+pub fn Damp.after(self, ticks: Size) -> Damp {
+  claim every cell: Cell { result.ticks_left[cell] == max(@ticks_left[cell] - ticks, 0) }
+  claim result.fresh.is_empty()
+
+  Damp {
+    ticks_left: @ticks_left.map(left => u16(max(left - ticks, 0))),
+    longest: u16(max(@longest - ticks, 0)),
+  }
+}
+
 // Moves on by one tick, and returns the cells that have just dried.
 pub fn Damp.step(edit self) -> List<Cell> {
   claim @has_aged_from(old self) and @fresh.is_empty()

@@ -15,3 +15,15 @@ test "sand dries five minutes after its last touch" {
   expect damp.has(8)
   expect damp.step() == [8] and not damp.has(8)
 }
+
+test "a jump ahead leaves sand as damp as ticking does" {
+  var damp = Damp()
+  damp.dampen([7], is_scoop: true)
+  pass(edit damp, 60)
+  damp.dampen([8], is_scoop: false)
+  later = damp.after(90)
+  expect damp.after(drying_ticks - 1).ticks_left[6..=8] == [0, 0, 1]
+
+  pass(edit damp, 90)
+  expect later == damp
+}

@@ -2,6 +2,7 @@
 // wake one nest between two great waves.
 import ./coast { Coast }
 import ./counter
+import ./damp { Damp }
 import ./grid { Cell, cell_count, sides }
 
 // A mark wakes a nest three seconds after it was last scooped.
@@ -132,6 +133,32 @@ pub fn Marks.unmake(edit self, cells: [Cell], land: Coast) {
   }
 
   self = survey(@all, owners, land)
+}
+
+// Goes back to the marks that there were before a stroke, but for what has dried since. `earlier`
+// has to have been told of each hatching and each woken nest in between.
+pub fn Marks.go_back_to(edit self, earlier: Marks, moist: Damp, land: Coast) {
+  claim every cell: Cell { @has(cell) == (earlier.has(cell) and moist.has(cell)) }
+  claim @has_stayed_spent(old self) and @has_stayed_spent(earlier)
+  claim @has_true_heads(land)
+
+  var pieces = List<Mark>(), owners = List.filled(cell_count, unmarked)
+  for cell, owner in earlier.owners {
+    if owner == unmarked or not moist.has(cell) { continue }
+    was = earlier.all[owner]
+
+    // What was heaped over has been at rest.
+    stage: Stage = if @owners[cell] == unmarked { :resting } else { @all[@owners[cell]].stage }
+    owners[cell] = pieces.size
+    pieces.push(Mark { ..was, stage: stage_without_stroke(was.stage, stage) })
+  }
+
+  self = survey(pieces, owners, land)
+}
+
+// A nest that has woken stays woken, and a mark that only the stroke stirred is left to rest.
+fn stage_without_stroke(was: Stage, now: Stage) -> Stage {
+  if was == :spent or now == :spent { :spent } else if was == :resting { :resting } else { now }
 }
 
 // Makes one mark of each patch, from the pieces that its cells were in.
@@ -307,7 +334,14 @@ pub fn Marks.wake(edit self) -> Cell? {
     chosen = k
   }
 
-  edit woken = @all[try chosen]
+  head = @all[try chosen].head
+  @spend(head)
+  head
+}
+
+// A nest has woken in this cell.
+pub fn Marks.spend(edit self, cell: Cell) {
+  if @owners[cell] == unmarked { return }
+  edit woken = @all[@owners[cell]]
   (woken.stage, woken.nests) = (:spent, counter.next(woken.nests))
-  woken.head
 }

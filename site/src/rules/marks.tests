@@ -89,3 +89,54 @@ test "of marks that were scooped together, one that had no room goes first at th
   expect marks.wake() == at(2, 50)
   expect woken(edit marks, 3000, is_hatching: true) == [at(4, 50), at(2, 50)]
 }
+
+// Takes back all that was done since `earlier`. Only the first sixty rows are still damp.
+fn go_back(edit marks: Marks, earlier: Marks) {
+  var moist = Damp()
+  moist.dampen(List<Cell>.filled_by(at(0, 60), cell => cell), is_scoop: true)
+  marks.go_back_to(earlier, moist, land)
+}
+
+test "going back unmakes a new mark, and brings back what's still damp of one that was heaped over" {
+  var marks = Marks()
+  marks.scoop(column_of(5, 50, 60) + column_of(7, 60, 70), land, 0)
+  earlier = copy marks
+  marks.unmake(column_of(5, 50, 60) + column_of(7, 60, 70), land)
+  marks.scoop([at(9, 50)], land, 10)
+  go_back(edit marks, earlier)
+  expect woken(edit marks, 1000) == []
+  expect woken(edit marks, 1001, is_hatching: true) == [at(5, 50)]
+}
+
+test "going back parts marks that were joined, and each wakes or rests as it would have" {
+  var marks = Marks()
+  marks.scoop([at(5, 50), at(5, 52)], land, 0)
+  marks.tread(at(5, 50))
+  earlier = copy marks
+  marks.scoop(column_of(5, 40, 55), land, 100)
+  go_back(edit marks, earlier)
+  expect woken(edit marks, 179) == []
+  expect woken(edit marks, 180) == [at(5, 52)]
+  expect woken(edit marks, 1000) == []
+}
+
+test "going back joins a mark that was only split, and it wakes on time" {
+  var marks = Marks()
+  marks.scoop(column_of(5, 40, 55), land, 0)
+  earlier = copy marks
+  marks.unmake([at(5, 40), at(5, 50)], land)
+  go_back(edit marks, earlier)
+  expect woken(edit marks, 180) == [at(5, 40)]
+}
+
+test "going back doesn't give a spent mark a second nest" {
+  var marks = Marks()
+  marks.scoop([at(5, 50)], land, 0)
+  earlier = copy marks
+  marks.scoop([at(5, 49)], land, 0)
+  expect woken(edit marks, 180) == [at(5, 49)]
+
+  go_back(edit marks, earlier)
+  marks.scoop([at(5, 50)], land, 200)
+  expect woken(edit marks, 1000) == []
+}
