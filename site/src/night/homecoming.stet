@@ -11,6 +11,8 @@ import ./colony
 // All that a person can do to a world between two ticks.
 pub type Deed =
   | touch(Press)
+  | lift
+  | undo
   | call_wave
   | set_lull(Lull)
   | resize(width: F32)
@@ -59,6 +61,8 @@ fn meddle(edit night: World, deeds: [Deed]) {
   for deed in deeds {
     match deed {
       :touch(press) => night.touch(press)
+      :lift => night.lift()
+      :undo => night.undo()
       :call_wave => night.call_wave()
       :set_lull(seconds) => night.set_lull(seconds)
       :resize(width) => night.nesting_width = width

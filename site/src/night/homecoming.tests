@@ -32,3 +32,20 @@ test "with a press on every tick, eggs hatch within a minute and are home within
   expect night.turtles.home >= hatched
   expect night.turtles.crawlers.all(one => one.number > hatched)
 }
+
+test "hatchlings get home in two minutes, though ridges keep being heaped and taken back" {
+  set_time_limit(6m)
+  var night = World(3)
+  night.nesting_width = 200
+  deeds = List<List<Deed>>.filled_by(7200, tick => match tick % 200 {
+    0..=99 => [:touch(Press { tool: :heap, at: vec2(F32(175 + tick % 100), 130), radius: 4.5 })]
+    100 => [:lift]
+    199 => [:undo]
+    else => []
+  })
+
+  play(edit night, 1200, deeds)
+  hatched = night.turtles.hatched
+  play(edit night, 6000, deeds[1200..])
+  expect hatched > 2000 and night.turtles.crawlers.all(one => one.number > hatched)
+}

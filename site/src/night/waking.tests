@@ -7,30 +7,32 @@ import ./nests
 import ./tide { ticks_per_second }
 import ./world { World }
 
-const fingertip: F32 = 4.5
-const spot = vec2(343, 73)
+pub const fingertip: F32 = 4.5
+pub const spot = vec2(343, 73)
 
 // A beach with no wild nests, one second into the night.
-fn clean_world() -> World {
+pub fn clean_world() -> World {
   var world = World(1)
   world.has_wild_nests = false
   _ = run_to(edit world, 1)
   world
 }
 
-fn tap(edit world: World, tool: Tool, at: Vec2) {
+pub fn tap(edit world: World, tool: Tool, at: Vec2) {
   for _ in 0..4 { world.touch(Press { tool, at, radius: fingertip }) }
+  world.lift()
 }
 
-fn drag(edit world: World, tool: Tool, from: Vec2, to: Vec2) {
+pub fn drag(edit world: World, tool: Tool, from: Vec2, to: Vec2) {
   for press in (Press { tool, at: from, radius: fingertip }).dragged_to(to) { world.touch(press) }
+  world.lift()
 }
 
 // `tick` is how many had gone by when the nest woke.
-data Waking { tick: Int, at: Vec2 }
+pub data Waking { tick: Int, at: Vec2 }
 
 // Plays until the night is this old, and returns the nests that woke.
-fn run_to(edit world: World, seconds: Int) -> List<Waking> {
+pub fn run_to(edit world: World, seconds: Int) -> List<Waking> {
   var found = List<Waking>()
   while world.ticks < seconds * ticks_per_second {
     (tick, was_calm) = (world.ticks, world.sea.is_calm())
@@ -45,10 +47,10 @@ fn run_to(edit world: World, seconds: Int) -> List<Waking> {
   found
 }
 
-fn eggs_laid(world: World) -> Int { world.turtles.waiting() + world.turtles.home }
+pub fn eggs_laid(world: World) -> Int { world.turtles.waiting() + world.turtles.home }
 
 // To the nearest second.
-fn seconds_of(wakings: [Waking]) -> List<Int> { wakings.map(one => (one.tick + 30) / 60) }
+pub fn seconds_of(wakings: [Waking]) -> List<Int> { wakings.map(one => (one.tick + 30) / 60) }
 
 // The most channels that cross any row side by side, leaving out tracks that are one cell wide.
 fn most_channels(world: World) -> Int {

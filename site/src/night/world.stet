@@ -14,9 +14,11 @@ import ./bearings
 import ./colony { Colony }
 import ./erosion
 import ./finger { Press }
+import ./imprint { Imprint }
 import ./landscape { Landscape }
 import ./nests
 import ./steering { Surroundings }
+import ./strokes { Stroke, Strokes }
 import ./tide { Lull, Tide, ticks_per_second }
 
 // `untouched` is the sand as it was at first. Wild nests are laid across the middle `nesting_width`
@@ -27,6 +29,7 @@ pub type World {
   pub readonly beach: Sand,
   pub readonly moist: Damp,
   pub readonly scoops: Marks,
+  pub readonly history: Strokes,
   pub readonly flood: Water,
   pub readonly glow: Light,
   pub readonly shine: Sheen,
@@ -64,6 +67,7 @@ pub fn World.new(seed: Int) -> World {
     beach,
     moist: Damp(),
     scoops: Marks(),
+    history: Strokes(),
     flood,
     glow: Light(),
     shine: Sheen(flood),
@@ -79,12 +83,49 @@ pub fn World.touch(edit self, press: Press) {
   claim terminates
   claim never panics
 
-  // A finger moves only sand, and leaves what's under it damp.
-  claim identical(self, World { ..old self, beach: @beach, moist: @moist })
+  // A finger moves only sand, and leaves what's under it damp. What it did is kept for Undo.
+  claim identical(self, World { ..old self, beach: @beach, moist: @moist, history: @history })
   claim @moist.has_spread_to(old @moist, press.fingertip(@land))
 
-  press.apply(edit @beach, @land)
-  @moist.dampen(press.fingertip(@land), press.tool == :scoop)
+  fingertip = press.fingertip(@land)
+  if not @history.is_under_way() and not fingertip.is_empty() {
+    var scoops = @scoops
+    follow_finger(edit scoops, @moist.fresh, @land, @ticks)
+    @history.begin(Stroke { trace: Imprint(@beach), moist: @moist, scoops, began: @ticks })
+  }
+
+  @history.add(press.apply(edit @beach, @land))
+  @moist.dampen(fingertip, press.tool == :scoop)
+}
+
+// Ends the stroke, if the finger has made one.
+pub fn World.lift(edit self) {
+  claim identical(self, World { ..old self, history: @history })
+
+  @history.end(@ticks)
+}
+
+// Takes back the latest stroke, if there is one and it has ended.
+pub fn World.undo(edit self) {
+  claim terminates
+  claim never panics
+
+  // It doesn't turn back the night.
+  claim identical(self, World {
+    ..old self,
+    beach: @beach,
+    moist: @moist,
+    scoops: @scoops,
+    history: @history,
+  })
+
+  stroke = @history.take_latest() else return
+  stroke.trace.erase(edit @beach)
+
+  // The marks haven't yet seen what was done since the last tick.
+  follow_finger(edit @scoops, @moist.fresh, @land, @ticks)
+  @moist = stroke.moist.after(@ticks - stroke.began)
+  @scoops.go_back_to(stroke.scoops, @moist, @land)
 }
 
 pub fn World.set_lull(edit self, seconds: Lull) {
@@ -150,6 +191,7 @@ pub fn World.step(edit self) {
     @turtles.lay(nests.clutch(@nesting_width, @land, edit @rng))
   }
 
+  if @has_a_wave_just_ended() { @history.note_hatching(@land, @ticks) }
   @tend_marks()
   @wake_nests()
   @ticks = counter.next(@ticks)
@@ -167,6 +209,7 @@ pub fn World.step(edit self) {
 
   @turtles.step(around, edit @beach, edit @rng)
   erosion.settle(edit @beach, @untouched, @moist, @is_breezy(), @ticks)
+  @history.step(@moist, @is_breezy(), @ticks)
   @scoops.unmake(@moist.step(), @land)
 }
 
@@ -185,23 +228,22 @@ fn World.tend_marks(edit self) {
     every mark in @scoops.all { (mark.stage == :due) == (@land.steps[mark.head] > 10) }
   }
 
-  for k, dab in @moist.fresh {
-    invariant every cell: Cell {
-      if (old @scoops).is_at(cell, :spent) and not is_heaped_on(cell, @moist.fresh[..k]) {
-        @scoops.is_at(cell, :spent)
-      }
-    }
-
-    if dab.is_scoop {
-      @scoops.scoop(dab.cells, @land, @ticks)
-    } else {
-      @scoops.unmake(dab.cells, @land)
-    }
-  }
-
+  follow_finger(edit @scoops, @moist.fresh, @land, @ticks)
   if @scoops.all.is_empty() { return }
   for crawler in @turtles.crawlers { @scoops.tread(crawler.journey.cell) }
   @scoops.ripen(@land, @ticks, @has_a_wave_just_ended())
+}
+
+fn follow_finger(edit scoops: Marks, dabs: [damp.Dab], land: Coast, now: Size) {
+  for k, dab in dabs {
+    invariant every cell: Cell {
+      if (old scoops).is_at(cell, :spent) and not is_heaped_on(cell, dabs[..k]) {
+        scoops.is_at(cell, :spent)
+      }
+    }
+
+    if dab.is_scoop { scoops.scoop(dab.cells, land, now) } else { scoops.unmake(dab.cells, land) }
+  }
 }
 
 spec fn is_heaped_on(cell: Cell, dabs: [damp.Dab]) -> Bool {
@@ -212,7 +254,7 @@ fn World.wake_nests(edit self) {
   proved require @scoops.has_no_nest_due_by_the_sea(@land)
   spec earlier = (old @turtles).nests.size
   claim terminates
-  claim identical(self, World { ..old self, scoops: @scoops, turtles: @turtles })
+  claim identical(self, World { ..old self, scoops: @scoops, history: @history, turtles: @turtles })
   claim @turtles.has_only_gained_nests(old @turtles)
   claim @scoops.has_the_shape_of(old @scoops) and @scoops.has_stayed_spent(old @scoops)
 
@@ -237,7 +279,9 @@ fn World.wake_nests(edit self) {
     invariant @has_woken_fairly(earlier, old @scoops)
     decreases max(colony.most_with_woken + @turtles.home - @turtles.eggs_laid(), 0)
 
-    @turtles.wake_nest(@scoops.wake() else return)
+    head = @scoops.wake() else return
+    @turtles.wake_nest(head)
+    @history.note_nest(head)
   }
 }
 

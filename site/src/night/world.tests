@@ -248,6 +248,7 @@ test "a night with strokes but no Undo plays just as it always has" {
   for k in 0..14 {
     from = shading.vec2(F32(rng.between(100, 350)), F32(rng.between(30, 180)))
     drag(edit world, finger.Tool.all[k % 2], from, from.mix(shading.vec2(224, 100), F32(k) / 12))
+    world.lift()
     run(edit world, k % 3 * 4)
   }
 

@@ -1,0 +1,59 @@
+// The strokes that can still be taken back. A stroke is all that one finger did to the sand between
+// going down and lifting.
+import ../rules/coast { Coast }
+import ../rules/damp { Damp }
+import ../rules/grid { Cell }
+import ../rules/marks { Marks }
+import ./finger { Move }
+import ./imprint { Imprint }
+
+pub const most_strokes = 10
+
+// A stroke is kept for five minutes after it ends.
+const keeping_ticks = 18_000
+
+// `moist` and `scoops` are as it found them, on the tick `began`. They've not dried since, but the
+// marks have been told of each hatching and each woken nest.
+pub data Stroke { trace: Imprint, moist: Damp, scoops: Marks, began: Size, ended: Size? = none }
+
+// The latest comes last.
+pub type Strokes { pub readonly all: List<Stroke> = [] }
+  claim @all.size <= most_strokes
+
+pub fn Strokes.new() -> Strokes { Strokes {} }
+
+pub fn Strokes.is_under_way(self) -> Bool { @all.last() is some(latest) and latest.ended is none }
+
+// How many have ended.
+pub fn Strokes.count(self) -> Size { @all.count(stroke => stroke.ended is not none) }
+
+pub fn Strokes.begin(edit self, take stroke: Stroke) {
+  if @all.size == most_strokes { @all.remove(0) }
+  @all.push(stroke)
+}
+
+pub fn Strokes.add(edit self, moves: [Move]) {
+  if edit @all.last() is some(latest) { latest.trace.add(moves) }
+}
+
+pub fn Strokes.end(edit self, now: Size) {
+  if @is_under_way() { @all[@all.size - 1].ended = now }
+}
+
+pub fn Strokes.take_latest(edit self) -> Stroke? {
+  if @is_under_way() { none } else { @all.pop() }
+}
+
+pub fn Strokes.note_hatching(edit self, land: Coast, now: Size) {
+  for edit stroke in @all { stroke.scoops.ripen(land, now, true) }
+}
+
+pub fn Strokes.note_nest(edit self, head: Cell) {
+  for edit stroke in @all { stroke.scoops.spend(head) }
+}
+
+// Call this once a tick.
+pub fn Strokes.step(edit self, moist: Damp, is_breezy: Bool, now: Size) {
+  @all.retain(stroke => now - (stroke.ended else now) < keeping_ticks)
+  for edit stroke in @all { stroke.trace.settle(moist, is_breezy, now) }
+}

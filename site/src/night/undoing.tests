@@ -1,0 +1,212 @@
+// Strokes that are taken back, on the first beach and with the widest view's fingertip.
+import shading { Vec2, vec2 }
+import ../rules/grid { cell_count }
+import ../rules/sand { Sand }
+import ../rules/water
+import ./finger { Press }
+import ./waking { clean_world, drag, eggs_laid, fingertip, run_to, seconds_of, spot, tap }
+import ./world { World }
+
+fn pass(edit world: World, ticks: Int) {
+  for _ in 0..ticks { world.step() }
+}
+
+// To within a twentieth of a cell.
+fn are_alike(a: Sand, b: Sand) -> Bool {
+  List.filled_by(cell_count, cell => a.heights[cell] - b.heights[cell]).all(it => it.abs() <= 50)
+}
+
+fn is_dry(world: World) -> Bool { world.moist.ticks_left.all(left => left == 0) }
+
+fn has_pit(world: World, at: Vec2) -> Bool {
+  cell = grid.cell_at(at)
+  world.beach.heights[cell] < world.scenery.heights()[cell] - 500
+}
+
+test "a tap that's taken back leaves no pit and no damp sand, and never wakes a nest" {
+  set_time_limit(2m)
+  var world = clean_world()
+  tap(edit world, :scoop, spot)
+  _ = run_to(edit world, 2)
+  expect has_pit(world, spot) and world.history.count() == 1
+
+  world.undo()
+  world.step()
+  var untouched = clean_world()
+  pass(edit untouched, 61)
+  expect are_alike(world.beach, untouched.beach) and is_dry(world) and world.history.count() == 0
+  expect run_to(edit world, 50) == []
+}
+
+test "taking back the second of two taps leaves the first just as it was" {
+  set_time_limit(2m)
+  var world = clean_world()
+  tap(edit world, :scoop, spot)
+  var twin = copy world
+  (apart, after) = each((30, 30), (0, 0))
+  pass(edit world, apart)
+  tap(edit world, :scoop, vec2(150, 60))
+  pass(edit world, after)
+  world.undo()
+
+  _ = (run_to(edit world, 3), run_to(edit twin, 3))
+  expect world.beach == twin.beach and world.moist == twin.moist
+  [woken] = run_to(edit world, 6) else panic("one nest wakes")
+  expect run_to(edit twin, 6) == [woken] and woken.tick == 240
+}
+
+test "of eleven taps, the last ten are taken back, latest first" {
+  set_time_limit(2m)
+  var world = clean_world()
+  places = List.filled_by(11, k => vec2(F32(60 + 30 * k), 60))
+  for at in places {
+    tap(edit world, :scoop, at)
+    pass(edit world, 6)
+  }
+
+  for undone in 1..=11 {
+    expect world.history.count() == 11 - undone
+    world.undo()
+    world.step()
+    for k, at in places {
+      is_left = k < max(11 - undone, 1)
+      expect has_pit(world, at) == is_left and world.moist.has(grid.cell_at(at)) == is_left
+    }
+  }
+
+  [woken] = run_to(edit world, 8) else panic("one nest wakes")
+  expect woken.tick == 240 and (woken.at - places[0]).length() < fingertip
+}
+
+// It's three seconds into the night.
+fn heaped_over_and_back() -> World {
+  var world = clean_world()
+  tap(edit world, :scoop, spot)
+  _ = run_to(edit world, 2)
+  tap(edit world, :heap, spot)
+  _ = run_to(edit world, 3)
+  expect world.scoops.all.is_empty()
+  world.undo()
+  world
+}
+
+test "a mark that was heaped over is back, waits for the hatching, and dries on time" {
+  set_time_limit(6m)
+  var world = heaped_over_and_back()
+  expect world.scoops.all.size == 1 and has_pit(world, spot)
+  expect seconds_of(run_to(edit world, 50)) == [48]
+
+  _ = run_to(edit world, 300)
+  pass(edit world, 59)
+  expect world.moist.has(grid.cell_at(spot))
+  world.step()
+  expect is_dry(world) and world.scoops.all.is_empty()
+}
+
+test "a mark that's back can be scooped awake, if it hasn't woken a nest" {
+  set_time_limit(2m)
+  var world = heaped_over_and_back()
+  tap(edit world, :scoop, spot)
+  expect seconds_of(run_to(edit world, 8)) == [6]
+}
+
+test "a mark that woke a nest before it was all heaped over is back, and spent until the hatching" {
+  set_time_limit(4m)
+  var world = clean_world()
+  tap(edit world, :scoop, spot)
+
+  // The heap begins beside the mark, before that has woken its nest or after.
+  woken = run_to(edit world, each(2, 5))
+  world.touch(Press { tool: :heap, at: spot + vec2(0, 20), radius: fingertip })
+  expect seconds_of(woken + run_to(edit world, 6)) == [4]
+  tap(edit world, :heap, spot)
+
+  (undone_at, expected) = each((7, List<Int>()), (49, [52]))
+  expect run_to(edit world, undone_at) == []
+  world.undo()
+  tap(edit world, :scoop, spot)
+  expect seconds_of(run_to(edit world, undone_at + 4)) == expected
+}
+
+test "the wave that a dam held back runs on up the channel once the dam is taken back" {
+  set_time_limit(2m)
+  var world = clean_world()
+  drag(edit world, :scoop, vec2(331, 186), vec2(331, 100))
+  drag(edit world, :heap, vec2(318, 149), vec2(345, 149))
+  world.call_wave()
+  _ = run_to(edit world, 7)
+  expect world.flood.is_wet(grid.cell_at(vec2(331, 156)))
+  expect world.glow.glows[..148 * grid.columns].all(glow => glow == 0)
+
+  world.undo()
+  _ = run_to(edit world, 12)
+  expect world.sea.phase == :flooding
+  for row in 100..186 { expect world.flood.is_wet(row * grid.columns + 331) }
+}
+
+test "a stroke can be taken back until five minutes after it ended, and leaves nothing even then" {
+  set_time_limit(6m)
+  var world = clean_world()
+  at = vec2(300, world.scenery.shore.row_at(300) - 5)
+  tap(edit world, :scoop, at)
+
+  // This one is held for ten seconds.
+  for _ in 0..150 {
+    world.touch(Press { tool: :heap, at: spot, radius: fingertip })
+    pass(edit world, 4)
+  }
+
+  world.lift()
+  _ = run_to(edit world, 300)
+  expect world.history.count() == 2
+  _ = run_to(edit world, 302)
+  expect world.history.count() == 1
+
+  _ = run_to(edit world, 310)
+  pass(edit world, 59)
+  var late = copy world
+  late.step()
+  expect late.history.count() == 0
+
+  world.undo()
+  untouched = World(1).beach
+  for cell in 0..150 * grid.columns {
+    expect (world.beach.heights[cell] - untouched.heights[cell]).abs() <= 50
+  }
+}
+
+test "a tap in the sea isn't a stroke, and nothing's taken back while a finger is in the sand" {
+  var world = clean_world()
+  tap(edit world, :scoop, spot)
+  tap(edit world, :heap, vec2(224, 210))
+  expect world.history.count() == 1
+
+  world.touch(Press { tool: :heap, at: vec2(150, 60), radius: fingertip })
+  before = copy world.beach
+  world.undo()
+  world.lift()
+  expect world.beach == before and world.history.count() == 2
+}
+
+test "taking back a ridge that hatchlings have worn leaves the rest of their tracks" {
+  set_time_limit(4m)
+  var world = World(1)
+  _ = run_to(edit world, 8)
+  before = copy world.beach
+  (from, to) = (vec2(199, 130), vec2(249, 130))
+  drag(edit world, :heap, from, to)
+  _ = run_to(edit world, 25)
+  worn = copy world
+  expect worn.beach.heights[124 * grid.columns..][199..249].any(it => it > water.highest_level)
+  world.undo()
+
+  expect eggs_laid(world) == eggs_laid(worn) and world.glow == worn.glow
+  for cell, height in world.beach.heights {
+    at = grid.center(cell)
+    distance = (at - vec2(shading.clamp(at.x, from.x, to.x), from.y)).length()
+    if distance < 4 { expect height == before.heights[cell] }
+    if distance < 7 { expect height < water.highest_level }
+    if distance > 26 and cell < sand.deep_water { expect height == worn.beach.heights[cell] }
+    if cell >= sand.deep_water { expect (height - worn.beach.heights[cell]).abs() <= 50 }
+  }
+}
