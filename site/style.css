@@ -20,12 +20,16 @@ header p { margin: 0; font-size: 0.85rem; }
 }
 .controls button { border-radius: 2rem; color: inherit; }
 .controls button:is([aria-pressed="true"], [aria-checked="true"]) { color: #fff; background: #38b6ff44; }
+.undo { display: flex; }
 .lull { display: flex; align-items: center; gap: 0.4rem; padding: 0 0.4rem; font-size: 0.8rem; white-space: nowrap; color: inherit; }
 .lull input { width: min(4.5rem, 100vw - 17rem); }
 
-/* Six buttons and the slider have to fit across a tablet, and across a small phone. */
+/* The buttons and the slider have to fit across a tablet. On a phone, Undo stands above the rest. */
 @media (max-width: 54rem) {
   .controls .wide-only { display: none; }
+}
+@media (max-width: 28rem) {
+  .undo { position: absolute; left: -1px; bottom: calc(100% + 0.4rem); padding: inherit; border: inherit; border-radius: inherit; background: inherit; }
 }
 @media (max-width: 24rem) {
   .controls { right: 0.4rem; gap: 0; }

@@ -2,6 +2,7 @@
 import browser
 import extra/gestures { Motion }
 import extra/zoomable/buttons { Buttons }
+import widgets/shortcuts
 import ./page/hands
 import ./page/session
 import ./page/toolbar { Toolbar }
@@ -9,8 +10,13 @@ import ./page/viewpoint { closest_zoom }
 
 live window_size = hands.seen.window.to_f64()
 
-// The keys move the view even while a button has the focus.
+// The keys work even while a control has the focus.
 fn press_key(event: KeyEvent) {
+  if shortcuts.keys_of(event) == "mod+z" {
+    event.prevent_default()
+    return hands.undo()
+  }
+
   motion = gestures.key(KeyEvent { ..event, target_is_self: true }, @window_size.x, @window_size.y)
     else return
   event.prevent_default()

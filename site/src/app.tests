@@ -112,6 +112,8 @@ fn drag(tab: BrowserTab, from: (Int, Int), to: (Int, Int)) {
   tab.pointer_up()
 }
 
+fn poke(tab: BrowserTab, column: Int, row: Int) { drag(tab, (column, row), (column, row)) }
+
 test "light runs up a scooped channel and lingers, but doesn't pass a dam or reach a lone pit" {
   set_time_limit(6m)
   tab = open_beach()
@@ -268,6 +270,7 @@ const slider = "Seconds between great waves"
 const controls: [Str; _] = [
   "Scoop",
   "Heap",
+  "Undo",
   "Follow one",
   "Call a wave",
   slider,
@@ -278,6 +281,7 @@ const controls: [Str; _] = [
 test "the keys zoom whichever control has the focus, and the slider keeps its arrows" {
   set_time_limit(4m)
   tab = open_beach()
+  poke(tab, 343, 73)  // Undo can't have the focus while it's disabled.
   for control in controls {
     tab.press_in(control, "+")
     expect tab.is_enabled("Zoom out")
@@ -297,13 +301,17 @@ test "every control is inside the window, at any width from a small phone's up" 
   tab.visit("/")
   tab.set_gpu_drawing(false)
 
-  // The last two are the narrowest that have full-sized buttons, and that have their labels.
-  for width in List.filled_by(16, k => 320 + 32 * k) + [385, 865] {
+  // The last three are the narrowest that have full-sized buttons, Undo among them, and labels.
+  for width in List.filled_by(16, k => 320 + 32 * k) + [385, 449, 865] {
     tab.resize(width, 600)
     for control in controls {
       box = tab.bounding_box(control)
       expect box.x >= 0 and box.x + box.width <= F64(width) and box.width >= 24
     }
+
+    expect tab.bounding_box(slider).width >= 48
+    (undo, zoom) = (tab.bounding_box("Undo"), tab.bounding_box("Zoom in"))
+    expect undo.x + undo.width < zoom.x and undo.y + undo.height <= 600
   }
 }
 
@@ -562,4 +570,124 @@ test "a poke on a clean beach wakes a nest, which swells pale before any hatchli
 
   wait(500ms)
   expect tab.texts(css(".tally")) != ["0 crossing · 0 home"]
+}
+
+test "Undo is disabled at first, after a pinch, a wheel or a tap in the sea, and on a new beach" {
+  set_time_limit(4m)
+  tab = open_beach()
+  expect tab.is_disabled("Undo")
+  poke(tab, 224, 190)
+  wait(200ms)
+  expect tab.is_disabled("Undo")
+
+  tab.scroll_by(css("canvas"), 0, -200)
+  tab.finger_down(css("canvas"), 400, 200)
+  wait(100ms)
+  tab.finger_down(css("canvas"), 450, 200, finger: 2)
+  tab.finger_move(css("canvas"), 550, 200, finger: 2)
+  tab.finger_up(finger: 2)
+  tab.finger_up()
+  expect tab.is_disabled("Undo")
+  wait(200ms)
+  expect tab.is_disabled("Undo")
+
+  poke(tab, 224, 100)
+  wait(each(0ms, 200ms))
+  expect tab.is_enabled("Undo")
+  tab.click("New beach")
+  expect tab.is_disabled("Undo")
+  wait(400ms)
+  expect tab.is_disabled("Undo")
+}
+
+fn has_pit(tab: BrowserTab, column: Int, row: Int) -> Bool {
+  color_of(tab, column - 3, row).r + 30 < color_of(tab, column + 3, row).r
+}
+
+test "one press takes back all of a drag round corners, and Undo waits until the finger lifts" {
+  set_time_limit(6m)
+  tab = open_beach()
+  tab.click("Wild nests")
+  poke(tab, 180, 140)
+  tab.point_at(css("canvas"), 2 * 200, 2 * 150)
+  tab.pointer_down()
+  for (column, row) in [(200, 120), (220, 120), (220, 150), (240, 150), (240, 130)] {
+    expect tab.is_disabled("Undo")
+    tab.press("ctrl+z")
+    tab.point_at(css("canvas"), F64(2 * column), F64(2 * row))
+    wait(100ms)
+  }
+
+  tab.pointer_up()
+  look(tab)
+  expect [180, 200, 220, 240].all(column => has_pit(tab, column, 140))
+
+  tab.click("Undo")
+  look(tab)
+  expect [180, 200, 220, 240].filter(column => has_pit(tab, column, 140)) == [180]
+
+  // The button is disabled while it has the focus, and the keys still work.
+  tab.click("Undo")
+  expect tab.is_disabled("Undo")
+  tab.press("+")
+  expect tab.is_enabled("Zoom out")
+  tab.press("0")
+  poke(tab, 200, 140)
+  tab.press("ctrl+z")
+  look(tab)
+  expect not has_pit(tab, 180, 140) and not has_pit(tab, 200, 140)
+
+  wait(4s)
+  expect tab.is_disabled("Undo") and tab.texts(css(".hint")) == [poke_hint]
+}
+
+test "Ctrl+Z and Cmd+Z undo whichever control has the focus, and not while Undo is disabled" {
+  set_time_limit(4m)
+  tab = open_beach()
+  keys = each("ctrl+z", "meta+z")
+  for control in controls {
+    tab.press(keys)
+    poke(tab, 343, 73)
+    for other in ["z", "ctrl+shift+z"] { tab.press_in(control, other) }
+    wait(100ms)
+    expect tab.is_enabled("Undo")
+
+    tab.press_in(control, keys)
+    wait(100ms)
+    expect tab.is_disabled("Undo")
+  }
+}
+
+test "Undo can be pressed ten times, even between two ticks, and the eleventh tap wakes its nest" {
+  set_time_limit(4m)
+  tab = open_beach()
+  tab.click("Wild nests")
+  pause = each(0ms, 100ms)
+  for k in 0..11 {
+    poke(tab, 60 + 30 * k, 60)
+    wait(pause)
+  }
+
+  for _ in 0..10 {
+    tab.click("Undo")
+    wait(pause)
+  }
+
+  expect tab.is_disabled("Undo")
+  tab.press("ctrl+z")
+  wait(60s)
+  (crossing, _) = tab.texts(css(".tally"))[0].cut(' ')
+  expect tab.texts(css(".tally")) == ["{crossing} crossing · 300 home"]
+}
+
+test "Undo is disabled five minutes after the last stroke" {
+  set_time_limit(10m)
+  tab = open_beach()
+  tab.click("Wild nests")
+  wait(1s)
+  poke(tab, 224, 170)
+  wait(299s)
+  expect tab.is_enabled("Undo")
+  wait(2s)
+  expect tab.is_disabled("Undo")
 }

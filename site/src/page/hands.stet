@@ -1,8 +1,8 @@
 // Turns the pointer into presses on the sand, and into pans and zooms.
 import shading { Vec2, vec2 }
 import extra/gestures { Motion }
-import ../night/finger { Press, Tool }
-import ./pointing { Hand }
+import ../night/finger { Tool }
+import ./pointing { Act, Hand }
 import ./viewpoint { Viewpoint }
 
 const following_zoom: F32 = 7
@@ -14,6 +14,8 @@ pub var tool = Tool.scoop
 pub var seen = Viewpoint()
 
 var hand = Hand()
+
+pub live can_undo = @hand.can_undo()
 
 pub fn choose(chosen: Tool) { @tool = chosen }
 
@@ -53,6 +55,9 @@ pub fn put_down(event: PointerEvent) {
 pub fn slide(event: PointerEvent) { move_view(@hand.slide(event, @seen) else return) }
 pub fn lift(event: PointerEvent) { @hand.lift(event, @seen) }
 pub fn cancel(event: PointerEvent) { @hand.cancel(event) }
+pub fn undo() { @hand.undo() }
+pub fn leave_beach() { @hand.leave_beach() }
 
-// Call this once a tick.
-pub fn take_presses() -> List<Press> { @hand.take_presses(@seen) }
+// Call these once a tick, before it and after.
+pub fn take_acts() -> List<Act> { @hand.take_acts(@seen) }
+pub fn set_strokes(count: Size) { @hand.strokes = count }

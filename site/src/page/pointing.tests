@@ -6,6 +6,10 @@ fn close_view() -> Viewpoint {
   seen
 }
 
+fn take_presses(edit hand: Hand, seen: Viewpoint) -> List<Press> {
+  hand.take_acts(seen).filter_map(act => if act is :press(press) { some(press) } else { none })
+}
+
 // Drags ten cells right and five down, and then hovers on. It returns the presses that it made.
 fn drag(button: Int, edit seen: Viewpoint) -> List<Press> {
   var hand = Hand()
@@ -17,7 +21,7 @@ fn drag(button: Int, edit seen: Viewpoint) -> List<Press> {
 
   hand.lift(PointerEvent { x: 528, y: 264, button }, seen)
   expect hand.slide(PointerEvent { x: 600, y: 300, button: -1 }, seen) is none
-  hand.take_presses(seen)
+  take_presses(edit hand, seen)
 }
 
 test "a drag with the right or the middle button pans, and moves no sand" {
@@ -39,7 +43,23 @@ test "only the main button pokes, or digs while it's held" {
   event = PointerEvent { x: 448, y: 224, button }
   var hand = Hand(), dug = 0
   hand.put_down(event, :heap)
-  for _ in 0..30 { dug += hand.take_presses(seen).size }
+  for _ in 0..30 { dug += take_presses(edit hand, seen).size }
   hand.lift(event, seen)
-  expect (dug, hand.take_presses(seen).size) == (if button == 0 { (4, 4) } else { (0, 0) })
+  expect (dug, take_presses(edit hand, seen).size) == (if button == 0 { (4, 4) } else { (0, 0) })
+}
+
+test "a stroke ends when its finger lifts, is canceled, or is joined by another" {
+  var hand = Hand()
+  (seen, moved) = (close_view(), PointerEvent { x: 480, y: 224, touch: true, pressure: 0.5 })
+  hand.put_down(PointerEvent { ..moved, x: 448 }, :scoop)
+  _ = hand.slide(moved, seen)
+  match each("lift", "cancel", "pinch") {
+    "lift" => hand.lift(moved, seen)
+    "cancel" => hand.cancel(moved)
+    else => hand.put_down(PointerEvent { ..moved, x: 600, id: 1 }, :scoop)
+  }
+
+  for _ in 0..2 { hand.undo() }
+  acts = hand.take_acts(seen)
+  expect acts[..4].all(act => act is :press(_)) and acts[4..] == [:lift, :undo]
 }

@@ -31,7 +31,11 @@ pub fn show_on(canvas: HTMLCanvasElement) { @screen = canvas }
 pub fn set_lull(seconds: Lull) { @lull = seconds }
 pub fn toggle_wild_nests() { @has_wild_nests = not @has_wild_nests }
 pub fn call_wave() { @is_wave_called = true }
-pub fn find_another_beach() { @seed += 1 + Random.below(1_000_000) }
+
+pub fn find_another_beach() {
+  @seed += 1 + Random.below(1_000_000)
+  hands.leave_beach()
+}
 
 // A browser may take its GPU away, as after a long sleep, and then have none for a while.
 task find_gpu {
@@ -84,13 +88,20 @@ fn apply_controls(edit night: World) {
   night.nesting_width = hands.seen.widest().x
   night.has_wild_nests = @has_wild_nests
   night.set_lull(@lull)
-  for press in hands.take_presses() { night.touch(press) }
+  for act in hands.take_acts() {
+    match act {
+      :press(press) => night.touch(press)
+      :lift => night.lift()
+      :undo => night.undo()
+    }
+  }
 }
 
 fn watch(night: World) {
   turtles = night.turtles
   @followed = if hands.gaze == :following { companion.find(@followed, turtles) } else { none }
   hands.glide(@followed?.at, 1.0 / ticks_per_second)
+  hands.set_strokes(night.history.count())
 
   // Numbers that changed on every frame couldn't be read.
   if night.ticks % 10 == 1 {

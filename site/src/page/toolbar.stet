@@ -20,6 +20,16 @@ pub view Toolbar() {
       aria-pressed={hands.tool == :heap}
       on.click={hands.choose(:heap)}
     />
+    <div class="undo">
+      <Control
+        label="Undo"
+        icon={icons.undo_2}
+        data-tip="Take back the latest stroke"
+        aria-keyshortcuts="Control+Z Meta+Z"
+        disabled={not hands.can_undo}
+        on.click={hands.undo()}
+      />
+    </div>
     <Control
       label="Follow one"
       icon={icons.turtle}
