@@ -62,27 +62,45 @@ fn bank(beach: Sand, cell: Cell, aside: Vec2) -> Cell {
 }
 
 // Each row settles once in this many ticks, which spreads the work out.
-const settling_ticks = 16
+pub const settling_ticks = 16
 
 // Steep sand slumps. In a breeze, whatever differs from the untouched beach is smoothed away too,
 // unless it's damp.
 pub fn settle(edit beach: Sand, untouched: Sand, moist: Damp, is_breezy: Bool, tick: Size) {
   for row in tick % settling_ticks..rows by settling_ticks {
-    for cell in row * columns..(row + 1) * columns {
-      slump(edit beach, cell, grid.right(cell))
-      slump(edit beach, cell, grid.below(cell))
-      if is_breezy {
-        blow(edit beach, untouched, moist, cell, 6 + tick / settling_ticks * 7 % 30)
-      }
-    }
+    settle_row(edit beach, row, untouched, moist, is_breezy, tick)
   }
 }
 
-fn slump(edit beach: Sand, a: Cell, b: Cell) {
-  rise = beach.rise(a, b)
-  if rise.abs() > steepest_step {
-    trade(edit beach, a, b, (rise - rise.clamp(-steepest_step, steepest_step)) / 4)
+// Returns whether any sand slumped.
+pub fn settle_row(
+  edit beach: Sand,
+  row: Size,
+  untouched: Sand,
+  moist: Damp,
+  is_breezy: Bool,
+  tick: Size,
+) -> ignorable Bool {
+  require row < rows
+
+  var has_slumped = false
+  for cell in row * columns..(row + 1) * columns {
+    if slump(edit beach, cell, grid.right(cell)) { has_slumped = true }
+    if slump(edit beach, cell, grid.below(cell)) { has_slumped = true }
+    if is_breezy {
+      blow(edit beach, untouched, moist, cell, 6 + tick / settling_ticks * 7 % 30)
+    }
   }
+
+  has_slumped
+}
+
+fn slump(edit beach: Sand, a: Cell, b: Cell) -> Bool {
+  rise = beach.rise(a, b)
+  if rise.abs() <= steepest_step { return false }
+  grains = (rise - rise.clamp(-steepest_step, steepest_step)) / 4
+  trade(edit beach, a, b, grains)
+  grains != 0
 }
 
 // Grains creep to the next cell, and a few fly `hop` cells. Without those, a wide bed would never

@@ -2,30 +2,60 @@
 // and a breeze draws a moat out for dozens of cells. So this keeps two beaches on which nothing
 // else happens, one with the stroke and one without, and they differ wherever its sand has got to.
 import ../rules/damp { Damp }
-import ../rules/grid { cell_count }
+import ../rules/grid { cell_count, columns, rows }
 import ../rules/sand { Height, Sand }
-import ./erosion
+import ./erosion { settle_row, settling_ticks }
 import ./finger { Move }
 
-// `is_moved` says which cells the finger itself took from or gave to.
-pub type Imprint { before: Sand, after: Sand, is_moved: List<Bool> }
-  where is_moved.size == cell_count
+// `is_moved` says which cells the finger itself took from or gave to, and `is_loose` which rows may
+// have yet to slump.
+pub type Imprint { before: Sand, after: Sand, is_moved: List<Bool>, is_loose: List<Bool> }
+  where is_moved.size == cell_count and is_loose.size == rows
 
 pub fn Imprint.new(beach: Sand) -> Imprint {
-  Imprint { before: beach, after: beach, is_moved: List.filled(cell_count, false) }
+  Imprint {
+    before: beach,
+    after: beach,
+    is_moved: List.filled(cell_count, false),
+    is_loose: List.filled(rows, false),
+  }
 }
 
 pub fn Imprint.add(edit self, moves: [Move]) {
   for move in moves {
     @after.move(move.from, move.to, move.grains)
-    (@is_moved[move.from], @is_moved[move.to]) = (true, true)
+    for cell in [move.from, move.to] {
+      @is_moved[cell] = true
+      @loosen(cell / columns)
+    }
   }
 }
 
-// Call this once a tick. Both beaches slump, and a breeze blows only what the stroke moved.
+fn Imprint.loosen(edit self, row: Size) {
+  for near in max(row - 1, 0)..min(row + 2, rows) { @is_loose[near] = true }
+}
+
+// Call this once a tick. Both beaches slump, and a breeze blows only what the stroke moved. Rows
+// where nothing can move are passed over, or ten strokes would double the cost of a tick.
 pub fn Imprint.settle(edit self, moist: Damp, is_breezy: Bool, tick: Size) {
-  erosion.settle(edit @before, @after, moist, false, tick)
-  erosion.settle(edit @after, @before, moist, is_breezy, tick)
+  for row in tick % settling_ticks..rows by settling_ticks {
+    is_blown = is_breezy and @differs_in(row)
+    if not replace(edit @is_loose[row], false) and not is_blown { continue }
+    has_slumped = [
+      settle_row(edit @before, row, @after, moist, false, tick),
+      settle_row(edit @after, row, @before, moist, is_blown, tick),
+    ]
+
+    if is_blown or has_slumped.has(true) { @loosen(row) }
+  }
+}
+
+// A row trades sand with the next one too.
+fn Imprint.differs_in(self, row: Size) -> Bool {
+  require row < rows
+
+  (first, end) = (row * columns, min(row + 2, rows) * columns)
+  @before.heights[first..end] != @after.heights[first..end]
 }
 
 // Puts back each cell that the finger moved. Any other goes back only by as much as could be the
