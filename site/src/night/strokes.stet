@@ -22,6 +22,25 @@ pub type Strokes { pub readonly all: List<Stroke> = [] }
 
 pub fn Strokes.new() -> Strokes { Strokes {} }
 
+// They were all made on this coast, by the tick `now`.
+pub spec fn Strokes.is_of(self, land: Coast, now: Int) -> Bool {
+  every stroke in @all {
+    stroke.began <= now and every cell: Cell { not stroke.moist.has(cell) or land.is_open(cell) }
+  }
+}
+
+// It has just these strokes, with the same record of when each was made and how damp the sand was.
+pub spec fn Strokes.has_kept(self, strokes: [Stroke]) -> Bool {
+  @all.size == strokes.size and every k, stroke in strokes {
+    identical(@all[k], Stroke { ..stroke, trace: @all[k].trace, scoops: @all[k].scoops })
+  }
+}
+
+// Those that are under way, or ended less than five minutes ago.
+pub spec fn Strokes.recent(self, now: Int) -> [Stroke] {
+  @all.filter(stroke => now - (stroke.ended else now) < 5 * 60 * 60)
+}
+
 pub fn Strokes.is_under_way(self) -> Bool { @all.last() is some(latest) and latest.ended is none }
 
 // How many have ended.
@@ -45,15 +64,27 @@ pub fn Strokes.take_latest(edit self) -> Stroke? {
 }
 
 pub fn Strokes.note_hatching(edit self, land: Coast, now: Size) {
+  claim @has_kept(old @all)
+
   for edit stroke in @all { stroke.scoops.ripen(land, now, true) }
 }
 
 pub fn Strokes.note_nest(edit self, head: Cell) {
+  claim @has_kept(old @all)
+
   for edit stroke in @all { stroke.scoops.spend(head) }
 }
 
-// Call this once a tick.
-pub fn Strokes.step(edit self, moist: Damp, is_breezy: Bool, now: Size) {
+pub fn Strokes.forget_old(edit self, now: Int) {
+  proved require 0 <= now
+  claim identical(@all, (old self).recent(now))
+
   @all.retain(stroke => now - (stroke.ended else now) < keeping_ticks)
+}
+
+// Call this once a tick.
+pub fn Strokes.settle(edit self, moist: Damp, is_breezy: Bool, now: Size) {
+  claim @has_kept(old @all)
+
   for edit stroke in @all { stroke.trace.settle(moist, is_breezy, now) }
 }

@@ -53,6 +53,7 @@ pub type World {
   claim every cell: Cell {
     if @moist.has(cell) { @land.is_open(cell) }
   }
+  claim @history.is_of(@land, @ticks)
 
 pub fn World.new(seed: Int) -> World {
   claim never panics
@@ -87,6 +88,16 @@ pub fn World.touch(edit self, press: Press) {
   claim identical(self, World { ..old self, beach: @beach, moist: @moist, history: @history })
   claim @moist.has_spread_to(old @moist, press.fingertip(@land))
 
+  // The first touch of a stroke records how damp the sand was, after the nine strokes before it.
+  spec kept = (old @history).all
+  claim if (old @history).is_under_way() or press.fingertip(@land).is_empty() {
+    @history.has_kept(kept)
+  } else {
+    @history.all.last() is some(stroke)
+      and identical(stroke, Stroke { ..stroke, moist: old @moist, began: @ticks, ended: none })
+      and identical(@history.all[..@history.all.size - 1], kept[max(kept.size - 9, 0)..])
+  }
+
   fingertip = press.fingertip(@land)
   if not @history.is_under_way() and not fingertip.is_empty() {
     var scoops = @scoops
@@ -101,6 +112,11 @@ pub fn World.touch(edit self, press: Press) {
 // Ends the stroke, if the finger has made one.
 pub fn World.lift(edit self) {
   claim identical(self, World { ..old self, history: @history })
+  claim @history.all.size == (old @history).all.size
+  claim every k, stroke in (old @history).all {
+    is_ending = k == @history.all.size - 1 and stroke.ended is none
+    identical(@history.all[k], if is_ending { Stroke { ..stroke, ended: @ticks } } else { stroke })
+  }
 
   @history.end(@ticks)
 }
@@ -119,6 +135,24 @@ pub fn World.undo(edit self) {
     history: @history,
   })
 
+  // It takes back just the latest stroke, and only if that has ended.
+  spec kept = (old @history).all
+  spec can_undo = kept.size > 0 and kept[kept.size - 1].ended is not none
+  claim if can_undo {
+    identical(@history.all, kept[..kept.size - 1]) and @is_as_if_without(kept[kept.size - 1])
+  } else {
+    identical(self, old self)
+  }
+
+  // It gives no spent mark a second nest.
+  claim every cell: Cell {
+    if (old @scoops).is_at(cell, :spent)
+        and not is_heaped_on(cell, (old @moist).fresh)
+        and @scoops.has(cell) {
+      @scoops.is_at(cell, :spent)
+    }
+  }
+
   stroke = @history.take_latest() else return
   stroke.trace.erase(edit @beach)
 
@@ -126,6 +160,14 @@ pub fn World.undo(edit self) {
   follow_finger(edit @scoops, @moist.fresh, @land, @ticks)
   @moist = stroke.moist.after(@ticks - stroke.began)
   @scoops.go_back_to(stroke.scoops, @moist, @land)
+}
+
+// The dampness and the marks are those that the stroke found, but for the drying since then.
+spec fn World.is_as_if_without(self, stroke: Stroke) -> Bool {
+  every cell: Cell {
+    @moist.ticks_left[cell] == max(stroke.moist.ticks_left[cell] - (@ticks - stroke.began), 0)
+      and @scoops.has(cell) == (stroke.scoops.has(cell) and @moist.has(cell))
+  }
 }
 
 pub fn World.set_lull(edit self, seconds: Lull) {
@@ -153,6 +195,9 @@ pub fn World.step(edit self) {
 
   // Damp sand dries by the clock alone.
   claim @moist.has_aged_from(old @moist)
+
+  // A stroke is kept until five minutes after it ended, to the tick.
+  claim @history.has_kept((old @history).recent(@ticks))
 
   // No egg is laid in a great wave. Without wild nests, the beach is never overfilled, and none is
   // laid on one that's dry.
@@ -191,6 +236,7 @@ pub fn World.step(edit self) {
     @turtles.lay(nests.clutch(@nesting_width, @land, edit @rng))
   }
 
+  @history.forget_old(@ticks + 1)
   if @has_a_wave_just_ended() { @history.note_hatching(@land, @ticks) }
   @tend_marks()
   @wake_nests()
@@ -209,7 +255,7 @@ pub fn World.step(edit self) {
 
   @turtles.step(around, edit @beach, edit @rng)
   erosion.settle(edit @beach, @untouched, @moist, @is_breezy(), @ticks)
-  @history.step(@moist, @is_breezy(), @ticks)
+  @history.settle(@moist, @is_breezy(), @ticks)
   @scoops.unmake(@moist.step(), @land)
 }
 
@@ -255,7 +301,7 @@ fn World.wake_nests(edit self) {
   spec earlier = (old @turtles).nests.size
   claim terminates
   claim identical(self, World { ..old self, scoops: @scoops, history: @history, turtles: @turtles })
-  claim @turtles.has_only_gained_nests(old @turtles)
+  claim @turtles.has_only_gained_nests(old @turtles) and @history.has_kept((old @history).all)
   claim @scoops.has_the_shape_of(old @scoops) and @scoops.has_stayed_spent(old @scoops)
 
   // A nest wakes only in a calm, only if there's room, and only at a mark's head that's inland.

@@ -144,6 +144,17 @@ pub fn Marks.go_back_to(edit self, earlier: Marks, moist: Damp, land: Coast) {
 
   var pieces = List<Mark>(), owners = List.filled(cell_count, unmarked)
   for cell, owner in earlier.owners {
+    invariant is_owned(owners, pieces.size)
+    invariant every other: Cell {
+      (owners[other] != unmarked) == (other < cell and earlier.has(other) and moist.has(other))
+    }
+
+    invariant every other: Cell {
+      if owners[other] != unmarked and (earlier.is_at(other, :spent) or @is_at(other, :spent)) {
+        pieces[owners[other]].stage == :spent
+      }
+    }
+
     if owner == unmarked or not moist.has(cell) { continue }
     was = earlier.all[owner]
 

@@ -57,6 +57,12 @@ pub fn Sand.reshape(edit self, take wanted: List<Height>) {
 
   var spare = level * cell_count - wanted.sum()
   for cell in reverse 0..cell_count {
+    invariant wanted.sum() + spare == level * cell_count
+
+    // The cells that are left can always hold the sand that's left.
+    invariant 0 <= wanted[..cell].sum() + spare <= min(max_height * cell, level * cell_count)
+    invariant wanted[..cell].sum() + spare >= level * cell_count - max_height * (cell_count - cell)
+
     share = spare / max(cell + 1 - deep_water, 1)
     height = (wanted[cell] + share).clamp(0, max_height)
     spare -= height - wanted[cell]
