@@ -144,7 +144,6 @@ pub fn Marks.go_back_to(edit self, earlier: Marks, moist: Damp, land: Coast) {
 
   var pieces = List<Mark>(), owners = List.filled(cell_count, unmarked)
   for cell, owner in earlier.owners {
-    invariant is_owned(owners, pieces.size)
     invariant every other: Cell {
       (owners[other] != unmarked) == (other < cell and earlier.has(other) and moist.has(other))
     }
