@@ -53,21 +53,34 @@ owner has settled each of those.
   until five minutes after it ended, even in a great wave. There's no redo. It's disabled while a
   finger is in the sand and when there's nothing to take back, and New beach forgets every stroke.
 - **The sand that the stroke moved is back in the shape that it had,** by the next tick, and no
-  channel, bank, ridge or moat of the stroke's shows. The rest of the beach keeps its tracks.
+  channel, bank, ridge or moat of the stroke's shows. Tracks that were worn there since go too. What
+  has slumped, blown or been scrabbled beyond it is brought back, which may soften tracks close by.
+  The rest of the beach keeps its tracks, and the sea floor makes up any sand that's over or short.
 - **Each cell is as damp as it would be without the stroke.** So a mark that it made is gone, and
-  wakes no more nests. One that it heaped over is back, and waits for the next hatching.
+  wakes no more nests. One that it heaped over is back, and waits for the next hatching, or
+  for another scoop if it hasn't had its nest. One that it only split or scooped again wakes or
+  rests as it would have. But a mark that's spent stays spent, even if the stroke made it so.
 - **The night isn't turned back.** The hatchlings, eggs, tally, tide and afterglow go on from where
-  they were, and a night in which Undo is never used plays as if there were none.
+  they were, and a night in which Undo is never used plays as if there were none. So water
+  that's already in a channel stays until the backwash, and its afterglow fades as usual.
 
 ### Proved
-These are proved of the world's cells, for every tick and touch.
+These are proved of the world's cells, for every tick, touch and Undo.
 
-- **The night doesn't break down.** No new beach, touch or tick panics, and each touch and tick
-  ends. The water's clock can't run out, however many detours dams give it. The one exception is a
-  count of ticks, waves, nests or hatchlings that reaches 2^56.
+- **The night doesn't break down.** No new beach, touch, Undo or tick panics, and each touch, Undo
+  and tick ends. The water's clock can't run out, however many detours dams give it. The one
+  exception is a count of ticks, waves, nests or hatchlings that reaches 2^56.
 - **Sand is never made or lost,** whatever moves it.
-- **A finger moves only sand.** A touch changes the sand's shape and its dampness, and nothing else
-  in the world. The shape that it leaves, and which cells are under it, is only tested.
+- **A finger moves only sand.** A touch changes the sand's shape, its dampness and the record that's
+  kept for Undo, and nothing else in the world. The shape that it leaves, and which cells are under
+  it, is only tested.
+- **Undo doesn't turn back the night.** It changes the sand's shape, its dampness, the marks and its
+  own record, and nothing else. The shape that it leaves is only tested.
+- **Undo takes back just the latest stroke,** and does nothing while one is under way or there's
+  none. The last ten are kept, each until five minutes after it ended, to the tick. Telling strokes
+  apart by the pointer, and disabling the button, is only tested.
+- **After Undo, each cell is as damp as the stroke found it, less the time since,** and only damp
+  cells are marked. Which marks come back, and when they wake, is only tested.
 - **Damp sand dries five minutes after its last touch,** to the tick.
 - **The breeze never moves damp sand.** That's proved of each gust, on one cell. A whole breeze,
   with the slumping that goes on during it, is only tested.
@@ -81,7 +94,8 @@ These are proved of the world's cells, for every tick and touch.
   wave makes every inland mark due. The three seconds, a hatchling's visit, and who goes first are
   partly proved, one step at a time, and are only tested as a whole.
 - **A mark that has woken a nest is spent until the hatching,** and so is any mark that has one of
-  its cells, unless that cell was heaped on or dried in between. A spent mark wakes nothing.
+  its cells, unless that cell was heaped on, dried or was unmarked by Undo in between. A spent mark
+  wakes nothing.
 - **No egg or hatchling is lost.** Each that was laid or woken is in a nest, is on the beach or is counted as
   home, and it's counted only once it's in the sea.
 - **Every egg hatches.** Whatever you do, as many have hatched as had been laid 124 seconds before.
@@ -128,7 +142,12 @@ The calm sea's edge never moves, so sand that slumps past it counts as sea, howe
   are lit. A stream branches without a poke too, along other lines.
 - Marks wake the nests that a slow model of their rules says. A woken nest pours within a second,
   wild nests are laid first, and a channel and a ridge outlast two breezes.
-- Two untouched nights play exactly as they did before there were marks.
+- Two untouched nights play exactly as they did before there were marks, and one with fourteen
+  strokes as it did before there was an Undo.
+- On a beach with no tracks, Undo leaves each cell within a twentieth of a cell of its old height,
+  even after five minutes of breezes. Ridges that were piled on one another and have stood that long
+  may leave a low swell. A worn ridge goes, and tracks 26 cells from it are untouched.
+  Dampness and marks are what a slow model says, and a wave runs on through a dam that's taken back.
 - Thousands of eggs are laid, the tide keeps the pace that you set, hatchlings wear tracks
   deep enough for a wave to light, and an afterglow lasts until the next wave at any pace.
 - Water behind a dam drains by its way round, and a wave that's still running up goes through a dam
@@ -160,7 +179,7 @@ night are in night/homecoming.stet.
 | Folder | What's in it |
 |-|-|
 | rules/ | Sand, its dampness and marks, the coast, a journey, water, dams and light, in whole numbers, with their claims |
-| night/ | The landscape, the tide, nests, steering, erosion and the finger, all on the CPU |
+| night/ | The landscape, the tide, nests, steering, erosion, the finger and its strokes, all on the CPU |
 | picture/ | The shaders, starting from painter.stet. There are no images |
 | page/ | The frame loop, the pointer, the camera and the toolbar |
 
@@ -168,6 +187,7 @@ night are in night/homecoming.stet.
     stet test     # takes a few minutes, since the page tests draw in software
 
 The page uses Stet's look, icons, tooltips, extra/gestures and extra/zoomable's buttons. It leaves
-out `Zoomable` itself, which scales markup and takes a one-finger drag for panning, and
-widgets/shortcuts, since the only keys are the view's, which extra/gestures reads. Wild nests is
-a button with a switch's role, since the look's checkbox and an icon wouldn't fit a small phone.
+out `Zoomable` itself, which scales markup and takes a one-finger drag for panning.
+widgets/shortcuts reads Undo's keys, and extra/gestures the view's. Wild nests is a button with a
+switch's role, since the look's checkbox and an icon wouldn't fit a small phone. There, Undo stands
+above the toolbar, so that the slider keeps its length.
