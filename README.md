@@ -67,10 +67,17 @@ owner has settled each of those.
 ### Proved
 These are proved of the world's cells, for every tick, touch and Undo.
 
+Times are the night's own, at 60 ticks a second, so they run slow on a slow device and stop in a
+hidden tab. Heights are measured from the beach's even slope, which a wave's momentum is taken to
+carry it up, and a groove is sand that's more than 0.11 of a cell below that. Distances from the sea
+are worked out once for each beach, and that they're the shortest is only tested. The calm sea's
+edge never moves, so sand that slumps past it counts as sea, however high it stands.
+
 - **The night doesn't break down.** No new beach, touch, Undo or tick panics, and each touch, Undo
   and tick ends. The water's clock can't run out, however many detours dams give it. The one
   exception is a count of ticks, waves, nests or hatchlings that reaches 2^56.
-- **Sand is never made or lost,** whatever moves it.
+- **Sand is never made or lost,** whatever moves it. That counts the sea floor, so it doesn't mean
+  that Undo puts the sand back where it was.
 - **A finger moves only sand.** A touch changes the sand's shape, its dampness and the record that's
   kept for Undo, and nothing else in the world. The shape that it leaves, and which cells are under
   it, is only tested.
@@ -89,32 +96,35 @@ These are proved of the world's cells, for every tick, touch and Undo.
   has just the cells which Scoop touched last, is only tested.
 - **A nest wakes only where and when it may.** It has 300 eggs, lies at the head of a mark that was
   due one, more than ten cells from the sea, and makes no more than 12,000 hatchlings and eggs. No
-  egg of any kind is laid in a great wave, or on a dry beach with Wild nests off.
-- **A mark that's due isn't kept waiting** in a calm, if there's room. The hatching after a great
-  wave makes every inland mark due. The three seconds, a hatchling's visit, and who goes first are
-  partly proved, one step at a time, and are only tested as a whole.
-- **A mark that has woken a nest is spent until the hatching,** and so is any mark that has one of
-  its cells, unless that cell was heaped on, dried or was unmarked by Undo in between. A spent mark
-  wakes nothing.
-- **No egg or hatchling is lost.** Each that was laid or woken is in a nest, is on the beach or is counted as
-  home, and it's counted only once it's in the sea.
-- **Every egg hatches.** Whatever you do, as many have hatched as had been laid 124 seconds before.
+  egg of any kind is laid in a great wave, or while Wild nests is off and no sand is damp.
+- **A mark that's due a nest isn't kept waiting** in a calm, if there's room, and the hatching after
+  a great wave makes every inland mark due. Those are proved of the separate parts of a tick. That
+  the mark then really gets its nest is only tested, and so are the three seconds, a hatchling's
+  visit and who goes first.
+- **A mark that has woken a nest is spent, and wakes no other until the hatching.** A mark that
+  takes in one of its cells is spent too, unless that cell was first heaped on, dried or unmarked
+  by Undo.
+- **No egg or hatchling is lost.** Each that was laid or woken is in a nest, is on the beach or is
+  counted as home, and it's counted only once it's in the sea.
+- **Every egg hatches.** Whatever you do, at least as many have hatched as had been laid 124 seconds
+  before.
   Hatching goes by luck, until a nest has been open for 90 seconds and lets one out on each tick.
 - **Every hatchling reaches the sea,** whatever you do to the sand and the tide. The limit that's
   proved is over a million years, so that they arrive in good time is only tested.
 - **Hatchlings don't cheat.** One moves at most a cell in a tick, and is never on driftwood. It
   never goes up a step that's too steep until that has been scrabbled down, and its scrabbling gains
-  strength only by three grains a stride. Hatchlings take turns within a tick, so a step is measured
-  as earlier ones left it. If none is within eight cells, that's as it was when the tick began.
+  strength only by three grains a stride. A thousand grains make a cell's height. Hatchlings take
+  turns within a tick, so one may climb a step that another within eight cells has just worn down.
 - **A hatchling is shown where it is.** On the beach, its place is at most a cell outside the one
   that it's in, and is inside that when a stride ends. That's the place which is handed to the
   shaders. What they draw there, and where one swims once it's home, is only tested.
 - **Water comes only from the sea.** Every wet cell is joined to the sea by wet cells, and none is
   driftwood. So if the rim of a patch of beach is dry, all of it is.
-- **Water runs wherever it can, and nowhere else.** While a wave runs up, each tick wets every open
-  cell that's beside water and below the wave's level there, and no dry one that's above it. Water
-  goes just a cell a tick, except once a great wave has flooded for five seconds. How far a wave
-  covers open sand, and how far a small one runs, is only tested.
+- **Water spreads wherever it can, and nowhere else.** While a wave runs up, each tick wets every
+  open cell that's beside water and below the wave's level there, and no dry one that's above it.
+  But a cell that's already wet still passes water on if a low heap or Undo lifts it above the wave.
+  Water goes just a cell a tick, except once a great wave has flooded for five seconds. How far a
+  wave covers open sand, and how far a small one runs, is only tested.
 - **A great wave lights every groove that's joined to the sea,** however long. It runs up each at a
   cell a tick or more, and they're all wet when its flood ends.
 - **The tide never stalls, and the beach drains.** A great wave floods at least every 78 seconds. An
@@ -129,9 +139,6 @@ These are proved of the world's cells, for every tick, touch and Undo.
   ridge has none. Where water is cut off it falls by a sixtieth a tick, down to a last sixth that
   goes at once, so it's gone within a second. How a cover is drawn is only tested.
 
-Heights are measured from the beach's even slope, which a wave's momentum is taken to carry it up.
-The calm sea's edge never moves, so sand that slumps past it counts as sea, however high it stands.
-
 ### Only tested
 - Hatchlings get home in good time: within two minutes, past a trench and a wall that cross the
   whole beach. They wear down walls, turn pits into ramps, prefer grooves, linger in hollows, turn
@@ -144,10 +151,11 @@ The calm sea's edge never moves, so sand that slumps past it counts as sea, howe
   wild nests are laid first, and a channel and a ridge outlast two breezes.
 - Two untouched nights play exactly as they did before there were marks, and one with fourteen
   strokes as it did before there was an Undo.
-- On a beach with no tracks, Undo leaves each cell within a twentieth of a cell of its old height,
-  even after five minutes of breezes. Ridges that were piled on one another and have stood that long
-  may leave a low swell. A worn ridge goes, and tracks 26 cells from it are untouched.
-  Dampness and marks are what a slow model says, and a wave runs on through a dam that's taken back.
+- On a beach with no tracks, undoing a lone stroke leaves each cell within a twentieth of a cell of
+  its old height, even after five minutes of breezes. Heaps that are on or near one another can
+  leave a swell or a lump once a breeze has blown (see REVIEWS.md). A worn ridge goes, and tracks
+  26 cells from it are untouched, if it's inland and no breeze has blown. Dampness and marks are
+  what a slow model says, and a wave runs on through a dam that's taken back.
 - Thousands of eggs are laid, the tide keeps the pace that you set, hatchlings wear tracks
   deep enough for a wave to light, and an afterglow lasts until the next wave at any pace.
 - Water behind a dam drains by its way round, and a wave that's still running up goes through a dam
