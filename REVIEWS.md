@@ -47,3 +47,59 @@ README.md names each of these, so they look deliberate.
 - **A slip that joins a new pit to a spent one spends it, even after Undo.** With Wild nests off,
   tap Scoop at (343, 73) at 1 s and at (310, 50) at 6 s. Scoop from the second to the first at 7 s,
   and Undo at 8 s. The second pit wakes nothing until 48 s, where it would have at 9 s.
+
+## 2027-01-08, of 41b4d09 (all but Undo)
+Places and heights are as above. The code hasn't changed since, so that review's bugs still stand.
+
+**Tried:** Heap over Scoop, dams at every angle, and drags at five speeds and four zooms. Forty lone
+taps all over a clean beach, whose pits the next wave all lit. Pits held for up to a minute, in a
+corner and by a log, and nests inside rings of ridges: all were home within 69 s, or 130 s behind
+seven walls across the beach. An untouched hour at lulls of 10, 30 and 60 s, and the start of 300
+other coasts. In Chromium: 30 to 144 frames a second, windows from 320 by 1 to 3000 by 100, three
+fingers, turning a phone in mid-drag, a hidden tab, New beach 15 times, and controls used while the
+GPU was lost. Nothing panicked. No real GPU was used.
+
+### Bugs
+1. **Heaping over a channel can turn its one nest into fifty.**
+   - Input: Wild nests off. Scoop from (300, 50) to (345, 110) at 1 s. At 2 s, fill it in by heaping
+     from (301, 50) to (346, 110), which is one cell to the side.
+   - Right: one nest at most before the first great wave. README.md says that a mark "wakes at most
+     one between two great waves, even if it's scooped again, lengthened, joined or split". And
+     filling a channel in shouldn't wake more than leaving it does.
+   - Seen: **40 nests, or 12,000 eggs,** by 5 s, and 48 before the first wave. The page shows a
+     plain ridge with no channel left, and then a solid black sheet of hatchlings pouring from its
+     side. Each hatching wakes 50 more until the sand dries. That's 101,400 eggs by 330 s, where the
+     channel alone lays 2,400.
+   - Heaping at 10 s, once the mark is spent, still gives 50 at each hatching. A Heap that wanders
+     up to two cells from a channel 60 cells long left 4 to 13 marks, at each of twelve angles.
+   - Smaller cases: tap Scoop at (343, 73) at 1 s and Heap at (343.5, 73) at 2 s, and four nests
+     wake at 4 s. Scoop from (300, 70) to (360, 70) at 1 s and heap from (330, 60) to (330, 80) at
+     2 s, and two do.
+2. **A ridge doesn't dam a channel that runs along the beach.**
+   - Input: Wild nests off. At 1 s, scoop from (420, 190) to (420, 65), and on to (270, 65). Heap
+     from (325, 50) to (325, 80), square across the channel, and call a wave.
+   - Right: the channel west of the ridge stays dark. README.md offers "Dam the light", and asks
+     only that a dam stand a cell and a half high. This one stands 1.6, and reaches 15 cells to each
+     side. The same drag across the channel's other leg, at row 120, does stop the light.
+   - Seen: the crest is dry, but the light runs round the ridge's seaward end in the moat that the
+     heap itself dug, and on to the channel's far end. The page shows a bright U round the ridge.
+     So the proved rules on water hold, and yet the dam does nothing.
+   - It's the same for ridges from 16 to 90 cells long, drawn either way or heaped three times to
+     over 3 cells high, and for one that runs down to the sea. A square dam holds on a channel
+     that's 60 degrees from straight up the beach, and fails at 75. A mound of four taps fails
+     at 60.
+3. **In a low window, Follow one loses its hatchling on the backwash.** This one is small.
+   - Input: a window of 1280 by 350 pixels. Touch nothing, and press Follow one at 35 s.
+   - Right: the hatchling stays in view "down to the sea".
+   - Seen: it rides out of the bottom of the window at about 42 s, and is gone for a second and a
+     half while the hint says that it's on its way. At 2560 by 700 one was gone for 2.4 s. None was
+     lost at 1920 by 960, 844 by 330 or 390 by 750.
+
+### For the owner to decide
+- **From close by, one stroke is often too weak to guide the light.** README.md says that a lower
+  heap may let the water by, but not that zooming in makes a heap lower. With Wild nests off, scoop
+  from (331, 186) to (331, 60) and call a wave at 1 s. At 5 s, heap from (320, 150) to (342, 150).
+  From the widest view that stops the light. Zoomed in four times, it only levels the channel, and
+  the light runs on. Likewise, with Wild nests on, a channel scooped at 28 s from (130, 200) to
+  (132, 45) is lit to its end with the widest view's fingertip, but only to row 107 with that
+  closer one. Should one stroke make a dam or a channel at any zoom?
