@@ -167,6 +167,35 @@ test "a spent mark wakes no more, even if it's lengthened and split between two 
   expect seconds_of(run_to(edit world, 50)) == [48, 48]
 }
 
+test "a channel that's filled in one cell to the side still wakes just one nest at a time" {
+  set_time_limit(4m)
+  var world = clean_world()
+  drag(edit world, :scoop, vec2(300, 50), vec2(345, 110))
+  early = run_to(edit world, each(2, 10))
+  drag(edit world, :heap, vec2(301, 50), vec2(346, 110))
+  expect seconds_of(early + run_to(edit world, 100)) == [4, 48, 96]
+}
+
+test "a channel that a ridge cuts in two is one mark, and a scoop in either part wakes no more" {
+  set_time_limit(2m)
+  var world = clean_world()
+  (east_end, pit) = (vec2(362, 66), vec2(150, 60))
+  drag(edit world, :scoop, vec2(300, 70), vec2(360, 70))
+  _ = run_to(edit world, 2)
+  drag(edit world, :heap, vec2(330, 60), vec2(330, 80))
+  first = run_to(edit world, 6)
+  expect seconds_of(first) == [4] and (first[0].at - east_end).length() < 2
+
+  tap(edit world, :scoop, vec2(305, 70))
+  tap(edit world, :scoop, pit)
+  second = run_to(edit world, 47)
+  expect seconds_of(second) == [9] and (second[0].at - pit).length() < fingertip
+
+  hatching = run_to(edit world, 50)
+  expect seconds_of(hatching) == [48, 48]
+  expect hatching.map(one => one.at).sorted_by(at => at.x) == [second[0].at, first[0].at]
+}
+
 test "of fifty marks, forty wake at once, and the others as hatchlings get home" {
   set_time_limit(4m)
 
