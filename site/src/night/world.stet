@@ -216,6 +216,9 @@ pub fn World.step(edit self) {
     }
   }
 
+  // Only a scoop adds to the number of marks.
+  claim @scoops.all.size <= (old @scoops).all.size or (old @moist).fresh.any(dab => dab.is_scoop)
+
   // Water runs wherever it can and nowhere else, and drains again.
   claim @sea.has_advanced_from(old @sea)
   claim @sea.has_moved(old @flood, @flood, @scenery.shore, @land, old @beach)

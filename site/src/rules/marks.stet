@@ -65,6 +65,8 @@ pub spec fn Marks.is_head(self, cell: Cell) -> Bool {
   @has(cell) and @all[@owners[cell]].head == cell
 }
 
+pub spec fn Marks.are_in_one(self, a: Cell, b: Cell) -> Bool { @has(a) and @owners[a] == @owners[b] }
+
 pub spec fn Marks.has_true_heads(self, land: Coast) -> Bool {
   every cell: Cell {
     if @has(cell) { land.steps[cell] <= land.steps[@all[@owners[cell]].head] }
@@ -82,6 +84,13 @@ pub spec fn Marks.has_stayed_spent(self, before: Marks) -> Bool {
   }
 }
 
+// What's left of each mark is still one mark, and none has joined another.
+pub spec fn Marks.is_what_is_left_of(self, before: Marks) -> Bool {
+  every a: Cell {
+    every b: Cell { @are_in_one(a, b) == (before.are_in_one(a, b) and @has(a) and @has(b)) }
+  }
+}
+
 // Only stages have changed.
 pub spec fn Marks.has_the_shape_of(self, before: Marks) -> Bool {
   @owners == before.owners
@@ -92,6 +101,10 @@ pub spec fn Marks.has_the_shape_of(self, before: Marks) -> Bool {
 // Makes, lengthens or joins marks, on the tick `now`.
 pub fn Marks.scoop(edit self, cells: [Cell], land: Coast, now: Size) {
   claim every cell: Cell { @has(cell) == ((old self).has(cell) or cells.has(cell)) }
+  claim every a: Cell {
+    every b: Cell { not (old self).are_in_one(a, b) or @are_in_one(a, b) }
+  }
+
   claim @has_stayed_spent(old self)
   claim if (old self).has_true_heads(land) { @has_true_heads(land) }
 
@@ -119,6 +132,7 @@ pub fn Marks.scoop(edit self, cells: [Cell], land: Coast, now: Size) {
 // stage.
 pub fn Marks.unmake(edit self, cells: [Cell], land: Coast) {
   claim every cell: Cell { @has(cell) == ((old self).has(cell) and not cells.has(cell)) }
+  claim @is_what_is_left_of(old self) and @all.size <= (old @all).size
   claim @has_stayed_spent(old self)
   claim if (old self).has_true_heads(land) { @has_true_heads(land) }
 
@@ -139,6 +153,7 @@ pub fn Marks.unmake(edit self, cells: [Cell], land: Coast) {
 // has to have been told of each hatching and each woken nest in between.
 pub fn Marks.go_back_to(edit self, earlier: Marks, moist: Damp, land: Coast) {
   claim every cell: Cell { @has(cell) == (earlier.has(cell) and moist.has(cell)) }
+  claim @is_what_is_left_of(earlier)
   claim @has_stayed_spent(old self) and @has_stayed_spent(earlier)
   claim @has_true_heads(land)
 

@@ -22,17 +22,19 @@ fn Stroke.places(self) -> List<Int> {
   })
 }
 
-data Scooped { at: Int, was_trodden: Bool = false, is_owed: Bool = false, has_woken: Bool = false }
-data Model { cells: Map<Int, Scooped> = Map() }
+// `scoop` numbers the last scoop that touched its mark.
+data Scooped {
+  scoop: Int,
+  at: Int,
+  was_trodden: Bool = false,
+  is_owed: Bool = false,
+  has_woken: Bool = false,
+}
+
+data Model { cells: Map<Int, Scooped> = Map(), scoops: Int = 0 }
 
 fn Model.mark_of(self, place: Int) -> List<Int> {
-  var found: List<Int> = [place]
-  while @cells.keys().first_where(k => not found.has(k) and found.any(j => are_beside(j, k)))
-      is some(next) {
-    found.push(next)
-  }
-
-  found
+  @cells.keys().filter(k => @cells[k].scoop == @cells[place].scoop)
 }
 
 fn are_beside(a: Int, b: Int) -> Bool {
@@ -42,11 +44,18 @@ fn are_beside(a: Int, b: Int) -> Bool {
 fn Model.head_row(self, place: Int) -> Int { (@mark_of(place).min() else place) / width }
 
 fn Model.scoop(edit self, places: [Int], now: Int) {
-  for place in places { _ = @cells.get_or_insert(place, Scooped { at: now }) }
-  mark = @mark_of(places[0])
+  @scoops += 1
+  for place in places {
+    _ = @cells.get_or_insert(place, Scooped { scoop: @scoops, at: now })
+  }
+
+  met = @cells.keys().filter(k => places.any(j => j == k or are_beside(j, k)))
+  mark = met.flat_map(k => @mark_of(k))
   is_owed = mark.any(k => @cells[k].is_owed)
   has_woken = mark.any(k => @cells[k].has_woken)
-  for k in mark { @cells[k] = Scooped { at: now, is_owed, has_woken } }
+  for k in mark {
+    @cells[k] = Scooped { scoop: @scoops, at: now, is_owed, has_woken }
+  }
 }
 
 fn Model.tread(edit self, place: Int) {
