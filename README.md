@@ -25,9 +25,12 @@ the backwash, a breeze softens the tracks, and the next hatching crosses the aft
 - **Sand under the fingertip turns damp,** and the ring that it trades with doesn't. The breeze
   neither takes from damp sand nor adds to it. It still slumps, hatchlings still wear it, and water
   goes by height alone. It dries five minutes after its last touch, and pales over the last one.
-- **A mark** is a patch of damp sand, joined side to side, that Scoop was the last to touch. Its
-  head is its cell that's farthest from the sea, by the shortest way round the driftwood. A mark
-  whose head is within ten cells of the sea wakes nothing.
+- **A mark** is a patch of damp sand, joined side to side, that Scoop was the last to touch. The
+  parts that Heap or drying leave of it stay one mark, however far apart they lie, and a scoop or a
+  hatchling's visit to any part counts for the whole. Patches that were never joined are separate
+  marks.
+- **A mark's head** is the farthest from the sea of the cells that it has left, by the shortest way
+  round the driftwood. A mark whose head is within ten cells of the sea wakes nothing.
 - **A mark wakes a nest** of 300 eggs at its head, which starts to pour within a second. It does so
   three seconds after it was last scooped, unless a hatchling was in it during those seconds. The
   hatching that follows each great wave wakes one in every mark.
@@ -92,8 +95,12 @@ edge never moves, so sand that slumps past it counts as sea, however high it sta
 - **The breeze never moves damp sand.** That's proved of each gust, on one cell. A whole breeze,
   with the slumping that goes on during it, is only tested.
 - **A mark is damp sand, and its head is its farthest cell from the sea.** Marked cells that lie
-  side by side are in one mark. That patches which are apart are separate marks, and that a mark
-  has just the cells which Scoop touched last, is only tested.
+  side by side are in one mark. That patches which were never joined are separate marks, and that
+  a mark has just the cells which Scoop touched last, is only tested.
+- **Heap never adds to the number of marks,** and nor does anything else in a tick but a scoop.
+  What Heap or drying leaves of a mark is still one mark, and no scoop parts it. Undo groups the
+  cells that it brings back just as the stroke found them. Those are proved of each change to the
+  marks.
 - **A nest wakes only where and when it may.** It has 300 eggs, lies at the head of a mark that was
   due one, more than ten cells from the sea, and makes no more than 12,000 hatchlings and eggs. No
   egg of any kind is laid in a great wave, or while Wild nests is off and no sand is damp.

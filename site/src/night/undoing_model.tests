@@ -13,9 +13,14 @@ data Touch { press: Press, tick: Int }
 data Model { strokes: List<List<Touch>> = [], recent: Int = 0 }
 
 fn Model.check(self, world: World) {
-  var last = Map<Cell, Touch>()
+  var last = Map<Cell, Touch>(), marks = Marks()
   for touch in @strokes.flat_map(stroke => stroke) {
-    for cell in touch.press.fingertip(world.land) { last[cell] = touch }
+    cells = touch.press.fingertip(world.land)
+    for cell in cells { last[cell] = touch }
+    match touch.press.tool {
+      :scoop => marks.scoop(cells, world.land, 0)
+      :heap => marks.unmake(cells, world.land)
+    }
   }
 
   expect world.history.count() == @recent
@@ -24,8 +29,6 @@ fn Model.check(self, world: World) {
     expect world.moist.ticks_left[cell] == touch.tick + 5 * 60 * 60 - world.ticks
   }
 
-  var marks = Marks()
-  marks.scoop(last.keys().filter(cell => last[cell].press.tool == :scoop), world.land, 0)
   expect world.scoops.all.map(mark => mark.head) == marks.all.map(mark => mark.head)
 }
 

@@ -164,7 +164,7 @@ test "a spent mark wakes no more, even if it's lengthened and split between two 
 
   drag(edit world, :scoop, spot, spot + vec2(60, 0))
   drag(edit world, :heap, spot + vec2(30, -10), spot + vec2(30, 10))
-  expect seconds_of(run_to(edit world, 50)) == [48, 48]
+  expect seconds_of(run_to(edit world, 50)) == [48]
 }
 
 test "a channel that's filled in one cell to the side still wakes just one nest at a time" {

@@ -266,6 +266,7 @@ pub fn World.step(edit self) {
 fn World.tend_marks(edit self) {
   claim identical(self, World { ..old self, scoops: @scoops })
   claim @scoops.has_no_nest_due_by_the_sea(@land)
+  claim @scoops.all.size <= (old @scoops).all.size or @moist.fresh.any(dab => dab.is_scoop)
   claim @has_a_wave_just_ended() or every cell: Cell {
     if (old @scoops).is_at(cell, :spent) and not is_heaped_on(cell, @moist.fresh) {
       @scoops.is_at(cell, :spent)
@@ -285,6 +286,7 @@ fn World.tend_marks(edit self) {
 
 fn follow_finger(edit scoops: Marks, dabs: [damp.Dab], land: Coast, now: Size) {
   for k, dab in dabs {
+    invariant scoops.all.size <= (old scoops).all.size or dabs[..k].any(one => one.is_scoop)
     invariant every cell: Cell {
       if (old scoops).is_at(cell, :spent) and not is_heaped_on(cell, dabs[..k]) {
         scoops.is_at(cell, :spent)

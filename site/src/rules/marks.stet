@@ -1,5 +1,5 @@
-// A mark is a patch of damp sand, joined side to side, that Scoop was the last to touch. Each can
-// wake one nest between two great waves.
+// A mark is damp sand that Scoop was the last to touch. It's scooped as one patch, joined side to
+// side, and whatever is left of it stays one mark. Each can wake one nest between two great waves.
 import ./coast { Coast }
 import ./counter
 import ./damp { Damp }
@@ -65,7 +65,9 @@ pub spec fn Marks.is_head(self, cell: Cell) -> Bool {
   @has(cell) and @all[@owners[cell]].head == cell
 }
 
-pub spec fn Marks.are_in_one(self, a: Cell, b: Cell) -> Bool { @has(a) and @owners[a] == @owners[b] }
+pub spec fn Marks.are_in_one(self, a: Cell, b: Cell) -> Bool {
+  @has(a) and @owners[a] == @owners[b]
+}
 
 pub spec fn Marks.has_true_heads(self, land: Coast) -> Bool {
   every cell: Cell {
@@ -87,7 +89,9 @@ pub spec fn Marks.has_stayed_spent(self, before: Marks) -> Bool {
 // What's left of each mark is still one mark, and none has joined another.
 pub spec fn Marks.is_what_is_left_of(self, before: Marks) -> Bool {
   every a: Cell {
-    every b: Cell { @are_in_one(a, b) == (before.are_in_one(a, b) and @has(a) and @has(b)) }
+    every b: Cell {
+      @are_in_one(a, b) == (before.are_in_one(a, b) and @has(a) and @has(b))
+    }
   }
 }
 
@@ -108,28 +112,79 @@ pub fn Marks.scoop(edit self, cells: [Cell], land: Coast, now: Size) {
   claim @has_stayed_spent(old self)
   claim if (old self).has_true_heads(land) { @has_true_heads(land) }
 
-  fresh = Mark { head: cells.first() else return, scooped_at: now, stage: :stirring }
-  var pieces = @all + [fresh], owners = @owners
+  // Each piece is a mark, or some new cells. `leaders` has the one that each has been joined to.
+  var pieces = copy @all, leaders = List.filled_by(@all.size, k => k), owners = copy @owners
   for k, cell in cells {
-    invariant pieces.size == @all.size + 1
-      and every j in 0..@all.size { @all[j].stage != :spent or pieces[j].stage == :spent }
+    invariant leaders.size == pieces.size and is_owned(owners, pieces.size)
+    invariant every j in 0..leaders.size { 0 <= leaders[j] < pieces.size }
     invariant every other: Cell {
-      owners[other]
-        == (if not @has(other) and cells[..k].has(other) { @all.size } else { @owners[other] })
+      (owners[other] != unmarked) == (@has(other) or cells[..k].has(other))
+        and (not @has(other) or owners[other] == @owners[other])
     }
 
-    if owners[cell] == unmarked {
-      owners[cell] = @all.size
-    } else {
-      pieces[owners[cell]].join(fresh)
+    invariant pieces.size >= @all.size and every j in 0..@all.size {
+      @all[j].stage != :spent or pieces[leaders[j]].stage == :spent
     }
+
+    invariant every other: Cell {
+      every side in sides(other) {
+        owners[other] == unmarked
+          or owners[side] == unmarked
+          or leaders[owners[side]] == leaders[owners[other]]
+      }
+    }
+
+    fresh = Mark { head: cell, scooped_at: now, stage: :stirring }
+    if owners[cell] == unmarked { owners[cell] = piece_beside(cell, owners) }
+    if owners[cell] == unmarked {
+      owners[cell] = pieces.size
+      leaders.push(pieces.size)
+      pieces.push(fresh)
+    }
+
+    pieces[leaders[owners[cell]]].join(fresh)
+    for side in sides(cell) {
+      if owners[side] != unmarked { unite(owners[cell], owners[side], edit pieces, edit leaders) }
+    }
+
+    proof grid.sides_are_mutual(cell)
+  }
+
+  for edit owner in owners {
+    if owner != unmarked { owner = leaders[owner] }
   }
 
   self = survey(pieces, owners, land)
 }
 
-// Takes out cells that were heaped on or have dried. Each part of a mark that's split keeps its
-// stage.
+// A new cell goes into a piece that's beside it if it can, which keeps the pieces few.
+fn piece_beside(cell: Cell, owners: [Int]) -> Int {
+  require owners.size == cell_count
+
+  owners[sides(cell).first_where(side => owners[side] != unmarked) else return unmarked]
+}
+
+// Gives two pieces one leader, along with all that were joined to either.
+fn unite(a: Size, b: Size, edit pieces: [Mark], edit leaders: [Int]) {
+  claim every j, leader in old leaders {
+    leaders[j] == (if leader == (old leaders)[b] { (old leaders)[a] } else { leader })
+  }
+
+  claim every j, leader in old leaders {
+    if 0 <= leader < pieces.size and (old pieces)[leader].stage == :spent {
+      pieces[leaders[j]].stage == :spent
+    }
+  }
+
+  (kept, lost) = (leaders[a], leaders[b])
+  if kept == lost { return }
+  pieces[kept].join(copy pieces[lost])
+  for edit leader in leaders {
+    if leader == lost { leader = kept }
+  }
+}
+
+// Takes out cells that were heaped on or have dried.
 pub fn Marks.unmake(edit self, cells: [Cell], land: Coast) {
   claim every cell: Cell { @has(cell) == ((old self).has(cell) and not cells.has(cell)) }
   claim @is_what_is_left_of(old self) and @all.size <= (old @all).size
@@ -157,28 +212,34 @@ pub fn Marks.go_back_to(edit self, earlier: Marks, moist: Damp, land: Coast) {
   claim @has_stayed_spent(old self) and @has_stayed_spent(earlier)
   claim @has_true_heads(land)
 
-  var pieces = List<Mark>(), owners = List.filled(cell_count, unmarked)
+  var marks = earlier.all.map(mark => Mark { ..mark, stage: :resting })
+  var owners = copy earlier.owners
   for cell, owner in earlier.owners {
     invariant every other: Cell {
-      (owners[other] != unmarked) == (other < cell and earlier.has(other) and moist.has(other))
+      owners[other]
+        == (if other < cell and not moist.has(other) { unmarked } else { earlier.owners[other] })
     }
 
-    invariant every other: Cell {
+    invariant every other in 0..cell {
       if owners[other] != unmarked and (earlier.is_at(other, :spent) or @is_at(other, :spent)) {
-        pieces[owners[other]].stage == :spent
+        marks[owners[other]].stage == :spent
       }
     }
 
-    if owner == unmarked or not moist.has(cell) { continue }
+    if owner == unmarked { continue }
+    if not moist.has(cell) {
+      owners[cell] = unmarked
+      continue
+    }
+
     was = earlier.all[owner]
 
     // What was heaped over has been at rest.
     stage: Stage = if @owners[cell] == unmarked { :resting } else { @all[@owners[cell]].stage }
-    owners[cell] = pieces.size
-    pieces.push(Mark { ..was, stage: stage_without_stroke(was.stage, stage) })
+    marks[owner].join(Mark { ..was, stage: stage_without_stroke(was.stage, stage) })
   }
 
-  self = survey(pieces, owners, land)
+  self = survey(marks, owners, land)
 }
 
 // A nest that has woken stays woken, and a mark that only the stroke stirred is left to rest.
@@ -186,126 +247,61 @@ fn stage_without_stroke(was: Stage, now: Stage) -> Stage {
   if was == :spent or now == :spent { :spent } else if was == :resting { :resting } else { now }
 }
 
-// Makes one mark of each patch, from the pieces that its cells were in.
-fn survey(pieces: [Mark], former: [Int], land: Coast) -> Marks {
+// Drops the marks that have no cell in `former`, and finds the heads of the others.
+fn survey(marks: [Mark], former: [Int], land: Coast) -> Marks {
   require former.size == cell_count
-  proved require is_owned(former, pieces.size)
-  claim terminates
-  claim never panics
-  claim result.has_true_heads(land)
+  proved require is_owned(former, marks.size)
+  proved require every cell: Cell {
+    every side in sides(cell) {
+      former[cell] == unmarked or former[side] == unmarked or former[side] == former[cell]
+    }
+  }
+
+  claim result.has_true_heads(land) and result.all.size <= marks.size
   claim every cell: Cell { result.has(cell) == (former[cell] != unmarked) }
+  claim every a: Cell {
+    every b: Cell {
+      (result.owners[a] == result.owners[b]) == (former[a] == former[b])
+    }
+  }
+
   claim every cell: Cell {
-    if result.has(cell) and pieces[former[cell]].stage == :spent { result.is_at(cell, :spent) }
+    if result.has(cell) { result.is_at(cell, marks[former[cell]].stage) }
   }
 
   var all = List<Mark>(), owners = List.filled(cell_count, unmarked)
-  for start in 0..cell_count {
-    invariant is_owned(owners, all.size)
-    invariant every k in 0..all.size { owners[all[k].head] == k }
-    invariant every cell in 0..start { former[cell] == unmarked or owners[cell] != unmarked }
-
-    // Each patch that's done is whole, and its mark has taken in all of its cells.
-    invariant every cell: Cell {
-      if owners[cell] != unmarked {
-        former[cell] != unmarked
-          and has_spread(cell, former, owners)
-          and all[owners[cell]].covers(cell, pieces[former[cell]], land)
+  var places = List.filled(marks.size, unmarked)
+  for cell, owner in former {
+    invariant is_owned(places, all.size) and all.size == places.count(place => place != unmarked)
+    invariant every j in 0..marks.size {
+      if places[j] != unmarked {
+        all[places[j]].stage == marks[j].stage and former[all[places[j]].head] == j
       }
     }
 
-    if former[start] != unmarked and owners[start] == unmarked {
-      all.push(fill(start, all.size, pieces, former, land, edit owners))
+    invariant every k in 0..all.size { owners[all[k].head] == k }
+    invariant every other: Cell {
+      if other < cell and former[other] != unmarked {
+        owners[other] == places[former[other]]
+          and owners[other] != unmarked
+          and land.steps[other] <= land.steps[all[owners[other]].head]
+      } else {
+        owners[other] == unmarked
+      }
     }
+
+    if owner == unmarked { continue }
+    if places[owner] == unmarked {
+      places[owner] = all.size
+      all.push(Mark { ..marks[owner], head: cell })
+    }
+
+    owners[cell] = places[owner]
+    edit mark = all[places[owner]]
+    if land.steps[cell] > land.steps[mark.head] { mark.head = cell }
   }
 
   Marks { all, owners }
-}
-
-// Gives a number to all of the patch that `start` is in, and returns its mark.
-fn fill(
-  start: Cell,
-  number: Size,
-  pieces: [Mark],
-  former: [Int],
-  land: Coast,
-  edit owners: [Int],
-) -> Mark {
-  require former.size == cell_count and owners.size == cell_count
-  proved require is_owned(former, pieces.size) and is_owned(owners, number)
-  proved require former[start] != unmarked and owners[start] == unmarked
-  proved require every cell: Cell { owners[cell] == unmarked or has_spread(cell, former, owners) }
-  claim has_numbered(number, former, old owners, owners)
-  claim owners[start] == number and owners[result.head] == number
-  claim every cell: Cell {
-    if owners[cell] == number {
-      has_spread(cell, former, owners) and result.covers(cell, pieces[former[cell]], land)
-    }
-  }
-
-  var mark = Mark { ..pieces[former[start]], head: start }, waiting: List<Cell> = [start]
-  owners[start] = number
-  while waiting.pop() is some(cell) {
-    invariant has_numbered(number, former, old owners, owners)
-    invariant every other in waiting { owners[other] == number }
-    invariant every other: Cell {
-      if owners[other] == number and not waiting.has(other) {
-        has_spread(other, former, owners) and mark.covers(other, pieces[former[other]], land)
-      }
-    }
-
-    decreases owners.count(owner => owner == unmarked) + waiting.size
-
-    mark.join(pieces[former[cell]])
-    if land.steps[cell] > land.steps[mark.head] { mark.head = cell }
-
-    // No earlier patch is beside this one, or it would have spread here.
-    proof grid.sides_are_mutual(cell)
-    prove every side in sides(cell) { (old owners)[side] == unmarked }
-    spread(cell, former, edit owners, edit waiting)
-  }
-
-  mark
-}
-
-// Gives a cell's number to those beside it that need one, and puts them in `waiting`.
-fn spread(cell: Cell, former: [Int], edit owners: [Int], edit waiting: List<Cell>) {
-  require former.size == cell_count and owners.size == cell_count
-  proved require owners[cell] != unmarked
-  claim has_numbered((old owners)[cell], former, old owners, owners)
-  claim every side in sides(cell) { former[side] == unmarked or owners[side] != unmarked }
-  claim every other: Cell {
-    waiting.has(other) == ((old waiting).has(other) or owners[other] != (old owners)[other])
-  }
-
-  claim owners.count(owner => owner == unmarked) + waiting.size
-    == (old owners).count(owner => owner == unmarked) + (old waiting).size
-
-  for side in sides(cell) {
-    if former[side] != unmarked and owners[side] == unmarked {
-      owners[side] = owners[cell]
-      waiting.push(side)
-    }
-  }
-}
-
-spec fn has_numbered(number: Int, former: [Int], before: [Int], after: [Int]) -> Bool {
-  require former.size == cell_count and before.size == cell_count and after.size == cell_count
-
-  every cell: Cell {
-    after[cell] == before[cell]
-      or (before[cell] == unmarked and former[cell] != unmarked and after[cell] == number)
-  }
-}
-
-spec fn has_spread(cell: Cell, former: [Int], owners: [Int]) -> Bool {
-  require former.size == cell_count and owners.size == cell_count
-
-  every side in sides(cell) { former[side] == unmarked or owners[side] == owners[cell] }
-}
-
-// It has taken in a cell, which was in `piece`.
-spec fn Mark.covers(self, cell: Cell, piece: Mark, land: Coast) -> Bool {
-  land.steps[cell] <= land.steps[@head] and (piece.stage != :spent or @stage == :spent)
 }
 
 // A hatchling is in this cell.

@@ -49,7 +49,19 @@ test "a spent mark wakes no more, though it's scooped again, lengthened, joined 
   marks.scoop(column_of(5, 31, 55), land, 200)
   marks.unmake([at(5, 25)] + column_of(5, 40, 60), land)
   expect woken(edit marks, 1000) == []
-  expect woken(edit marks, 1001, is_hatching: true) == [at(5, 20), at(5, 26)]
+  expect woken(edit marks, 1001, is_hatching: true) == [at(5, 20)]
+}
+
+test "a hatchling in any part of a mark rests it all, and its head is the farthest cell that's left" {
+  var marks = Marks()
+  marks.scoop(column_of(5, 20, 60), land, 0)
+  marks.unmake(column_of(5, 20, 24) + column_of(5, 30, 55), land)
+  marks.tread(at(5, 60))
+  expect woken(edit marks, 180) == []
+
+  // The gap between its parts is no longer the mark's.
+  marks.scoop([at(5, 60), at(5, 40)], land, 200)
+  expect woken(edit marks, 380) == [at(5, 25), at(5, 40)]
 }
 
 test "what's scooped where a mark has been unmade is a new mark" {
@@ -127,6 +139,13 @@ test "going back joins a mark that was only split, and it wakes on time" {
   marks.unmake([at(5, 40), at(5, 50)], land)
   go_back(edit marks, earlier)
   expect woken(edit marks, 180) == [at(5, 40)]
+}
+
+test "going back leaves one mark of the parts that haven't dried" {
+  var marks = Marks()
+  marks.scoop(column_of(5, 50, 60) + [at(6, 60)] + column_of(7, 40, 60), land, 0)
+  go_back(edit marks, copy marks)
+  expect woken(edit marks, 180) == [at(7, 40)]
 }
 
 test "going back doesn't give a spent mark a second nest" {
