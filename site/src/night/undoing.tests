@@ -128,6 +128,35 @@ test "a mark that woke a nest before it was all heaped over is back, and spent u
   expect seconds_of(run_to(edit world, undone_at + 4)) == expected
 }
 
+// It's 13 seconds into a night with wild nests.
+fn slipped_and_back(pit: Vec2, to: Vec2) -> World {
+  var world = World(1)
+  _ = run_to(edit world, 12)
+  tap(edit world, :scoop, pit)
+  pass(edit world, 30)
+  drag(edit world, :scoop, pit, to)
+  pass(edit world, 30)
+  world.undo()
+  world
+}
+
+const stream = vec2(230, 130)
+
+test "a pit wakes its nest on time after a slip from it into a stream is taken back" {
+  set_time_limit(2m)
+  pit = each(vec2(300, 150), vec2(150, 150), vec2(130, 120))
+  var world = slipped_and_back(pit, stream)
+  [woken] = run_to(edit world, 20) else panic("one nest wakes")
+  expect woken.tick == 15 * 60 and (woken.at - pit).length() < fingertip
+  expect world.scoops.all.map(mark => grid.center(mark.head)) == [woken.at]
+}
+
+test "a pit that hatchlings were in waits for the hatching, though a slip from it is taken back" {
+  set_time_limit(2m)
+  var world = slipped_and_back(stream, vec2(300, 150))
+  expect seconds_of(run_to(edit world, 50)) == [48]
+}
+
 test "the wave that a dam held back runs on up the channel once the dam is taken back" {
   set_time_limit(2m)
   var world = clean_world()
