@@ -61,8 +61,10 @@ owner has settled each of those.
   The rest of the beach keeps its tracks, and the sea floor makes up any sand that's over or short.
 - **Each cell is as damp as it would be without the stroke.** So a mark that it made is gone, and
   wakes no more nests. One that it heaped over is back, and waits for the next hatching, or
-  for another scoop if it hasn't had its nest. One that it only split or scooped again wakes or
-  rests as it would have. But a mark that's spent stays spent, even if the stroke made it so.
+  for another scoop if it hasn't had its nest. One that it only split, lengthened or scooped
+  again wakes or rests as it would have, so only a hatchling in its own cells puts its nest off. If
+  its time has passed, it wakes at once. But a mark that's spent stays spent, even if the stroke
+  made it so.
 - **The night isn't turned back.** The hatchlings, eggs, tally, tide and afterglow go on from where
   they were, and a night in which Undo is never used plays as if there were none. So water
   that's already in a channel stays until the backwash, and its afterglow fades as usual.
@@ -162,7 +164,8 @@ edge never moves, so sand that slumps past it counts as sea, however high it sta
   its old height, even after five minutes of breezes. Heaps that are on or near one another can
   leave a swell or a lump once a breeze has blown (see REVIEWS.md). A worn ridge goes, and tracks
   26 cells from it are untouched, if it's inland and no breeze has blown. Dampness and marks are
-  what a slow model says, and a wave runs on through a dam that's taken back.
+  what a slow model says, a mark wakes on time once slips from it are taken back, and a wave runs on
+  through a dam that's taken back.
 - Thousands of eggs are laid, the tide keeps the pace that you set, hatchlings wear tracks
   deep enough for a wave to light, and an afterglow lasts until the next wave at any pace.
 - Water behind a dam drains by its way round, and a wave that's still running up goes through a dam

@@ -5,6 +5,7 @@ import ../rules/damp { Damp }
 import ../rules/grid { Cell }
 import ../rules/marks { Marks }
 import ./finger { Move }
+import ./hatchling { Hatchling }
 import ./imprint { Imprint }
 
 pub const most_strokes = 10
@@ -13,7 +14,7 @@ pub const most_strokes = 10
 const keeping_ticks = 18_000
 
 // `moist` and `scoops` are as it found them, on the tick `began`. They've not dried since, but the
-// marks have been told of each hatching and each woken nest.
+// marks have gone on stirring, resting and waking.
 pub data Stroke { trace: Imprint, moist: Damp, scoops: Marks, began: Size, ended: Size? = none }
 
 // The latest comes last.
@@ -63,10 +64,27 @@ pub fn Strokes.take_latest(edit self) -> Stroke? {
   if @is_under_way() { none } else { @all.pop() }
 }
 
-pub fn Strokes.note_hatching(edit self, land: Coast, now: Size) {
+// Call this once a tick. The marks that each stroke found go on as they would have without it.
+pub fn Strokes.tend_marks(
+  edit self,
+  crawlers: [Hatchling],
+  land: Coast,
+  now: Size,
+  is_hatching: Bool,
+) {
+  proved require @is_of(land, now)
   claim @has_kept(old @all)
 
-  for edit stroke in @all { stroke.scoops.ripen(land, now, true) }
+  for edit stroke in @all {
+    if stroke.scoops.all.any(mark => mark.stage == :stirring) {
+      for crawler in crawlers {
+        cell = crawler.journey.cell
+        if stroke.moist.has_after(now - stroke.began, cell) { stroke.scoops.tread(cell) }
+      }
+    }
+
+    stroke.scoops.ripen(land, now, is_hatching)
+  }
 }
 
 pub fn Strokes.note_nest(edit self, head: Cell) {

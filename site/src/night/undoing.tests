@@ -103,6 +103,20 @@ test "a mark that was heaped over is back, waits for the hatching, and dries on 
   expect is_dry(world) and world.scoops.all.is_empty()
 }
 
+test "a mark that's back still waits for the hatching if an earlier stroke is taken back too" {
+  set_time_limit(2m)
+  var world = clean_world()
+  tap(edit world, :scoop, spot)
+  tap(edit world, :heap, vec2(150, 60))
+  tap(edit world, :heap, spot)
+  for second in [2, 6] {
+    expect run_to(edit world, second) == []
+    world.undo()
+  }
+
+  expect seconds_of(run_to(edit world, 50)) == [48]
+}
+
 test "a mark that's back can be scooped awake, if it hasn't woken a nest" {
   set_time_limit(2m)
   var world = heaped_over_and_back()
@@ -129,14 +143,13 @@ test "a mark that woke a nest before it was all heaped over is back, and spent u
 }
 
 // It's 13 seconds into a night with wild nests.
-fn slipped_and_back(pit: Vec2, to: Vec2) -> World {
+fn slipped(pit: Vec2, to: Vec2) -> World {
   var world = World(1)
   _ = run_to(edit world, 12)
   tap(edit world, :scoop, pit)
   pass(edit world, 30)
   drag(edit world, :scoop, pit, to)
   pass(edit world, 30)
-  world.undo()
   world
 }
 
@@ -145,15 +158,25 @@ const stream = vec2(230, 130)
 test "a pit wakes its nest on time after a slip from it into a stream is taken back" {
   set_time_limit(2m)
   pit = each(vec2(300, 150), vec2(150, 150), vec2(130, 120))
-  var world = slipped_and_back(pit, stream)
+  var world = slipped(pit, stream)
+  world.undo()
   [woken] = run_to(edit world, 20) else panic("one nest wakes")
   expect woken.tick == 15 * 60 and (woken.at - pit).length() < fingertip
   expect world.scoops.all.map(mark => grid.center(mark.head)) == [woken.at]
 }
 
+test "a pit wakes at once if its time has passed when the slip is taken back" {
+  set_time_limit(2m)
+  var world = slipped(vec2(300, 150), stream)
+  expect run_to(edit world, 17) == []
+  world.undo()
+  expect seconds_of(run_to(edit world, 25)) == [17]
+}
+
 test "a pit that hatchlings were in waits for the hatching, though a slip from it is taken back" {
   set_time_limit(2m)
-  var world = slipped_and_back(stream, vec2(300, 150))
+  var world = slipped(stream, vec2(300, 150))
+  world.undo()
   expect seconds_of(run_to(edit world, 50)) == [48]
 }
 

@@ -77,6 +77,12 @@ test "whatever slips are taken back, a mark wakes just when it would have with n
     end = vec2(F32(rng.between(100, 350)), F32(rng.between(110, 150)))
     drag(edit world, :scoop, end, end + vec2(12, 0))
     cells = Set.of(world.moist.fresh[0].cells)
+
+    // A scoop across a log makes a mark on each side, and this follows just one.
+    var made = Marks()
+    made.scoop(world.moist.fresh[0].cells, world.land, 0)
+    if made.all.size > 1 { continue }
+
     for _ in 0..180 {
       if world.history.count() < 10 and rng.chance(0.02) {
         crawlers = world.turtles.crawlers.filter(one => one.position().x < end.x)

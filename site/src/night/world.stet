@@ -240,7 +240,7 @@ pub fn World.step(edit self) {
   }
 
   @history.forget_old(@ticks + 1)
-  if @has_a_wave_just_ended() { @history.note_hatching(@land, @ticks) }
+  @history.tend_marks(@turtles.crawlers, @land, @ticks, @has_a_wave_just_ended())
   @tend_marks()
   @wake_nests()
   @ticks = counter.next(@ticks)

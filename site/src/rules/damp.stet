@@ -29,6 +29,9 @@ pub fn Damp.new() -> Damp {
 
 pub fn Damp.has(self, cell: Cell) -> Bool { @ticks_left[cell] > 0 }
 
+// Whether it would still be damp after this many ticks with no touch.
+pub fn Damp.has_after(self, ticks: Int, cell: Cell) -> Bool { @ticks_left[cell] > ticks }
+
 // These cells have their whole time ahead of them, and the others are as they were.
 pub spec fn Damp.has_spread_to(self, before: Damp, cells: [Cell]) -> Bool {
   every cell: Cell {

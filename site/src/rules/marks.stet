@@ -12,8 +12,9 @@ pub const stirring_ticks = 180
 pub const foreshore = 10
 
 // A mark is `stirring` once it's scooped, and `resting` if a hatchling comes by too soon. It's
-// `due` while it waits for its turn to wake a nest, and then `spent` until the next hatching.
-pub type Stage = resting | stirring | due | spent
+// `due` while it waits for its turn to wake a nest, and then `spent` until the next hatching. One
+// that Undo has `uncovered` from under a heap is at rest too, whatever else is taken back.
+pub type Stage = uncovered | resting | stirring | due | spent
 
 // `head` is its cell that's farthest from the sea, and `nests` is how many it has woken.
 pub data Mark { head: Cell, scooped_at: Size, stage: Stage, nests: Size = 0 }
@@ -205,14 +206,14 @@ pub fn Marks.unmake(edit self, cells: [Cell], land: Coast) {
 }
 
 // Goes back to the marks that there were before a stroke, but for what has dried since. `earlier`
-// has to have been told of each hatching and each woken nest in between.
+// has to have been trodden and ripened in between, and told of each woken nest.
 pub fn Marks.go_back_to(edit self, earlier: Marks, moist: Damp, land: Coast) {
   claim every cell: Cell { @has(cell) == (earlier.has(cell) and moist.has(cell)) }
   claim @is_what_is_left_of(earlier)
   claim @has_stayed_spent(old self) and @has_stayed_spent(earlier)
   claim @has_true_heads(land)
 
-  var marks = earlier.all.map(mark => Mark { ..mark, stage: :resting })
+  var marks = earlier.all.map(mark => Mark { ..mark, stage: :uncovered })
   var owners = copy earlier.owners
   for cell, owner in earlier.owners {
     invariant every other: Cell {
@@ -233,18 +234,19 @@ pub fn Marks.go_back_to(edit self, earlier: Marks, moist: Damp, land: Coast) {
     }
 
     was = earlier.all[owner]
-
-    // What was heaped over has been at rest.
-    stage: Stage = if @owners[cell] == unmarked { :resting } else { @all[@owners[cell]].stage }
+    stage: Stage = if @owners[cell] == unmarked { :uncovered } else { @all[@owners[cell]].stage }
     marks[owner].join(Mark { ..was, stage: stage_without_stroke(was.stage, stage) })
   }
 
   self = survey(marks, owners, land)
 }
 
-// A nest that has woken stays woken, and a mark that only the stroke stirred is left to rest.
-fn stage_without_stroke(was: Stage, now: Stage) -> Stage {
-  if was == :spent or now == :spent { :spent } else if was == :resting { :resting } else { now }
+// A nest that has woken stays woken, and what was heaped over has been at rest.
+table stage_without_stroke(was: Stage, now: Stage) -> Stage {
+  :spent | _          => :spent
+  _      | :spent     => :spent
+  _      | :uncovered => :uncovered
+  _      | _          => was
 }
 
 // Drops the marks that have no cell in `former`, and finds the heads of the others.
