@@ -11,10 +11,13 @@ fn pass(edit world: World, ticks: Int) {
   for _ in 0..ticks { world.step() }
 }
 
-// To within a twentieth of a cell.
-fn are_alike(a: Sand, b: Sand) -> Bool {
-  List.filled_by(cell_count, cell => a.heights[cell] - b.heights[cell]).all(it => it.abs() <= 50)
+// The most grains by which any cell differs.
+pub fn unlikeness(a: Sand, b: Sand) -> Int {
+  List.filled_by(cell_count, cell => (a.heights[cell] - b.heights[cell]).abs()).max() else 0
 }
+
+// To within a twentieth of a cell.
+fn are_alike(a: Sand, b: Sand) -> Bool { unlikeness(a, b) <= 50 }
 
 fn is_dry(world: World) -> Bool { world.moist.ticks_left.all(left => left == 0) }
 
@@ -225,6 +228,23 @@ test "a stroke can be taken back until five minutes after it ended, and leaves n
   for cell in 0..150 * grid.columns {
     expect (world.beach.heights[cell] - untouched.heights[cell]).abs() <= 50
   }
+}
+
+test "taking back two heaps that are near each other leaves no lump, though breezes have blown" {
+  set_time_limit(6m)
+  (held_seconds, undone_at) = each((2, 250), (2, 56), (5, 250))
+  var world = clean_world(), untouched = clean_world()
+  for _ in 0..held_seconds * 15 {
+    world.touch(Press { tool: :heap, at: vec2(334, 86), radius: fingertip })
+    pass(edit world, 4)
+  }
+
+  world.lift()
+  _ = run_to(edit world, 7)
+  tap(edit world, :heap, vec2(334, 72))
+  _ = (run_to(edit world, undone_at), run_to(edit untouched, undone_at))
+  for _ in 0..2 { world.undo() }
+  expect unlikeness(world.beach, untouched.beach) <= 50
 }
 
 test "a tap in the sea isn't a stroke, and nothing's taken back while a finger is in the sand" {
