@@ -1,4 +1,5 @@
 import ../rules/water { groove_level }
+import ./undoing { unlikeness }
 
 // A narrow hatching has fewer hatchlings, which keeps these tests quick.
 fn narrow_world(seed: Int = 1) -> World {
@@ -254,4 +255,49 @@ test "a night with strokes but no Undo plays just as it always has" {
 
   run(edit world, 10)
   expect fingerprint(world) == 187464542
+}
+
+// Takes away each nest as it wakes, so that the sand has no tracks.
+fn run_without_tracks(edit nights: [World], ticks: Int) {
+  for edit night in nights {
+    for _ in 0..ticks {
+      night.step()
+      if night.turtles.waiting() > 0 { night.turtles = Colony() }
+    }
+  }
+}
+
+// The last night has all of the strokes that stand, and each of the others has one fewer than the
+// next. Every other seed crowds them on the waterline.
+test "with no tracks, Undo leaves the beach that there would have been without the stroke" {
+  set_time_limit(10m)
+  seed = each(0..6)
+  var rng = random.new(seed), nights: List<World> = [World(seed)]
+  nights[0].has_wild_nests = false
+  nights[0].set_lull(10)
+  middle = shading.vec2(F32(rng.between(40, 400)), F32(rng.between(20, 140)))
+  corner = if seed % 2 == 0 { middle } else { shading.vec2(middle.x, 155) }
+  for turn in 0..14 {
+    if turn < 7 and (nights.size < 3 or rng.chance(0.7)) {
+      nights.push(copy nights[nights.size - 1])
+      tool = if rng.chance(0.7) { finger.Tool.heap } else { finger.Tool.scoop }
+      from = corner + shading.vec2(F32(rng.below(25)), F32(rng.below(25)))
+      to = corner + shading.vec2(F32(rng.below(25)), F32(rng.below(25)))
+      if rng.chance(0.5) { drag(edit nights[nights.size - 1], tool, from, to) }
+      for _ in 0..=rng.below(50) {
+        nights[nights.size - 1].touch(Press { tool, at: to, radius: 4.5 })
+        run_without_tracks(edit nights, 4)
+      }
+
+      nights[nights.size - 1].lift()
+    } else {
+      without = nights.remove(nights.size - 2)
+      edit night = nights[nights.size - 1]
+      night.undo()
+      expect unlikeness(night.beach, without.beach) <= 50
+    }
+
+    if nights.size == 1 { break }
+    run_without_tracks(edit nights, rng.below(15 * ticks_per_second))
+  }
 }
