@@ -83,13 +83,12 @@ pub fn settle_row(
 ) -> ignorable Bool {
   require row < rows
 
+  hop = 6 + tick / settling_ticks * 7 % 30
   var has_slumped = false
   for cell in row * columns..(row + 1) * columns {
     if slump(edit beach, cell, grid.right(cell)) { has_slumped = true }
     if slump(edit beach, cell, grid.below(cell)) { has_slumped = true }
-    if is_breezy {
-      blow(edit beach, untouched, moist, cell, 6 + tick / settling_ticks * 7 % 30)
-    }
+    if is_breezy { blow(edit beach, untouched, moist, cell, hop) }
   }
 
   has_slumped
@@ -113,15 +112,14 @@ fn blow(edit beach: Sand, untouched: Sand, moist: Damp, cell: Cell, hop: Size) {
 
   if moist.has(cell) { return }
   downwind = cell + min(hop, columns - 1 - cell % columns)
-  for (other, slowness) in [(grid.right(cell), 6), (grid.below(cell), 6), (downwind, 90)] {
-    if moist.has(other) { continue }
-    trade(
-      edit beach,
-      cell,
-      other,
-      (beach.rise(cell, other) - untouched.rise(cell, other)) / slowness,
-    )
-  }
+  drift(edit beach, untouched, moist, cell, grid.right(cell), 6)
+  drift(edit beach, untouched, moist, cell, grid.below(cell), 6)
+  drift(edit beach, untouched, moist, cell, downwind, 90)
+}
+
+inline fn drift(edit beach: Sand, untouched: Sand, moist: Damp, a: Cell, b: Cell, slowness: Int) {
+  excess = beach.rise(a, b) - untouched.rise(a, b)
+  if excess.abs() >= slowness and not moist.has(b) { trade(edit beach, a, b, excess / slowness) }
 }
 
 // Gives grains to `a` from `b`, or the other way if the number is negative.
