@@ -55,10 +55,13 @@ owner has settled each of those.
 - **Undo takes back the latest stroke,** and then the one before, up to ten. Each can be taken back
   until five minutes after it ended, even in a great wave. There's no redo. It's disabled while a
   finger is in the sand and when there's nothing to take back, and New beach forgets every stroke.
-- **The sand that the stroke moved is back in the shape that it had,** by the next tick, and no
-  channel, bank, ridge or moat of the stroke's shows. Tracks that were worn there since go too. What
-  has slumped, blown or been scrabbled beyond it is brought back, which may soften tracks close by.
-  The rest of the beach keeps its tracks, and the sea floor makes up any sand that's over or short.
+- **The sand that the stroke moved is back in the shape that it had,** as slumping and breezes would
+  since have left that. It's so by the next tick, and no channel, bank, ridge or moat of the
+  stroke's shows. Tracks that were worn there since go too. What has slumped, blown or been
+  scrabbled beyond it is brought back, which may soften tracks close by. The rest of the beach keeps
+  its tracks, and the sea floor makes up any sand that's over or short.
+- **On a beach with no tracks, taking back every stroke leaves an untouched beach,** to within a
+  tenth of a cell, however the strokes overlapped and whatever breezes blew.
 - **Each cell is as damp as it would be without the stroke.** So a mark that it made is gone, and
   wakes no more nests. One that it heaped over is back, and waits for the next hatching, or
   for another scoop if it hasn't had its nest. One that it only split, lengthened or scooped
@@ -161,11 +164,11 @@ edge never moves, so sand that slumps past it counts as sea, however high it sta
 - Two untouched nights play exactly as they did before there were marks, and one with fourteen
   strokes as it did before there was an Undo.
 - On a beach with no tracks, undoing a lone stroke leaves each cell within a twentieth of a cell of
-  its old height, even after five minutes of breezes. Heaps that are on or near one another can
-  leave a swell or a lump once a breeze has blown (see REVIEWS.md). A worn ridge goes, and tracks
-  26 cells from it are untouched, if it's inland and no breeze has blown. Dampness and marks are
-  what a slow model says, a mark wakes on time once slips from it are taken back, and a wave runs on
-  through a dam that's taken back.
+  its old height, even after five minutes of breezes. Where strokes overlap, each Undo leaves just
+  the beach of a night without that stroke, so long as none has been forgotten. A worn ridge goes,
+  and tracks 26 cells from it are untouched, if it's inland and no breeze has blown. Dampness and
+  marks are what a slow model says, a mark wakes on time once slips from it are taken back, and a
+  wave runs on through a dam that's taken back.
 - Thousands of eggs are laid, the tide keeps the pace that you set, hatchlings wear tracks
   deep enough for a wave to light, and an afterglow lasts until the next wave at any pace.
 - Water behind a dam drains by its way round, and a wave that's still running up goes through a dam

@@ -1,6 +1,6 @@
 // The ways in which sand moves by itself, and under a hatchling's belly.
 import shading { Vec2 }
-import ../rules/damp { Damp }
+import ../rules/damp { Damp, Drying }
 import ../rules/grid { Cell, columns, rows }
 import ../rules/sand { Sand }
 import ../rules/water { groove_level }
@@ -68,7 +68,7 @@ pub const settling_ticks = 16
 // unless it's damp.
 pub fn settle(edit beach: Sand, untouched: Sand, moist: Damp, is_breezy: Bool, tick: Size) {
   for row in tick % settling_ticks..rows by settling_ticks {
-    settle_row(edit beach, row, untouched, moist, is_breezy, tick)
+    settle_row(edit beach, row, untouched, Drying { found: moist }, is_breezy, tick)
   }
 }
 
@@ -77,7 +77,7 @@ pub fn settle_row(
   edit beach: Sand,
   row: Size,
   untouched: Sand,
-  moist: Damp,
+  moist: Drying,
   is_breezy: Bool,
   tick: Size,
 ) -> ignorable Bool {
@@ -104,7 +104,7 @@ fn slump(edit beach: Sand, a: Cell, b: Cell) -> Bool {
 
 // Grains creep to the next cell, and a few fly `hop` cells. Without those, a wide bed would never
 // fill in, and the tree would grow fatter all night.
-fn blow(edit beach: Sand, untouched: Sand, moist: Damp, cell: Cell, hop: Size) {
+fn blow(edit beach: Sand, untouched: Sand, moist: Drying, cell: Cell, hop: Size) {
   // The breeze never moves damp sand.
   claim every other: Cell {
     if moist.has(other) { beach.heights[other] == (old beach).heights[other] }
@@ -117,7 +117,7 @@ fn blow(edit beach: Sand, untouched: Sand, moist: Damp, cell: Cell, hop: Size) {
   drift(edit beach, untouched, moist, cell, downwind, 90)
 }
 
-inline fn drift(edit beach: Sand, untouched: Sand, moist: Damp, a: Cell, b: Cell, slowness: Int) {
+inline fn drift(edit beach: Sand, untouched: Sand, moist: Drying, a: Cell, b: Cell, slowness: Int) {
   excess = beach.rise(a, b) - untouched.rise(a, b)
   if excess.abs() >= slowness and not moist.has(b) { trade(edit beach, a, b, excess / slowness) }
 }

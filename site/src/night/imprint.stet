@@ -1,10 +1,11 @@
 // What one stroke has done to the sand. That doesn't stay where the finger put it: a heap slumps,
-// and a breeze draws a moat out for dozens of cells. So this keeps two beaches on which nothing
-// else happens, one with the stroke and one without, and they differ wherever its sand has got to.
-import ../rules/damp { Damp }
+// and a breeze draws a moat out for dozens of cells. So this keeps two beaches that slump and are
+// blown as the real one is, one with the stroke and one without. No hatchling or later stroke comes
+// to either, so they differ wherever its sand has got to.
+import ../rules/damp { Drying }
 import ../rules/grid { cell_count, columns, rows }
 import ../rules/sand { Height, Sand }
-import ./erosion { settle_row, settling_ticks }
+import ./erosion { settle_row }
 import ./finger { Move }
 
 // `is_moved` says which cells the finger itself took from or gave to, and `is_loose` which rows may
@@ -17,7 +18,7 @@ pub fn Imprint.new(beach: Sand) -> Imprint {
     before: beach,
     after: beach,
     is_moved: List.filled(cell_count, false),
-    is_loose: List.filled(rows, false),
+    is_loose: List.filled(rows, true),
   }
 }
 
@@ -35,23 +36,30 @@ fn Imprint.loosen(edit self, row: Size) {
   for near in max(row - 1, 0)..min(row + 2, rows) { @is_loose[near] = true }
 }
 
-// Call this once a tick. Both beaches slump, and a breeze blows only what the stroke moved. Rows
-// where nothing can move are passed over, or ten strokes would double the cost of a tick.
-pub fn Imprint.settle(edit self, moist: Damp, is_breezy: Bool, tick: Size) {
-  for row in tick % settling_ticks..rows by settling_ticks {
-    is_blown = is_breezy and @differs_in(row)
-    if not replace(edit @is_loose[row], false) and not is_blown { continue }
-    has_slumped = [
-      settle_row(edit @before, row, @after, moist, false, tick),
-      settle_row(edit @after, row, @before, moist, is_blown, tick),
-    ]
+// Settles a row of both beaches as the real one's is, each with the dampness that it would have. A
+// row where nothing can move is passed over, or ten strokes would double the cost of a tick.
+pub fn Imprint.settle(
+  edit self,
+  row: Size,
+  untouched: Sand,
+  moist_before: Drying,
+  moist_after: Drying,
+  is_blown: Bool,
+  tick: Size,
+) {
+  require row < rows
 
-    if is_blown or has_slumped.has(true) { @loosen(row) }
-  }
+  if not replace(edit @is_loose[row], false) and not is_blown { return }
+  has_slumped = [
+    settle_row(edit @before, row, untouched, moist_before, is_blown, tick),
+    settle_row(edit @after, row, untouched, moist_after, is_blown, tick),
+  ]
+
+  if is_blown or has_slumped.has(true) { @loosen(row) }
 }
 
 // A row trades sand with the next one too.
-fn Imprint.differs_in(self, row: Size) -> Bool {
+pub fn Imprint.differs_in(self, row: Size) -> Bool {
   require row < rows
 
   (first, end) = (row * columns, min(row + 2, rows) * columns)

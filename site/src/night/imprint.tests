@@ -1,32 +1,41 @@
 import shading { vec2 }
 import ../rules/beaches { at, straight_coast }
+import ../rules/damp { Damp }
+import ../rules/marks { Marks }
 import ./finger { Press, Tool }
+import ./strokes { Stroke, Strokes }
 
 const land = straight_coast((_, _) => false)
 
 // A beach, and the imprints of the strokes on it.
-data Scene { beach: Sand = Sand.flat(), moist: Damp = Damp(), imprints: List<Imprint> = [] }
+data Scene {
+  beach: Sand = Sand.flat(),
+  moist: Damp = Damp(),
+  history: Strokes = Strokes(),
+  ticks: Size = 0,
+}
 
 fn Scene.drag(edit self, tool: Tool) {
-  var imprint = Imprint(@beach)
+  @history.begin(Stroke { trace: Imprint(@beach), moist: @moist, scoops: Marks(), began: @ticks })
   for press in (Press { tool, at: vec2(200, 50), radius: 4.5 }).dragged_to(vec2(240, 55)) {
-    imprint.add(press.apply(edit @beach, land))
+    @history.add(press.apply(edit @beach, land))
     @moist.dampen(press.fingertip(land), tool == :scoop)
   }
 
-  @imprints.push(imprint)
+  @history.end(@ticks)
 }
 
 fn Scene.settle(edit self, ticks: Size, is_breezy: Bool) {
   flat = Sand.flat()
-  for tick in 0..ticks {
-    erosion.settle(edit @beach, flat, @moist, is_breezy, tick)
-    for edit imprint in @imprints { imprint.settle(@moist, is_breezy, tick) }
+  for _ in 0..ticks {
+    @ticks += 1
+    erosion.settle(edit @beach, flat, @moist, is_breezy, @ticks)
+    @history.settle(flat, @moist, is_breezy, @ticks)
   }
 }
 
 fn Scene.erase(edit self) {
-  (@imprints.pop() else panic("there's a stroke")).erase(edit @beach)
+  (@history.take_latest() else panic("there's a stroke")).trace.erase(edit @beach)
 }
 
 // To within a twentieth of a cell.
@@ -64,7 +73,7 @@ test "nothing's left of five ridges that were heaped on one another" {
   }
 
   scene.settle(360, true)
-  expect scene.beach.heights[at(220, 46)] > sand.level + 1000
+  expect scene.beach.heights[at(220, 46)] > sand.level + 950
   for _ in 0..5 { scene.erase() }
   expect scene.is_flat()
 }

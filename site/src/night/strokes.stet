@@ -1,9 +1,11 @@
 // The strokes that can still be taken back. A stroke is all that one finger did to the sand between
 // going down and lifting.
 import ../rules/coast { Coast }
-import ../rules/damp { Damp }
-import ../rules/grid { Cell }
+import ../rules/damp { Damp, Drying }
+import ../rules/grid { Cell, rows }
 import ../rules/marks { Marks }
+import ../rules/sand { Sand }
+import ./erosion { settling_ticks }
 import ./finger { Move }
 import ./hatchling { Hatchling }
 import ./imprint { Imprint }
@@ -77,9 +79,9 @@ pub fn Strokes.tend_marks(
 
   for edit stroke in @all {
     if stroke.scoops.all.any(mark => mark.stage == :stirring) {
+      moist = Drying { found: stroke.moist, ticks: now - stroke.began }
       for crawler in crawlers {
-        cell = crawler.journey.cell
-        if stroke.moist.has_after(now - stroke.began, cell) { stroke.scoops.tread(cell) }
+        if moist.has(crawler.journey.cell) { stroke.scoops.tread(crawler.journey.cell) }
       }
     }
 
@@ -100,9 +102,24 @@ pub fn Strokes.forget_old(edit self, now: Int) {
   @all.retain(stroke => now - (stroke.ended else now) < keeping_ticks)
 }
 
-// Call this once a tick.
-pub fn Strokes.settle(edit self, moist: Damp, is_breezy: Bool, now: Size) {
+// Call this once a tick, before the sand dries and after the tick has been counted in `now`.
+pub fn Strokes.settle(edit self, untouched: Sand, moist: Damp, is_breezy: Bool, now: Size) {
+  proved require every stroke in @all { stroke.began < now }
   claim @has_kept(old @all)
 
-  for edit stroke in @all { stroke.trace.settle(moist, is_breezy, now) }
+  for row in now % settling_ticks..rows by settling_ticks {
+    // A stroke's beaches have the earlier strokes on them, so their sand has to be blown too.
+    var is_blown = false
+    for k in 0..@all.size {
+      if is_breezy and not is_blown { is_blown = @all[k].trace.differs_in(row) }
+      before = Drying { found: @all[k].moist, ticks: now - 1 - @all[k].began }
+      after = if k + 1 < @all.size {
+        Drying { found: @all[k + 1].moist, ticks: now - 1 - @all[k + 1].began }
+      } else {
+        Drying { found: moist }
+      }
+
+      @all[k].trace.settle(row, untouched, before, after, is_blown, now)
+    }
+  }
 }

@@ -258,7 +258,7 @@ pub fn World.step(edit self) {
 
   @turtles.step(around, edit @beach, edit @rng)
   erosion.settle(edit @beach, @untouched, @moist, @is_breezy(), @ticks)
-  @history.settle(@moist, @is_breezy(), @ticks)
+  @history.settle(@untouched, @moist, @is_breezy(), @ticks)
   @scoops.unmake(@moist.step(), @land)
 }
 

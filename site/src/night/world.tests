@@ -294,7 +294,7 @@ test "with no tracks, Undo leaves the beach that there would have been without t
       without = nights.remove(nights.size - 2)
       edit night = nights[nights.size - 1]
       night.undo()
-      expect unlikeness(night.beach, without.beach) <= 50
+      expect unlikeness(night.beach, without.beach) == 0
     }
 
     if nights.size == 1 { break }

@@ -29,8 +29,10 @@ pub fn Damp.new() -> Damp {
 
 pub fn Damp.has(self, cell: Cell) -> Bool { @ticks_left[cell] > 0 }
 
-// Whether it would still be damp after this many ticks with no touch.
-pub fn Damp.has_after(self, ticks: Int, cell: Cell) -> Bool { @ticks_left[cell] > ticks }
+// What would still be damp of `found` after this many ticks with no touch.
+pub data Drying { found: read Damp, ticks: Size = 0 }
+
+pub fn Drying.has(self, cell: Cell) -> Bool { @found.ticks_left[cell] > @ticks }
 
 // These cells have their whole time ahead of them, and the others are as they were.
 pub spec fn Damp.has_spread_to(self, before: Damp, cells: [Cell]) -> Bool {
