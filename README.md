@@ -12,8 +12,7 @@ the backwash, a breeze softens the tracks, and the next hatching crosses the aft
 - **Wake a river of your own** with a poke or a channel. Switch **Wild nests** off to grow a whole
   tree on clean sand.
 - **Undo** a slip, with the button, Ctrl+Z or Cmd+Z.
-- **Dam the light,** even in the middle of a wave. A dam has to stand a cell and a half above the
-  beach's even slope. A lower heap that's already wet may stay wet, and let the water by.
+- **Dam the light** with one stroke of Heap across a channel, even in the middle of a wave.
 - **Look closer** with the wheel, a pinch, or + and -. Pan with two fingers, the right button or the
   arrow keys. 0 goes back to the widest view. A narrow or low window crops that, but it always has
   the shore in it, and from closer you can pan to the rest.
@@ -48,6 +47,23 @@ Only a pointer shapes the sand, and a heap doesn't push the sea back. Hatchlings
 pit from afar, and one backwash drains the whole beach. No wild nest is laid while 5,000 hatchlings
 and eggs are on the beach, counting woken ones, and the 12,000 holds back only woken nests. The
 owner has settled each of those.
+
+### Dams
+- **One stroke of Heap, square across a channel, stops the light** if it reaches eight cells past
+  the channel's middle on both sides. That's from the widest view, on clean sand that the wave
+  wouldn't otherwise cover, whichever way the channel runs and the stroke is drawn.
+- **A heap leaves a channel's banks standing.** A channel is a groove that Scoop has dug, damp or
+  dry. A heap takes no sand from within three cells of one, so its moat can't lead the light round.
+  It takes what it needs from its landward side too, or from farther off.
+
+One stroke may not be enough in these places:
+- From closer, a fingertip is smaller, so a dam or a channel may take several strokes.
+- Where the swash, a hollow, tracks or another channel give the light a way round the ridge's end.
+  A heap's moat can join those up, so it may take the light round a ridge across tracks alone.
+- Across a channel that has been scooped several times over, and so is deeper or wider.
+- Where there's water already. A dam has to stand a cell and a half above the beach's even slope,
+  and a lower heap that's wet may stay wet, and let the water by.
+- In time, as hatchlings wear a way over or round it.
 
 ### Undo
 - **A stroke** is all that one finger did to the sand between going down and lifting. A pan, a pinch
@@ -89,6 +105,8 @@ edge never moves, so sand that slumps past it counts as sea, however high it sta
 - **A finger moves only sand.** A touch changes the sand's shape, its dampness and the record that's
   kept for Undo, and nothing else in the world. The shape that it leaves, and which cells are under
   it, is only tested.
+- **A heap takes no sand from a channel,** or from within three cells of one. Remembering which
+  cells Scoop has dug, and that the banks don't slump afterwards, is only tested.
 - **Undo doesn't turn back the night.** It changes the sand's shape, its dampness, the marks and its
   own record, and nothing else. The shape that it leaves is only tested.
 - **Undo takes back just the latest stroke,** and does nothing while one is under way or there's
@@ -152,7 +170,7 @@ edge never moves, so sand that slumps past it counts as sea, however high it sta
   goes at once, so it's gone within a second. How a cover is drawn is only tested.
 
 ### Only tested
-- Hatchlings get home in good time: within two minutes, past a trench and a wall that cross the
+- Hatchlings get home in good time: within two minutes of hatching, past a trench and a wall that cross the
   whole beach. They wear down walls, turn pits into ramps, prefer grooves, linger in hollows, turn
   aside at ridges and ride the backwash.
 - One tap in a stream's way grows into a delta of more than ten times its size, with several
@@ -161,8 +179,10 @@ edge never moves, so sand that slumps past it counts as sea, however high it sta
   are lit. A stream branches without a poke too, along other lines.
 - Marks wake the nests that a slow model of their rules says. A woken nest pours within a second,
   wild nests are laid first, and a channel and a ridge outlast two breezes.
-- Two untouched nights play exactly as they did before there were marks, and one with fourteen
-  strokes as it did before there was an Undo.
+- Two untouched nights play exactly as they did before there were marks. Three with fourteen strokes
+  each are pinned too.
+- One ridge dams a channel, at 24 angles and on three coasts, however the stroke wavers or rests at
+  its ends. It dams one that has dried too.
 - On a beach with no tracks, undoing a lone stroke leaves each cell within a twentieth of a cell of
   its old height, even after five minutes of breezes. Where strokes overlap, each Undo leaves just
   the beach of a night without that stroke, so long as none has been forgotten. A worn ridge goes,

@@ -9,7 +9,7 @@ import ../rules/water { groove_level }
 pub const groove_floor = sand.level - 1000
 
 // Sand slides down any step that's higher than this.
-const steepest_step = 800
+pub const steepest_step = 800
 
 const widest_bank = 6
 

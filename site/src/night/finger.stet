@@ -1,9 +1,11 @@
 // What a finger does. It trades sand between the patch under it and a ring around that.
 import shading { Vec2, smoothstep }
 import ../rules/coast { Coast }
+import ../rules/damp { Damp }
 import ../rules/grid { Cell, columns }
 import ../rules/sand { Sand }
 import ../rules/water { groove_level }
+import ./banks { holds_up_a_bank, is_bed_or_bank, is_near_channel }
 
 // `ring` is how far the ring reaches, in radii. `grains` is how much a press moves at its center.
 pub table Tool | ring: F32 | grains: F32 {
@@ -47,17 +49,29 @@ data Share { cell: Cell, grains: Int } where 0 <= grains <= largest_share
 pub data Move { from: Cell, to: Cell, grains: Size }
 
 // Returns the moves that it made, in order.
-pub fn Press.apply(self, edit beach: Sand, land: Coast) -> ignorable List<Move> {
+pub fn Press.apply(self, edit beach: Sand, moist: Damp, land: Coast) -> ignorable List<Move> {
+  claim @tool != :heap or every cell: Cell {
+    beach.heights[cell] >= (old beach).heights[cell] or not is_bed_or_bank(cell, old beach, moist)
+  }
+
   patch = @shares(land, (_, offset) => smoothstep(1, 0.15, offset.length()) * @tool.grains * @force)
   if patch.is_empty() { return [] }
   wanted = total(patch)
-  var ring = @ring(wanted, 1, beach, land)
+  var ring = @ring(wanted, 1, beach, moist, land, is_all_round: false)
+
+  // A heap that a channel's banks leave short of sand tries its landward side before it widens.
+  if @tool == :heap and total(ring) < wanted {
+    reach = (@radius * @tool.ring).to_int_clamped(0, columns)
+    if is_near_channel(grid.cell_at(@at), reach, beach, moist) {
+      ring = @ring(wanted, 1, beach, moist, land)
+    }
+  }
 
   // A ring that can't trade it all is widened, unless a scoop has its groove already.
   if @tool == :heap or beach.heights[grid.cell_at(@at)] >= groove_level {
     for times in widenings {
       if total(ring) >= wanted { break }
-      ring = @ring(wanted, times, beach, land)
+      ring = @ring(wanted, times, beach, moist, land)
     }
   }
 
@@ -68,13 +82,25 @@ pub fn Press.apply(self, edit beach: Sand, land: Coast) -> ignorable List<Move> 
 }
 
 // Shares some grains out round the ring, or as many as it can trade. `widening` scales the ring.
-fn Press.ring(self, grains: Size, widening: F32, beach: Sand, land: Coast) -> List<Share> {
+fn Press.ring(
+  self,
+  grains: Size,
+  widening: F32,
+  beach: Sand,
+  moist: Damp,
+  land: Coast,
+  is_all_round: Bool = true,
+) -> List<Share> {
   proved require 0 < grains <= grid.cell_count * largest_share
   claim result.size <= grid.cell_count
   claim every share in result { share.grains > 0 }
+  claim @tool != :heap or every share in result { not is_bed_or_bank(share.cell, beach, moist) }
 
   var ring = Press { ..self, radius: @radius * widening }.shares(land, (cell, offset) => {
-    @tool.ring_weight(offset, beach.heights[cell], widening > 1) * 1000
+    weight = @tool.ring_weight(offset, beach.heights[cell], is_all_round)
+    if not (weight > 0) { return 0 }
+    if @tool == :heap and holds_up_a_bank(cell, most_for_ring_cell, beach, moist) { return 0 }
+    weight * 1000
   })
 
   weight = total(ring)
@@ -93,12 +119,12 @@ fn total(shares: [Share]) -> Int {
   shares.sum(share => share.grains)
 }
 
-fn Tool.ring_weight(self, offset: Vec2, height: Int, is_widened: Bool) -> F32 {
+fn Tool.ring_weight(self, offset: Vec2, height: Int, is_all_round: Bool) -> F32 {
   if not @can_trade_with(height) { return 0 }
   weight = smoothstep(0.9, 1.3, offset.length()) * smoothstep(@ring, 1.3, offset.length())
 
   // A heap's sand comes from the seaward side if it can, since a moat would lead water past a dam.
-  if self == :heap and not is_widened { weight * smoothstep(-0.5, 0.5, offset.y) } else { weight }
+  if self == :heap and not is_all_round { weight * smoothstep(-0.5, 0.5, offset.y) } else { weight }
 }
 
 fn Tool.can_trade_with(self, height: Int) -> Bool {
@@ -113,6 +139,10 @@ fn Tool.can_trade_with(self, height: Int) -> Bool {
 inline fn Press.shares(self, land: Coast, grains: fn(Cell, Vec2) -> F32) -> List<Share> {
   claim result.size <= grid.cell_count
   claim every share in result { share.grains > 0 and land.is_open(share.cell) }
+  claim every share in result {
+    grains(share.cell, (grid.center(share.cell) - @at) / @radius).to_int_clamped(0, largest_share)
+      > 0
+  }
 
   reach = @radius * @tool.ring
   (first, last) = (grid.cell_at(@at - reach), grid.cell_at(@at + reach))
@@ -133,6 +163,10 @@ inline fn Press.shares(self, land: Coast, grains: fn(Cell, Vec2) -> F32) -> List
 }
 
 fn hand_over(givers: [Share], take takers: List<Share>, edit beach: Sand) -> List<Move> {
+  claim every cell: Cell {
+    beach.heights[cell] >= (old beach).heights[cell] or givers.any(giver => giver.cell == cell)
+  }
+
   var moves = List<Move>()
   for giver in givers {
     var left = giver.grains

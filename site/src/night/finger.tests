@@ -1,11 +1,13 @@
 import shading { vec2 }
 import ../rules/beaches { at, sand_of, straight_coast }
 
+const dry = Damp()
+
 fn drag_along(row: Int, tool: Tool) -> Sand {
   land = straight_coast((_, _) => false)
   var beach = Sand.flat()
   for column in 100..140 {
-    Press { tool, at: vec2(F32(column), F32(row) + 0.5), radius: 4 }.apply(edit beach, land)
+    Press { tool, at: vec2(F32(column), F32(row) + 0.5), radius: 4 }.apply(edit beach, dry, land)
   }
 
   beach
@@ -27,7 +29,7 @@ test "a heap leaves a ridge that's higher than any wave, even at the waterline" 
 test "a press anywhere leaves the sea floor and the driftwood alone" (tool: Tool, x: i16, y: i8) {
   land = straight_coast((column, _) => column == 3)
   var beach = Sand.flat()
-  Press { tool, at: vec2(F32(x), F32(y)), radius: 4 }.apply(edit beach, land)
+  Press { tool, at: vec2(F32(x), F32(y)), radius: 4 }.apply(edit beach, dry, land)
   for row in 0..100 { expect beach.heights[at(3, row)] == sand.level }
   expect beach.heights[at(0, 100)..].all(height => height == sand.level)
 }
@@ -42,9 +44,9 @@ test "a press of any size or force, even one that's no number, leaves the sea fl
   var beach = Sand.flat()
   for tool in Tool.all {
     usual = Press { tool, at: vec2(20, 99), radius: 4 }
-    Press { ..usual, at: vec2(odd, odd) }.apply(edit beach, land)
-    Press { ..usual, radius: odd }.apply(edit beach, land)
-    Press { ..usual, force: odd }.apply(edit beach, land)
+    Press { ..usual, at: vec2(odd, odd) }.apply(edit beach, dry, land)
+    Press { ..usual, radius: odd }.apply(edit beach, dry, land)
+    Press { ..usual, force: odd }.apply(edit beach, dry, land)
   }
 
   expect beach.heights[at(0, 100)..].all(height => height == sand.level)
@@ -64,7 +66,7 @@ test "a press does its whole job, whatever lies around it, and a scoop fills no 
 
   var beach = copy before
   press = Press { tool, at: vec2(200.5, 50.5), radius: 4.5 - F32(closeness) / 119 }
-  press.apply(edit beach, straight_coast((_, _) => false))
+  press.apply(edit beach, dry, straight_coast((_, _) => false))
   expect beach.heights[at(200, 50)] == (if tool == :scoop { 3700 } else { 4900 })
   for cell, height in before.heights {
     if tool == :scoop and height < groove_level { expect beach.heights[cell] <= height }

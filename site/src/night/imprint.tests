@@ -18,7 +18,7 @@ data Scene {
 fn Scene.drag(edit self, tool: Tool) {
   @history.begin(Stroke { trace: Imprint(@beach), moist: @moist, scoops: Marks(), began: @ticks })
   for press in (Press { tool, at: vec2(200, 50), radius: 4.5 }).dragged_to(vec2(240, 55)) {
-    @history.add(press.apply(edit @beach, land))
+    @history.add(press.apply(edit @beach, @moist, land))
     @moist.dampen(press.fingertip(land), tool == :scoop)
   }
 

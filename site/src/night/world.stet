@@ -10,6 +10,7 @@ import ../rules/marks { Marks }
 import ../rules/sand { Sand }
 import ../rules/sheen { Sheen }
 import ../rules/water { Water }
+import ./banks
 import ./bearings
 import ./colony { Colony }
 import ./erosion
@@ -88,6 +89,12 @@ pub fn World.touch(edit self, press: Press) {
   claim identical(self, World { ..old self, beach: @beach, moist: @moist, history: @history })
   claim @moist.has_spread_to(old @moist, press.fingertip(@land))
 
+  // A heap takes no sand from a channel or its banks.
+  claim press.tool != :heap or every cell: Cell {
+    @beach.heights[cell] >= (old @beach).heights[cell]
+      or not banks.is_bed_or_bank(cell, old @beach, old @moist)
+  }
+
   // The first touch of a stroke records how damp the sand was, after the nine strokes before it.
   spec kept = (old @history).all
   claim if (old @history).is_under_way() or press.fingertip(@land).is_empty() {
@@ -105,7 +112,12 @@ pub fn World.touch(edit self, press: Press) {
     @history.begin(Stroke { trace: Imprint(@beach), moist: @moist, scoops, began: @ticks })
   }
 
-  @history.add(press.apply(edit @beach, @land))
+  moves = press.apply(edit @beach, @moist, @land)
+  @history.add(moves)
+  if press.tool == :heap {
+    for move in moves { @moist.forget_scoop(move.from) }
+  }
+
   @moist.dampen(fingertip, press.tool == :scoop)
 }
 

@@ -93,12 +93,19 @@ test "every hatchling gets past a trench and a wall that cross the whole beach" 
   var world = world_with_one_nest()
   drag(edit world, :scoop, shading.vec2(0, 138), shading.vec2(448, 138), times: 3)
   drag(edit world, :heap, shading.vec2(0, 150), shading.vec2(448, 150), times: 3)
-  run_without_tide(edit world, 12)
-  expect world.turtles.home == 0
 
-  // The trench has woken a nest of its own.
-  run_without_tide(edit world, 108)
-  expect world.turtles.home == 600
+  // The trench wakes a nest of its own. Each hatchling has two minutes from when it hatches.
+  var hatched_by = List<Int>()
+  while world.turtles.home < 600 {
+    run_without_tide(edit world, 1)
+    hatched_by.push(world.turtles.hatched)
+    if hatched_by.size == 12 { expect world.turtles.home == 0 }
+    if hatched_by.size >= 120 {
+      expect world.turtles.crawlers.all(one => one.number > hatched_by[hatched_by.size - 120])
+    }
+  }
+
+  expect world.turtles.waiting() == 0
 }
 
 test "a ridge turns the stream aside" {
@@ -242,19 +249,25 @@ test "an untouched night plays just as it always has" {
   expect fingerprint(world) == expected
 }
 
-// This was recorded before there was an Undo.
+// Those with one tool were recorded before a heap left a channel's banks standing.
 test "a night with strokes but no Undo plays just as it always has" {
   set_time_limit(4m)
+  (even, odd, expected) = each(
+    (finger.Tool.scoop, finger.Tool.scoop, 553465430),
+    (finger.Tool.heap, finger.Tool.heap, 853922983),
+    (finger.Tool.scoop, finger.Tool.heap, 681404313),
+  )
+
   var world = narrow_world(), rng = random.new(3)
   for k in 0..14 {
     from = shading.vec2(F32(rng.between(100, 350)), F32(rng.between(30, 180)))
-    drag(edit world, finger.Tool.all[k % 2], from, from.mix(shading.vec2(224, 100), F32(k) / 12))
+    drag(edit world, [even, odd][k % 2], from, from.mix(shading.vec2(224, 100), F32(k) / 12))
     world.lift()
     run(edit world, k % 3 * 4)
   }
 
   run(edit world, 10)
-  expect fingerprint(world) == 187464542
+  expect fingerprint(world) == expected
 }
 
 // Takes away each nest as it wakes, so that the sand has no tracks.
@@ -300,4 +313,33 @@ test "with no tracks, Undo leaves the beach that there would have been without t
     if nights.size == 1 { break }
     run_without_tracks(edit nights, rng.below(15 * ticks_per_second))
   }
+}
+
+test "a ridge dams a channel that has dried" {
+  set_time_limit(4m)
+  var nights: List<World> = [World(1)]
+  nights[0].has_wild_nests = false
+  drag(edit nights[0], :scoop, shading.vec2(420, 190), shading.vec2(420, 65))
+  drag(edit nights[0], :scoop, shading.vec2(420, 65), shading.vec2(270, 65))
+  nights[0].lift()
+  run_without_tracks(edit nights, 301 * ticks_per_second)
+
+  edit night = nights[0]
+  expect night.moist.ticks_left.all(left => left == 0)
+  drag(edit night, :heap, shading.vec2(325, 57), shading.vec2(325, 73))
+  night.call_wave()
+  while not night.sea.is_racing() { night.step() }
+  run(edit night, 3)
+  expect night.flood.is_wet(65 * grid.columns + 331)
+  for column in 265..=325 { expect not night.flood.is_wet(65 * grid.columns + column) }
+}
+
+test "a heap doesn't take its own moat for a channel, where an old one has filled in" {
+  var fresh = World(1), filled = World(1)
+  (from, to) = (shading.vec2(320, 60), shading.vec2(350, 60))
+  drag(edit filled, :scoop, from + shading.vec2(0, 9), to + shading.vec2(0, 9))
+  filled.beach = fresh.beach
+  drag(edit filled, :heap, from, to)
+  drag(edit fresh, :heap, from, to)
+  expect filled.beach == fresh.beach
 }
