@@ -73,3 +73,35 @@ test "in any window, any cell can be panned to after one zoom, or followed to" (
   for _ in 0..300 { following.glide(place, 7, 1.0 / 60) }
   expect shows(following, place)
 }
+
+// The toolbar, the buttons above it and the caption all lie within 110 pixels of an edge.
+fn is_clear(seen: Viewpoint, point: Vec2) -> Bool {
+  (first, last) = (seen.point_under(vec2(109, 109)), seen.point_under(seen.window - 109))
+  first.x < point.x < last.x and first.y < point.y < last.y
+}
+
+// A run is some ticks at a steady pace, of up to a cell a tick each way.
+test "once the view has caught up with a hatchling, it keeps it in any window, however it runs" (
+  wider: u8,
+  higher: u8,
+  start: grid.Cell,
+  runs: List<(i8, i8, u8)>,
+) {
+  var seen = Viewpoint(), at = grid.center(start), has_shown = false, has_been_clear = false
+  seen.resize(vec2(320 + 16 * F32(wider), 320 + 8 * F32(higher)))
+  for (dx, dy, ticks) in runs + [(0, 127, 255)] {
+    for _ in 0..ticks {
+      at = (at + vec2(F32(dx), F32(dy)) / 128).max(vec2(0.1, 0.1)).min(grid.size - 0.1)
+      seen.glide(at, 7, 1.0 / 60)
+      expect shows(seen, at) or not has_shown
+
+      // The view stops at the edge of the beach, so there a hatchling may be under the controls.
+      is_inland = 36 < at.x < 412 and 20 < at.y < 204
+      expect is_clear(seen, at) or not has_been_clear or not is_inland
+      has_shown = has_shown or (shows(seen, at) and seen.zoom >= 2)
+      has_been_clear = is_clear(seen, at) and is_inland and seen.zoom >= 6
+    }
+  }
+
+  expect has_shown
+}
