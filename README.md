@@ -16,7 +16,8 @@ the backwash, a breeze softens the tracks, and the next hatching crosses the aft
 - **Look closer** with the wheel, a pinch, or + and -. Pan with two fingers, the right button or the
   arrow keys. 0 goes back to the widest view. A narrow or low window crops that, but it always has
   the shore in it, and from closer you can pan to the rest.
-- **Follow one** hatchling down to the sea.
+- **Follow one** hatchling down to the sea. Once the view has caught up, it keeps that one in any
+  window that's 320 pixels or more each way, though it holds still while a finger is in the sand.
 - **Call a wave,** set the lull between waves with the slider, or start on a **new beach.**
 
 ## The rules
@@ -206,7 +207,8 @@ edge never moves, so sand that slumps past it counts as sea, however high it sta
   pressed as each frame is drawn, so a test's picture has none where hatchlings walked while its
   drawing was turned off.
 - That any window shows the shore, can reach all of the beach, and has room for the toolbar if it's
-  320 pixels wide or more.
+  320 pixels wide or more. That a followed hatchling stays in the window, and clear of the controls
+  unless it's at the beach's edge.
 - The controls. A test's tab can't drag with the right button, so that pan is tested by giving its
   events to page/pointing.stet. In the page itself, a right click is tested to leave the sand alone.
 - That the code in page/ and picture/ doesn't panic. Its guards are checked at run time.

@@ -241,6 +241,24 @@ test "following a hatchling brings it close, and names it" {
   expect tab.texts(css(".hint")) == [usual_hint]
 }
 
+test "in a low window, a followed hatchling rides the backwash above the toolbar" {
+  set_time_limit(6m)
+  tab = open_beach()
+  tab.resize(1280, 350)
+  wait(35s)
+  tab.click("Follow one")
+  wait(7300ms)
+  look(tab)
+  expect tab.texts(css(".hint")) == ["Hatchling 7,235 is on its way."]
+
+  // Only its ring is so red. That's 64 pixels across, and it has been left as far behind as it may.
+  row: F64 = 350 - 110
+  ring =
+    List.filled_by(480, k => 400 + k).filter(x => tab.color_at(css("canvas"), F64(x), row).r > 150)
+  expect 60 < (ring.last() else 0) - (ring.first() else 0) < 70
+  expect row + 35 < tab.bounding_box(css(".controls")).y
+}
+
 test "a wide, low window shows the sea" {
   set_time_limit(4m)
   tab = open_beach()

@@ -2,9 +2,16 @@
 import shading { Camera2d, Vec2, clamp, exp, saturate, vec2 }
 import extra/gestures { Motion }
 import ../night/landscape { cove_row }
+import ../night/tide { ticks_per_second }
 import ../rules/grid
 
 pub const closest_zoom: F32 = 12
+
+// The caption and the controls lie within this many pixels of the window's edges.
+const margin: F32 = 110
+
+// No hatchling covers more cells than this in a second.
+const top_speed = F32(ticks_per_second)
 
 // `window` is in the page's pixels. At a `zoom` of 1, as much of the beach shows as can.
 pub type Viewpoint {
@@ -44,10 +51,18 @@ pub fn Viewpoint.follow(edit self, motion: Motion) {
   @stay_on_beach()
 }
 
-// Eases part of the way toward another view.
+// Eases part of the way toward another view. That alone would trail far behind a quick hatchling,
+// so while `center` is in the margin or beyond it, the view also gains on it faster than one can
+// run.
 pub fn Viewpoint.glide(edit self, center: Vec2, zoom: F32, seconds: F32) {
+  // These are shares of the window, from its middle.
+  clear = (vec2(0.5, 0.5) - vec2(margin, margin) / @window).max(Vec2.zero())
+  leash = (((center - @center).abs() - top_speed * seconds) / @camera().size).max(clear)
+
   @center = @center.mix(center, 1 - exp(-seconds * 2.5))
   @zoom = clamp(@zoom * (zoom / @zoom).pow(1 - exp(-seconds * 1.8)), 1, closest_zoom)
+  reach = leash * @camera().size
+  @center = @center.max(center - reach).min(center + reach)
   @stay_on_beach()
 }
 
