@@ -58,7 +58,8 @@ owner has settled each of those.
   It takes what it needs from its landward side too, or from farther off.
 
 One stroke may not be enough in these places:
-- From closer, a fingertip is smaller, so a dam or a channel may take several strokes.
+- From closer, a fingertip is smaller, so a dam or a channel may take several strokes. The owner
+  has settled that.
 - Where the swash, a hollow, tracks or another channel give the light a way round the ridge's end.
   A heap's moat can join those up, so it may take the light round a ridge across tracks alone.
 - Across a channel that has been scooped several times over, and so is deeper or wider.
@@ -83,11 +84,15 @@ One stroke may not be enough in these places:
   wakes no more nests. One that it heaped over is back, and waits for the next hatching, or
   for another scoop if it hasn't had its nest. One that it only split, lengthened or scooped
   again wakes or rests as it would have, so only a hatchling in its own cells puts its nest off. If
-  its time has passed, it wakes at once. But a mark that's spent stays spent, even if the stroke
-  made it so.
+  its time has passed, it wakes at once.
 - **The night isn't turned back.** The hatchlings, eggs, tally, tide and afterglow go on from where
-  they were, and a night in which Undo is never used plays as if there were none. So water
-  that's already in a channel stays until the backwash, and its afterglow fades as usual.
+  they were, and a night in which Undo is never used plays as if there were none.
+
+Undo has three limits, which the owner has settled:
+- Water that's in an undone channel stays until the backwash, and may run on. Its afterglow fades as
+  usual.
+- Undo at the waterline may wipe tracks some way off.
+- A spent mark stays spent after Undo, even if the stroke made it so.
 
 ### Proved
 These are proved of the world's cells, for every tick, touch and Undo.
@@ -103,13 +108,14 @@ edge never moves, so sand that slumps past it counts as sea, however high it sta
   exception is a count of ticks, waves, nests or hatchlings that reaches 2^56.
 - **Sand is never made or lost,** whatever moves it. That counts the sea floor, so it doesn't mean
   that Undo puts the sand back where it was.
-- **A finger moves only sand.** A touch changes the sand's shape, its dampness and the record that's
-  kept for Undo, and nothing else in the world. The shape that it leaves, and which cells are under
-  it, is only tested.
+- **A finger moves only sand.** A touch changes the sand's shape, its dampness, the note of which
+  cells Scoop has dug and the record that's kept for Undo, and nothing else in the world. The shape
+  that it leaves, and which cells are under it, is only tested.
 - **A heap takes no sand from a channel,** or from within three cells of one. Remembering which
   cells Scoop has dug, and that the banks don't slump afterwards, is only tested.
-- **Undo doesn't turn back the night.** It changes the sand's shape, its dampness, the marks and its
-  own record, and nothing else. The shape that it leaves is only tested.
+- **Undo doesn't turn back the night.** It changes the sand's shape, its dampness, the note of
+  what Scoop has dug, the marks and its own record, and nothing else. The shape that it leaves is
+  only tested.
 - **Undo takes back just the latest stroke,** and does nothing while one is under way or there's
   none. The last ten are kept, each until five minutes after it ended, to the tick. Telling strokes
   apart by the pointer, and disabling the button, is only tested.
@@ -171,9 +177,9 @@ edge never moves, so sand that slumps past it counts as sea, however high it sta
   goes at once, so it's gone within a second. How a cover is drawn is only tested.
 
 ### Only tested
-- Hatchlings get home in good time: within two minutes of hatching, past a trench and a wall that cross the
-  whole beach. They wear down walls, turn pits into ramps, prefer grooves, linger in hollows, turn
-  aside at ridges and ride the backwash.
+- Hatchlings get home in good time: within two minutes of hatching, past a trench and a wall that
+  cross the whole beach. They wear down walls, turn pits into ramps, prefer grooves, linger in
+  hollows, turn aside at ridges and ride the backwash.
 - One tap in a stream's way grows into a delta of more than ten times its size, with several
   channels, which the next wave lights. So does a tap on clean sand, by the nest that it wakes. One
   by the shore has no room for that, and a pit high on a dune is above any wave, so only its tracks

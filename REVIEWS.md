@@ -1,4 +1,6 @@
 # Reviews
+The five bugs below have since been mended. The owner has settled the four questions, and README.md
+gives each as a limit.
 
 ## 2027-01-08, of a8e0982 (after Undo)
 Places are a column and a row of the first beach, with the widest view's fingertip and a lull of
