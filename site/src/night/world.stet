@@ -298,7 +298,6 @@ fn World.tend_marks(edit self) {
 
 fn follow_finger(edit scoops: Marks, dabs: [damp.Dab], land: Coast, now: Size) {
   for k, dab in dabs {
-    invariant scoops.all.size <= (old scoops).all.size or dabs[..k].any(one => one.is_scoop)
     invariant every cell: Cell {
       if (old scoops).is_at(cell, :spent) and not is_heaped_on(cell, dabs[..k]) {
         scoops.is_at(cell, :spent)

@@ -216,11 +216,6 @@ pub fn Marks.go_back_to(edit self, earlier: Marks, moist: Damp, land: Coast) {
   var marks = earlier.all.map(mark => Mark { ..mark, stage: :uncovered })
   var owners = copy earlier.owners
   for cell, owner in earlier.owners {
-    invariant every other: Cell {
-      owners[other]
-        == (if other < cell and not moist.has(other) { unmarked } else { earlier.owners[other] })
-    }
-
     invariant every other in 0..cell {
       if owners[other] != unmarked and (earlier.is_at(other, :spent) or @is_at(other, :spent)) {
         marks[owners[other]].stage == :spent
@@ -281,7 +276,6 @@ fn survey(marks: [Mark], former: [Int], land: Coast) -> Marks {
       }
     }
 
-    invariant every k in 0..all.size { owners[all[k].head] == k }
     invariant every other: Cell {
       if other < cell and former[other] != unmarked {
         owners[other] == places[former[other]]
