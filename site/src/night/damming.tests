@@ -4,19 +4,9 @@ import random { Rng }
 import shading { Vec2, direction, vec2 }
 import ../rules/grid
 import ./finger { Press }
+import ./helpers { clean_world, draw, fingertip }
 import ./landscape { between }
-import ./waking { clean_world, drag, fingertip }
 import ./world { World }
-
-// One stroke, round these corners.
-fn dig(edit world: World, corners: [Vec2]) {
-  for k in 1..corners.size {
-    start = Press { tool: :scoop, at: corners[k - 1], radius: fingertip }
-    for press in start.dragged_to(corners[k]) { world.touch(press) }
-  }
-
-  world.lift()
-}
 
 fn flood(edit world: World) {
   world.call_wave()
@@ -28,9 +18,9 @@ fn is_lit(world: World, at: Vec2) -> Bool { world.glow.glows[grid.cell_at(at)] >
 test "a ridge dams a channel that runs along the beach" {
   set_time_limit(2m)
   var world = clean_world()
-  dig(edit world, [vec2(420, 190), vec2(420, 65), vec2(270, 65)])
+  draw(edit world, :scoop, [vec2(420, 190), vec2(420, 65), vec2(270, 65)])
   (from, to) = each((F32(50), F32(80)), (80, 50), (57, 73), (73, 57))
-  drag(edit world, :heap, vec2(325, from), vec2(325, to))
+  draw(edit world, :heap, [vec2(325, from), vec2(325, to)])
   flood(edit world)
   expect is_lit(world, vec2(331, 65))
   for column in 265..320 { expect not is_lit(world, vec2(F32(column), 65)) }
@@ -39,9 +29,9 @@ test "a ridge dams a channel that runs along the beach" {
 test "a ridge dams a channel that runs back down the beach at a slant" {
   set_time_limit(2m)
   var world = clean_world()
-  dig(edit world, [vec2(420, 190), vec2(420, 50), vec2(320, 70)])
+  draw(edit world, :scoop, [vec2(420, 190), vec2(420, 50), vec2(320, 70)])
   has_ridge = each(true, false)
-  if has_ridge { drag(edit world, :heap, vec2(367, 45), vec2(373, 75)) }
+  if has_ridge { draw(edit world, :heap, [vec2(367, 45), vec2(373, 75)]) }
   flood(edit world)
   expect is_lit(world, vec2(378, 58)) and is_lit(world, vec2(320, 70)) != has_ridge
 }
@@ -66,7 +56,7 @@ fn heap_by_hand(edit world: World, from: Vec2, to: Vec2, edit rng: Rng) {
 fn dig_through(edit world: World, middle: Vec2, way: Vec2) {
   near = middle - way * 25
   aside = near.x + (if way.x > 0 { -40 } else { 40 })
-  dig(edit world, [vec2(aside, 195), vec2(aside, near.y), near, middle + way * 25])
+  draw(edit world, :scoop, [vec2(aside, 195), vec2(aside, near.y), near, middle + way * 25])
 }
 
 test "one ridge that's square across a channel stops the light, whichever way either runs" {

@@ -4,39 +4,26 @@ import ../rules/grid { cell_count }
 import ../rules/sand { Sand }
 import ../rules/water
 import ./finger { Press }
-import ./waking { clean_world, drag, eggs_laid, fingertip, run_to, seconds_of, spot, tap }
+import ./helpers {
+  clean_world, draw, eggs_laid, fingertip, has_pit, hold, is_dry, run, run_to, seconds_of, spot,
+  tap, unlikeness,
+}
 import ./world { World }
-
-fn pass(edit world: World, ticks: Int) {
-  for _ in 0..ticks { world.step() }
-}
-
-// The most grains by which any cell differs.
-pub fn unlikeness(a: Sand, b: Sand) -> Int {
-  List.filled_by(cell_count, cell => (a.heights[cell] - b.heights[cell]).abs()).max() else 0
-}
 
 // To within a twentieth of a cell.
 fn are_alike(a: Sand, b: Sand) -> Bool { unlikeness(a, b) <= 50 }
-
-fn is_dry(world: World) -> Bool { world.moist.ticks_left.all(left => left == 0) }
-
-fn has_pit(world: World, at: Vec2) -> Bool {
-  cell = grid.cell_at(at)
-  world.beach.heights[cell] < world.scenery.heights()[cell] - 500
-}
 
 test "a tap that's taken back leaves no pit and no damp sand, and never wakes a nest" {
   set_time_limit(2m)
   var world = clean_world()
   tap(edit world, :scoop, spot)
-  _ = run_to(edit world, 2)
+  run_to(edit world, 2)
   expect has_pit(world, spot) and world.history.count() == 1
 
   world.undo()
   world.step()
   var untouched = clean_world()
-  pass(edit untouched, 61)
+  run(edit untouched, ticks: 61)
   expect are_alike(world.beach, untouched.beach) and is_dry(world) and world.history.count() == 0
   expect run_to(edit world, 50) == []
 }
@@ -47,12 +34,13 @@ test "taking back the second of two taps leaves the first just as it was" {
   tap(edit world, :scoop, spot)
   var twin = copy world
   (apart, after) = each((30, 30), (0, 0))
-  pass(edit world, apart)
+  run(edit world, ticks: apart)
   tap(edit world, :scoop, vec2(150, 60))
-  pass(edit world, after)
+  run(edit world, ticks: after)
   world.undo()
 
-  _ = (run_to(edit world, 3), run_to(edit twin, 3))
+  run_to(edit world, 3)
+  run_to(edit twin, 3)
   expect world.beach == twin.beach and world.moist == twin.moist
   [woken] = run_to(edit world, 6) else panic("one nest wakes")
   expect run_to(edit twin, 6) == [woken] and woken.tick == 240
@@ -64,7 +52,7 @@ test "of eleven taps, the last ten are taken back, latest first" {
   places = List.filled_by(11, k => vec2(F32(60 + 30 * k), 60))
   for at in places {
     tap(edit world, :scoop, at)
-    pass(edit world, 6)
+    run(edit world, ticks: 6)
   }
 
   for undone in 1..=11 {
@@ -85,9 +73,9 @@ test "of eleven taps, the last ten are taken back, latest first" {
 fn heaped_over_and_back() -> World {
   var world = clean_world()
   tap(edit world, :scoop, spot)
-  _ = run_to(edit world, 2)
+  run_to(edit world, 2)
   tap(edit world, :heap, spot)
-  _ = run_to(edit world, 3)
+  run_to(edit world, 3)
   expect world.scoops.all.is_empty()
   world.undo()
   world
@@ -99,8 +87,8 @@ test "a mark that was heaped over is back, waits for the hatching, and dries on 
   expect world.scoops.all.size == 1 and has_pit(world, spot)
   expect seconds_of(run_to(edit world, 50)) == [48]
 
-  _ = run_to(edit world, 300)
-  pass(edit world, 59)
+  run_to(edit world, 300)
+  run(edit world, ticks: 59)
   expect world.moist.has(grid.cell_at(spot))
   world.step()
   expect is_dry(world) and world.scoops.all.is_empty()
@@ -148,11 +136,11 @@ test "a mark that woke a nest before it was all heaped over is back, and spent u
 // It's 13 seconds into a night with wild nests.
 fn slipped(pit: Vec2, to: Vec2) -> World {
   var world = World(1)
-  _ = run_to(edit world, 12)
+  run_to(edit world, 12)
   tap(edit world, :scoop, pit)
-  pass(edit world, 30)
-  drag(edit world, :scoop, pit, to)
-  pass(edit world, 30)
+  run(edit world, ticks: 30)
+  draw(edit world, :scoop, [pit, to])
+  run(edit world, ticks: 30)
   world
 }
 
@@ -186,15 +174,15 @@ test "a pit that hatchlings were in waits for the hatching, though a slip from i
 test "the wave that a dam held back runs on up the channel once the dam is taken back" {
   set_time_limit(2m)
   var world = clean_world()
-  drag(edit world, :scoop, vec2(331, 186), vec2(331, 100))
-  drag(edit world, :heap, vec2(318, 149), vec2(345, 149))
+  draw(edit world, :scoop, [vec2(331, 186), vec2(331, 100)])
+  draw(edit world, :heap, [vec2(318, 149), vec2(345, 149)])
   world.call_wave()
-  _ = run_to(edit world, 7)
+  run_to(edit world, 7)
   expect world.flood.is_wet(grid.cell_at(vec2(331, 156)))
   expect world.glow.glows[..148 * grid.columns].all(glow => glow == 0)
 
   world.undo()
-  _ = run_to(edit world, 12)
+  run_to(edit world, 12)
   expect world.sea.phase == :flooding
   for row in 100..186 { expect world.flood.is_wet(row * grid.columns + 331) }
 }
@@ -204,21 +192,14 @@ test "a stroke can be taken back until five minutes after it ended, and leaves n
   var world = clean_world()
   at = vec2(300, world.scenery.shore.row_at(300) - 5)
   tap(edit world, :scoop, at)
-
-  // This one is held for ten seconds.
-  for _ in 0..150 {
-    world.touch(Press { tool: :heap, at: spot, radius: fingertip })
-    pass(edit world, 4)
-  }
-
-  world.lift()
-  _ = run_to(edit world, 300)
+  hold(edit world, :heap, spot, 10)
+  run_to(edit world, 300)
   expect world.history.count() == 2
-  _ = run_to(edit world, 302)
+  run_to(edit world, 302)
   expect world.history.count() == 1
 
-  _ = run_to(edit world, 310)
-  pass(edit world, 59)
+  run_to(edit world, 310)
+  run(edit world, ticks: 59)
   var late = copy world
   late.step()
   expect late.history.count() == 0
@@ -234,15 +215,11 @@ test "taking back two heaps that are near each other leaves no lump, though bree
   set_time_limit(6m)
   (held_seconds, undone_at) = each((2, 250), (2, 56), (5, 250))
   var world = clean_world(), untouched = clean_world()
-  for _ in 0..held_seconds * 15 {
-    world.touch(Press { tool: :heap, at: vec2(334, 86), radius: fingertip })
-    pass(edit world, 4)
-  }
-
-  world.lift()
-  _ = run_to(edit world, 7)
+  hold(edit world, :heap, vec2(334, 86), held_seconds)
+  run_to(edit world, 7)
   tap(edit world, :heap, vec2(334, 72))
-  _ = (run_to(edit world, undone_at), run_to(edit untouched, undone_at))
+  run_to(edit world, undone_at)
+  run_to(edit untouched, undone_at)
   for _ in 0..2 { world.undo() }
   expect unlikeness(world.beach, untouched.beach) <= 50
 }
@@ -263,11 +240,11 @@ test "a tap in the sea isn't a stroke, and nothing's taken back while a finger i
 test "taking back a ridge that hatchlings have worn leaves the rest of their tracks" {
   set_time_limit(4m)
   var world = World(1)
-  _ = run_to(edit world, 8)
+  run_to(edit world, 8)
   before = copy world.beach
   (from, to) = (vec2(199, 130), vec2(249, 130))
-  drag(edit world, :heap, from, to)
-  _ = run_to(edit world, 25)
+  draw(edit world, :heap, [from, to])
+  run_to(edit world, 25)
   worn = copy world
   expect worn.beach.heights[124 * grid.columns..][199..249].any(it => it > water.highest_level)
   world.undo()

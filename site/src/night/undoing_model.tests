@@ -4,7 +4,7 @@ import shading { vec2 }
 import ../rules/grid { Cell }
 import ../rules/marks { Marks }
 import ./finger { Press, Tool }
-import ./waking { clean_world, drag, run_to }
+import ./helpers { clean_world, draw, run_to }
 import ./world { World }
 
 data Touch { press: Press, tick: Int }
@@ -71,11 +71,11 @@ test "the sand is as damp, and has the same marks, as if undone strokes were nev
 test "whatever slips are taken back, a mark wakes just when it would have with none" {
   set_time_limit(4m)
   var start = World(1), rng = random.new(5), outcomes = Set<Bool>()
-  _ = run_to(edit start, 12)
+  run_to(edit start, 12)
   for _ in 0..40 {
     var world = copy start, is_owed = true
     end = vec2(F32(rng.between(100, 350)), F32(rng.between(110, 150)))
-    drag(edit world, :scoop, end, end + vec2(12, 0))
+    draw(edit world, :scoop, [end, end + vec2(12, 0)])
     cells = Set.of(world.moist.fresh[0].cells)
 
     // A scoop across a log makes a mark on each side, and this follows just one.
@@ -87,7 +87,7 @@ test "whatever slips are taken back, a mark wakes just when it would have with n
       if world.history.count() < 10 and rng.chance(0.02) {
         crawlers = world.turtles.crawlers.filter(one => one.position().x < end.x)
         to = crawlers.get(rng.below(crawlers.size + 1))?.position() else vec2(0, 0)
-        drag(edit world, Tool.all[rng.below(2)], end, to)
+        draw(edit world, Tool.all[rng.below(2)], [end, to])
       }
 
       if rng.chance(0.01) { take_back_all_but_one(edit world) }

@@ -2,55 +2,10 @@
 import shading { Vec2, vec2 }
 import ../rules/grid
 import ../rules/sand
-import ./finger { Press, Tool }
-import ./nests
+import ./finger { Press }
+import ./helpers { clean_world, draw, eggs_laid, fingertip, is_dry, run_to, seconds_of, spot, tap }
 import ./tide { ticks_per_second }
 import ./world { World }
-
-pub const fingertip: F32 = 4.5
-pub const spot = vec2(343, 73)
-
-// A beach with no wild nests, one second into the night.
-pub fn clean_world() -> World {
-  var world = World(1)
-  world.has_wild_nests = false
-  _ = run_to(edit world, 1)
-  world
-}
-
-pub fn tap(edit world: World, tool: Tool, at: Vec2) {
-  for _ in 0..4 { world.touch(Press { tool, at, radius: fingertip }) }
-  world.lift()
-}
-
-pub fn drag(edit world: World, tool: Tool, from: Vec2, to: Vec2) {
-  for press in (Press { tool, at: from, radius: fingertip }).dragged_to(to) { world.touch(press) }
-  world.lift()
-}
-
-// `tick` is how many had gone by when the nest woke.
-pub data Waking { tick: Int, at: Vec2 }
-
-// Plays until the night is this old, and returns the nests that woke.
-pub fn run_to(edit world: World, seconds: Int) -> List<Waking> {
-  var found = List<Waking>()
-  while world.ticks < seconds * ticks_per_second {
-    (tick, was_calm) = (world.ticks, world.sea.is_calm())
-    world.step()
-    for nest in world.turtles.nests {
-      if not nest.is_woken or nest.age != 1 - nests.swelling_ticks { continue }
-      expect nest.eggs == 300 and was_calm and world.turtles.waiting() <= 12_000
-      found.push(Waking { tick, at: nest.center })
-    }
-  }
-
-  found
-}
-
-pub fn eggs_laid(world: World) -> Int { world.turtles.waiting() + world.turtles.home }
-
-// To the nearest second.
-pub fn seconds_of(wakings: [Waking]) -> List<Int> { wakings.map(one => (one.tick + 30) / 60) }
 
 // The most channels that cross any row side by side, leaving out tracks that are one cell wide.
 fn most_channels(world: World) -> Int {
@@ -89,7 +44,7 @@ test "a mark wakes one nest at each hatching until it's dry, and then the breeze
   tap(edit world, :scoop, spot)
   expect seconds_of(run_to(edit world, 314)) == [48, 96, 144, 191, 239, 287]
   expect world.moist.has(grid.cell_at(spot))
-  expect run_to(edit world, 315) == [] and world.moist.ticks_left.all(left => left == 0)
+  expect run_to(edit world, 315) == [] and is_dry(world)
 
   expect run_to(edit world, 334) == []
   floor = world.beach.heights[grid.cell_at(spot)]
@@ -100,8 +55,8 @@ test "a mark wakes one nest at each hatching until it's dry, and then the breeze
 test "a channel wakes a nest at its upper end, a ridge wakes none, and both outlast two breezes" {
   set_time_limit(4m)
   var world = clean_world()
-  drag(edit world, :scoop, vec2(420, 120), vec2(420, 185))
-  drag(edit world, :heap, vec2(15, 140), vec2(45, 140))
+  draw(edit world, :scoop, [vec2(420, 120), vec2(420, 185)])
+  draw(edit world, :heap, [vec2(15, 140), vec2(45, 140)])
   woken = run_to(edit world, 103)
   expect seconds_of(woken) == [4, 48, 96]
   expect woken.all(one => (one.at - vec2(420, 117)).length() < 3)
@@ -120,7 +75,7 @@ fn thick_of_a_stream(world: World) -> Vec2 {
 test "a tap in a stream wakes nothing until the hatching, which lays its wild nests first" {
   set_time_limit(4m)
   var world = World(1)
-  _ = run_to(edit world, 15)
+  run_to(edit world, 15)
   at = thick_of_a_stream(world)
   tap(edit world, :scoop, at)
   expect run_to(edit world, 47) == []
@@ -145,7 +100,7 @@ test "a tap by the sea never wakes a nest, and nor does one that's heaped over" 
 test "a tap that's made in a great wave, or just before one, wakes one nest at the hatching" {
   set_time_limit(4m)
   var world = clean_world()
-  _ = run_to(edit world, each(27, 35, 47))
+  run_to(edit world, each(27, 35, 47))
   tap(edit world, :scoop, spot)
   expect seconds_of(run_to(edit world, 55)) == [48]
 }
@@ -162,17 +117,17 @@ test "a spent mark wakes no more, even if it's lengthened and split between two 
   tap(edit world, :scoop, spot)
   expect run_to(edit world, 5).size == 1
 
-  drag(edit world, :scoop, spot, spot + vec2(60, 0))
-  drag(edit world, :heap, spot + vec2(30, -10), spot + vec2(30, 10))
+  draw(edit world, :scoop, [spot, spot + vec2(60, 0)])
+  draw(edit world, :heap, [spot + vec2(30, -10), spot + vec2(30, 10)])
   expect seconds_of(run_to(edit world, 50)) == [48]
 }
 
 test "a channel that's filled in one cell to the side still wakes just one nest at a time" {
   set_time_limit(4m)
   var world = clean_world()
-  drag(edit world, :scoop, vec2(300, 50), vec2(345, 110))
+  draw(edit world, :scoop, [vec2(300, 50), vec2(345, 110)])
   early = run_to(edit world, each(2, 10))
-  drag(edit world, :heap, vec2(301, 50), vec2(346, 110))
+  draw(edit world, :heap, [vec2(301, 50), vec2(346, 110)])
   expect seconds_of(early + run_to(edit world, 100)) == [4, 48, 96]
 }
 
@@ -180,9 +135,9 @@ test "a channel that a ridge cuts in two is one mark, and a scoop in either part
   set_time_limit(2m)
   var world = clean_world()
   (east_end, pit) = (vec2(362, 66), vec2(150, 60))
-  drag(edit world, :scoop, vec2(300, 70), vec2(360, 70))
-  _ = run_to(edit world, 2)
-  drag(edit world, :heap, vec2(330, 60), vec2(330, 80))
+  draw(edit world, :scoop, [vec2(300, 70), vec2(360, 70)])
+  run_to(edit world, 2)
+  draw(edit world, :heap, [vec2(330, 60), vec2(330, 80)])
   first = run_to(edit world, 6)
   expect seconds_of(first) == [4] and (first[0].at - east_end).length() < 2
 
@@ -218,7 +173,7 @@ test "of fifty marks, forty wake at once, and the others as hatchlings get home"
 test "wild nests aren't crowded out of a hatching, and the most lately scooped marks share the rest" {
   set_time_limit(4m)
   var world = World(1)
-  _ = run_to(edit world, 46)
+  run_to(edit world, 46)
   for k in 0..25 {
     tap(edit world, :scoop, vec2(F32(30 + k * 16), 40))
     world.step()

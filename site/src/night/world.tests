@@ -1,16 +1,15 @@
+import shading { vec2 }
 import ../rules/water { groove_level }
-import ./undoing { unlikeness }
-
-// A narrow hatching has fewer hatchlings, which keeps these tests quick.
-fn narrow_world(seed: Int = 1) -> World {
-  var world = World(seed)
-  world.nesting_width = 200
-  world
+import ./helpers {
+  drag, fingertip, is_dry, lay, narrow_world, run, run_until, run_without_tide, run_without_tracks,
+  skip_to_late_in_the_lull, unlikeness, world_with_one_nest,
 }
 
-fn run(edit world: World, seconds: Int) {
-  for _ in 0..seconds * ticks_per_second { world.step() }
-}
+// Only this file may write a World's fields, so other tests rig one through these.
+pub fn set_beach(edit world: World, beach: Sand) { world.beach = beach }
+pub fn set_marks(edit world: World, marks: Marks) { world.scoops = marks }
+pub fn set_tide(edit world: World, tide: Tide) { world.sea = tide }
+pub fn set_turtles(edit world: World, turtles: Colony) { world.turtles = turtles }
 
 // How many cells are lit in the top half of the beach, where no swash reaches.
 fn lit_inland(world: World) -> Int {
@@ -20,13 +19,13 @@ fn lit_inland(world: World) -> Int {
 test "thousands hatch, a wave lights their tracks, and the backwash takes the stragglers" {
   set_time_limit(120s)
   var world = narrow_world()
-  run(edit world, 15)
+  run(edit world, seconds: 15)
   expect world.turtles.crawlers.size > 2000 and world.turtles.home < 100
 
-  run(edit world, 15)
+  run(edit world, seconds: 15)
   expect lit_inland(world) == 0
 
-  run(edit world, 9)
+  run(edit world, seconds: 9)
   expect world.sea.phase == :flooding
   expect 2000 < lit_inland(world) < 8000
   stragglers = world.turtles.crawlers.size
@@ -37,28 +36,21 @@ test "thousands hatch, a wave lights their tracks, and the backwash takes the st
   expect lit_inland(world) > 2000
 }
 
-fn drag(edit world: World, tool: finger.Tool, from: Vec2, to: Vec2, times: Int = 1) {
-  for _ in 0..times {
-    for press in (Press { tool, at: from, radius: 4 }).dragged_to(to) { world.touch(press) }
-  }
-}
-
 test "a mound that's heaped in a hollow can be scooped away again" {
   var world = World(1)
-  at = shading.vec2(240, 74)
-  for _ in 0..4 { world.touch(Press { tool: :heap, at, radius: 4.5 }) }
+  at = vec2(240, 74)
+  for _ in 0..4 { world.touch(Press { tool: :heap, at, radius: fingertip }) }
   expect world.beach.heights[grid.cell_at(at)] > water.highest_level
 
-  for _ in 0..10 { world.touch(Press { tool: :scoop, at, radius: 4.5 }) }
+  for _ in 0..10 { world.touch(Press { tool: :scoop, at, radius: fingertip }) }
   expect world.beach.heights[grid.cell_at(at)] < groove_level
 }
 
 // A channel of about 730 cells, which winds across the beach and back. It returns the far end.
 fn dig_long_channel(edit world: World) -> Cell {
-  bends = [(380, 185), (380, 160), (60, 160), (60, 60), (380, 60)].map(
-    ((x, y)) => shading.vec2(F32(x), F32(y))
-  )
-  for k in 1..bends.size { drag(edit world, :scoop, bends[k - 1], bends[k]) }
+  bends =
+    [(380, 185), (380, 160), (60, 160), (60, 60), (380, 60)].map(((x, y)) => vec2(F32(x), F32(y)))
+  for k in 1..bends.size { drag(edit world, :scoop, bends[k - 1], bends[k], radius: 4) }
   grid.cell_at(bends[bends.size - 1])
 }
 
@@ -67,32 +59,20 @@ test "a great wave lights a long, winding channel to its end" {
   var world = World(1)
   end = dig_long_channel(edit world)
   world.call_wave()
-  while world.sea.phase != :backwash { world.step() }
+  run_until(edit world, :backwash)
   expect world.glow.glows[end] > 0
-}
-
-// One nest, on a beach where no other will be laid and no great wave will come for a while.
-fn world_with_one_nest(eggs: Size = 300) -> World {
-  var world = World(1)
-  for _ in 0..20 * ticks_per_second { world.sea.step() }
-  world.turtles.lay([nests.Nest { center: shading.vec2(225, 95), radius: 3, eggs, age: 0 }])
-  world
-}
-
-// Holds the tide still, so that the hatchlings get no help from it.
-fn run_without_tide(edit world: World, seconds: Int) {
-  still = copy world.sea
-  for _ in 0..seconds * ticks_per_second {
-    world.step()
-    world.sea = still
-  }
 }
 
 test "every hatchling gets past a trench and a wall that cross the whole beach" {
   set_time_limit(120s)
   var world = world_with_one_nest()
-  drag(edit world, :scoop, shading.vec2(0, 138), shading.vec2(448, 138), times: 3)
-  drag(edit world, :heap, shading.vec2(0, 150), shading.vec2(448, 150), times: 3)
+  for _ in 0..3 {
+    drag(edit world, :scoop, vec2(0, 138), vec2(448, 138), radius: 4)
+  }
+
+  for _ in 0..3 {
+    drag(edit world, :heap, vec2(0, 150), vec2(448, 150), radius: 4)
+  }
 
   // The trench wakes a nest of its own. Each hatchling has two minutes from when it hatches.
   var hatched_by = List<Int>()
@@ -111,7 +91,7 @@ test "every hatchling gets past a trench and a wall that cross the whole beach" 
 test "a ridge turns the stream aside" {
   set_time_limit(120s)
   var open = world_with_one_nest(), dammed = world_with_one_nest()
-  drag(edit dammed, :heap, shading.vec2(245, 108), shading.vec2(205, 130))
+  drag(edit dammed, :heap, vec2(245, 108), vec2(205, 130), radius: 4)
   run_without_tide(edit open, 9)
   run_without_tide(edit dammed, 9)
   expect crawlers_beyond_ridge(open) > 50
@@ -127,23 +107,23 @@ fn crawlers_beyond_ridge(world: World) -> Int {
 test "riders that a dam leaves dry aren't carried over it, and get home on foot" {
   set_time_limit(120s)
   var world = World(1)
-  drag(edit world, :scoop, shading.vec2(331, 185), shading.vec2(331, 30))
+  drag(edit world, :scoop, vec2(331, 185), vec2(331, 30), radius: 4)
   world.call_wave()
-  run(edit world, 10)
-  world.turtles.lay([nests.Nest { center: shading.vec2(331, 80), radius: 1, eggs: 100, age: 0 }])
-  run(edit world, 2)
+  run(edit world, seconds: 10)
+  lay(edit world, nests.Nest { center: vec2(331, 80), radius: 1, eggs: 100, age: 0 })
+  run(edit world, seconds: 2)
   expect riders_above(world, 140) > 20 and world.turtles.home == 0
 
-  drag(edit world, :heap, shading.vec2(318, 149), shading.vec2(345, 149))
+  drag(edit world, :heap, vec2(318, 149), vec2(345, 149), radius: 4)
   for _ in 0..2 { world.step() }  // A rider finishes the stride that it has begun.
   while world.sea.phase == :backwash {
     expect riders_above(world, 151) == 0
     world.step()
   }
 
-  // No more nests are laid late in a lull, and none wakes if the channel is no longer a mark.
-  world.scoops = Marks()
-  for _ in 0..20 * ticks_per_second { world.sea.step() }
+  // No nest wakes if the channel is no longer a mark.
+  set_marks(edit world, Marks())
+  skip_to_late_in_the_lull(edit world)
   run_without_tide(edit world, 45)
   expect world.turtles.home == 100
 }
@@ -157,7 +137,7 @@ test "the beach doesn't stand empty in the longest lull" {
   var world = narrow_world()
   world.set_lull(60)
   for _ in 0..12 {
-    run(edit world, 5)
+    run(edit world, seconds: 5)
     expect world.turtles.crawlers.size > 300
   }
 }
@@ -166,15 +146,15 @@ test "on another beach, all of the first hatching gets home despite wild meddlin
   set_time_limit(4m)
   var world = narrow_world(seed: 7), rng = random.new(7)
   for second in 0..30 {
-    from = shading.vec2(F32(rng.between(-20, 468)), F32(rng.between(-20, 244)))
-    drag(edit world, finger.Tool.all[second % 2], from, shading.vec2(224, F32(rng.below(224))))
+    from = vec2(F32(rng.between(-20, 468)), F32(rng.between(-20, 244)))
+    drag(edit world, finger.Tool.all[second % 2], from, vec2(224, F32(rng.below(224))), radius: 4)
     if second == 20 { world.call_wave() }
-    run(edit world, 1)
+    run(edit world, seconds: 1)
   }
 
   // No breeze takes these walls down, so it may need all of the two minutes.
   first_hatching = world.turtles.hatched
-  run(edit world, 90)
+  run(edit world, seconds: 90)
   expect world.turtles.crawlers.all(crawler => crawler.number > first_hatching)
 }
 
@@ -206,10 +186,10 @@ fn channels(grooves: Set<Cell>, row: Int) -> Int {
 
 test "one tap in a stream's way grows into a branching delta, and a wave lights all of it" {
   set_time_limit(4m)
-  at = shading.vec2(F32(each(221, 224, 227, 230)), 120)
+  at = vec2(F32(each(221, 224, 227, 230)), 120)
   poke = grid.cell_at(at)
   var poked = world_with_one_nest(eggs: 900), unpoked = world_with_one_nest(eggs: 900)
-  for _ in 0..4 { poked.touch(Press { tool: :scoop, at, radius: 4.5 }) }
+  for _ in 0..4 { poked.touch(Press { tool: :scoop, at, radius: fingertip }) }
   pit = grooves_from(poke, poked)
   expect 10 < pit.size < 40
 
@@ -224,7 +204,7 @@ test "one tap in a stream's way grows into a branching delta, and a wave lights 
   expect delta.count(cell => unpoked.beach.heights[cell] >= groove_level) > 4 * pit.size
 
   poked.call_wave()
-  run(edit poked, 7)
+  run(edit poked, seconds: 7)
   expect poked.flood.is_wet(poke)
   for cell in grooves_from(poke, poked) { expect poked.glow.glows[cell] == light.full_glow }
 }
@@ -245,7 +225,7 @@ test "an untouched night plays just as it always has" {
   (seed, lull, seconds, expected) = each((1, 30, 60, 827683493), (5, 60, 90, 633661589))
   var world = World(seed)
   world.set_lull(lull)
-  run(edit world, seconds)
+  run(edit world, seconds: seconds)
   expect fingerprint(world) == expected
 }
 
@@ -260,24 +240,14 @@ test "a night with strokes but no Undo plays just as it always has" {
 
   var world = narrow_world(), rng = random.new(3)
   for k in 0..14 {
-    from = shading.vec2(F32(rng.between(100, 350)), F32(rng.between(30, 180)))
-    drag(edit world, [even, odd][k % 2], from, from.mix(shading.vec2(224, 100), F32(k) / 12))
+    from = vec2(F32(rng.between(100, 350)), F32(rng.between(30, 180)))
+    drag(edit world, [even, odd][k % 2], from, from.mix(vec2(224, 100), F32(k) / 12), radius: 4)
     world.lift()
-    run(edit world, k % 3 * 4)
+    run(edit world, seconds: k % 3 * 4)
   }
 
-  run(edit world, 10)
+  run(edit world, seconds: 10)
   expect fingerprint(world) == expected
-}
-
-// Takes away each nest as it wakes, so that the sand has no tracks.
-fn run_without_tracks(edit nights: [World], ticks: Int) {
-  for edit night in nights {
-    for _ in 0..ticks {
-      night.step()
-      if night.turtles.waiting() > 0 { night.turtles = Colony() }
-    }
-  }
 }
 
 // The last night has all of the strokes that stand, and each of the others has one fewer than the
@@ -288,18 +258,21 @@ test "with no tracks, Undo leaves the beach that there would have been without t
   var rng = random.new(seed), nights: List<World> = [World(seed)]
   nights[0].has_wild_nests = false
   nights[0].set_lull(10)
-  middle = shading.vec2(F32(rng.between(40, 400)), F32(rng.between(20, 140)))
-  corner = if seed % 2 == 0 { middle } else { shading.vec2(middle.x, 155) }
+  middle = vec2(F32(rng.between(40, 400)), F32(rng.between(20, 140)))
+  corner = if seed % 2 == 0 { middle } else { vec2(middle.x, 155) }
   for turn in 0..14 {
     if turn < 7 and (nights.size < 3 or rng.chance(0.7)) {
       nights.push(copy nights[nights.size - 1])
       tool = if rng.chance(0.7) { finger.Tool.heap } else { finger.Tool.scoop }
-      from = corner + shading.vec2(F32(rng.below(25)), F32(rng.below(25)))
-      to = corner + shading.vec2(F32(rng.below(25)), F32(rng.below(25)))
-      if rng.chance(0.5) { drag(edit nights[nights.size - 1], tool, from, to) }
+      from = corner + vec2(F32(rng.below(25)), F32(rng.below(25)))
+      to = corner + vec2(F32(rng.below(25)), F32(rng.below(25)))
+      if rng.chance(0.5) {
+        drag(edit nights[nights.size - 1], tool, from, to, radius: 4)
+      }
+
       for _ in 0..=rng.below(50) {
-        nights[nights.size - 1].touch(Press { tool, at: to, radius: 4.5 })
-        run_without_tracks(edit nights, 4)
+        nights[nights.size - 1].touch(Press { tool, at: to, radius: fingertip })
+        for edit night in nights { run_without_tracks(edit night, 4) }
       }
 
       nights[nights.size - 1].lift()
@@ -311,35 +284,35 @@ test "with no tracks, Undo leaves the beach that there would have been without t
     }
 
     if nights.size == 1 { break }
-    run_without_tracks(edit nights, rng.below(15 * ticks_per_second))
+    pause = rng.below(15 * ticks_per_second)
+    for edit night in nights { run_without_tracks(edit night, pause) }
   }
 }
 
 test "a ridge dams a channel that has dried" {
   set_time_limit(4m)
-  var nights: List<World> = [World(1)]
-  nights[0].has_wild_nests = false
-  drag(edit nights[0], :scoop, shading.vec2(420, 190), shading.vec2(420, 65))
-  drag(edit nights[0], :scoop, shading.vec2(420, 65), shading.vec2(270, 65))
-  nights[0].lift()
-  run_without_tracks(edit nights, 301 * ticks_per_second)
+  var world = World(1)
+  world.has_wild_nests = false
+  drag(edit world, :scoop, vec2(420, 190), vec2(420, 65), radius: 4)
+  drag(edit world, :scoop, vec2(420, 65), vec2(270, 65), radius: 4)
+  world.lift()
+  run_without_tracks(edit world, 301 * ticks_per_second)
 
-  edit night = nights[0]
-  expect night.moist.ticks_left.all(left => left == 0)
-  drag(edit night, :heap, shading.vec2(325, 57), shading.vec2(325, 73))
-  night.call_wave()
-  while not night.sea.is_racing() { night.step() }
-  run(edit night, 3)
-  expect night.flood.is_wet(65 * grid.columns + 331)
-  for column in 265..=325 { expect not night.flood.is_wet(65 * grid.columns + column) }
+  expect is_dry(world)
+  drag(edit world, :heap, vec2(325, 57), vec2(325, 73), radius: 4)
+  world.call_wave()
+  while not world.sea.is_racing() { world.step() }
+  run(edit world, seconds: 3)
+  expect world.flood.is_wet(65 * grid.columns + 331)
+  for column in 265..=325 { expect not world.flood.is_wet(65 * grid.columns + column) }
 }
 
 test "a heap doesn't take its own moat for a channel, where an old one has filled in" {
   var fresh = World(1), filled = World(1)
-  (from, to) = (shading.vec2(320, 60), shading.vec2(350, 60))
-  drag(edit filled, :scoop, from + shading.vec2(0, 9), to + shading.vec2(0, 9))
-  filled.beach = fresh.beach
-  drag(edit filled, :heap, from, to)
-  drag(edit fresh, :heap, from, to)
+  (from, to) = (vec2(320, 60), vec2(350, 60))
+  drag(edit filled, :scoop, from + vec2(0, 9), to + vec2(0, 9), radius: 4)
+  set_beach(edit filled, fresh.beach)
+  drag(edit filled, :heap, from, to, radius: 4)
+  drag(edit fresh, :heap, from, to, radius: 4)
   expect filled.beach == fresh.beach
 }
