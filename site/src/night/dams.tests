@@ -1,173 +1,123 @@
-// Dams that are heaped while a wave is on the beach. Places are pixels in a window of 1200 by 750,
-// on the first beach, with all of it in view.
-import shading { Vec2, vec2 }
-import ../rules/grid { Cell, columns }
-import ../rules/light { full_glow }
-import ../rules/sheen { full_cover }
-import ../rules/water
-import ./helpers { drag, run, run_until }
-import ./tide { Phase, ticks_per_second }
-import ./world { World }
+// Ridges that are heaped across channels on clean sand, before a wave. dams_in_a_wave.tests has
+// those that are heaped during one.
+import math { tau }
+import random { Rng }
+import shading { Vec2, direction, vec2 }
+import ../rules/grid
+import ./finger { Press }
+import ./helpers { clean_world, drag, draw, fingertip, is_dry, run, run_without_tracks }
+import ./landscape { between }
+import ./tide { ticks_per_second }
+import ./world { World, set_beach }
 
-// A cell and a half above the even slope, in grains.
-const ridge_height = 5500
-
-fn point(x: F32, y: F32) -> Vec2 { grid.size / 2 + vec2(x - 600, y - 375) * (grid.size.y / 750) }
-fn cell(x: F32, y: F32) -> Cell { grid.cell_at(point(x, y)) }
-
-fn first_beach() -> World {
-  var world = World(1)
-  world.nesting_width = point(1200, 0).x - point(0, 0).x
-  world
-}
-
-fn beach_with_channel() -> World {
-  var world = first_beach()
-  drag(edit world, :scoop, point(960, 620), point(960, 100))
-  world
-}
-
-fn dam(edit world: World, x: F32) {
-  drag(edit world, :heap, point(x - 45, 500), point(x + 45, 500))
-}
-
-fn dammed_behind_the_light() -> World {
-  var world = beach_with_channel()
+fn flood(edit world: World) {
   world.call_wave()
-  while not world.flood.is_wet(cell(960, 440)) { world.step() }
-  dam(edit world, 960)
-  world
+  while not world.sea.is_calm() { world.step() }
 }
 
-test "a dam that's heaped just after the light has passed stops it" {
-  set_time_limit(120s)
-  var world = dammed_behind_the_light()
-  world.step()
-  expect not world.flood.is_wet(cell(960, 500))
+fn is_lit(world: World, at: Vec2) -> Bool { world.glow.glows[grid.cell_at(at)] > 0 }
 
-  run(edit world, seconds: 3)
-  expect not world.flood.is_wet(cell(960, 500)) and not world.flood.is_wet(cell(960, 460))
-  expect world.glow.glows[cell(960, 460)] == full_glow - 181
-  expect world.glow.glows[cell(960, 200)] == 0
-  expect world.flood.is_wet(cell(960, 560))
+test "a ridge dams a channel that runs along the beach" {
+  set_time_limit(2m)
+  var world = clean_world()
+  draw(edit world, :scoop, [vec2(420, 190), vec2(420, 65), vec2(270, 65)])
+  (from, to) = each((F32(50), F32(80)), (80, 50), (57, 73), (73, 57))
+  draw(edit world, :heap, [vec2(325, from), vec2(325, to)])
+  flood(edit world)
+  expect is_lit(world, vec2(331, 65))
+  for column in 265..320 { expect not is_lit(world, vec2(F32(column), 65)) }
 }
 
-test "a crest shows no water, and what's cut off dims away within a second" {
-  set_time_limit(120s)
-  var world = dammed_behind_the_light()
-  for tick in 1..=ticks_per_second {
-    world.step()
-    expect world.shine.covers[cell(960, 500)] == 0
-    expect world.shine.covers[cell(960, 480)] == (if tick <= 50 { 60 - tick } else { 0 })
-  }
+test "a ridge dams a channel that runs back down the beach at a slant" {
+  set_time_limit(2m)
+  var world = clean_world()
+  draw(edit world, :scoop, [vec2(420, 190), vec2(420, 50), vec2(320, 70)])
+  has_ridge = each(true, false)
+  if has_ridge { draw(edit world, :heap, [vec2(367, 45), vec2(373, 75)]) }
+  flood(edit world)
+  expect is_lit(world, vec2(378, 58)) and is_lit(world, vec2(320, 70)) != has_ridge
 }
 
-test "no light passes a dam that's heaped before the wave, or on its very front" {
-  set_time_limit(120s)
-  var world = beach_with_channel()
-  world.call_wave()
-  delay = each(0, 186)  // This is in ticks.
-  run(edit world, ticks: delay)
-  dam(edit world, 960)
-  run(edit world, ticks: 366 - delay)
-  expect not world.flood.is_wet(cell(960, 500)) and world.glow.glows[cell(960, 460)] == 0
-  expect world.flood.is_wet(cell(960, 560))
-}
-
-test "the same wave runs through a dam that's scooped open" {
-  set_time_limit(120s)
-  var world = dammed_behind_the_light()
-  run(edit world, seconds: 1)
-  expect not world.flood.is_wet(cell(960, 460))
-  while world.beach.heights[cell(960, 500)] >= water.groove_level {
-    drag(edit world, :scoop, point(960, 540), point(960, 460))
+// A drag that may be drawn in short, wavering moves, and may rest for a while at each end.
+fn heap_by_hand(edit world: World, from: Vec2, to: Vec2, edit rng: Rng) {
+  (moves, resting) = ([1, 8, 60][rng.below(3)], [0, 0, 4, 15][rng.below(4)])
+  var press = Press { tool: :heap, at: from, radius: fingertip }
+  for _ in 0..resting { world.touch(press) }
+  for k in 1..=moves {
+    waver = if k < moves { direction(between(edit rng, 0, tau)) * 0.3 } else { Vec2.zero() }
+    next = from.mix(to, F32(k) / F32(moves)) + waver
+    for part in press.dragged_to(next) { world.touch(part) }
+    press.at = next
   }
 
-  run(edit world, seconds: 3)
-  expect world.sea.phase == :flooding and world.flood.is_wet(cell(960, 200))
+  for _ in 0..resting { world.touch(press) }
+  world.lift()
 }
 
-// Two channels whose upper ends are joined by a third, just after the light has met in that one.
-fn lit_loop() -> World {
-  var world = first_beach()
-  drag(edit world, :scoop, point(960, 620), point(960, 250))
-  drag(edit world, :scoop, point(560, 620), point(560, 250))
-  drag(edit world, :scoop, point(560, 250), point(960, 250))
-  world.call_wave()
-  run(edit world, ticks: 336)
-  for joining in cell(560, 250)..=cell(960, 250) { expect world.flood.is_wet(joining) }
-  world
+// Digs a straight channel through `middle`, and leads the sea to its near end from one side.
+fn dig_through(edit world: World, middle: Vec2, way: Vec2) {
+  near = middle - way * 25
+  aside = near.x + (if way.x > 0 { -40 } else { 40 })
+  draw(edit world, :scoop, [vec2(aside, 195), vec2(aside, near.y), near, middle + way * 25])
 }
 
-test "water that has another way to the sea stays until the backwash, and drains by that way" {
-  set_time_limit(120s)
-  var world = lit_loop()
-  run_until(edit world, each(Phase.flooding, Phase.backwash))
-  dam(edit world, 960)
-  world.step()
-  way_round = [cell(960, 460), cell(960, 300), cell(760, 250), cell(560, 300), cell(560, 500)]
-  while world.sea.phase == :flooding {
-    expect not world.flood.is_wet(cell(960, 500)) and world.flood.is_wet(cell(960, 560))
-    expect way_round.all(place => world.flood.is_wet(place))
-    expect way_round.all(place => world.shine.covers[place] == full_cover)
-    world.step()
-  }
+test "one ridge that's square across a channel stops the light, whichever way either runs" {
+  set_time_limit(10m)
+  seed = each(1..=3)
+  var start = World(seed), rng = random.new(seed), dammed = 0
+  start.has_wild_nests = false
+  for k in 0..24 {
+    way = direction(F32(k) * tau / 24)
+    column = between(edit rng, 80, 368)
+    lowest = start.scenery.shore.row_at(column) - 28 - max(way.y * 25, 0)
+    middle = vec2(column, between(edit rng, 55, lowest))
+    across = way.perpendicular() * (if rng.chance(0.5) { 1 } else { -1 })
+    ends = [-1, 1].map(side => middle + across * F32(side * [8, 8, 12, 30][rng.below(4)]))
+    var open = copy start
+    dig_through(edit open, middle, way)
+    var closed = copy open
+    flood(edit open)
 
-  for place in way_round {
-    expect world.flood.is_wet(place) and not world.flood.is_wet(cell(960, 500))
-    while world.flood.is_wet(place) { world.step() }
-  }
-
-  expect world.sea.phase == :backwash
-}
-
-test "damming both ways to the sea dries all that's above the dams" {
-  set_time_limit(120s)
-  var world = lit_loop()
-  dam(edit world, 960)
-  run(edit world, ticks: 30)
-  dam(edit world, 560)
-  run(edit world, seconds: 1)
-  for above in 0..cell(0, 490) { expect not world.flood.is_wet(above) }
-}
-
-test "nothing behind a wall across the whole beach gets wet or brighter" {
-  set_time_limit(4m)
-  var world = first_beach()
-  run_until(edit world, :flooding)
-  run(edit world, seconds: 1)
-  wall = 160 * columns
-  expect world.glow.glows[..wall].count(glow => glow == full_glow) > 500
-
-  for _ in 0..3 { drag(edit world, :heap, vec2(-5, 160.5), vec2(453, 160.5)) }
-  raised_at = world.ticks
-  while world.beach.heights[wall..wall + columns].all(height => height >= ridge_height) {
-    before = copy world.glow
-    world.step()
-    for behind in 0..wall + columns {
-      expect not world.flood.is_wet(behind) and world.glow.glows[behind] <= before.glows[behind]
+    // Driftwood may stop the light anyway, and a hollow or the swash may take it past the ridge.
+    far = middle + way * 25
+    if not is_lit(open, far) or [-8, 8].any(side => is_lit(open, middle + across * F32(side))) {
+      continue
     }
+
+    heap_by_hand(edit closed, ends[0], ends[1], edit rng)
+    flood(edit closed)
+    expect is_lit(closed, middle - way * 8)
+    for beyond in 0..=25 { expect not is_lit(closed, middle + way * F32(beyond)) }
+    dammed += 1
   }
 
-  // The hatchlings wear it down in the end.
-  expect world.ticks - raised_at > 5 * ticks_per_second
+  expect dammed >= 10
 }
 
-test "a small wave gives way to a ridge too, coming or going" {
-  set_time_limit(120s)
-  var world = first_beach()
-  run(edit world, ticks: 102)
-  phase = each(Phase.lapping, Phase.sinking, Phase.swelling)
-  if phase == :swelling { world.call_wave() }
-  run_until(edit world, phase)
+test "a ridge dams a channel that has dried" {
+  set_time_limit(4m)
+  var world = World(1)
+  world.has_wild_nests = false
+  drag(edit world, :scoop, vec2(420, 190), vec2(420, 65), radius: 4)
+  drag(edit world, :scoop, vec2(420, 65), vec2(270, 65), radius: 4)
+  world.lift()
+  run_without_tracks(edit world, 301 * ticks_per_second)
 
-  row = world.scenery.shore.row_at(224) - 1
-  crest = grid.cell_at(vec2(224, row))
-  expect world.flood.is_wet(crest) and not world.land.is_sea(crest)
-  while world.beach.heights[crest] < ridge_height {
-    drag(edit world, :heap, vec2(210, row), vec2(238, row))
-  }
+  expect is_dry(world)
+  drag(edit world, :heap, vec2(325, 57), vec2(325, 73), radius: 4)
+  world.call_wave()
+  while not world.sea.is_racing() { world.step() }
+  run(edit world, seconds: 3)
+  expect world.flood.is_wet(65 * grid.columns + 331)
+  for column in 265..=325 { expect not world.flood.is_wet(65 * grid.columns + column) }
+}
 
-  world.step()
-  expect not world.flood.is_wet(crest)
+test "a heap doesn't take its own moat for a channel, where an old one has filled in" {
+  var fresh = World(1), filled = World(1)
+  (from, to) = (vec2(320, 60), vec2(350, 60))
+  drag(edit filled, :scoop, from + vec2(0, 9), to + vec2(0, 9), radius: 4)
+  set_beach(edit filled, fresh.beach)
+  drag(edit filled, :heap, from, to, radius: 4)
+  drag(edit fresh, :heap, from, to, radius: 4)
+  expect filled.beach == fresh.beach
 }

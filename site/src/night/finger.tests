@@ -1,5 +1,7 @@
 import shading { vec2 }
 import ../rules/beaches { at, sand_of, straight_coast }
+import ./helpers { fingertip }
+import ./world { World }
 
 const dry = Damp()
 
@@ -82,4 +84,14 @@ test "a fingertip is a disc of open beach without its ring, however lightly it's
       (20, 96), (19, 97), (20, 97), (21, 97), (18, 98), (19, 98), (20, 98), (21, 98), (19, 99),
       (20, 99), (21, 99),
     ].map(((column, row)) => at(column, row))
+}
+
+test "a mound that's heaped in a hollow can be scooped away again" {
+  var world = World(1)
+  at = vec2(240, 74)
+  for _ in 0..4 { world.touch(Press { tool: :heap, at, radius: fingertip }) }
+  expect world.beach.heights[grid.cell_at(at)] > water.highest_level
+
+  for _ in 0..10 { world.touch(Press { tool: :scoop, at, radius: fingertip }) }
+  expect world.beach.heights[grid.cell_at(at)] < groove_level
 }

@@ -1,6 +1,7 @@
 import random
 import shading { vec2 }
 import ./finger { Tool }
+import ./helpers { drag, narrow_world, run, run_without_tide, world_with_one_nest }
 
 // A press somewhere on every tick, and now and then one of the other deeds.
 fn mischief(tick: Size) -> List<Deed> {
@@ -48,4 +49,45 @@ test "hatchlings get home in two minutes, though ridges keep being heaped and ta
   hatched = night.turtles.hatched
   play(edit night, 6000, deeds[1200..])
   expect hatched > 2000 and night.turtles.crawlers.all(one => one.number > hatched)
+}
+
+test "every hatchling gets past a trench and a wall that cross the whole beach" {
+  set_time_limit(120s)
+  var world = world_with_one_nest()
+  for _ in 0..3 {
+    drag(edit world, :scoop, vec2(0, 138), vec2(448, 138), radius: 4)
+  }
+
+  for _ in 0..3 {
+    drag(edit world, :heap, vec2(0, 150), vec2(448, 150), radius: 4)
+  }
+
+  // The trench wakes a nest of its own. Each hatchling has two minutes from when it hatches.
+  var hatched_by = List<Int>()
+  while world.turtles.home < 600 {
+    run_without_tide(edit world, 1)
+    hatched_by.push(world.turtles.hatched)
+    if hatched_by.size == 12 { expect world.turtles.home == 0 }
+    if hatched_by.size >= 120 {
+      expect world.turtles.crawlers.all(one => one.number > hatched_by[hatched_by.size - 120])
+    }
+  }
+
+  expect world.turtles.waiting() == 0
+}
+
+test "on another beach, all of the first hatching gets home despite wild meddling" {
+  set_time_limit(4m)
+  var world = narrow_world(seed: 7), rng = random.new(7)
+  for second in 0..30 {
+    from = vec2(F32(rng.between(-20, 468)), F32(rng.between(-20, 244)))
+    drag(edit world, Tool.all[second % 2], from, vec2(224, F32(rng.below(224))), radius: 4)
+    if second == 20 { world.call_wave() }
+    run(edit world, seconds: 1)
+  }
+
+  // No breeze takes these walls down, so it may need all of the two minutes.
+  first_hatching = world.turtles.hatched
+  run(edit world, seconds: 90)
+  expect world.turtles.crawlers.all(crawler => crawler.number > first_hatching)
 }

@@ -2,6 +2,8 @@ import ../rules/beaches { at, sand_of, straight_coast }
 import ../rules/coast { Ground }
 import ../rules/light
 import ../rules/sheen { Sheen, full_cover }
+import ./helpers { drag, run_until }
+import ./world { World }
 
 // The seconds at which great waves begin, in the first three minutes.
 fn great_waves(lull: Lull) -> List<Int> {
@@ -96,4 +98,21 @@ test "a very long groove is raced up and lit for a while, and a short one still 
 
   expect middle_lit > end_lit + 60 and end_lit > 45
   expect short_draining > 50
+}
+
+// A channel of about 730 cells, which winds across the beach and back. It returns the far end.
+fn dig_long_channel(edit world: World) -> Cell {
+  bends =
+    [(380, 185), (380, 160), (60, 160), (60, 60), (380, 60)].map(((x, y)) => vec2(F32(x), F32(y)))
+  for k in 1..bends.size { drag(edit world, :scoop, bends[k - 1], bends[k], radius: 4) }
+  grid.cell_at(bends[bends.size - 1])
+}
+
+test "a great wave lights a long, winding channel to its end" {
+  set_time_limit(120s)
+  var world = World(1)
+  end = dig_long_channel(edit world)
+  world.call_wave()
+  run_until(edit world, :backwash)
+  expect world.glow.glows[end] > 0
 }

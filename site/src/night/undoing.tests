@@ -1,17 +1,58 @@
-// Strokes that are taken back, on the first beach and with the widest view's fingertip.
-import shading { Vec2, vec2 }
+// Which strokes Undo takes back, and the sand that it leaves. undoing_marks.tests has the marks.
+import random
+import shading { vec2 }
 import ../rules/grid { cell_count }
 import ../rules/sand { Sand }
 import ../rules/water
-import ./finger { Press }
+import ./finger { Press, Tool }
 import ./helpers {
-  clean_world, draw, eggs_laid, fingertip, has_pit, hold, is_dry, run, run_to, seconds_of, spot,
-  tap, unlikeness,
+  clean_world, drag, draw, eggs_laid, fingertip, has_pit, hold, is_dry, run, run_to,
+  run_without_tracks, spot, tap, unlikeness,
 }
+import ./tide { ticks_per_second }
 import ./world { World }
 
 // To within a twentieth of a cell.
 fn are_alike(a: Sand, b: Sand) -> Bool { unlikeness(a, b) <= 50 }
+
+// The last night has all of the strokes that stand, and each of the others has one fewer than the
+// next. Every other seed crowds them on the waterline.
+test "with no tracks, Undo leaves the beach that there would have been without the stroke" {
+  set_time_limit(10m)
+  seed = each(0..6)
+  var rng = random.new(seed), nights: List<World> = [World(seed)]
+  nights[0].has_wild_nests = false
+  nights[0].set_lull(10)
+  middle = vec2(F32(rng.between(40, 400)), F32(rng.between(20, 140)))
+  corner = if seed % 2 == 0 { middle } else { vec2(middle.x, 155) }
+  for turn in 0..14 {
+    if turn < 7 and (nights.size < 3 or rng.chance(0.7)) {
+      nights.push(copy nights[nights.size - 1])
+      tool = if rng.chance(0.7) { Tool.heap } else { Tool.scoop }
+      from = corner + vec2(F32(rng.below(25)), F32(rng.below(25)))
+      to = corner + vec2(F32(rng.below(25)), F32(rng.below(25)))
+      if rng.chance(0.5) {
+        drag(edit nights[nights.size - 1], tool, from, to, radius: 4)
+      }
+
+      for _ in 0..=rng.below(50) {
+        nights[nights.size - 1].touch(Press { tool, at: to, radius: fingertip })
+        for edit night in nights { run_without_tracks(edit night, 4) }
+      }
+
+      nights[nights.size - 1].lift()
+    } else {
+      without = nights.remove(nights.size - 2)
+      edit night = nights[nights.size - 1]
+      night.undo()
+      expect unlikeness(night.beach, without.beach) == 0
+    }
+
+    if nights.size == 1 { break }
+    pause = rng.below(15 * ticks_per_second)
+    for edit night in nights { run_without_tracks(edit night, pause) }
+  }
+}
 
 test "a tap that's taken back leaves no pit and no damp sand, and never wakes a nest" {
   set_time_limit(2m)
@@ -67,108 +108,6 @@ test "of eleven taps, the last ten are taken back, latest first" {
 
   [woken] = run_to(edit world, 8) else panic("one nest wakes")
   expect woken.tick == 240 and (woken.at - places[0]).length() < fingertip
-}
-
-// It's three seconds into the night.
-fn heaped_over_and_back() -> World {
-  var world = clean_world()
-  tap(edit world, :scoop, spot)
-  run_to(edit world, 2)
-  tap(edit world, :heap, spot)
-  run_to(edit world, 3)
-  expect world.scoops.all.is_empty()
-  world.undo()
-  world
-}
-
-test "a mark that was heaped over is back, waits for the hatching, and dries on time" {
-  set_time_limit(6m)
-  var world = heaped_over_and_back()
-  expect world.scoops.all.size == 1 and has_pit(world, spot)
-  expect seconds_of(run_to(edit world, 50)) == [48]
-
-  run_to(edit world, 300)
-  run(edit world, ticks: 59)
-  expect world.moist.has(grid.cell_at(spot))
-  world.step()
-  expect is_dry(world) and world.scoops.all.is_empty()
-}
-
-test "a mark that's back still waits for the hatching if an earlier stroke is taken back too" {
-  set_time_limit(2m)
-  var world = clean_world()
-  tap(edit world, :scoop, spot)
-  tap(edit world, :heap, vec2(150, 60))
-  tap(edit world, :heap, spot)
-  for second in [2, 6] {
-    expect run_to(edit world, second) == []
-    world.undo()
-  }
-
-  expect seconds_of(run_to(edit world, 50)) == [48]
-}
-
-test "a mark that's back can be scooped awake, if it hasn't woken a nest" {
-  set_time_limit(2m)
-  var world = heaped_over_and_back()
-  tap(edit world, :scoop, spot)
-  expect seconds_of(run_to(edit world, 8)) == [6]
-}
-
-test "a mark that woke a nest before it was all heaped over is back, and spent until the hatching" {
-  set_time_limit(4m)
-  var world = clean_world()
-  tap(edit world, :scoop, spot)
-
-  // The heap begins beside the mark, before that has woken its nest or after.
-  woken = run_to(edit world, each(2, 5))
-  world.touch(Press { tool: :heap, at: spot + vec2(0, 20), radius: fingertip })
-  expect seconds_of(woken + run_to(edit world, 6)) == [4]
-  tap(edit world, :heap, spot)
-
-  (undone_at, expected) = each((7, List<Int>()), (49, [52]))
-  expect run_to(edit world, undone_at) == []
-  world.undo()
-  tap(edit world, :scoop, spot)
-  expect seconds_of(run_to(edit world, undone_at + 4)) == expected
-}
-
-// It's 13 seconds into a night with wild nests.
-fn slipped(pit: Vec2, to: Vec2) -> World {
-  var world = World(1)
-  run_to(edit world, 12)
-  tap(edit world, :scoop, pit)
-  run(edit world, ticks: 30)
-  draw(edit world, :scoop, [pit, to])
-  run(edit world, ticks: 30)
-  world
-}
-
-const stream = vec2(230, 130)
-
-test "a pit wakes its nest on time after a slip from it into a stream is taken back" {
-  set_time_limit(2m)
-  pit = each(vec2(300, 150), vec2(150, 150), vec2(130, 120))
-  var world = slipped(pit, stream)
-  world.undo()
-  [woken] = run_to(edit world, 20) else panic("one nest wakes")
-  expect woken.tick == 15 * 60 and (woken.at - pit).length() < fingertip
-  expect world.scoops.all.map(mark => grid.center(mark.head)) == [woken.at]
-}
-
-test "a pit wakes at once if its time has passed when the slip is taken back" {
-  set_time_limit(2m)
-  var world = slipped(vec2(300, 150), stream)
-  expect run_to(edit world, 17) == []
-  world.undo()
-  expect seconds_of(run_to(edit world, 25)) == [17]
-}
-
-test "a pit that hatchlings were in waits for the hatching, though a slip from it is taken back" {
-  set_time_limit(2m)
-  var world = slipped(stream, vec2(300, 150))
-  world.undo()
-  expect seconds_of(run_to(edit world, 50)) == [48]
 }
 
 test "the wave that a dam held back runs on up the channel once the dam is taken back" {
