@@ -1,6 +1,6 @@
 import shading { vec2 }
 import ../rules/beaches { at, sand_of, straight_coast }
-import ./helpers { fingertip }
+import ./helpers { clean_world, draw, fingertip }
 import ./world { World }
 
 const dry = Damp()
@@ -94,4 +94,24 @@ test "a mound that's heaped in a hollow can be scooped away again" {
 
   for _ in 0..10 { world.touch(Press { tool: :scoop, at, radius: fingertip }) }
   expect world.beach.heights[grid.cell_at(at)] < groove_level
+}
+
+test "a heap among eight channels fetches its sand from beyond them, and Undo takes it all back" {
+  set_time_limit(2m)
+  var world = clean_world()
+  for row in 40..=96 by 8 {
+    draw(edit world, :scoop, [vec2(290, F32(row)), vec2(390, F32(row))])
+  }
+
+  scooped = copy world.beach
+  draw(edit world, :heap, [vec2(300, 68), vec2(380, 68)])
+  for row in 40..=96 {
+    for cell in at(290, row)..=at(389, row) {
+      expect world.beach.heights[cell] >= scooped.heights[cell]
+    }
+  }
+
+  expect world.beach.heights[at(305, 68)..=at(375, 68)].all(height => height >= sand.level + 6000)
+  world.undo()
+  expect world.beach == scooped
 }

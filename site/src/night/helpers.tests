@@ -80,6 +80,11 @@ pub data Waking { tick: Int, at: Vec2 }
 // To the nearest second.
 pub fn seconds_of(wakings: [Waking]) -> List<Int> { wakings.map(one => (one.tick + 30) / 60) }
 
+// The column and the row of each one's cell, from west to east.
+pub fn places_of(wakings: [Waking]) -> List<(Int, Int)> {
+  wakings.map(one => (one.at.x.to_int_clamped(), one.at.y.to_int_clamped())).sorted()
+}
+
 // Plays for this long, and returns the nests that woke.
 pub fn run(edit world: World, seconds: Int = 0, ticks: Int = 0) -> ignorable List<Waking> {
   var found = List<Waking>()

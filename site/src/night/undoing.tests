@@ -198,3 +198,15 @@ test "taking back a ridge that hatchlings have worn leaves the rest of their tra
     if cell >= sand.deep_water { expect (height - worn.beach.heights[cell]).abs() <= 50 }
   }
 }
+
+test "a dam that's taken back and heaped again within a tick is as if it were heaped once" {
+  var once = clean_world()
+  draw(edit once, :scoop, [vec2(420, 190), vec2(420, 65), vec2(270, 65)])
+  ridge = [vec2(325, 50), vec2(325, 80)]
+  draw(edit once, :heap, ridge)
+
+  var twice = copy once
+  twice.undo()
+  draw(edit twice, :heap, ridge)
+  expect twice.beach == once.beach
+}

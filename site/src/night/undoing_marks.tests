@@ -5,7 +5,7 @@ import ../rules/grid
 import ../rules/marks { Marks }
 import ./finger { Press, Tool }
 import ./helpers {
-  clean_world, draw, fingertip, has_pit, is_dry, run, run_to, seconds_of, spot, tap,
+  clean_world, draw, fingertip, has_pit, is_dry, places_of, run, run_to, seconds_of, spot, tap,
 }
 import ./world { World }
 
@@ -71,6 +71,23 @@ test "a mark that woke a nest before it was all heaped over is back, and spent u
   world.undo()
   tap(edit world, :scoop, spot)
   expect seconds_of(run_to(edit world, undone_at + 4)) == expected
+}
+
+test "two pits that a channel joins wake one nest, and two again if the channel is taken back" {
+  set_time_limit(2m)
+  var world = clean_world()
+  pits = [vec2(300, 60), vec2(340, 60)]
+  for pit in pits { tap(edit world, :scoop, pit) }
+  first = run_to(edit world, 10)
+  expect seconds_of(first) == [4, 4] and places_of(first) == [(301, 56), (337, 56)]
+
+  draw(edit world, :scoop, pits)
+  expect run_to(edit world, 12) == []
+  is_undone = each(false, true)
+  if is_undone { world.undo() }
+  hatching = run_to(edit world, 50)
+  expect seconds_of(hatching).all(second => second == 48)
+  expect places_of(hatching) == (if is_undone { places_of(first) } else { [(328, 56)] })
 }
 
 // It's 13 seconds into a night with wild nests.

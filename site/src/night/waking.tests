@@ -3,7 +3,9 @@ import shading { Vec2, vec2 }
 import ../rules/grid
 import ../rules/sand
 import ./finger { Press }
-import ./helpers { clean_world, draw, eggs_laid, fingertip, is_dry, run_to, seconds_of, spot, tap }
+import ./helpers {
+  clean_world, draw, eggs_laid, fingertip, is_dry, places_of, run_to, seconds_of, spot, tap,
+}
 import ./tide { ticks_per_second }
 import ./world { World }
 
@@ -149,6 +151,41 @@ test "a channel that a ridge cuts in two is one mark, and a scoop in either part
   hatching = run_to(edit world, 50)
   expect seconds_of(hatching) == [48, 48]
   expect hatching.map(one => one.at).sorted_by(at => at.x) == [second[0].at, first[0].at]
+}
+
+test "a channel whose middle has dried is one mark, until its ends dry too" {
+  set_time_limit(10m)
+  var world = clean_world()
+  (west, middle, east) = (vec2(300, 70), vec2(330, 70), vec2(360, 70))
+  draw(edit world, :scoop, [west, east])
+  run_to(edit world, 100)
+  for end in [west, east] { tap(edit world, :scoop, end) }
+  run_to(edit world, 300)
+  expect world.moist.has(grid.cell_at(middle))
+  run_to(edit world, 301)
+  expect not world.moist.has(grid.cell_at(middle)) and world.scoops.all.size == 1
+
+  woken = run_to(edit world, 435)
+  expect seconds_of(woken) == [335, 383] and places_of(woken) == [(362, 66), (362, 66)]
+}
+
+test "a channel that crosses a log is two marks, and each wakes its own nests" {
+  set_time_limit(2m)
+  var world = clean_world()
+  start = vec2(373, 125)
+
+  // A drag's first press is a cell along it, so one at its very start moves the head up a row.
+  (presses_at_start, row) = each((true, 121), (false, 122))
+  if presses_at_start {
+    world.touch(Press { tool: :scoop, at: start, radius: fingertip })
+  }
+
+  draw(edit world, :scoop, [start, vec2(373, 162)])
+  for second in [4, 48] {
+    woken = run_to(edit world, second + 2)
+    expect seconds_of(woken) == [second, second] and places_of(woken) == [(370, row), (375, 149)]
+    expect world.scoops.all.size == 2
+  }
 }
 
 test "of fifty marks, forty wake at once, and the others as hatchlings get home" {
