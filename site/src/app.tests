@@ -68,6 +68,20 @@ test "the slider brings the wave sooner, and a new beach starts the count again"
   expect tab.texts(css(".tally")) == ["0 crossing · 0 home"]
 }
 
+test "a new beach keeps the chosen tool and the slider's lull" {
+  set_time_limit(4m)
+  tab = open_beach()
+  tab.click("Heap")
+  tab.type(slider, "10")
+  tab.click("New beach")
+  wait(9s)
+  expect tab.attribute("Heap", "aria-pressed") == "true"
+  expect tab.attribute("Scoop", "aria-pressed") == "false"
+  expect tab.is_visible("10 s") and tab.is_enabled("Call a wave")
+  wait(2s)
+  expect tab.is_disabled("Call a wave")
+}
+
 test "no control stops the hatching, even if it's used before a beach's first tick" {
   set_time_limit(4m)
   tab = open_beach()

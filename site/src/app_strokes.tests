@@ -1,6 +1,8 @@
 // Shaping the sand with the pointer, and taking it back.
 import test_tabs { css, wait }
-import ./helpers { color_of, controls, has_pit, look, open_beach, point_at, poke, poke_hint }
+import ./helpers {
+  color_of, controls, has_pit, look, open_beach, point_at, poke, poke_hint, usual_hint,
+}
 import ./rules/grid
 
 with test_tabs
@@ -17,6 +19,25 @@ test "a poke leaves a pit and a hold with Shift a mound, each lit from the moon'
   look(tab)
   expect has_pit(tab, 180, 140)
   expect color_of(tab, 227, 140).r > color_of(tab, 233, 140).r + 30
+}
+
+test "with Heap chosen, a poke with Shift scoops, and so wakes a nest" {
+  set_time_limit(4m)
+  tab = open_beach()
+  tab.click("Wild nests")
+  tab.click("Heap")
+  wait(1s)
+  tab.key_down("shift")
+  poke(tab, 343, 73)
+  tab.key_up("shift")
+  wait(2700ms)
+  expect tab.texts(css(".hint")) == [poke_hint]
+  wait(600ms)
+  expect tab.texts(css(".hint")) == [usual_hint]
+
+  wait(27700ms)
+  words = tab.texts(css(".tally"))[0].split(' ').list()
+  expect words.filter_map(word => word.to_int()).sum() == 300
 }
 
 test "a poke that's made before the first frame lands under the pointer" {
