@@ -12,7 +12,7 @@ import ./world { World, set_beach }
 
 fn flood(edit world: World) {
   world.call_wave()
-  while not world.sea.is_calm() { world.step() }
+  while not world.tide.is_calm() { world.step() }
 }
 
 fn is_lit(world: World, at: Vec2) -> Bool { world.glow.glows[grid.cell_at(at)] > 0 }
@@ -106,7 +106,7 @@ test "a ridge dams a channel that has dried" {
   expect is_dry(world)
   drag(edit world, :heap, vec2(325, 57), vec2(325, 73), radius: 4)
   world.call_wave()
-  while not world.sea.is_racing() { world.step() }
+  while not world.tide.is_racing() { world.step() }
   run(edit world, seconds: 3)
   expect world.flood.is_wet(65 * grid.columns + 331)
   for column in 265..=325 { expect not world.flood.is_wet(65 * grid.columns + column) }

@@ -60,8 +60,8 @@ test "a crest shows no water, and what's cut off dims away within a second" {
   var world = dammed_behind_the_light()
   for tick in 1..=ticks_per_second {
     world.step()
-    expect world.shine.covers[cell(960, 500)] == 0
-    expect world.shine.covers[cell(960, 480)] == (if tick <= 50 { 60 - tick } else { 0 })
+    expect world.sheen.covers[cell(960, 500)] == 0
+    expect world.sheen.covers[cell(960, 480)] == (if tick <= 50 { 60 - tick } else { 0 })
   }
 }
 
@@ -87,7 +87,7 @@ test "the same wave runs through a dam that's scooped open" {
   }
 
   run(edit world, seconds: 3)
-  expect world.sea.phase == :flooding and world.flood.is_wet(cell(960, 200))
+  expect world.tide.phase == :flooding and world.flood.is_wet(cell(960, 200))
 }
 
 // Two channels whose upper ends are joined by a third, just after the light has met in that one.
@@ -109,10 +109,10 @@ test "water that has another way to the sea stays until the backwash, and drains
   dam(edit world, 960)
   world.step()
   way_round = [cell(960, 460), cell(960, 300), cell(760, 250), cell(560, 300), cell(560, 500)]
-  while world.sea.phase == :flooding {
+  while world.tide.phase == :flooding {
     expect not world.flood.is_wet(cell(960, 500)) and world.flood.is_wet(cell(960, 560))
     expect way_round.all(place => world.flood.is_wet(place))
-    expect way_round.all(place => world.shine.covers[place] == full_cover)
+    expect way_round.all(place => world.sheen.covers[place] == full_cover)
     world.step()
   }
 
@@ -121,7 +121,7 @@ test "water that has another way to the sea stays until the backwash, and drains
     while world.flood.is_wet(place) { world.step() }
   }
 
-  expect world.sea.phase == :backwash
+  expect world.tide.phase == :backwash
 }
 
 test "damming both ways to the sea dries all that's above the dams" {
@@ -187,7 +187,7 @@ test "riders that a dam leaves dry aren't carried over it, and get home on foot"
 
   drag(edit world, :heap, vec2(318, 149), vec2(345, 149), radius: 4)
   for _ in 0..2 { world.step() }  // A rider finishes the stride that it has begun.
-  while world.sea.phase == :backwash {
+  while world.tide.phase == :backwash {
     expect riders_above(world, 151) == 0
     world.step()
   }

@@ -66,9 +66,9 @@ pub const settling_ticks = 16
 
 // Steep sand slumps. In a breeze, whatever differs from the untouched beach is smoothed away too,
 // unless it's damp.
-pub fn settle(edit beach: Sand, untouched: Sand, moist: Damp, is_breezy: Bool, tick: Size) {
+pub fn settle(edit beach: Sand, untouched: Sand, damp: Damp, is_breezy: Bool, tick: Size) {
   for row in tick % settling_ticks..rows by settling_ticks {
-    settle_row(edit beach, row, untouched, Drying { found: moist }, is_breezy, tick)
+    settle_row(edit beach, row, untouched, Drying { found: damp }, is_breezy, tick)
   }
 }
 
@@ -77,7 +77,7 @@ pub fn settle_row(
   edit beach: Sand,
   row: Size,
   untouched: Sand,
-  moist: Drying,
+  damp: Drying,
   is_breezy: Bool,
   tick: Size,
 ) -> ignorable Bool {
@@ -88,7 +88,7 @@ pub fn settle_row(
   for cell in row * columns..(row + 1) * columns {
     if slump(edit beach, cell, grid.right(cell)) { has_slumped = true }
     if slump(edit beach, cell, grid.below(cell)) { has_slumped = true }
-    if is_breezy { blow(edit beach, untouched, moist, cell, hop) }
+    if is_breezy { blow(edit beach, untouched, damp, cell, hop) }
   }
 
   has_slumped
@@ -104,22 +104,22 @@ fn slump(edit beach: Sand, a: Cell, b: Cell) -> Bool {
 
 // Grains creep to the next cell, and a few fly `hop` cells. Without those, a wide bed would never
 // fill in, and the tree would grow fatter all night.
-fn blow(edit beach: Sand, untouched: Sand, moist: Drying, cell: Cell, hop: Size) {
+fn blow(edit beach: Sand, untouched: Sand, damp: Drying, cell: Cell, hop: Size) {
   // The breeze never moves damp sand.
   claim every other: Cell {
-    if moist.has(other) { beach.heights[other] == (old beach).heights[other] }
+    if damp.has(other) { beach.heights[other] == (old beach).heights[other] }
   }
 
-  if moist.has(cell) { return }
+  if damp.has(cell) { return }
   downwind = cell + min(hop, columns - 1 - cell % columns)
-  drift(edit beach, untouched, moist, cell, grid.right(cell), 6)
-  drift(edit beach, untouched, moist, cell, grid.below(cell), 6)
-  drift(edit beach, untouched, moist, cell, downwind, 90)
+  drift(edit beach, untouched, damp, cell, grid.right(cell), 6)
+  drift(edit beach, untouched, damp, cell, grid.below(cell), 6)
+  drift(edit beach, untouched, damp, cell, downwind, 90)
 }
 
-inline fn drift(edit beach: Sand, untouched: Sand, moist: Drying, a: Cell, b: Cell, slowness: Int) {
+inline fn drift(edit beach: Sand, untouched: Sand, damp: Drying, a: Cell, b: Cell, slowness: Int) {
   excess = beach.rise(a, b) - untouched.rise(a, b)
-  if excess.abs() >= slowness and not moist.has(b) { trade(edit beach, a, b, excess / slowness) }
+  if excess.abs() >= slowness and not damp.has(b) { trade(edit beach, a, b, excess / slowness) }
 }
 
 // Gives grains to `a` from `b`, or the other way if the number is negative.

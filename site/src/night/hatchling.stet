@@ -78,7 +78,7 @@ pub fn Hatchling.facing(self) -> Vec2 {
 }
 
 // How many times it has rowed with its flippers. A quick hatchling does so three times a second.
-pub fn Hatchling.strokes(self) -> F32 { F32(@age) / (20 + 8 * @nature) }
+pub fn Hatchling.flipper_beats(self) -> F32 { F32(@age) / (20 + 8 * @nature) }
 
 // With the worst of luck and of meddling, it's in the sea after this many more ticks.
 pub spec fn Hatchling.most_ticks_left(self, land: Coast) -> Int {
@@ -152,7 +152,7 @@ fn Hatchling.urge(self, around: Surroundings) -> Vec2 {
   bearing = around.bearings[@journey.cell]
   if @gait == :riding { return bearing * 0.5 + around.current(@journey.cell) }
 
-  whim = (noise(vec2(@strokes() * 0.22, @nature * 999)) - 0.5) * (1 + 2.5 * @nature.powi(6))
+  whim = (noise(vec2(@flipper_beats() * 0.22, @nature * 999)) - 0.5) * (1 + 2.5 * @nature.powi(6))
   impatience = 1 - F32(@journey.patience) / full_patience
   bearing.rotate(direction(whim * (1 - impatience))) * (0.8 + 2 * impatience)
 }

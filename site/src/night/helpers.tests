@@ -89,7 +89,7 @@ pub fn places_of(wakings: [Waking]) -> List<(Int, Int)> {
 pub fn run(edit world: World, seconds: Int = 0, ticks: Int = 0) -> ignorable List<Waking> {
   var found = List<Waking>()
   for _ in 0..seconds * ticks_per_second + ticks {
-    (tick, was_calm) = (world.ticks, world.sea.is_calm())
+    (tick, was_calm) = (world.ticks, world.tide.is_calm())
     world.step()
     for nest in world.turtles.nests {
       if not nest.is_woken or nest.age != 1 - nests.swelling_ticks { continue }
@@ -107,12 +107,12 @@ pub fn run_to(edit world: World, seconds: Int) -> ignorable List<Waking> {
 }
 
 pub fn run_until(edit world: World, phase: Phase) {
-  while world.sea.phase != phase { world.step() }
+  while world.tide.phase != phase { world.step() }
 }
 
 // Holds the tide still, so that the hatchlings get no help from it.
 pub fn run_without_tide(edit world: World, seconds: Int) {
-  still = copy world.sea
+  still = copy world.tide
   for _ in 0..seconds * ticks_per_second {
     world.step()
     set_tide(edit world, still)
@@ -129,7 +129,7 @@ pub fn run_without_tracks(edit world: World, ticks: Int) {
 
 // Moves only the tide on, by twenty seconds. No wild nest is laid so late in a lull.
 pub fn skip_to_late_in_the_lull(edit world: World) {
-  var later = copy world.sea
+  var later = copy world.tide
   for _ in 0..20 * ticks_per_second { later.step() }
   set_tide(edit world, later)
 }
@@ -138,7 +138,7 @@ pub fn skip_to_late_in_the_lull(edit world: World) {
 
 pub fn eggs_laid(world: World) -> Int { world.turtles.waiting() + world.turtles.home }
 
-pub fn is_dry(world: World) -> Bool { world.moist.ticks_left.all(left => left == 0) }
+pub fn is_dry(world: World) -> Bool { world.damp.ticks_left.all(left => left == 0) }
 
 pub fn has_pit(world: World, at: Vec2) -> Bool {
   cell = grid.cell_at(at)

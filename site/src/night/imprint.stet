@@ -42,8 +42,8 @@ pub fn Imprint.settle(
   edit self,
   row: Size,
   untouched: Sand,
-  moist_before: Drying,
-  moist_after: Drying,
+  damp_before: Drying,
+  damp_after: Drying,
   is_blown: Bool,
   tick: Size,
 ) {
@@ -51,8 +51,8 @@ pub fn Imprint.settle(
 
   if not replace(edit @is_loose[row], false) and not is_blown { return }
   has_slumped = [
-    settle_row(edit @before, row, untouched, moist_before, is_blown, tick),
-    settle_row(edit @after, row, untouched, moist_after, is_blown, tick),
+    settle_row(edit @before, row, untouched, damp_before, is_blown, tick),
+    settle_row(edit @after, row, untouched, damp_after, is_blown, tick),
   ]
 
   if is_blown or has_slumped.has(true) { @loosen(row) }

@@ -10,32 +10,32 @@ const land = straight_coast((_, _) => false)
 // A beach, and the imprints of the strokes on it.
 data Scene {
   beach: Sand = Sand.flat(),
-  moist: Damp = Damp(),
-  history: Strokes = Strokes(),
+  damp: Damp = Damp(),
+  strokes: Strokes = Strokes(),
   ticks: Size = 0,
 }
 
 fn Scene.drag(edit self, tool: Tool) {
-  @history.begin(Stroke { trace: Imprint(@beach), moist: @moist, scoops: Marks(), began: @ticks })
+  @strokes.begin(Stroke { imprint: Imprint(@beach), damp: @damp, marks: Marks(), began: @ticks })
   for press in (Press { tool, at: vec2(200, 50), radius: 4.5 }).dragged_to(vec2(240, 55)) {
-    @history.add(press.apply(edit @beach, @moist, land))
-    @moist.dampen(press.fingertip(land), tool == :scoop)
+    @strokes.add(press.apply(edit @beach, @damp, land))
+    @damp.dampen(press.fingertip(land), tool == :scoop)
   }
 
-  @history.end(@ticks)
+  @strokes.end(@ticks)
 }
 
 fn Scene.settle(edit self, ticks: Size, is_breezy: Bool) {
   flat = Sand.flat()
   for _ in 0..ticks {
     @ticks += 1
-    erosion.settle(edit @beach, flat, @moist, is_breezy, @ticks)
-    @history.settle(flat, @moist, is_breezy, @ticks)
+    erosion.settle(edit @beach, flat, @damp, is_breezy, @ticks)
+    @strokes.settle(flat, @damp, is_breezy, @ticks)
   }
 }
 
 fn Scene.erase(edit self) {
-  (@history.take_latest() else panic("there's a stroke")).trace.erase(edit @beach)
+  (@strokes.take_latest() else panic("there's a stroke")).imprint.erase(edit @beach)
 }
 
 // To within a twentieth of a cell.

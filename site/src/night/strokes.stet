@@ -15,9 +15,9 @@ pub const most_strokes = 10
 // A stroke is kept for five minutes after it ends.
 const keeping_ticks = 18_000
 
-// `moist` and `scoops` are as it found them, on the tick `began`. They've not dried since, but the
+// `damp` and `marks` are as it found them, on the tick `began`. They've not dried since, but the
 // marks have gone on stirring, resting and waking.
-pub data Stroke { trace: Imprint, moist: Damp, scoops: Marks, began: Size, ended: Size? = none }
+pub data Stroke { imprint: Imprint, damp: Damp, marks: Marks, began: Size, ended: Size? = none }
 
 // The latest comes last.
 pub type Strokes { pub readonly all: List<Stroke> = [] }
@@ -28,14 +28,14 @@ pub fn Strokes.new() -> Strokes { Strokes {} }
 // They were all made on this coast, by the tick `now`.
 pub spec fn Strokes.is_of(self, land: Coast, now: Int) -> Bool {
   every stroke in @all {
-    stroke.began <= now and every cell: Cell { not stroke.moist.has(cell) or land.is_open(cell) }
+    stroke.began <= now and every cell: Cell { not stroke.damp.has(cell) or land.is_open(cell) }
   }
 }
 
 // It has just these strokes, with the same record of when each was made and how damp the sand was.
 pub spec fn Strokes.has_kept(self, strokes: [Stroke]) -> Bool {
   @all.size == strokes.size and every k, stroke in strokes {
-    identical(@all[k], Stroke { ..stroke, trace: @all[k].trace, scoops: @all[k].scoops })
+    identical(@all[k], Stroke { ..stroke, imprint: @all[k].imprint, marks: @all[k].marks })
   }
 }
 
@@ -46,8 +46,7 @@ pub spec fn Strokes.recent(self, now: Int) -> [Stroke] {
 
 pub fn Strokes.is_under_way(self) -> Bool { @all.last() is some(latest) and latest.ended is none }
 
-// How many have ended.
-pub fn Strokes.count(self) -> Size { @all.count(stroke => stroke.ended is not none) }
+pub fn Strokes.ended_count(self) -> Size { @all.count(stroke => stroke.ended is not none) }
 
 pub fn Strokes.begin(edit self, take stroke: Stroke) {
   if @all.size == most_strokes { @all.remove(0) }
@@ -55,7 +54,7 @@ pub fn Strokes.begin(edit self, take stroke: Stroke) {
 }
 
 pub fn Strokes.add(edit self, moves: [Move]) {
-  if edit @all.last() is some(latest) { latest.trace.add(moves) }
+  if edit @all.last() is some(latest) { latest.imprint.add(moves) }
 }
 
 pub fn Strokes.end(edit self, now: Size) {
@@ -78,21 +77,21 @@ pub fn Strokes.tend_marks(
   claim @has_kept(old @all)
 
   for edit stroke in @all {
-    if stroke.scoops.all.any(mark => mark.stage == :stirring) {
-      moist = Drying { found: stroke.moist, ticks: now - stroke.began }
+    if stroke.marks.all.any(mark => mark.stage == :stirring) {
+      damp = Drying { found: stroke.damp, ticks: now - stroke.began }
       for crawler in crawlers {
-        if moist.has(crawler.journey.cell) { stroke.scoops.tread(crawler.journey.cell) }
+        if damp.has(crawler.journey.cell) { stroke.marks.tread(crawler.journey.cell) }
       }
     }
 
-    stroke.scoops.ripen(land, now, is_hatching)
+    stroke.marks.ripen(land, now, is_hatching)
   }
 }
 
 pub fn Strokes.note_nest(edit self, head: Cell) {
   claim @has_kept(old @all)
 
-  for edit stroke in @all { stroke.scoops.spend(head) }
+  for edit stroke in @all { stroke.marks.spend(head) }
 }
 
 pub fn Strokes.forget_old(edit self, now: Int) {
@@ -103,7 +102,7 @@ pub fn Strokes.forget_old(edit self, now: Int) {
 }
 
 // Call this once a tick, before the sand dries and after the tick has been counted in `now`.
-pub fn Strokes.settle(edit self, untouched: Sand, moist: Damp, is_breezy: Bool, now: Size) {
+pub fn Strokes.settle(edit self, untouched: Sand, damp: Damp, is_breezy: Bool, now: Size) {
   proved require every stroke in @all { stroke.began < now }
   claim @has_kept(old @all)
 
@@ -111,15 +110,15 @@ pub fn Strokes.settle(edit self, untouched: Sand, moist: Damp, is_breezy: Bool, 
     // A stroke's beaches have the earlier strokes on them, so their sand has to be blown too.
     var is_blown = false
     for k in 0..@all.size {
-      if is_breezy and not is_blown { is_blown = @all[k].trace.differs_in(row) }
-      before = Drying { found: @all[k].moist, ticks: now - 1 - @all[k].began }
+      if is_breezy and not is_blown { is_blown = @all[k].imprint.differs_in(row) }
+      before = Drying { found: @all[k].damp, ticks: now - 1 - @all[k].began }
       after = if k + 1 < @all.size {
-        Drying { found: @all[k + 1].moist, ticks: now - 1 - @all[k + 1].began }
+        Drying { found: @all[k + 1].damp, ticks: now - 1 - @all[k + 1].began }
       } else {
-        Drying { found: moist }
+        Drying { found: damp }
       }
 
-      @all[k].trace.settle(row, untouched, before, after, is_blown, now)
+      @all[k].imprint.settle(row, untouched, before, after, is_blown, now)
     }
   }
 }

@@ -7,10 +7,10 @@ import ./world { World }
 
 // The seconds at which great waves begin, in the first three minutes.
 fn great_waves(lull: Lull) -> List<Int> {
-  var sea = Tide { lull }, seconds = List<Int>()
+  var tide = Tide { lull }, seconds = List<Int>()
   for tick in 1..=180 * ticks_per_second {
-    sea.step()
-    if sea.phase == :swelling and sea.age == 0 { seconds.push(tick / ticks_per_second) }
+    tide.step()
+    if tide.phase == :swelling and tide.age == 0 { seconds.push(tick / ticks_per_second) }
   }
 
   seconds
@@ -27,11 +27,11 @@ test "at any pace, the next wave has come and gone before an afterglow fades" {
 }
 
 test "calling a wave starts one at once, but doesn't restart one" {
-  var sea = Tide()
-  sea.call_wave()
-  for _ in 0..Phase.swelling.ticks { sea.step() }
-  sea.call_wave()
-  expect sea.phase == :flooding
+  var tide = Tide()
+  tide.call_wave()
+  for _ in 0..Phase.swelling.ticks { tide.step() }
+  tide.call_wave()
+  expect tide.phase == :flooding
 }
 
 test "only a great wave runs to the top of a channel, and it all drains away" {
@@ -43,11 +43,11 @@ test "only a great wave runs to the top of a channel, and it all drains away" {
   }))
 
   beach = sand_of((column, _) => if column == 20 { 3000 } else { 4000 })
-  var sea = Tide { lull: 10 }, flood = Water(land), wet_phases = Set<Phase>()
+  var tide = Tide { lull: 10 }, flood = Water(land), wet_phases = Set<Phase>()
   for _ in 0..29 * ticks_per_second {
-    sea.step()
-    sea.move_water(edit flood, shore, land, beach)
-    if flood.is_wet(at(20, 0)) { wet_phases.add(sea.phase) }
+    tide.step()
+    tide.move_water(edit flood, shore, land, beach)
+    if flood.is_wet(at(20, 0)) { wet_phases.add(tide.phase) }
   }
 
   expect wet_phases == Set.of([Phase.flooding, Phase.backwash])
@@ -57,17 +57,17 @@ test "in an untouched wave, water shows by how far it is from the edge, and none
   set_time_limit(120s)
   (shore, land) = (Shore { bend: 0 }, straight_coast((_, _) => false))
   beach = sand_of((column, _) => if column == 20 { 3000 } else { 4000 })
-  var sea = Tide(), flood = Water(land), shine = Sheen(flood)
-  sea.call_wave()
-  while not sea.is_calm() {
-    sea.step()
-    sea.move_water(edit flood, shore, land, beach)
-    shine.follow(flood, beach, sea.is_running_up())
+  var tide = Tide(), flood = Water(land), sheen = Sheen(flood)
+  tide.call_wave()
+  while not tide.is_calm() {
+    tide.step()
+    tide.move_water(edit flood, shore, land, beach)
+    sheen.follow(flood, beach, tide.is_running_up())
     for row in 0..100 {
       cell = at(20, row)
       age = flood.clock - flood.arrivals[cell]
-      expect shine.covers[cell] == (age + 1).clamp(0, 12) * full_cover / 12
-      if flood.is_wet(cell) { expect shine.ages[cell] == min(age, 255) }
+      expect sheen.covers[cell] == (age + 1).clamp(0, 12) * full_cover / 12
+      if flood.is_wet(cell) { expect sheen.ages[cell] == min(age, 255) }
     }
   }
 }
@@ -83,15 +83,15 @@ test "a very long groove is raced up and lit for a while, and a short one still 
   set_time_limit(120s)
   (shore, land) = (Shore { bend: 0 }, straight_coast((_, _) => false))
   beach = sand_of(short_and_long)
-  var sea = Tide(), flood = Water(land)
+  var tide = Tide(), flood = Water(land)
   var middle_lit = 0, end_lit = 0, short_draining = 0
-  sea.call_wave()
-  while not sea.is_calm() {
-    sea.step()
-    sea.move_water(edit flood, shore, land, beach)
-    if sea.phase == :flooding and flood.is_wet(at(200, 48)) { middle_lit += 1 }
-    if sea.phase == :flooding and flood.is_wet(at(400, 0)) { end_lit += 1 }
-    if sea.phase == :backwash and flood.is_wet(at(10, 99)) and not flood.is_wet(at(10, 0)) {
+  tide.call_wave()
+  while not tide.is_calm() {
+    tide.step()
+    tide.move_water(edit flood, shore, land, beach)
+    if tide.phase == :flooding and flood.is_wet(at(200, 48)) { middle_lit += 1 }
+    if tide.phase == :flooding and flood.is_wet(at(400, 0)) { end_lit += 1 }
+    if tide.phase == :backwash and flood.is_wet(at(10, 99)) and not flood.is_wet(at(10, 0)) {
       short_draining += 1
     }
   }

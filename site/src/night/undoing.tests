@@ -59,13 +59,15 @@ test "a tap that's taken back leaves no pit and no damp sand, and never wakes a 
   var world = clean_world()
   tap(edit world, :scoop, spot)
   run_to(edit world, 2)
-  expect has_pit(world, spot) and world.history.count() == 1
+  expect has_pit(world, spot) and world.strokes.ended_count() == 1
 
   world.undo()
   world.step()
   var untouched = clean_world()
   run(edit untouched, ticks: 61)
-  expect are_alike(world.beach, untouched.beach) and is_dry(world) and world.history.count() == 0
+  expect are_alike(world.beach, untouched.beach)
+    and is_dry(world)
+    and world.strokes.ended_count() == 0
   expect run_to(edit world, 50) == []
 }
 
@@ -82,7 +84,7 @@ test "taking back the second of two taps leaves the first just as it was" {
 
   run_to(edit world, 3)
   run_to(edit twin, 3)
-  expect world.beach == twin.beach and world.moist == twin.moist
+  expect world.beach == twin.beach and world.damp == twin.damp
   [woken] = run_to(edit world, 6) else panic("one nest wakes")
   expect run_to(edit twin, 6) == [woken] and woken.tick == 240
 }
@@ -97,12 +99,12 @@ test "of eleven taps, the last ten are taken back, latest first" {
   }
 
   for undone in 1..=11 {
-    expect world.history.count() == 11 - undone
+    expect world.strokes.ended_count() == 11 - undone
     world.undo()
     world.step()
     for k, at in places {
       is_left = k < max(11 - undone, 1)
-      expect has_pit(world, at) == is_left and world.moist.has(grid.cell_at(at)) == is_left
+      expect has_pit(world, at) == is_left and world.damp.has(grid.cell_at(at)) == is_left
     }
   }
 
@@ -122,7 +124,7 @@ test "the wave that a dam held back runs on up the channel once the dam is taken
 
   world.undo()
   run_to(edit world, 12)
-  expect world.sea.phase == :flooding
+  expect world.tide.phase == :flooding
   for row in 100..186 { expect world.flood.is_wet(row * grid.columns + 331) }
 }
 
@@ -133,15 +135,15 @@ test "a stroke can be taken back until five minutes after it ended, and leaves n
   tap(edit world, :scoop, at)
   hold(edit world, :heap, spot, 10)
   run_to(edit world, 300)
-  expect world.history.count() == 2
+  expect world.strokes.ended_count() == 2
   run_to(edit world, 302)
-  expect world.history.count() == 1
+  expect world.strokes.ended_count() == 1
 
   run_to(edit world, 310)
   run(edit world, ticks: 59)
   var late = copy world
   late.step()
-  expect late.history.count() == 0
+  expect late.strokes.ended_count() == 0
 
   world.undo()
   untouched = World(1).beach
@@ -167,13 +169,13 @@ test "a tap in the sea isn't a stroke, and nothing's taken back while a finger i
   var world = clean_world()
   tap(edit world, :scoop, spot)
   tap(edit world, :heap, vec2(224, 210))
-  expect world.history.count() == 1
+  expect world.strokes.ended_count() == 1
 
   world.touch(Press { tool: :heap, at: vec2(150, 60), radius: fingertip })
   before = copy world.beach
   world.undo()
   world.lift()
-  expect world.beach == before and world.history.count() == 2
+  expect world.beach == before and world.strokes.ended_count() == 2
 }
 
 test "taking back a ridge that hatchlings have worn leaves the rest of their tracks" {

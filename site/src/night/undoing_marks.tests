@@ -16,7 +16,7 @@ fn heaped_over_and_back() -> World {
   run_to(edit world, 2)
   tap(edit world, :heap, spot)
   run_to(edit world, 3)
-  expect world.scoops.all.is_empty()
+  expect world.marks.all.is_empty()
   world.undo()
   world
 }
@@ -24,14 +24,14 @@ fn heaped_over_and_back() -> World {
 test "a mark that was heaped over is back, waits for the hatching, and dries on time" {
   set_time_limit(6m)
   var world = heaped_over_and_back()
-  expect world.scoops.all.size == 1 and has_pit(world, spot)
+  expect world.marks.all.size == 1 and has_pit(world, spot)
   expect seconds_of(run_to(edit world, 50)) == [48]
 
   run_to(edit world, 300)
   run(edit world, ticks: 59)
-  expect world.moist.has(grid.cell_at(spot))
+  expect world.damp.has(grid.cell_at(spot))
   world.step()
-  expect is_dry(world) and world.scoops.all.is_empty()
+  expect is_dry(world) and world.marks.all.is_empty()
 }
 
 test "a mark that's back still waits for the hatching if an earlier stroke is taken back too" {
@@ -110,7 +110,7 @@ test "a pit wakes its nest on time after a slip from it into a stream is taken b
   world.undo()
   [woken] = run_to(edit world, 20) else panic("one nest wakes")
   expect woken.tick == 15 * 60 and (woken.at - pit).length() < fingertip
-  expect world.scoops.all.map(mark => grid.center(mark.head)) == [woken.at]
+  expect world.marks.all.map(mark => grid.center(mark.head)) == [woken.at]
 }
 
 test "a pit wakes at once if its time has passed when the slip is taken back" {
@@ -138,15 +138,15 @@ test "whatever slips are taken back, a mark wakes just when it would have with n
     var world = copy start, is_owed = true
     end = vec2(F32(rng.between(100, 350)), F32(rng.between(110, 150)))
     draw(edit world, :scoop, [end, end + vec2(12, 0)])
-    cells = Set.of(world.moist.fresh[0].cells)
+    cells = Set.of(world.damp.fresh[0].cells)
 
     // A scoop across a log makes a mark on each side, and this follows just one.
     var made = Marks()
-    made.scoop(world.moist.fresh[0].cells, world.land, 0)
+    made.scoop(world.damp.fresh[0].cells, world.land, 0)
     if made.all.size > 1 { continue }
 
     for _ in 0..180 {
-      if world.history.count() < 10 and rng.chance(0.02) {
+      if world.strokes.ended_count() < 10 and rng.chance(0.02) {
         crawlers = world.turtles.crawlers.filter(one => one.position().x < end.x)
         to = crawlers.get(rng.below(crawlers.size + 1))?.position() else vec2(0, 0)
         draw(edit world, Tool.all[rng.below(2)], [end, to])
@@ -167,5 +167,5 @@ test "whatever slips are taken back, a mark wakes just when it would have with n
 }
 
 fn take_back_all_but_one(edit world: World) {
-  while world.history.count() > 1 { world.undo() }
+  while world.strokes.ended_count() > 1 { world.undo() }
 }

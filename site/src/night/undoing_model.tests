@@ -23,13 +23,13 @@ fn Model.check(self, world: World) {
     }
   }
 
-  expect world.history.count() == @recent
-  expect world.moist.ticks_left.count(left => left > 0) == last.size
+  expect world.strokes.ended_count() == @recent
+  expect world.damp.ticks_left.count(left => left > 0) == last.size
   for cell, touch in last {
-    expect world.moist.ticks_left[cell] == touch.tick + 5 * 60 * 60 - world.ticks
+    expect world.damp.ticks_left[cell] == touch.tick + 5 * 60 * 60 - world.ticks
   }
 
-  expect world.scoops.all.map(mark => mark.head) == marks.all.map(mark => mark.head)
+  expect world.marks.all.map(mark => mark.head) == marks.all.map(mark => mark.head)
 }
 
 test "the sand is as damp, and has the same marks, as if undone strokes were never made" (

@@ -45,7 +45,7 @@ test "a mark wakes one nest at each hatching until it's dry, and then the breeze
 
   tap(edit world, :scoop, spot)
   expect seconds_of(run_to(edit world, 314)) == [48, 96, 144, 191, 239, 287]
-  expect world.moist.has(grid.cell_at(spot))
+  expect world.damp.has(grid.cell_at(spot))
   expect run_to(edit world, 315) == [] and is_dry(world)
 
   expect run_to(edit world, 334) == []
@@ -93,7 +93,7 @@ test "a tap by the sea never wakes a nest, and nor does one that's heaped over" 
   var world = clean_world()
   tap(edit world, :scoop, vec2(300, world.scenery.shore.row_at(300) - 5))
   tap(edit world, :scoop, spot)
-  expect run_to(edit world, 2) == [] and world.scoops.all.size == 2
+  expect run_to(edit world, 2) == [] and world.marks.all.size == 2
 
   tap(edit world, :heap, spot)
   expect run_to(edit world, 50) == [] and eggs_laid(world) == 0
@@ -161,9 +161,9 @@ test "a channel whose middle has dried is one mark, until its ends dry too" {
   run_to(edit world, 100)
   for end in [west, east] { tap(edit world, :scoop, end) }
   run_to(edit world, 300)
-  expect world.moist.has(grid.cell_at(middle))
+  expect world.damp.has(grid.cell_at(middle))
   run_to(edit world, 301)
-  expect not world.moist.has(grid.cell_at(middle)) and world.scoops.all.size == 1
+  expect not world.damp.has(grid.cell_at(middle)) and world.marks.all.size == 1
 
   woken = run_to(edit world, 435)
   expect seconds_of(woken) == [335, 383] and places_of(woken) == [(362, 66), (362, 66)]
@@ -184,7 +184,7 @@ test "a channel that crosses a log is two marks, and each wakes its own nests" {
   for second in [4, 48] {
     woken = run_to(edit world, second + 2)
     expect seconds_of(woken) == [second, second] and places_of(woken) == [(370, row), (375, 149)]
-    expect world.scoops.all.size == 2
+    expect world.marks.all.size == 2
   }
 }
 

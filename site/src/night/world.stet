@@ -28,33 +28,33 @@ pub type World {
   pub readonly scenery: Landscape,
   pub readonly land: Coast,
   pub readonly beach: Sand,
-  pub readonly moist: Damp,
-  pub readonly scoops: Marks,
-  pub readonly history: Strokes,
+  pub readonly damp: Damp,
+  pub readonly marks: Marks,
+  pub readonly strokes: Strokes,
   pub readonly flood: Water,
   pub readonly glow: Light,
-  pub readonly shine: Sheen,
+  pub readonly sheen: Sheen,
   pub readonly turtles: Colony,
   pub readonly ticks: Size = 0,
-  pub readonly sea: Tide,
+  pub readonly tide: Tide,
   pub nesting_width: F32 = grid.size.x,
   pub has_wild_nests: Bool = true,
   untouched: Sand,
   ways: List<Vec2>,
   rng: Rng,
 } where ways.size == grid.cell_count
-  claim @sea.keeps_time_with(@flood)
+  claim @tide.keeps_time_with(@flood)
   claim @flood.comes_from(@land)
   claim @turtles.keeps_off_driftwood(@land)
   claim @turtles.can_hatch(@land)
-  claim @scoops.has_true_heads(@land)
+  claim @marks.has_true_heads(@land)
   claim every cell: Cell {
-    if @scoops.has(cell) { @moist.has(cell) }
+    if @marks.has(cell) { @damp.has(cell) }
   }
   claim every cell: Cell {
-    if @moist.has(cell) { @land.is_open(cell) }
+    if @damp.has(cell) { @land.is_open(cell) }
   }
-  claim @history.is_of(@land, @ticks)
+  claim @strokes.is_of(@land, @ticks)
 
 pub fn World.new(seed: Int) -> World {
   claim never panics
@@ -67,14 +67,14 @@ pub fn World.new(seed: Int) -> World {
     scenery,
     land,
     beach,
-    moist: Damp(),
-    scoops: Marks(),
-    history: Strokes(),
+    damp: Damp(),
+    marks: Marks(),
+    strokes: Strokes(),
     flood,
     glow: Light(),
-    shine: Sheen(flood),
+    sheen: Sheen(flood),
     turtles: Colony(),
-    sea: Tide(),
+    tide: Tide(),
     untouched: beach,
     ways,
     rng,
@@ -86,51 +86,51 @@ pub fn World.touch(edit self, press: Press) {
   claim never panics
 
   // A finger moves only sand, and leaves what's under it damp. What it did is kept for Undo.
-  claim identical(self, World { ..old self, beach: @beach, moist: @moist, history: @history })
-  claim @moist.has_spread_to(old @moist, press.fingertip(@land))
+  claim identical(self, World { ..old self, beach: @beach, damp: @damp, strokes: @strokes })
+  claim @damp.has_spread_to(old @damp, press.fingertip(@land))
 
   // A heap takes no sand from a channel or its banks.
   claim press.tool != :heap or every cell: Cell {
     @beach.heights[cell] >= (old @beach).heights[cell]
-      or not banks.is_bed_or_bank(cell, old @beach, old @moist)
+      or not banks.is_bed_or_bank(cell, old @beach, old @damp)
   }
 
   // The first touch of a stroke records how damp the sand was, after the nine strokes before it.
-  spec kept = (old @history).all
-  claim if (old @history).is_under_way() or press.fingertip(@land).is_empty() {
-    @history.has_kept(kept)
+  spec kept = (old @strokes).all
+  claim if (old @strokes).is_under_way() or press.fingertip(@land).is_empty() {
+    @strokes.has_kept(kept)
   } else {
-    @history.all.last() is some(stroke)
-      and identical(stroke, Stroke { ..stroke, moist: old @moist, began: @ticks, ended: none })
-      and identical(@history.all[..@history.all.size - 1], kept[max(kept.size - 9, 0)..])
+    @strokes.all.last() is some(stroke)
+      and identical(stroke, Stroke { ..stroke, damp: old @damp, began: @ticks, ended: none })
+      and identical(@strokes.all[..@strokes.all.size - 1], kept[max(kept.size - 9, 0)..])
   }
 
   fingertip = press.fingertip(@land)
-  if not @history.is_under_way() and not fingertip.is_empty() {
-    var scoops = @scoops
-    follow_finger(edit scoops, @moist.fresh, @land, @ticks)
-    @history.begin(Stroke { trace: Imprint(@beach), moist: @moist, scoops, began: @ticks })
+  if not @strokes.is_under_way() and not fingertip.is_empty() {
+    var marks = @marks
+    follow_finger(edit marks, @damp.fresh, @land, @ticks)
+    @strokes.begin(Stroke { imprint: Imprint(@beach), damp: @damp, marks, began: @ticks })
   }
 
-  moves = press.apply(edit @beach, @moist, @land)
-  @history.add(moves)
+  moves = press.apply(edit @beach, @damp, @land)
+  @strokes.add(moves)
   if press.tool == :heap {
-    for move in moves { @moist.forget_scoop(move.from) }
+    for move in moves { @damp.forget_scoop(move.from) }
   }
 
-  @moist.dampen(fingertip, press.tool == :scoop)
+  @damp.dampen(fingertip, press.tool == :scoop)
 }
 
 // Ends the stroke, if the finger has made one.
 pub fn World.lift(edit self) {
-  claim identical(self, World { ..old self, history: @history })
-  claim @history.all.size == (old @history).all.size
-  claim every k, stroke in (old @history).all {
-    is_ending = k == @history.all.size - 1 and stroke.ended is none
-    identical(@history.all[k], if is_ending { Stroke { ..stroke, ended: @ticks } } else { stroke })
+  claim identical(self, World { ..old self, strokes: @strokes })
+  claim @strokes.all.size == (old @strokes).all.size
+  claim every k, stroke in (old @strokes).all {
+    is_ending = k == @strokes.all.size - 1 and stroke.ended is none
+    identical(@strokes.all[k], if is_ending { Stroke { ..stroke, ended: @ticks } } else { stroke })
   }
 
-  @history.end(@ticks)
+  @strokes.end(@ticks)
 }
 
 // Takes back the latest stroke, if there is one and it has ended.
@@ -142,56 +142,56 @@ pub fn World.undo(edit self) {
   claim identical(self, World {
     ..old self,
     beach: @beach,
-    moist: @moist,
-    scoops: @scoops,
-    history: @history,
+    damp: @damp,
+    marks: @marks,
+    strokes: @strokes,
   })
 
   // It takes back just the latest stroke, and only if that has ended.
-  spec kept = (old @history).all
+  spec kept = (old @strokes).all
   spec can_undo = kept.size > 0 and kept[kept.size - 1].ended is not none
   claim if can_undo {
-    identical(@history.all, kept[..kept.size - 1]) and @is_as_if_without(kept[kept.size - 1])
+    identical(@strokes.all, kept[..kept.size - 1]) and @is_as_if_without(kept[kept.size - 1])
   } else {
     identical(self, old self)
   }
 
   // It gives no spent mark a second nest.
   claim every cell: Cell {
-    if (old @scoops).is_at(cell, :spent)
-        and not is_heaped_on(cell, (old @moist).fresh)
-        and @scoops.has(cell) {
-      @scoops.is_at(cell, :spent)
+    if (old @marks).is_at(cell, :spent)
+        and not is_heaped_on(cell, (old @damp).fresh)
+        and @marks.has(cell) {
+      @marks.is_at(cell, :spent)
     }
   }
 
-  stroke = @history.take_latest() else return
-  stroke.trace.erase(edit @beach)
+  stroke = @strokes.take_latest() else return
+  stroke.imprint.erase(edit @beach)
 
   // The marks haven't yet seen what was done since the last tick.
-  follow_finger(edit @scoops, @moist.fresh, @land, @ticks)
-  @moist = stroke.moist.after(@ticks - stroke.began)
-  @scoops.go_back_to(stroke.scoops, @moist, @land)
+  follow_finger(edit @marks, @damp.fresh, @land, @ticks)
+  @damp = stroke.damp.after(@ticks - stroke.began)
+  @marks.go_back_to(stroke.marks, @damp, @land)
 }
 
 // The dampness and the marks are those that the stroke found, but for the drying since then.
 spec fn World.is_as_if_without(self, stroke: Stroke) -> Bool {
   every cell: Cell {
-    @moist.ticks_left[cell] == max(stroke.moist.ticks_left[cell] - (@ticks - stroke.began), 0)
-      and @scoops.has(cell) == (stroke.scoops.has(cell) and @moist.has(cell))
+    @damp.ticks_left[cell] == max(stroke.damp.ticks_left[cell] - (@ticks - stroke.began), 0)
+      and @marks.has(cell) == (stroke.marks.has(cell) and @damp.has(cell))
   }
 }
 
 pub fn World.set_lull(edit self, seconds: Lull) {
-  claim @sea.is_no_later_than(old @sea)
+  claim @tide.is_no_later_than(old @tide)
 
-  @sea.lull = seconds
+  @tide.lull = seconds
 }
 
 pub fn World.call_wave(edit self) {
-  claim @sea.is_no_later_than(old @sea)
+  claim @tide.is_no_later_than(old @tide)
 
-  @sea.call_wave()
+  @tide.call_wave()
 }
 
 // Moves the world on by one tick.
@@ -206,42 +206,42 @@ pub fn World.step(edit self) {
   claim @turtles.has_ripened_from(old @turtles)
 
   // Damp sand dries by the clock alone.
-  claim @moist.has_aged_from(old @moist)
+  claim @damp.has_aged_from(old @damp)
 
   // A stroke is kept until five minutes after it ended, to the tick.
-  claim @history.has_kept((old @history).recent(@ticks))
+  claim @strokes.has_kept((old @strokes).recent(@ticks))
 
   // No egg is laid in a great wave. Without wild nests, the beach is never overfilled, and none is
   // laid on one that's dry.
   spec laid = (old @turtles).eggs_laid()
-  claim if @turtles.eggs_laid() > laid { (old @sea).is_calm() }
+  claim if @turtles.eggs_laid() > laid { (old @tide).is_calm() }
   claim if @turtles.eggs_laid() > laid and not @has_wild_nests {
-    @turtles.eggs_laid() - @turtles.home <= 12_000 and any cell: Cell { (old @moist).has(cell) }
+    @turtles.eggs_laid() - @turtles.home <= 12_000 and any cell: Cell { (old @damp).has(cell) }
   }
 
   // A mark that has woken a nest is spent until the hatching, but for what's heaped on or dries.
   claim (old self).has_a_wave_just_ended() or every cell: Cell {
-    if (old @scoops).is_at(cell, :spent)
-        and not is_heaped_on(cell, (old @moist).fresh)
-        and @moist.has(cell) {
-      @scoops.is_at(cell, :spent)
+    if (old @marks).is_at(cell, :spent)
+        and not is_heaped_on(cell, (old @damp).fresh)
+        and @damp.has(cell) {
+      @marks.is_at(cell, :spent)
     }
   }
 
   // Only a scoop adds to the number of marks.
-  claim @scoops.all.size <= (old @scoops).all.size or (old @moist).fresh.any(dab => dab.is_scoop)
+  claim @marks.all.size <= (old @marks).all.size or (old @damp).fresh.any(dab => dab.is_scoop)
 
   // Water runs wherever it can and nowhere else, and drains again.
-  claim @sea.has_advanced_from(old @sea)
-  claim @sea.has_moved(old @flood, @flood, @scenery.shore, @land, old @beach)
-  claim if @sea.phase == :flooding { @flood.has_run_up_grooves(old @flood, @land, old @beach) }
-  claim if @sea.is_at_its_height() { @flood.has_filled_grooves(old @flood, @land, old @beach) }
-  claim @sea.is_racing() or @flood.has_run_fairly_from(old @flood, old @beach)
+  claim @tide.has_advanced_from(old @tide)
+  claim @tide.has_moved(old @flood, @flood, @scenery.shore, @land, old @beach)
+  claim if @tide.phase == :flooding { @flood.has_run_up_grooves(old @flood, @land, old @beach) }
+  claim if @tide.is_at_its_height() { @flood.has_filled_grooves(old @flood, @land, old @beach) }
+  claim @tide.is_racing() or @flood.has_run_fairly_from(old @flood, old @beach)
   claim @flood.keeps_off_ridges(old @beach)
-  claim if @sea.is_running_up() { @flood.has_stayed_if_joined(old @flood, old @beach) }
+  claim if @tide.is_running_up() { @flood.has_stayed_if_joined(old @flood, old @beach) }
 
   // Light follows the water, and lingers.
-  claim @shine.has_followed(old @shine, @flood, old @beach, @sea.is_running_up())
+  claim @sheen.has_followed(old @sheen, @flood, old @beach, @tide.is_running_up())
   claim @glow.has_followed(old @glow, @flood)
   claim every cell: Cell {
     @flood.is_wet(cell) or @glow.glows[cell] <= (old @glow).glows[cell]
@@ -251,60 +251,60 @@ pub fn World.step(edit self) {
     @turtles.lay(nests.clutch(@nesting_width, @land, edit @rng))
   }
 
-  @history.forget_old(@ticks + 1)
-  @history.tend_marks(@turtles.crawlers, @land, @ticks, @has_a_wave_just_ended())
+  @strokes.forget_old(@ticks + 1)
+  @strokes.tend_marks(@turtles.crawlers, @land, @ticks, @has_a_wave_just_ended())
   @tend_marks()
   @wake_nests()
   @ticks = counter.next(@ticks)
-  @sea.step()
-  @sea.move_water(edit @flood, @scenery.shore, @land, @beach)
+  @tide.step()
+  @tide.move_water(edit @flood, @scenery.shore, @land, @beach)
   @glow.follow(@flood)
-  @shine.follow(@flood, @beach, @sea.is_running_up())
+  @sheen.follow(@flood, @beach, @tide.is_running_up())
 
   around = Surroundings {
     land: @land,
     bearings: @ways,
     flood: @flood,
-    is_backwash: @sea.phase == :backwash,
+    is_backwash: @tide.phase == :backwash,
   }
 
   @turtles.step(around, edit @beach, edit @rng)
-  erosion.settle(edit @beach, @untouched, @moist, @is_breezy(), @ticks)
-  @history.settle(@untouched, @moist, @is_breezy(), @ticks)
-  @scoops.unmake(@moist.step(), @land)
+  erosion.settle(edit @beach, @untouched, @damp, @is_breezy(), @ticks)
+  @strokes.settle(@untouched, @damp, @is_breezy(), @ticks)
+  @marks.unmake(@damp.step(), @land)
 }
 
 // Brings the marks up to date with the finger, the hatchlings and the time.
 fn World.tend_marks(edit self) {
-  claim identical(self, World { ..old self, scoops: @scoops })
-  claim @scoops.has_no_nest_due_by_the_sea(@land)
-  claim @scoops.all.size <= (old @scoops).all.size or @moist.fresh.any(dab => dab.is_scoop)
+  claim identical(self, World { ..old self, marks: @marks })
+  claim @marks.has_no_nest_due_by_the_sea(@land)
+  claim @marks.all.size <= (old @marks).all.size or @damp.fresh.any(dab => dab.is_scoop)
   claim @has_a_wave_just_ended() or every cell: Cell {
-    if (old @scoops).is_at(cell, :spent) and not is_heaped_on(cell, @moist.fresh) {
-      @scoops.is_at(cell, :spent)
+    if (old @marks).is_at(cell, :spent) and not is_heaped_on(cell, @damp.fresh) {
+      @marks.is_at(cell, :spent)
     }
   }
 
   // The hatching that follows a great wave owes a nest to every mark that's inland.
   claim if @has_a_wave_just_ended() {
-    every mark in @scoops.all { (mark.stage == :due) == (@land.steps[mark.head] > 10) }
+    every mark in @marks.all { (mark.stage == :due) == (@land.steps[mark.head] > 10) }
   }
 
-  follow_finger(edit @scoops, @moist.fresh, @land, @ticks)
-  if @scoops.all.is_empty() { return }
-  for crawler in @turtles.crawlers { @scoops.tread(crawler.journey.cell) }
-  @scoops.ripen(@land, @ticks, @has_a_wave_just_ended())
+  follow_finger(edit @marks, @damp.fresh, @land, @ticks)
+  if @marks.all.is_empty() { return }
+  for crawler in @turtles.crawlers { @marks.tread(crawler.journey.cell) }
+  @marks.ripen(@land, @ticks, @has_a_wave_just_ended())
 }
 
-fn follow_finger(edit scoops: Marks, dabs: [damp.Dab], land: Coast, now: Size) {
+fn follow_finger(edit marks: Marks, dabs: [damp.Dab], land: Coast, now: Size) {
   for k, dab in dabs {
     invariant every cell: Cell {
-      if (old scoops).is_at(cell, :spent) and not is_heaped_on(cell, dabs[..k]) {
-        scoops.is_at(cell, :spent)
+      if (old marks).is_at(cell, :spent) and not is_heaped_on(cell, dabs[..k]) {
+        marks.is_at(cell, :spent)
       }
     }
 
-    if dab.is_scoop { scoops.scoop(dab.cells, land, now) } else { scoops.unmake(dab.cells, land) }
+    if dab.is_scoop { marks.scoop(dab.cells, land, now) } else { marks.unmake(dab.cells, land) }
   }
 }
 
@@ -313,37 +313,37 @@ spec fn is_heaped_on(cell: Cell, dabs: [damp.Dab]) -> Bool {
 }
 
 fn World.wake_nests(edit self) {
-  proved require @scoops.has_no_nest_due_by_the_sea(@land)
+  proved require @marks.has_no_nest_due_by_the_sea(@land)
   spec earlier = (old @turtles).nests.size
   claim terminates
-  claim identical(self, World { ..old self, scoops: @scoops, history: @history, turtles: @turtles })
-  claim @turtles.has_only_gained_nests(old @turtles) and @history.has_kept((old @history).all)
-  claim @scoops.has_the_shape_of(old @scoops) and @scoops.has_stayed_spent(old @scoops)
+  claim identical(self, World { ..old self, marks: @marks, strokes: @strokes, turtles: @turtles })
+  claim @turtles.has_only_gained_nests(old @turtles) and @strokes.has_kept((old @strokes).all)
+  claim @marks.has_the_shape_of(old @marks) and @marks.has_stayed_spent(old @marks)
 
   // A nest wakes only in a calm, only if there's room, and only at a mark's head that's inland.
   claim @turtles.eggs_laid() == (old @turtles).eggs_laid()
-    or (@sea.is_calm()
+    or (@tide.is_calm()
       and @turtles.eggs_laid() - @turtles.home <= 12_000
-      and any cell: Cell { @moist.has(cell) })
-  claim @has_woken_fairly(earlier, old @scoops)
+      and any cell: Cell { @damp.has(cell) })
+  claim @has_woken_fairly(earlier, old @marks)
 
   // None is kept waiting for any other reason.
-  claim if @sea.is_calm() and @turtles.eggs_laid() - @turtles.home <= 12_000 - 300 {
-    every mark in @scoops.all { mark.stage != :due }
+  claim if @tide.is_calm() and @turtles.eggs_laid() - @turtles.home <= 12_000 - 300 {
+    every mark in @marks.all { mark.stage != :due }
   }
 
-  while @sea.is_calm() and @turtles.has_room_to_wake() {
-    invariant @scoops.has_no_nest_due_by_the_sea(@land)
+  while @tide.is_calm() and @turtles.has_room_to_wake() {
+    invariant @marks.has_no_nest_due_by_the_sea(@land)
     invariant every cell: Cell {
-      if @scoops.is_at(cell, :due) { (old @scoops).is_at(cell, :due) }
+      if @marks.is_at(cell, :due) { (old @marks).is_at(cell, :due) }
     }
 
-    invariant @has_woken_fairly(earlier, old @scoops)
+    invariant @has_woken_fairly(earlier, old @marks)
     decreases max(colony.most_with_woken + @turtles.home - @turtles.eggs_laid(), 0)
 
-    head = @scoops.wake() else return
+    head = @marks.wake() else return
     @turtles.wake_nest(head)
-    @history.note_nest(head)
+    @strokes.note_nest(head)
   }
 }
 
@@ -353,23 +353,23 @@ spec fn World.has_woken_fairly(self, first: Size, before: Marks) -> Bool {
     head = grid.cell_at(@turtles.nests[k].center)
     @turtles.nests[k].eggs == 300
       and @land.steps[head] > 10
-      and @scoops.is_head(head)
+      and @marks.is_head(head)
       and before.is_at(head, :due)
-      and @scoops.is_at(head, :spent)
+      and @marks.is_at(head, :spent)
       and every j in first..k { grid.cell_at(@turtles.nests[j].center) != head }
   }
 }
 
-fn World.has_a_wave_just_ended(self) -> Bool { @sea.is_calm() and @sea.calm == 0 and @ticks > 0 }
+fn World.has_a_wave_just_ended(self) -> Bool { @tide.is_calm() and @tide.calm == 0 and @ticks > 0 }
 
 // A hatching follows each great wave. In a long lull, another comes when the beach is emptying.
 fn World.is_time_to_lay(self) -> Bool {
-  has_time = @sea.lull - @sea.calm / ticks_per_second > 15
-  @sea.is_calm() and (@sea.calm == 0 or (has_time and @turtles.waiting() < 2000))
+  has_time = @tide.lull - @tide.calm / ticks_per_second > 15
+  @tide.is_calm() and (@tide.calm == 0 or (has_time and @turtles.waiting() < 2000))
 }
 
 // A breeze follows each great wave too. It softens the old tracks, so that each tree is a new one.
 fn World.is_breezy(self) -> Bool {
-  has_had_a_wave = @sea.calm < @ticks
-  has_had_a_wave and @sea.is_calm() and @sea.calm < 6 * ticks_per_second
+  has_had_a_wave = @tide.calm < @ticks
+  has_had_a_wave and @tide.is_calm() and @tide.calm < 6 * ticks_per_second
 }

@@ -4,8 +4,8 @@ import ./helpers { drag, narrow_world, run }
 
 // Only this file may write a World's fields, so other tests rig one through these.
 pub fn set_beach(edit world: World, beach: Sand) { world.beach = beach }
-pub fn set_marks(edit world: World, marks: Marks) { world.scoops = marks }
-pub fn set_tide(edit world: World, tide: Tide) { world.sea = tide }
+pub fn set_marks(edit world: World, marks: Marks) { world.marks = marks }
+pub fn set_tide(edit world: World, tide: Tide) { world.tide = tide }
 pub fn set_turtles(edit world: World, turtles: Colony) { world.turtles = turtles }
 
 // How many cells are lit in the top half of the beach, where no swash reaches.
@@ -23,12 +23,12 @@ test "thousands hatch, a wave lights their tracks, and the backwash takes the st
   expect lit_inland(world) == 0
 
   run(edit world, seconds: 9)
-  expect world.sea.phase == :flooding
+  expect world.tide.phase == :flooding
   expect 2000 < lit_inland(world) < 8000
   stragglers = world.turtles.crawlers.size
   expect stragglers > 100
 
-  while not world.sea.is_calm() { world.step() }
+  while not world.tide.is_calm() { world.step() }
   expect world.turtles.crawlers.size < stragglers / 10
   expect lit_inland(world) > 2000
 }

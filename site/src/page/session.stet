@@ -101,14 +101,14 @@ fn watch(night: World) {
   turtles = night.turtles
   @followed = if hands.gaze == :following { companion.find(@followed, turtles) } else { none }
   hands.glide(@followed?.at, 1.0 / ticks_per_second)
-  hands.set_strokes(night.history.count())
+  hands.set_strokes(night.strokes.ended_count())
 
   // Numbers that changed on every frame couldn't be read.
   if night.ticks % 10 == 1 {
     @tally = Tally {
       crossing: turtles.crawlers.size,
       home: turtles.home,
-      is_calm: night.sea.is_calm(),
+      is_calm: night.tide.is_calm(),
       is_empty: turtles.waiting() == 0,
     }
   }

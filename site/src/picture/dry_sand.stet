@@ -9,22 +9,24 @@ const dry = rgb(0.58, 0.56, 0.53)
 const dug = rgb(0.2, 0.2, 0.24)
 
 // What's left of the sand's color where a finger has turned it damp.
-const dampened = rgb(0.56, 0.5, 0.48)
+const damp_tint = rgb(0.56, 0.5, 0.48)
 
 pub fn color(now: Scene, spot: Spot) -> Rgb {
   (point, ground) = (spot.point, spot.ground)
   patches = noise(point * 0.022 + 7)
-  damp = max(spot.wet.damp, smoothstep(-13 - patches * 16, 0, spot.offshore) * 0.85)
+
+  // The sea soaks sand, where a finger only turns it damp.
+  soaked = max(spot.wet.soaked, smoothstep(-13 - patches * 16, 0, spot.offshore) * 0.85)
   is_undisturbed =
     smoothstep(0.45, 0.1, ground.slope.length()) * smoothstep(-0.25, 0, ground.height)
 
   // Gentle slopes are exaggerated, as they seem to be under a light that's grazing.
   slope = ground.slope * (1 + 1.6 / (1 + 8 * ground.slope.length()))
-  normal = normal_of(slope + ripples(point) * (is_undisturbed * (1 - damp) * (0.3 + patches)))
+  normal = normal_of(slope + ripples(point) * (is_undisturbed * (1 - soaked) * (0.3 + patches)))
   tint = dry.mix(dug, smoothstep(0.3, -1.7, ground.height))
-    * shading.white.mix(dampened, spot.worked.dampness) * (grain(now, point) * (1 - 0.62 * damp))
+    * shading.white.mix(damp_tint, spot.worked.dampness) * (grain(now, point) * (1 - 0.62 * soaked))
   moon = ground.moon * moon_through_clouds(point, now.time)
-  shine = now.specks(point, 2.3, 0.8).powi(2) * 0.8 + glint(normal, 14) * damp * 0.12
+  shine = now.specks(point, 2.3, 0.8).powi(2) * 0.8 + glint(normal, 14) * soaked * 0.12
   moonlit = (tint * lighting(normal, moon) + moonlight * (shine * moon)) * now.dimming()
   (moonlit + tint * on_ridge(now, normal) * spot.worked.ridge) * (1 - 0.6 * spot.worked.lee)
 }

@@ -1,7 +1,7 @@
 import ./maps { Handiwork, Relief, Wetness }
 
 fn brightness(now: Scene, ground: Relief, dampness: F32) -> F32 {
-  wet = Wetness { cover: 0, front: 0, damp: 0, afterglow: 0, sunk: 0 }
+  wet = Wetness { cover: 0, front: 0, soaked: 0, afterglow: 0, sunk: 0 }
   worked = Handiwork { dampness, ridge: saturate(ground.height), lee: 0 }
   shade = color(now, Spot { point: vec2(200, 100), offshore: -70, ground, wet, worked })
   shade.r + shade.g + shade.b

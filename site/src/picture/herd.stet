@@ -69,10 +69,10 @@ fn on_the_beach(crawler: Hatchling) -> Turtle {
   Turtle {
     at: crawler.position(),
     facing: crawler.facing(),
-    stroke: crawler.strokes() * tau + crawler.nature * 50,
+    beat: crawler.flipper_beats() * tau + crawler.nature * 50,
     nature: crawler.nature,
     afloat: if crawler.gait != :crawling { 1 } else { 0 },
-    opacity: saturate(crawler.strokes() * 1.5),
+    opacity: saturate(crawler.flipper_beats() * 1.5),
   }
 }
 
@@ -80,7 +80,7 @@ fn swimming(one: Swimmer) -> Turtle {
   Turtle {
     at: one.position(),
     facing: one.facing(),
-    stroke: one.depth() * 40 + one.nature * 50,
+    beat: one.depth() * 40 + one.nature * 50,
     nature: one.nature,
     afloat: 1,
     opacity: smoothstep(1, 0.3, one.depth()),

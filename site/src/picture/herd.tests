@@ -9,5 +9,5 @@ test "hatchlings are drawn facing the way that they go, and rowing" {
 
   advances = List.filled_by(50, k => (after[k].at - before[k].at).dot(after[k].facing))
   expect advances.sum() > 25
-  for k in 0..50 { expect after[k].stroke > before[k].stroke + 2 }
+  for k in 0..50 { expect after[k].beat > before[k].beat + 2 }
 }

@@ -16,9 +16,9 @@ pub type Maps { relief: Texture, water: Texture, sunk: Texture, handiwork: Textu
 pub data Relief { height: F32, slope: Vec2, moon: F32 }
 
 // The water at a point, each part from 0 to 1. `front` marks where it has only just arrived,
-// `damp` where it has only just left, and `afterglow` where it has been at all. `sunk` is the cover
-// that it has lost since a dam cut it off.
-pub data Wetness { cover: F32, front: F32, damp: F32, afterglow: F32, sunk: F32 }
+// `soaked` where it has only just left, and `afterglow` where it has been at all. `sunk` is the
+// cover that it has lost since a dam cut it off.
+pub data Wetness { cover: F32, front: F32, soaked: F32, afterglow: F32, sunk: F32 }
 
 // What a finger has left at a point, each part from 0 to 1. `ridge` is how far the sand stands up,
 // and `lee` how deep it is in a ridge's shadow.
@@ -34,7 +34,7 @@ pub fn Maps.new(night: World, untouched: gpu.Buffer<u16>, edit frame: Frame) -> 
     pass.fill(pixel => shading.gray(height_of(cells.items()[cell_of(pixel)])))
   })
 
-  (covers, ages) = (gpu.Buffer.of(night.shine.covers), gpu.Buffer.of(night.shine.ages))
+  (covers, ages) = (gpu.Buffer.of(night.sheen.covers), gpu.Buffer.of(night.sheen.ages))
   water = frame.render_to_texture(columns, rows, transparent, (edit pass) => {
     pass.fill_with_alpha(:replace, pixel => {
       cell = cell_of(pixel)
@@ -60,7 +60,7 @@ pub fn Maps.new(night: World, untouched: gpu.Buffer<u16>, edit frame: Frame) -> 
     })
   })
 
-  ticks_left = gpu.Buffer.of(night.moist.ticks_left)
+  ticks_left = gpu.Buffer.of(night.damp.ticks_left)
   handiwork = frame.render_to_texture(columns, rows, transparent, (edit pass) => {
     pass.fill(pixel => {
       point = pixel.uv * grid.size
@@ -80,7 +80,7 @@ pub fn Maps.relief_at(self, point: Vec2) -> Relief {
 pub fn Maps.wetness_at(self, point: Vec2) -> Wetness {
   texel = sample_smoothly(@water, point, grid.size)
   sunk: F32 = if 0 < texel.r < 1 { sample_smoothly(@sunk, point, grid.size).r } else { 0 }
-  Wetness { cover: texel.r, front: texel.g, damp: texel.b, afterglow: texel.a, sunk }
+  Wetness { cover: texel.r, front: texel.g, soaked: texel.b, afterglow: texel.a, sunk }
 }
 
 pub fn Maps.handiwork_at(self, point: Vec2) -> Handiwork {

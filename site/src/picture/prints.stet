@@ -49,7 +49,7 @@ fn under(one: Turtle) -> Quad {
 
 // A smooth line where the belly drags, between two staggered rows of slanting dents.
 fn tread(one: Turtle, own: Vec2) -> Rgba {
-  dent = 0.5 + 0.5 * sin(one.stroke * 4 + own.x * 4.4 + abs(own.y) * 3 + sign(own.y) * 1.57)
+  dent = 0.5 + 0.5 * sin(one.beat * 4 + own.x * 4.4 + abs(own.y) * 3 + sign(own.y) * 1.57)
   depth = dent * smoothstep(0.1, 0.45, abs(own.y))
   gray(depth)
     .with_alpha(smoothstep(1, 0.7, abs(own.y)) * smoothstep(1, 0.7, abs(own.x)) * one.opacity)

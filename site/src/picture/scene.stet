@@ -10,10 +10,10 @@ pub data Scene { pixel: F32, time: F32, plankton: F32, breaker: F32 }
 pub fn Scene.new(night: World, camera: Camera2d, pixels_down: Int) -> Scene {
   // An F32 is too coarse for a long night, so the shaders' clock starts again each hour.
   time = F32(night.ticks % (3600 * ticks_per_second)) / ticks_per_second
-  progress = night.sea.progress()
+  progress = night.tide.progress()
 
   // The crest reaches the shore just as the flood begins, and runs on out of sight.
-  (plankton, breaker): (F32, F32) = match night.sea.phase {
+  (plankton, breaker): (F32, F32) = match night.tide.phase {
     :lapping | :sinking => (0, -190)
     :swelling => (smoothstep(0, 0.8, progress), 56 * (1 - progress))
     :flooding => (1, -190 * progress)

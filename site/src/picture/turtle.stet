@@ -12,18 +12,16 @@ const shell_olive = rgb(0.045, 0.062, 0.055)
 const skin = rgb(0.055, 0.06, 0.068)
 const pale_trim = rgb(0.5, 0.48, 0.42)
 
-// `stroke` is the angle that its flippers have reached in their cycle. `afloat` is 1 in the water
+// `beat` is the angle that its flippers have reached in their cycle. `afloat` is 1 in the water
 // and 0 on the sand, and `opacity` is low while it's under either.
-pub data Turtle { at: Vec2, facing: Vec2, stroke: F32, nature: F32, afloat: F32, opacity: F32 }
+pub data Turtle { at: Vec2, facing: Vec2, beat: F32, nature: F32, afloat: F32, opacity: F32 }
 
 fn Turtle.size(self) -> F32 { 0.88 - 0.16 * @nature }
 
 pub fn Turtle.quad(self) -> Quad { Quad.square(@at, 1.5) }
 
 // On the sand, its body swings from side to side with each pull.
-fn Turtle.forward(self) -> Vec2 {
-  @facing.rotate(direction(sin(@stroke) * 0.13 * (1 - @afloat)))
-}
+fn Turtle.forward(self) -> Vec2 { @facing.rotate(direction(sin(@beat) * 0.13 * (1 - @afloat))) }
 
 fn Turtle.to_own_space(self, point: Vec2) -> Vec2 {
   (point - @at).rotate(@forward() * vec2(1, -1)) / @size()
@@ -69,7 +67,7 @@ fn head_distance(own: Vec2) -> F32 { (across_head(own).length() - 1) * 0.22 }
 
 // It crawls with one front flipper and the opposite back one, and swims with both sides together.
 fn Turtle.flipper_distance(self, own: Vec2) -> F32 {
-  phase = @stroke + (if own.y < 0 { pi * (1 - @afloat) } else { 0 })
+  phase = @beat + (if own.y < 0 { pi * (1 - @afloat) } else { 0 })
   side = vec2(own.x, abs(own.y))
   shoulder = vec2(0.36, 0.28)
   wrist = shoulder + direction(1.4 + sin(phase) * 0.6) * 0.38

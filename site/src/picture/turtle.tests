@@ -1,8 +1,8 @@
 const close_up = Scene { pixel: 0.01, time: 0, plankton: 0, breaker: 0 }
 
 // Whether a turtle that's heading down the picture covers a point `ahead` of it and to one `side`.
-fn covers(stroke: F32, ahead: F32, side: F32, afloat: F32 = 0) -> Bool {
-  one = Turtle { at: vec2(10, 10), facing: vec2(0, 1), stroke, nature: 0, afloat, opacity: 1 }
+fn covers(beat: F32, ahead: F32, side: F32, afloat: F32 = 0) -> Bool {
+  one = Turtle { at: vec2(10, 10), facing: vec2(0, 1), beat, nature: 0, afloat, opacity: 1 }
   one.color_at(close_up, vec2(10 - side, 10 + ahead)) is not none
 }
 

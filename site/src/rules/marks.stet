@@ -207,8 +207,8 @@ pub fn Marks.unmake(edit self, cells: [Cell], land: Coast) {
 
 // Goes back to the marks that there were before a stroke, but for what has dried since. `earlier`
 // has to have been trodden and ripened in between, and told of each woken nest.
-pub fn Marks.go_back_to(edit self, earlier: Marks, moist: Damp, land: Coast) {
-  claim every cell: Cell { @has(cell) == (earlier.has(cell) and moist.has(cell)) }
+pub fn Marks.go_back_to(edit self, earlier: Marks, damp: Damp, land: Coast) {
+  claim every cell: Cell { @has(cell) == (earlier.has(cell) and damp.has(cell)) }
   claim @is_what_is_left_of(earlier)
   claim @has_stayed_spent(old self) and @has_stayed_spent(earlier)
   claim @has_true_heads(land)
@@ -223,7 +223,7 @@ pub fn Marks.go_back_to(edit self, earlier: Marks, moist: Damp, land: Coast) {
     }
 
     if owner == unmarked { continue }
-    if not moist.has(cell) {
+    if not damp.has(cell) {
       owners[cell] = unmarked
       continue
     }

@@ -104,9 +104,9 @@ test "of marks that were scooped together, one that had no room goes first at th
 
 // Takes back all that was done since `earlier`. Only the first sixty rows are still damp.
 fn go_back(edit marks: Marks, earlier: Marks) {
-  var moist = Damp()
-  moist.dampen(List<Cell>.filled_by(at(0, 60), cell => cell), is_scoop: true)
-  marks.go_back_to(earlier, moist, land)
+  var damp = Damp()
+  damp.dampen(List<Cell>.filled_by(at(0, 60), cell => cell), is_scoop: true)
+  marks.go_back_to(earlier, damp, land)
 }
 
 test "going back unmakes a new mark, and brings back what's still damp of one that was heaped over" {
