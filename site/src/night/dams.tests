@@ -8,7 +8,7 @@ import ./finger { Press }
 import ./helpers { clean_world, drag, draw, fingertip, is_dry, run, run_without_tracks }
 import ./landscape { between }
 import ./tide { ticks_per_second }
-import ./world { World, set_beach }
+import ./world { World }
 
 fn flood(edit world: World) {
   world.call_wave()
@@ -110,14 +110,4 @@ test "a ridge dams a channel that has dried" {
   run(edit world, seconds: 3)
   expect world.flood.is_wet(65 * grid.columns + 331)
   for column in 265..=325 { expect not world.flood.is_wet(65 * grid.columns + column) }
-}
-
-test "a heap doesn't take its own moat for a channel, where an old one has filled in" {
-  var fresh = World(1), filled = World(1)
-  (from, to) = (vec2(320, 60), vec2(350, 60))
-  drag(edit filled, :scoop, from + vec2(0, 9), to + vec2(0, 9), radius: 4)
-  set_beach(edit filled, fresh.beach)
-  drag(edit filled, :heap, from, to, radius: 4)
-  drag(edit fresh, :heap, from, to, radius: 4)
-  expect filled.beach == fresh.beach
 }

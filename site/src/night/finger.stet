@@ -1,11 +1,10 @@
 // What a finger does. It trades sand between the patch under it and a ring around that.
 import shading { Vec2, smoothstep }
 import ../rules/coast { Coast }
-import ../rules/damp { Damp }
 import ../rules/grid { Cell, columns }
 import ../rules/sand { Sand }
 import ../rules/water { groove_level }
-import ./banks { holds_up_a_bank, is_bed_or_bank, is_near_channel }
+import ./channels { Channels, holds_up_a_bank, is_bed_or_bank, is_near_channel }
 
 // `ring` is how far the ring reaches, in radii. `grains` is how much a press moves at its center.
 pub table Tool | ring: F32 | grains: F32 {
@@ -49,21 +48,27 @@ data Share { cell: Cell, grains: Int } where 0 <= grains <= largest_share
 pub data Move { from: Cell, to: Cell, grains: Size }
 
 // Returns the moves that it made, in order.
-pub fn Press.apply(self, edit beach: Sand, damp: Damp, land: Coast) -> ignorable List<Move> {
+pub fn Press.apply(
+  self,
+  edit beach: Sand,
+  channels: Channels,
+  land: Coast,
+) -> ignorable List<Move> {
   claim @tool != :heap or every cell: Cell {
-    beach.heights[cell] >= (old beach).heights[cell] or not is_bed_or_bank(cell, old beach, damp)
+    beach.heights[cell] >= (old beach).heights[cell]
+      or not is_bed_or_bank(cell, old beach, channels)
   }
 
   patch = @shares(land, (_, offset) => smoothstep(1, 0.15, offset.length()) * @tool.grains * @force)
   if patch.is_empty() { return [] }
   wanted = total(patch)
-  var ring = @ring(wanted, 1, beach, damp, land, is_all_round: false)
+  var ring = @ring(wanted, 1, beach, channels, land, is_all_round: false)
 
   // A heap that a channel's banks leave short of sand tries its landward side before it widens.
   if @tool == :heap and total(ring) < wanted {
     reach = (@radius * @tool.ring).to_int_clamped(0, columns)
-    if is_near_channel(grid.cell_at(@at), reach, beach, damp) {
-      ring = @ring(wanted, 1, beach, damp, land)
+    if is_near_channel(grid.cell_at(@at), reach, beach, channels) {
+      ring = @ring(wanted, 1, beach, channels, land)
     }
   }
 
@@ -71,7 +76,7 @@ pub fn Press.apply(self, edit beach: Sand, damp: Damp, land: Coast) -> ignorable
   if @tool == :heap or beach.heights[grid.cell_at(@at)] >= groove_level {
     for times in widenings {
       if total(ring) >= wanted { break }
-      ring = @ring(wanted, times, beach, damp, land)
+      ring = @ring(wanted, times, beach, channels, land)
     }
   }
 
@@ -87,19 +92,19 @@ fn Press.ring(
   grains: Size,
   widening: F32,
   beach: Sand,
-  damp: Damp,
+  channels: Channels,
   land: Coast,
   is_all_round: Bool = true,
 ) -> List<Share> {
   proved require 0 < grains <= grid.cell_count * largest_share
   claim result.size <= grid.cell_count
   claim every share in result { share.grains > 0 }
-  claim @tool != :heap or every share in result { not is_bed_or_bank(share.cell, beach, damp) }
+  claim @tool != :heap or every share in result { not is_bed_or_bank(share.cell, beach, channels) }
 
   var ring = Press { ..self, radius: @radius * widening }.shares(land, (cell, offset) => {
     weight = @tool.ring_weight(offset, beach.heights[cell], is_all_round)
     if not (weight > 0) { return 0 }
-    if @tool == :heap and holds_up_a_bank(cell, most_for_ring_cell, beach, damp) { return 0 }
+    if @tool == :heap and holds_up_a_bank(cell, most_for_ring_cell, beach, channels) { return 0 }
     weight * 1000
   })
 

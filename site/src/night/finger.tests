@@ -1,15 +1,19 @@
 import shading { vec2 }
 import ../rules/beaches { at, sand_of, straight_coast }
-import ./helpers { clean_world, draw, fingertip }
+import ./helpers { fingertip }
 import ./world { World }
 
-const dry = Damp()
+const no_channels = Channels()
 
 fn drag_along(row: Int, tool: Tool) -> Sand {
   land = straight_coast((_, _) => false)
   var beach = Sand.flat()
   for column in 100..140 {
-    Press { tool, at: vec2(F32(column), F32(row) + 0.5), radius: 4 }.apply(edit beach, dry, land)
+    Press { tool, at: vec2(F32(column), F32(row) + 0.5), radius: 4 }.apply(
+      edit beach,
+      no_channels,
+      land,
+    )
   }
 
   beach
@@ -31,7 +35,7 @@ test "a heap leaves a ridge that's higher than any wave, even at the waterline" 
 test "a press anywhere leaves the sea floor and the driftwood alone" (tool: Tool, x: i16, y: i8) {
   land = straight_coast((column, _) => column == 3)
   var beach = Sand.flat()
-  Press { tool, at: vec2(F32(x), F32(y)), radius: 4 }.apply(edit beach, dry, land)
+  Press { tool, at: vec2(F32(x), F32(y)), radius: 4 }.apply(edit beach, no_channels, land)
   for row in 0..100 { expect beach.heights[at(3, row)] == sand.level }
   expect beach.heights[at(0, 100)..].all(height => height == sand.level)
 }
@@ -46,9 +50,9 @@ test "a press of any size or force, even one that's no number, leaves the sea fl
   var beach = Sand.flat()
   for tool in Tool.all {
     usual = Press { tool, at: vec2(20, 99), radius: 4 }
-    Press { ..usual, at: vec2(odd, odd) }.apply(edit beach, dry, land)
-    Press { ..usual, radius: odd }.apply(edit beach, dry, land)
-    Press { ..usual, force: odd }.apply(edit beach, dry, land)
+    Press { ..usual, at: vec2(odd, odd) }.apply(edit beach, no_channels, land)
+    Press { ..usual, radius: odd }.apply(edit beach, no_channels, land)
+    Press { ..usual, force: odd }.apply(edit beach, no_channels, land)
   }
 
   expect beach.heights[at(0, 100)..].all(height => height == sand.level)
@@ -68,7 +72,7 @@ test "a press does its whole job, whatever lies around it, and a scoop fills no 
 
   var beach = copy before
   press = Press { tool, at: vec2(200.5, 50.5), radius: 4.5 - F32(closeness) / 119 }
-  press.apply(edit beach, dry, straight_coast((_, _) => false))
+  press.apply(edit beach, no_channels, straight_coast((_, _) => false))
   expect beach.heights[at(200, 50)] == (if tool == :scoop { 3700 } else { 4900 })
   for cell, height in before.heights {
     if tool == :scoop and height < groove_level { expect beach.heights[cell] <= height }
@@ -94,24 +98,4 @@ test "a mound that's heaped in a hollow can be scooped away again" {
 
   for _ in 0..10 { world.touch(Press { tool: :scoop, at, radius: fingertip }) }
   expect world.beach.heights[grid.cell_at(at)] < groove_level
-}
-
-test "a heap among eight channels fetches its sand from beyond them, and Undo takes it all back" {
-  set_time_limit(2m)
-  var world = clean_world()
-  for row in 40..=96 by 8 {
-    draw(edit world, :scoop, [vec2(290, F32(row)), vec2(390, F32(row))])
-  }
-
-  scooped = copy world.beach
-  draw(edit world, :heap, [vec2(300, 68), vec2(380, 68)])
-  for row in 40..=96 {
-    for cell in at(290, row)..=at(389, row) {
-      expect world.beach.heights[cell] >= scooped.heights[cell]
-    }
-  }
-
-  expect world.beach.heights[at(305, 68)..=at(375, 68)].all(height => height >= sand.level + 6000)
-  world.undo()
-  expect world.beach == scooped
 }

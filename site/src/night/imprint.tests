@@ -2,6 +2,7 @@ import shading { vec2 }
 import ../rules/beaches { at, straight_coast }
 import ../rules/damp { Damp }
 import ../rules/marks { Marks }
+import ./channels { Channels }
 import ./finger { Press, Tool }
 import ./strokes { Stroke, Strokes }
 
@@ -11,15 +12,24 @@ const land = straight_coast((_, _) => false)
 data Scene {
   beach: Sand = Sand.flat(),
   damp: Damp = Damp(),
+  channels: Channels = Channels(),
   strokes: Strokes = Strokes(),
   ticks: Size = 0,
 }
 
 fn Scene.drag(edit self, tool: Tool) {
-  @strokes.begin(Stroke { imprint: Imprint(@beach), damp: @damp, marks: Marks(), began: @ticks })
+  @strokes.begin(Stroke {
+    imprint: Imprint(@beach),
+    damp: @damp,
+    channels: @channels,
+    marks: Marks(),
+    began: @ticks,
+  })
+
   for press in (Press { tool, at: vec2(200, 50), radius: 4.5 }).dragged_to(vec2(240, 55)) {
-    @strokes.add(press.apply(edit @beach, @damp, land))
+    @strokes.add(press.apply(edit @beach, @channels, land))
     @damp.dampen(press.fingertip(land), tool == :scoop)
+    if tool == :scoop { @channels.remember(press.fingertip(land)) }
   }
 
   @strokes.end(@ticks)

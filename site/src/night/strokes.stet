@@ -5,6 +5,7 @@ import ../rules/damp { Damp, Drying }
 import ../rules/grid { Cell, rows }
 import ../rules/marks { Marks }
 import ../rules/sand { Sand }
+import ./channels { Channels }
 import ./erosion { settling_ticks }
 import ./finger { Move }
 import ./hatchling { Hatchling }
@@ -15,9 +16,16 @@ pub const most_strokes = 10
 // A stroke is kept for five minutes after it ends.
 const keeping_ticks = 18_000
 
-// `damp` and `marks` are as it found them, on the tick `began`. They've not dried since, but the
-// marks have gone on stirring, resting and waking.
-pub data Stroke { imprint: Imprint, damp: Damp, marks: Marks, began: Size, ended: Size? = none }
+// `damp`, `channels` and `marks` are as it found them, on the tick `began`. They've not dried
+// since, but the marks have gone on stirring, resting and waking.
+pub data Stroke {
+  imprint: Imprint,
+  damp: Damp,
+  channels: Channels,
+  marks: Marks,
+  began: Size,
+  ended: Size? = none,
+}
 
 // The latest comes last.
 pub type Strokes { pub readonly all: List<Stroke> = [] }

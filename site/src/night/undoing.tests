@@ -84,7 +84,7 @@ test "taking back the second of two taps leaves the first just as it was" {
 
   run_to(edit world, 3)
   run_to(edit twin, 3)
-  expect world.beach == twin.beach and world.damp == twin.damp
+  expect world.beach == twin.beach and world.damp == twin.damp and world.channels == twin.channels
   [woken] = run_to(edit world, 6) else panic("one nest wakes")
   expect run_to(edit twin, 6) == [woken] and woken.tick == 240
 }

@@ -10,8 +10,8 @@ import ../rules/marks { Marks }
 import ../rules/sand { Sand }
 import ../rules/sheen { Sheen }
 import ../rules/water { Water }
-import ./banks
 import ./bearings
+import ./channels { Channels, is_bed_or_bank }
 import ./colony { Colony }
 import ./erosion
 import ./finger { Press }
@@ -29,6 +29,7 @@ pub type World {
   pub readonly land: Coast,
   pub readonly beach: Sand,
   pub readonly damp: Damp,
+  pub readonly channels: Channels,
   pub readonly marks: Marks,
   pub readonly strokes: Strokes,
   pub readonly flood: Water,
@@ -68,6 +69,7 @@ pub fn World.new(seed: Int) -> World {
     land,
     beach,
     damp: Damp(),
+    channels: Channels(),
     marks: Marks(),
     strokes: Strokes(),
     flood,
@@ -86,13 +88,20 @@ pub fn World.touch(edit self, press: Press) {
   claim never panics
 
   // A finger moves only sand, and leaves what's under it damp. What it did is kept for Undo.
-  claim identical(self, World { ..old self, beach: @beach, damp: @damp, strokes: @strokes })
+  claim identical(self, World {
+    ..old self,
+    beach: @beach,
+    damp: @damp,
+    channels: @channels,
+    strokes: @strokes,
+  })
+
   claim @damp.has_spread_to(old @damp, press.fingertip(@land))
 
   // A heap takes no sand from a channel or its banks.
   claim press.tool != :heap or every cell: Cell {
     @beach.heights[cell] >= (old @beach).heights[cell]
-      or not banks.is_bed_or_bank(cell, old @beach, old @damp)
+      or not is_bed_or_bank(cell, old @beach, old @channels)
   }
 
   // The first touch of a stroke records how damp the sand was, after the nine strokes before it.
@@ -101,7 +110,13 @@ pub fn World.touch(edit self, press: Press) {
     @strokes.has_kept(kept)
   } else {
     @strokes.all.last() is some(stroke)
-      and identical(stroke, Stroke { ..stroke, damp: old @damp, began: @ticks, ended: none })
+      and identical(stroke, Stroke {
+        ..stroke,
+        damp: old @damp,
+        channels: old @channels,
+        began: @ticks,
+        ended: none,
+      })
       and identical(@strokes.all[..@strokes.all.size - 1], kept[max(kept.size - 9, 0)..])
   }
 
@@ -109,13 +124,20 @@ pub fn World.touch(edit self, press: Press) {
   if not @strokes.is_under_way() and not fingertip.is_empty() {
     var marks = @marks
     follow_finger(edit marks, @damp.fresh, @land, @ticks)
-    @strokes.begin(Stroke { imprint: Imprint(@beach), damp: @damp, marks, began: @ticks })
+    @strokes.begin(Stroke {
+      imprint: Imprint(@beach),
+      damp: @damp,
+      channels: @channels,
+      marks,
+      began: @ticks,
+    })
   }
 
-  moves = press.apply(edit @beach, @damp, @land)
+  moves = press.apply(edit @beach, @channels, @land)
   @strokes.add(moves)
-  if press.tool == :heap {
-    for move in moves { @damp.forget_scoop(move.from) }
+  match press.tool {
+    :scoop => @channels.remember(fingertip)
+    :heap => for move in moves { @channels.forget(move.from) }
   }
 
   @damp.dampen(fingertip, press.tool == :scoop)
@@ -143,6 +165,7 @@ pub fn World.undo(edit self) {
     ..old self,
     beach: @beach,
     damp: @damp,
+    channels: @channels,
     marks: @marks,
     strokes: @strokes,
   })
@@ -171,6 +194,7 @@ pub fn World.undo(edit self) {
   // The marks haven't yet seen what was done since the last tick.
   follow_finger(edit @marks, @damp.fresh, @land, @ticks)
   @damp = stroke.damp.after(@ticks - stroke.began)
+  @channels = stroke.channels
   @marks.go_back_to(stroke.marks, @damp, @land)
 }
 

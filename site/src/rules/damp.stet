@@ -10,14 +10,12 @@ pub type Dampness = u16 where it <= drying_ticks
 pub data Dab { cells: List<Cell>, is_scoop: Bool }
 
 // `ticks_left` has how long each cell will stay damp, and `fresh` what has been dampened since the
-// last tick, in order. `is_scooped` says which cells Scoop has touched, even if they've dried,
-// until a heap takes sand from them. `longest` spares a dry beach any work.
+// last tick, in order. `longest` spares a dry beach any work.
 pub type Damp {
   pub readonly ticks_left: List<Dampness>,
   pub readonly fresh: List<Dab> = [],
-  pub readonly is_scooped: List<Bool>,
   longest: Dampness = 0,
-} where ticks_left.size == cell_count and is_scooped.size == cell_count
+} where ticks_left.size == cell_count
   claim every cell: Cell { @ticks_left[cell] <= @longest }
   claim every dab in @fresh {
     every cell in dab.cells { @has(cell) }
@@ -26,7 +24,7 @@ pub type Damp {
 pub fn Damp.new() -> Damp {
   claim every cell: Cell { not result.has(cell) }
 
-  Damp { ticks_left: List.filled(cell_count, 0), is_scooped: List.filled(cell_count, false) }
+  Damp { ticks_left: List.filled(cell_count, 0) }
 }
 
 pub fn Damp.has(self, cell: Cell) -> Bool { @ticks_left[cell] > 0 }
@@ -47,17 +45,11 @@ pub fn Damp.dampen(edit self, cells: [Cell], is_scoop: Bool) {
   claim @has_spread_to(old self, cells)
 
   @longest = drying_ticks
-  for cell in cells {
-    @ticks_left[cell] = drying_ticks
-    if is_scoop { @is_scooped[cell] = true }
-  }
+  for cell in cells { @ticks_left[cell] = drying_ticks }
 
   if @fresh.last()?.is_scoop != is_scoop { @fresh.push(Dab { cells: [], is_scoop }) }
   @fresh[@fresh.size - 1].cells.extend(cells)
 }
-
-// A heap has taken sand from this cell, so any groove there is its moat and not a channel.
-pub fn Damp.forget_scoop(edit self, cell: Cell) { @is_scooped[cell] = false }
 
 // Every damp cell is just one tick nearer to being dry.
 pub spec fn Damp.has_aged_from(self, before: Damp) -> Bool {
@@ -71,7 +63,6 @@ pub fn Damp.after(self, ticks: Size) -> Damp {
 
   Damp {
     ticks_left: @ticks_left.map(left => u16(max(left - ticks, 0))),
-    is_scooped: @is_scooped,
     longest: u16(max(@longest - ticks, 0)),
   }
 }
