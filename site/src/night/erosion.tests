@@ -38,7 +38,7 @@ test "a breeze neither fills a damp groove nor lowers a damp bank, but a damp to
   // These stop short of the shore, where the sea floor slumps.
   strips = List.filled_by(160, k => at(20 + k % 2 * 10, k / 2))
   var beach = copy before, damp = Damp()
-  damp.dampen(strips + [at(50, 50)], is_scoop: true)
+  damp.dampen(strips + [at(50, 50)])
   untouched = Sand.flat()
   for tick in 0..360 { settle(edit beach, untouched, damp, true, tick) }
   for cell in strips { expect beach.heights[cell] == before.heights[cell] }

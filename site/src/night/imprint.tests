@@ -28,7 +28,7 @@ fn Scene.drag(edit self, tool: Tool) {
 
   for press in (Press { tool, at: vec2(200, 50), radius: 4.5 }).dragged_to(vec2(240, 55)) {
     @strokes.add(press.apply(edit @beach, @channels, land))
-    @damp.dampen(press.fingertip(land), tool == :scoop)
+    @damp.dampen(press.fingertip(land))
     if tool == :scoop { @channels.remember(press.fingertip(land)) }
   }
 

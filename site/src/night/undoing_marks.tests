@@ -2,7 +2,6 @@
 import random
 import shading { Vec2, vec2 }
 import ../rules/grid
-import ../rules/marks { Marks }
 import ./finger { Press, Tool }
 import ./helpers {
   clean_world, draw, fingertip, has_pit, is_dry, places_of, run, run_to, seconds_of, spot, tap,
@@ -138,12 +137,11 @@ test "whatever slips are taken back, a mark wakes just when it would have with n
     var world = copy start, is_owed = true
     end = vec2(F32(rng.between(100, 350)), F32(rng.between(110, 150)))
     draw(edit world, :scoop, [end, end + vec2(12, 0)])
-    cells = Set.of(world.damp.fresh[0].cells)
+    cells =
+      Set.of(List.filled_by(grid.cell_count, cell => cell).filter(cell => world.damp.has(cell)))
 
     // A scoop across a log makes a mark on each side, and this follows just one.
-    var made = Marks()
-    made.scoop(world.damp.fresh[0].cells, world.land, 0)
-    if made.all.size > 1 { continue }
+    if world.marks.all.size > 1 { continue }
 
     for _ in 0..180 {
       if world.strokes.ended_count() < 10 and rng.chance(0.02) {

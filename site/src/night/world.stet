@@ -3,6 +3,7 @@ import random { Rng }
 import shading { Vec2 }
 import ../rules/coast { Coast }
 import ../rules/counter
+import ../rules/dabs { Dabs }
 import ../rules/damp { Damp }
 import ../rules/grid { Cell }
 import ../rules/light { Light }
@@ -40,6 +41,7 @@ pub type World {
   pub readonly tide: Tide,
   pub nesting_width: F32 = grid.size.x,
   pub has_wild_nests: Bool = true,
+  dabs: Dabs,
   untouched: Sand,
   ways: List<Vec2>,
   rng: Rng,
@@ -56,6 +58,11 @@ pub type World {
     if @damp.has(cell) { @land.is_open(cell) }
   }
   claim @strokes.is_of(@land, @ticks)
+  // The marks lag behind the finger only during a stroke, so a new stroke or Undo needn't wait.
+  claim @dabs.all.is_empty() or @strokes.is_under_way()
+  claim every dab in @dabs.all {
+    every cell in dab.cells { @damp.has(cell) }
+  }
 
 pub fn World.new(seed: Int) -> World {
   claim never panics
@@ -77,6 +84,7 @@ pub fn World.new(seed: Int) -> World {
     sheen: Sheen(flood),
     turtles: Colony(),
     tide: Tide(),
+    dabs: Dabs(),
     untouched: beach,
     ways,
     rng,
@@ -94,6 +102,7 @@ pub fn World.touch(edit self, press: Press) {
     damp: @damp,
     channels: @channels,
     strokes: @strokes,
+    dabs: @dabs,
   })
 
   claim @damp.has_spread_to(old @damp, press.fingertip(@land))
@@ -122,13 +131,11 @@ pub fn World.touch(edit self, press: Press) {
 
   fingertip = press.fingertip(@land)
   if not @strokes.is_under_way() and not fingertip.is_empty() {
-    var marks = @marks
-    follow_finger(edit marks, @damp.fresh, @land, @ticks)
     @strokes.begin(Stroke {
       imprint: Imprint(@beach),
       damp: @damp,
       channels: @channels,
-      marks,
+      marks: @marks,
       began: @ticks,
     })
   }
@@ -140,18 +147,22 @@ pub fn World.touch(edit self, press: Press) {
     :heap => for move in moves { @channels.forget(move.from) }
   }
 
-  @damp.dampen(fingertip, press.tool == :scoop)
+  @damp.dampen(fingertip)
+  @dabs.add(fingertip, is_scoop: press.tool == :scoop)
 }
 
-// Ends the stroke, if the finger has made one.
+// Ends the stroke, if the finger has made one. The marks catch up with it.
 pub fn World.lift(edit self) {
-  claim identical(self, World { ..old self, strokes: @strokes })
+  claim identical(self, World { ..old self, strokes: @strokes, marks: @marks, dabs: @dabs })
+  claim (old @dabs).can_explain(old @marks, @marks)
+  claim if (old @dabs).all.is_empty() { identical(@marks, old @marks) }
   claim @strokes.all.size == (old @strokes).all.size
   claim every k, stroke in (old @strokes).all {
     is_ending = k == @strokes.all.size - 1 and stroke.ended is none
     identical(@strokes.all[k], if is_ending { Stroke { ..stroke, ended: @ticks } } else { stroke })
   }
 
+  @dabs.hand_to(edit @marks, @land, @ticks)
   @strokes.end(@ticks)
 }
 
@@ -180,19 +191,10 @@ pub fn World.undo(edit self) {
   }
 
   // It gives no spent mark a second nest.
-  claim every cell: Cell {
-    if (old @marks).is_at(cell, :spent)
-        and not is_heaped_on(cell, (old @damp).fresh)
-        and @marks.has(cell) {
-      @marks.is_at(cell, :spent)
-    }
-  }
+  claim @marks.has_stayed_spent(old @marks)
 
   stroke = @strokes.take_latest() else return
   stroke.imprint.erase(edit @beach)
-
-  // The marks haven't yet seen what was done since the last tick.
-  follow_finger(edit @marks, @damp.fresh, @land, @ticks)
   @damp = stroke.damp.after(@ticks - stroke.began)
   @channels = stroke.channels
   @marks.go_back_to(stroke.marks, @damp, @land)
@@ -246,14 +248,14 @@ pub fn World.step(edit self) {
   // A mark that has woken a nest is spent until the hatching, but for what's heaped on or dries.
   claim (old self).has_a_wave_just_ended() or every cell: Cell {
     if (old @marks).is_at(cell, :spent)
-        and not is_heaped_on(cell, (old @damp).fresh)
+        and not (old @dabs).has_heaped_on(cell)
         and @damp.has(cell) {
       @marks.is_at(cell, :spent)
     }
   }
 
   // Only a scoop adds to the number of marks.
-  claim @marks.all.size <= (old @marks).all.size or (old @damp).fresh.any(dab => dab.is_scoop)
+  claim @marks.all.size <= (old @marks).all.size or (old @dabs).has_a_scoop()
 
   // Water runs wherever it can and nowhere else, and drains again.
   claim @tide.has_advanced_from(old @tide)
@@ -300,11 +302,11 @@ pub fn World.step(edit self) {
 
 // Brings the marks up to date with the finger, the hatchlings and the time.
 fn World.tend_marks(edit self) {
-  claim identical(self, World { ..old self, marks: @marks })
+  claim identical(self, World { ..old self, marks: @marks, dabs: @dabs }) and @dabs.all.is_empty()
   claim @marks.has_no_nest_due_by_the_sea(@land)
-  claim @marks.all.size <= (old @marks).all.size or @damp.fresh.any(dab => dab.is_scoop)
+  claim @marks.all.size <= (old @marks).all.size or (old @dabs).has_a_scoop()
   claim @has_a_wave_just_ended() or every cell: Cell {
-    if (old @marks).is_at(cell, :spent) and not is_heaped_on(cell, @damp.fresh) {
+    if (old @marks).is_at(cell, :spent) and not (old @dabs).has_heaped_on(cell) {
       @marks.is_at(cell, :spent)
     }
   }
@@ -314,26 +316,10 @@ fn World.tend_marks(edit self) {
     every mark in @marks.all { (mark.stage == :due) == (@land.steps[mark.head] > 10) }
   }
 
-  follow_finger(edit @marks, @damp.fresh, @land, @ticks)
+  @dabs.hand_to(edit @marks, @land, @ticks)
   if @marks.all.is_empty() { return }
   for crawler in @turtles.crawlers { @marks.tread(crawler.journey.cell) }
   @marks.ripen(@land, @ticks, @has_a_wave_just_ended())
-}
-
-fn follow_finger(edit marks: Marks, dabs: [damp.Dab], land: Coast, now: Size) {
-  for k, dab in dabs {
-    invariant every cell: Cell {
-      if (old marks).is_at(cell, :spent) and not is_heaped_on(cell, dabs[..k]) {
-        marks.is_at(cell, :spent)
-      }
-    }
-
-    if dab.is_scoop { marks.scoop(dab.cells, land, now) } else { marks.unmake(dab.cells, land) }
-  }
-}
-
-spec fn is_heaped_on(cell: Cell, dabs: [damp.Dab]) -> Bool {
-  any dab in dabs { not dab.is_scoop and dab.cells.has(cell) }
 }
 
 fn World.wake_nests(edit self) {

@@ -6,20 +6,10 @@ pub const drying_ticks = 18_000
 
 pub type Dampness = u16 where it <= drying_ticks
 
-// The cells that one tool has dampened, with no other in between.
-pub data Dab { cells: List<Cell>, is_scoop: Bool }
-
-// `ticks_left` has how long each cell will stay damp, and `fresh` what has been dampened since the
-// last tick, in order. `longest` spares a dry beach any work.
-pub type Damp {
-  pub readonly ticks_left: List<Dampness>,
-  pub readonly fresh: List<Dab> = [],
-  longest: Dampness = 0,
-} where ticks_left.size == cell_count
+// `ticks_left` has how long each cell will stay damp. `longest` spares a dry beach any work.
+pub type Damp { pub readonly ticks_left: List<Dampness>, longest: Dampness = 0 }
+  where ticks_left.size == cell_count
   claim every cell: Cell { @ticks_left[cell] <= @longest }
-  claim every dab in @fresh {
-    every cell in dab.cells { @has(cell) }
-  }
 
 pub fn Damp.new() -> Damp {
   claim every cell: Cell { not result.has(cell) }
@@ -41,14 +31,11 @@ pub spec fn Damp.has_spread_to(self, before: Damp, cells: [Cell]) -> Bool {
   }
 }
 
-pub fn Damp.dampen(edit self, cells: [Cell], is_scoop: Bool) {
+pub fn Damp.dampen(edit self, cells: [Cell]) {
   claim @has_spread_to(old self, cells)
 
   @longest = drying_ticks
   for cell in cells { @ticks_left[cell] = drying_ticks }
-
-  if @fresh.last()?.is_scoop != is_scoop { @fresh.push(Dab { cells: [], is_scoop }) }
-  @fresh[@fresh.size - 1].cells.extend(cells)
 }
 
 // Every damp cell is just one tick nearer to being dry.
@@ -59,7 +46,6 @@ pub spec fn Damp.has_aged_from(self, before: Damp) -> Bool {
 // How it would be after this many ticks with no touch.
 pub fn Damp.after(self, ticks: Size) -> Damp {
   claim every cell: Cell { result.ticks_left[cell] == max(@ticks_left[cell] - ticks, 0) }
-  claim result.fresh.is_empty()
 
   Damp {
     ticks_left: @ticks_left.map(left => u16(max(left - ticks, 0))),
@@ -69,12 +55,11 @@ pub fn Damp.after(self, ticks: Size) -> Damp {
 
 // Moves on by one tick, and returns the cells that have just dried.
 pub fn Damp.step(edit self) -> List<Cell> {
-  claim @has_aged_from(old self) and @fresh.is_empty()
+  claim @has_aged_from(old self)
   claim every cell: Cell {
     result.has(cell) == ((old self).has(cell) and not @has(cell))
   }
 
-  @fresh.clear()
   var dried = List<Cell>()
   if @longest == 0 { return dried }
   @longest -= 1

@@ -4,9 +4,9 @@ fn pass(edit damp: Damp, ticks: Int) {
 
 test "sand dries five minutes after its last touch" {
   var damp = Damp()
-  damp.dampen([7, 8], is_scoop: true)
+  damp.dampen([7, 8])
   pass(edit damp, 60)
-  damp.dampen([8], is_scoop: false)
+  damp.dampen([8])
   pass(edit damp, 299 * 60 - 1)
   expect not damp.has(6) and damp.has(7)
   expect damp.step() == [7] and not damp.has(7)
@@ -18,9 +18,9 @@ test "sand dries five minutes after its last touch" {
 
 test "a jump ahead leaves sand as damp as ticking does" {
   var damp = Damp()
-  damp.dampen([7], is_scoop: true)
+  damp.dampen([7])
   pass(edit damp, 60)
-  damp.dampen([8], is_scoop: false)
+  damp.dampen([8])
   later = damp.after(90)
   expect damp.after(drying_ticks - 1).ticks_left[6..=8] == [0, 0, 1]
 

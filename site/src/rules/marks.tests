@@ -105,7 +105,7 @@ test "of marks that were scooped together, one that had no room goes first at th
 // Takes back all that was done since `earlier`. Only the first sixty rows are still damp.
 fn go_back(edit marks: Marks, earlier: Marks) {
   var damp = Damp()
-  damp.dampen(List<Cell>.filled_by(at(0, 60), cell => cell), is_scoop: true)
+  damp.dampen(List<Cell>.filled_by(at(0, 60), cell => cell))
   marks.go_back_to(earlier, damp, land)
 }
 
