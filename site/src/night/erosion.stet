@@ -68,7 +68,7 @@ pub const settling_ticks = 16
 // unless it's damp.
 pub fn settle(edit beach: Sand, untouched: Sand, damp: Damp, is_breezy: Bool, tick: Size) {
   for row in tick % settling_ticks..rows by settling_ticks {
-    settle_row(edit beach, row, untouched, Drying { found: damp }, is_breezy, tick)
+    settle_row(edit beach, row, untouched, damp.after(0), is_breezy, tick)
   }
 }
 

@@ -1,7 +1,7 @@
 // The strokes that can still be taken back. A stroke is all that one finger did to the sand between
 // going down and lifting.
 import ../rules/coast { Coast }
-import ../rules/damp { Damp, Drying }
+import ../rules/damp { Damp }
 import ../rules/grid { Cell, rows }
 import ../rules/marks { Marks }
 import ../rules/sand { Sand }
@@ -86,7 +86,7 @@ pub fn Strokes.tend_marks(
 
   for edit stroke in @all {
     if stroke.marks.all.any(mark => mark.stage == :stirring) {
-      damp = Drying { found: stroke.damp, ticks: now - stroke.began }
+      damp = stroke.damp.after(now - stroke.began)
       for crawler in crawlers {
         if damp.has(crawler.journey.cell) { stroke.marks.tread(crawler.journey.cell) }
       }
@@ -119,11 +119,11 @@ pub fn Strokes.settle(edit self, untouched: Sand, damp: Damp, is_breezy: Bool, n
     var is_blown = false
     for k in 0..@all.size {
       if is_breezy and not is_blown { is_blown = @all[k].imprint.differs_in(row) }
-      before = Drying { found: @all[k].damp, ticks: now - 1 - @all[k].began }
+      before = @all[k].damp.after(now - 1 - @all[k].began)
       after = if k + 1 < @all.size {
-        Drying { found: @all[k + 1].damp, ticks: now - 1 - @all[k + 1].began }
+        @all[k + 1].damp.after(now - 1 - @all[k + 1].began)
       } else {
-        Drying { found: damp }
+        damp.after(0)
       }
 
       @all[k].imprint.settle(row, untouched, before, after, is_blown, now)

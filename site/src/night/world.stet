@@ -195,7 +195,7 @@ pub fn World.undo(edit self) {
 
   stroke = @strokes.take_latest() else return
   stroke.imprint.erase(edit @beach)
-  @damp = stroke.damp.after(@ticks - stroke.began)
+  @damp = stroke.damp.after(@ticks - stroke.began).to_damp()
   @channels = stroke.channels
   @marks.go_back_to(stroke.marks, @damp, @land)
 }

@@ -19,11 +19,6 @@ pub fn Damp.new() -> Damp {
 
 pub fn Damp.has(self, cell: Cell) -> Bool { @ticks_left[cell] > 0 }
 
-// What would still be damp of `found` after this many ticks with no touch.
-pub data Drying { found: read Damp, ticks: Size = 0 }
-
-pub fn Drying.has(self, cell: Cell) -> Bool { @found.ticks_left[cell] > @ticks }
-
 // These cells have their whole time ahead of them, and the others are as they were.
 pub spec fn Damp.has_spread_to(self, before: Damp, cells: [Cell]) -> Bool {
   every cell: Cell {
@@ -43,16 +38,6 @@ pub spec fn Damp.has_aged_from(self, before: Damp) -> Bool {
   every cell: Cell { @ticks_left[cell] == max(before.ticks_left[cell] - 1, 0) }
 }
 
-// How it would be after this many ticks with no touch.
-pub fn Damp.after(self, ticks: Size) -> Damp {
-  claim every cell: Cell { result.ticks_left[cell] == max(@ticks_left[cell] - ticks, 0) }
-
-  Damp {
-    ticks_left: @ticks_left.map(left => u16(max(left - ticks, 0))),
-    longest: u16(max(@longest - ticks, 0)),
-  }
-}
-
 // Moves on by one tick, and returns the cells that have just dried.
 pub fn Damp.step(edit self) -> List<Cell> {
   claim @has_aged_from(old self)
@@ -69,4 +54,27 @@ pub fn Damp.step(edit self) -> List<Cell> {
   }
 
   dried
+}
+
+// ## Looking ahead
+
+// A Damp as it will be after some ticks with no touch. It copies nothing, so the records that are
+// kept for Undo can be read on every tick, and are never stepped.
+pub type Drying { found: read Damp, ticks: Size }
+
+pub fn Damp.after(self, ticks: Size) -> Drying { Drying { found: self, ticks } }
+
+pub fn Drying.has(self, cell: Cell) -> Bool { @found.ticks_left[cell] > @ticks }
+
+// Copies it out, so that it can be touched again.
+pub fn Drying.to_damp(self) -> Damp {
+  claim every cell: Cell {
+    result.ticks_left[cell] == max(@found.ticks_left[cell] - @ticks, 0)
+      and result.has(cell) == @has(cell)
+  }
+
+  Damp {
+    ticks_left: @found.ticks_left.map(left => u16(max(left - @ticks, 0))),
+    longest: u16(max(@found.longest - @ticks, 0)),
+  }
 }

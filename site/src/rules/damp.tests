@@ -21,8 +21,8 @@ test "a jump ahead leaves sand as damp as ticking does" {
   damp.dampen([7])
   pass(edit damp, 60)
   damp.dampen([8])
-  later = damp.after(90)
-  expect damp.after(drying_ticks - 1).ticks_left[6..=8] == [0, 0, 1]
+  later = damp.after(90).to_damp()
+  expect damp.after(drying_ticks - 1).to_damp().ticks_left[6..=8] == [0, 0, 1]
 
   pass(edit damp, 90)
   expect later == damp
