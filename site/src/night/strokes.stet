@@ -10,6 +10,7 @@ import ./erosion { settling_ticks }
 import ./finger { Move }
 import ./hatchling { Hatchling }
 import ./imprint { Imprint }
+import ./tending { tend }
 
 pub const most_strokes = 10
 
@@ -85,14 +86,7 @@ pub fn Strokes.tend_marks(
   claim @has_kept(old @all)
 
   for edit stroke in @all {
-    if stroke.marks.all.any(mark => mark.stage == :stirring) {
-      damp = stroke.damp.after(now - stroke.began)
-      for crawler in crawlers {
-        if damp.has(crawler.journey.cell) { stroke.marks.tread(crawler.journey.cell) }
-      }
-    }
-
-    stroke.marks.ripen(land, now, is_hatching)
+    tend(edit stroke.marks, stroke.damp.after(now - stroke.began), crawlers, land, now, is_hatching)
   }
 }
 

@@ -21,6 +21,7 @@ import ./landscape { Landscape }
 import ./nests
 import ./steering { Surroundings }
 import ./strokes { Stroke, Strokes }
+import ./tending { tend }
 import ./tide { Lull, Tide, ticks_per_second }
 
 // `untouched` is the sand as it was at first. Wild nests are laid across the middle `nesting_width`
@@ -317,9 +318,7 @@ fn World.tend_marks(edit self) {
   }
 
   @dabs.hand_to(edit @marks, @land, @ticks)
-  if @marks.all.is_empty() { return }
-  for crawler in @turtles.crawlers { @marks.tread(crawler.journey.cell) }
-  @marks.ripen(@land, @ticks, @has_a_wave_just_ended())
+  tend(edit @marks, @damp.after(0), @turtles.crawlers, @land, @ticks, @has_a_wave_just_ended())
 }
 
 fn World.wake_nests(edit self) {
