@@ -14,7 +14,14 @@ pub const foreshore = 10
 // A mark is `stirring` once it's scooped, and `resting` if a hatchling comes by too soon. It's
 // `due` while it waits for its turn to wake a nest, and then `spent` until the next hatching. One
 // that Undo has `uncovered` from under a heap is at rest too, whatever else is taken back.
-pub type Stage = uncovered | resting | stirring | due | spent
+// When two marks become one, it takes the stage that has the higher `rank`.
+pub table Stage | rank: Int {
+  uncovered     | 0
+  resting       | 1
+  stirring      | 2
+  due           | 3
+  spent         | 4
+}
 
 // `head` is its cell that's farthest from the sea, and `nests` is how many it has woken.
 pub data Mark { head: Cell, scooped_at: Size, stage: Stage, nests: Size = 0 }
@@ -24,11 +31,10 @@ fn Mark.goes_before(self, other: Mark) -> Bool {
   @scooped_at > other.scooped_at or (@scooped_at == other.scooped_at and @nests < other.nests)
 }
 
-// When two marks become one, it takes the later of their stages, so it's spent if either was.
 fn Mark.join(edit self, other: Mark) {
   @scooped_at = max(@scooped_at, other.scooped_at)
   @nests = max(@nests, other.nests)
-  if Int(other.stage) > Int(@stage) { @stage = other.stage }
+  if other.stage.rank > @stage.rank { @stage = other.stage }
 }
 
 const unmarked = -1
@@ -213,35 +219,34 @@ pub fn Marks.go_back_to(edit self, earlier: Marks, damp: Damp, land: Coast) {
   claim @has_stayed_spent(old self) and @has_stayed_spent(earlier)
   claim @has_true_heads(land)
 
-  var marks = earlier.all.map(mark => Mark { ..mark, stage: :uncovered })
-  var owners = copy earlier.owners
+  var fates = List.filled(earlier.all.size, Fate {}), owners = copy earlier.owners
   for cell, owner in earlier.owners {
     invariant every other in 0..cell {
-      if owners[other] != unmarked and (earlier.is_at(other, :spent) or @is_at(other, :spent)) {
-        marks[owners[other]].stage == :spent
-      }
+      if owners[other] != unmarked and @is_at(other, :spent) { fates[owners[other]].is_spent }
     }
 
     if owner == unmarked { continue }
     if not damp.has(cell) {
       owners[cell] = unmarked
-      continue
+    } else if @owners[cell] != unmarked {
+      stage = @all[@owners[cell]].stage
+      if stage == :spent { fates[owner].is_spent = true }
+      if stage != :uncovered { fates[owner].was_buried = false }
     }
-
-    was = earlier.all[owner]
-    stage: Stage = if @owners[cell] == unmarked { :uncovered } else { @all[@owners[cell]].stage }
-    marks[owner].join(Mark { ..was, stage: stage_without_stroke(was.stage, stage) })
   }
 
+  marks = List.filled_by(fates.size, k => fates[k].befall(earlier.all[k]))
   self = survey(marks, owners, land)
 }
 
+// What has become of a mark since a stroke found it. It `is_spent` if any of its damp cells is now
+// in a spent mark. It `was_buried` if each is under a heap, or has only been uncovered from one.
+data Fate { is_spent: Bool = false, was_buried: Bool = true }
+
 // A nest that has woken stays woken, and what was heaped over has been at rest.
-table stage_without_stroke(was: Stage, now: Stage) -> Stage {
-  :spent | _          => :spent
-  _      | :spent     => :spent
-  _      | :uncovered => :uncovered
-  _      | _          => was
+fn Fate.befall(self, mark: Mark) -> Mark {
+  if @is_spent or mark.stage == :spent { return Mark { ..mark, stage: :spent } }
+  if @was_buried { Mark { ..mark, stage: :uncovered } } else { mark }
 }
 
 // Drops the marks that have no cell in `former`, and finds the heads of the others.
