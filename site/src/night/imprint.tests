@@ -40,7 +40,7 @@ fn Scene.settle(edit self, ticks: Size, is_breezy: Bool) {
   for _ in 0..ticks {
     @ticks += 1
     erosion.settle(edit @beach, flat, @damp, is_breezy, @ticks)
-    @strokes.settle(flat, @damp, is_breezy, @ticks)
+    @strokes.settle(flat, @damp, is_breezy, @ticks, dried_until: @ticks - 1)
   }
 }
 

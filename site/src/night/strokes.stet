@@ -103,9 +103,17 @@ pub fn Strokes.forget_old(edit self, now: Int) {
   @all.retain(stroke => now - (stroke.ended else now) < keeping_ticks)
 }
 
-// Call this once a tick, before the sand dries and after the tick has been counted in `now`.
-pub fn Strokes.settle(edit self, untouched: Sand, damp: Damp, is_breezy: Bool, now: Size) {
-  proved require every stroke in @all { stroke.began < now }
+// Settles the imprints as `erosion.settle` does the real beach. `damp` is the real beach's, which
+// has dried until the tick `dried_until`, and each stroke's record is read as of that tick too.
+pub fn Strokes.settle(
+  edit self,
+  untouched: Sand,
+  damp: Damp,
+  is_breezy: Bool,
+  now: Size,
+  dried_until: Size,
+) {
+  proved require every stroke in @all { stroke.began <= dried_until }
   claim @has_kept(old @all)
 
   for row in now % settling_ticks..rows by settling_ticks {
@@ -113,9 +121,11 @@ pub fn Strokes.settle(edit self, untouched: Sand, damp: Damp, is_breezy: Bool, n
     var is_blown = false
     for k in 0..@all.size {
       if is_breezy and not is_blown { is_blown = @all[k].imprint.differs_in(row) }
-      before = @all[k].damp.after(now - 1 - @all[k].began)
+
+      // The sand was as damp after a stroke as the next one found it.
+      before = @all[k].damp.after(dried_until - @all[k].began)
       after = if k + 1 < @all.size {
-        @all[k + 1].damp.after(now - 1 - @all[k + 1].began)
+        @all[k + 1].damp.after(dried_until - @all[k + 1].began)
       } else {
         damp.after(0)
       }

@@ -274,15 +274,21 @@ pub fn World.step(edit self) {
     @flood.is_wet(cell) or @glow.glows[cell] <= (old @glow).glows[cell]
   }
 
+  // Nests come before the tide moves on, so that they're laid on the first tick of a calm. Wild
+  // ones go first, or woken ones would crowd them out.
   if @has_wild_nests and @is_time_to_lay() {
     @turtles.lay(nests.clutch(@nesting_width, @land, edit @rng))
   }
 
-  @strokes.forget_old(@ticks + 1)
-  @strokes.tend_marks(@turtles.crawlers, @land, @ticks, @has_a_wave_just_ended())
   @tend_marks()
   @wake_nests()
+
+  // From here on, this tick is counted.
+  last_tick = @ticks
   @ticks = counter.next(@ticks)
+  @strokes.forget_old(@ticks)
+
+  // Water moves before hatchlings wear the sand, so a dam works as it was heaped. Light follows it.
   @tide.step()
   @tide.move_water(edit @flood, @scenery.shore, @land, @beach)
   @glow.follow(@flood)
@@ -296,14 +302,18 @@ pub fn World.step(edit self) {
   }
 
   @turtles.step(around, edit @beach, edit @rng)
+
+  // The sand dries last, so that the breeze spares a cell on its last damp tick too.
   erosion.settle(edit @beach, @untouched, @damp, @is_breezy(), @ticks)
-  @strokes.settle(@untouched, @damp, @is_breezy(), @ticks)
+  @strokes.settle(@untouched, @damp, @is_breezy(), @ticks, dried_until: last_tick)
   @marks.unmake(@damp.step(), @land)
 }
 
-// Brings the marks up to date with the finger, the hatchlings and the time.
+// Brings the marks up to date with the finger, the hatchlings and the time. Those that are kept for
+// Undo go on too, but without the finger.
 fn World.tend_marks(edit self) {
-  claim identical(self, World { ..old self, marks: @marks, dabs: @dabs }) and @dabs.all.is_empty()
+  claim identical(self, World { ..old self, marks: @marks, dabs: @dabs, strokes: @strokes })
+  claim @dabs.all.is_empty() and @strokes.has_kept((old @strokes).all)
   claim @marks.has_no_nest_due_by_the_sea(@land)
   claim @marks.all.size <= (old @marks).all.size or (old @dabs).has_a_scoop()
   claim @has_a_wave_just_ended() or every cell: Cell {
@@ -317,8 +327,10 @@ fn World.tend_marks(edit self) {
     every mark in @marks.all { (mark.stage == :due) == (@land.steps[mark.head] > 10) }
   }
 
+  is_hatching = @has_a_wave_just_ended()
   @dabs.hand_to(edit @marks, @land, @ticks)
-  tend(edit @marks, @damp.after(0), @turtles.crawlers, @land, @ticks, @has_a_wave_just_ended())
+  tend(edit @marks, @damp.after(0), @turtles.crawlers, @land, @ticks, is_hatching)
+  @strokes.tend_marks(@turtles.crawlers, @land, @ticks, is_hatching)
 }
 
 fn World.wake_nests(edit self) {
