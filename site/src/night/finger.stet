@@ -31,19 +31,8 @@ pub fn Press.dragged_to(self, end: Vec2) -> List<Press> {
 pub fn Press.fingertip(self, land: Coast) -> List<Cell> {
   claim every cell in result { land.is_open(cell) }
 
-  @shares(land, (_, offset) => if offset.length() < 1 { 1 } else { 0 }).map(share => share.cell)
+  @gather<Cell>(1, land, (cell, offset) => if offset.length() < 1 { cell } else { none })
 }
-
-// Where most of a ring is missing, as by the sea, this keeps the rest from growing spikes.
-const most_for_ring_cell = 300
-
-// A ring that's short of sand or of room is tried at each of these sizes in turn.
-const widenings: [F32; _] = [2, 4, 8, 16]
-
-const largest_share = 1000
-
-// A number of grains that a cell has still to give, or to take.
-data Share { cell: Cell, grains: Int } where 0 <= grains <= largest_share
 
 pub data Move { from: Cell, to: Cell, grains: Size }
 
@@ -59,108 +48,160 @@ pub fn Press.apply(
       or not is_bed_or_bank(cell, old beach, channels)
   }
 
-  patch = @shares(land, (_, offset) => smoothstep(1, 0.15, offset.length()) * @tool.grains * @force)
+  patch =
+    @shares(1, land, (_, offset) => smoothstep(1, 0.15, offset.length()) * @tool.grains * @force)
   if patch.is_empty() { return [] }
-  wanted = total(patch)
-  var ring = @ring(wanted, 1, beach, channels, land, is_all_round: false)
-
-  // A heap that a channel's banks leave short of sand tries its landward side before it widens.
-  if @tool == :heap and total(ring) < wanted {
-    reach = (@radius * @tool.ring).to_int_clamped(0, columns)
-    if is_near_channel(grid.cell_at(@at), reach, beach, channels) {
-      ring = @ring(wanted, 1, beach, channels, land)
-    }
-  }
-
-  // A ring that can't trade it all is widened, unless a scoop has its groove already.
-  if @tool == :heap or beach.heights[grid.cell_at(@at)] >= groove_level {
-    for times in widenings {
-      if total(ring) >= wanted { break }
-      ring = @ring(wanted, times, beach, channels, land)
-    }
-  }
-
   match @tool {
-    :scoop => hand_over(patch, ring, edit beach)
-    :heap => hand_over(ring, patch, edit beach)
+    :scoop => hand_over(patch, @room_for_scoop(total(patch), beach, land), edit beach)
+    :heap => hand_over(@sand_for_heap(total(patch), beach, channels, land), patch, edit beach)
   }
 }
 
-// Shares some grains out round the ring, or as many as it can trade. `widening` scales the ring.
-fn Press.ring(
-  self,
-  grains: Size,
-  widening: F32,
-  beach: Sand,
-  channels: Channels,
-  land: Coast,
-  is_all_round: Bool = true,
-) -> List<Share> {
-  proved require 0 < grains <= grid.cell_count * largest_share
-  claim result.size <= grid.cell_count
-  claim every share in result { share.grains > 0 }
-  claim @tool != :heap or every share in result { not is_bed_or_bank(share.cell, beach, channels) }
+// ## Where a scoop's sand goes
 
-  var ring = Press { ..self, radius: @radius * widening }.shares(land, (cell, offset) => {
-    weight = @tool.ring_weight(offset, beach.heights[cell], is_all_round)
-    if not (weight > 0) { return 0 }
-    if @tool == :heap and holds_up_a_bank(cell, most_for_ring_cell, beach, channels) { return 0 }
-    weight * 1000
-  })
-
-  weight = total(ring)
-  for edit share in ring {
-    share.grains = min((share.grains * grains).ceil_div(weight), most_for_ring_cell)
+// It goes all round the fingertip, and farther off if there's no room there. But a scoop that has
+// its groove already makes do with what's near.
+fn Press.room_for_scoop(self, grains: Load, beach: Sand, land: Coast) -> Shares {
+  var ring = @scoop_ring(grains, 1, beach, land)
+  if beach.heights[grid.cell_at(@at)] < groove_level { return ring }
+  for widening in widenings {
+    if total(ring) >= grains { break }
+    ring = @scoop_ring(grains, widening, beach, land)
   }
 
   ring
 }
 
+// Nothing is left in a groove, so a channel stays open and joins any that it meets.
+fn Press.scoop_ring(self, grains: Load, widening: F32, beach: Sand, land: Coast) -> Shares {
+  @ring(grains, widening, land, (cell, offset) => {
+    has_room = groove_level <= beach.heights[cell] <= sand.max_height - most_for_ring_cell
+    if has_room { @tool.ring_weight(offset) } else { 0 }
+  })
+}
+
+// ## Where a heap's sand comes from
+
+type Side = seaward | all_round
+
+// It comes from the seaward side if it can, since a moat would lead water past a dam. If a
+// channel's banks leave that short, it comes from all round, and if that's short too, from farther
+// off.
+fn Press.sand_for_heap(self, grains: Load, beach: Sand, channels: Channels, land: Coast) -> Shares {
+  claim every share in result { not is_bed_or_bank(share.cell, beach, channels) }
+
+  var ring = @heap_ring(grains, 1, :seaward, beach, channels, land)
+  reach = (@radius * @tool.ring).to_int_clamped(0, columns)
+  if total(ring) < grains and is_near_channel(grid.cell_at(@at), reach, beach, channels) {
+    ring = @heap_ring(grains, 1, :all_round, beach, channels, land)
+  }
+
+  for widening in widenings {
+    if total(ring) >= grains { break }
+    ring = @heap_ring(grains, widening, :all_round, beach, channels, land)
+  }
+
+  ring
+}
+
+// A cell gives sand if it has some to spare, and no channel's bank needs it.
+fn Press.heap_ring(
+  self,
+  grains: Load,
+  widening: F32,
+  side: Side,
+  beach: Sand,
+  channels: Channels,
+  land: Coast,
+) -> Shares {
+  claim every share in result { not is_bed_or_bank(share.cell, beach, channels) }
+
+  @ring(grains, widening, land, (cell, offset) => {
+    if beach.heights[cell] < most_for_ring_cell { return 0 }
+    var weight = @tool.ring_weight(offset)
+    if side == :seaward { weight *= smoothstep(-0.5, 0.5, offset.y) }
+    if weight > 0 and not holds_up_a_bank(cell, most_for_ring_cell, beach, channels) {
+      weight
+    } else {
+      0
+    }
+  })
+}
+
+// ## Rings and shares, for either tool
+
+// Where most of a ring is missing, as by the sea, this keeps the rest from growing spikes.
+const most_for_ring_cell = 300
+
+// A ring that's short of sand or of room is tried at each of these sizes in turn.
+const widenings: [F32; _] = [2, 4, 8, 16]
+
+const largest_share = 1000
+
+// A number of grains that a cell has still to give, or to take.
+data Share { cell: Cell, grains: Int } where 0 < grains <= largest_share
+
+type Shares = List<Share> where it.size <= grid.cell_count
+
+// How many grains a press moves.
+type Load = Int where 0 < it <= grid.cell_count * largest_share
+
 fn total(shares: [Share]) -> Int {
   require shares.size <= grid.cell_count
-  proved require every share in shares { share.grains > 0 }
   claim shares.size <= result <= shares.size * largest_share
 
   shares.sum(share => share.grains)
 }
 
-fn Tool.ring_weight(self, offset: Vec2, height: Int, is_all_round: Bool) -> F32 {
-  if not @can_trade_with(height) { return 0 }
-  weight = smoothstep(0.9, 1.3, offset.length()) * smoothstep(@ring, 1.3, offset.length())
-
-  // A heap's sand comes from the seaward side if it can, since a moat would lead water past a dam.
-  if self == :heap and not is_all_round { weight * smoothstep(-0.5, 0.5, offset.y) } else { weight }
+// This peaks just outside the fingertip, and falls to nothing at the ring's edge.
+fn Tool.ring_weight(self, offset: Vec2) -> F32 {
+  smoothstep(0.9, 1.3, offset.length()) * smoothstep(@ring, 1.3, offset.length())
 }
 
-fn Tool.can_trade_with(self, height: Int) -> Bool {
-  match self {
-    // Nothing is left in a groove, so a channel stays open and joins any that it meets.
-    :scoop => groove_level <= height <= sand.max_height - most_for_ring_cell
-    :heap => height >= most_for_ring_cell
+// Shares some grains out round the ring by `weight(cell, offset)`, or as many as it can trade.
+// `widening` scales the ring.
+inline fn Press.ring(
+  self,
+  grains: Load,
+  widening: F32,
+  land: Coast,
+  weight: fn(Cell, Vec2) -> F32,
+) -> Shares {
+  widened = Press { ..self, radius: @radius * widening }
+  var ring = widened.shares(@tool.ring, land, (cell, offset) => weight(cell, offset) * 1000)
+  whole = total(ring)
+  for edit share in ring {
+    share.grains = min((share.grains * grains).ceil_div(whole), most_for_ring_cell)
   }
+
+  ring
 }
 
-// The cells of the beach near the press for which `grains(cell, offset in radii)` is 1 or more.
-inline fn Press.shares(self, land: Coast, grains: fn(Cell, Vec2) -> F32) -> List<Share> {
-  claim result.size <= grid.cell_count
-  claim every share in result { share.grains > 0 and land.is_open(share.cell) }
+// The cells within some radii for which `grains(cell, offset)` is 1 or more.
+inline fn Press.shares(self, radii: F32, land: Coast, grains: fn(Cell, Vec2) -> F32) -> Shares {
   claim every share in result {
     grains(share.cell, (grid.center(share.cell) - @at) / @radius).to_int_clamped(0, largest_share)
       > 0
   }
 
-  reach = @radius * @tool.ring
-  (first, last) = (grid.cell_at(@at - reach), grid.cell_at(@at + reach))
-  var found = List<Share>()
+  @gather<Share>(radii, land, (cell, offset) => {
+    amount = grains(cell, offset).to_int_clamped(0, largest_share)
+    if amount > 0 { Share { cell, grains: amount } } else { none }
+  })
+}
+
+// What `pick(cell, offset)` gives for the cells of the beach in a square round the press. The
+// square's reach and the offsets are in radii.
+inline fn Press.gather<T>(self, radii: F32, land: Coast, pick: fn(Cell, Vec2) -> T?) -> List<T> {
+  (first, last) = (grid.cell_at(@at - @radius * radii), grid.cell_at(@at + @radius * radii))
+  var found = List<T>()
   for row in first / columns..=last / columns {
     invariant found.size <= row * columns
 
     for column in first % columns..=last % columns {
       cell = row * columns + column
-      amount = grains(cell, (grid.center(cell) - @at) / @radius).to_int_clamped(0, largest_share)
-      if amount > 0 and land.is_open(cell) and not land.is_sea(cell) {
-        found.push(Share { cell, grains: amount })
-      }
+      if not land.is_open(cell) or land.is_sea(cell) { continue }
+      if pick(cell, (grid.center(cell) - @at) / @radius) is some(item) { found.push(item) }
     }
   }
 
