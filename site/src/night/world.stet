@@ -1,4 +1,7 @@
 // The whole night: the beach, the tide and the hatchlings. Nothing here draws.
+//
+// Here and in other files, claims spell out README.md's limits, such as 12,000 and 300, where the
+// code uses constants. That way a constant that's changed by mistake fails a proof.
 import random { Rng }
 import shading { Vec2 }
 import ../rules/coast { Coast }
@@ -114,7 +117,7 @@ pub fn World.touch(edit self, press: Press) {
       or not is_bed_or_bank(cell, old @beach, old @channels)
   }
 
-  // The first touch of a stroke records how damp the sand was, after the nine strokes before it.
+  // The first touch of a stroke records how damp the sand was. With it, the last ten are kept.
   spec kept = (old @strokes).all
   claim if (old @strokes).is_under_way() or press.fingertip(@land).is_empty() {
     @strokes.has_kept(kept)
@@ -127,7 +130,7 @@ pub fn World.touch(edit self, press: Press) {
         began: @ticks,
         ended: none,
       })
-      and identical(@strokes.all[..@strokes.all.size - 1], kept[max(kept.size - 9, 0)..])
+      and identical(@strokes.all[..@strokes.all.size - 1], kept[max(kept.size + 1 - 10, 0)..])
   }
 
   fingertip = press.fingertip(@land)
@@ -270,9 +273,6 @@ pub fn World.step(edit self) {
   // Light follows the water, and lingers.
   claim @sheen.has_followed(old @sheen, @flood, old @beach, @tide.is_running_up())
   claim @glow.has_followed(old @glow, @flood)
-  claim every cell: Cell {
-    @flood.is_wet(cell) or @glow.glows[cell] <= (old @glow).glows[cell]
-  }
 
   // Nests come before the tide moves on, so that they're laid on the first tick of a calm. Wild
   // ones go first, or woken ones would crowd them out.

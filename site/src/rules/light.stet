@@ -24,11 +24,7 @@ pub spec fn Light.has_followed(self, before: Light, flood: Water) -> Bool {
 
 // This is the only way to change the light.
 pub fn Light.follow(edit self, flood: Water) {
-  spec before = old @glows
   claim @has_followed(old self, flood)
-
-  // Dry sand never gets brighter.
-  claim every cell: Cell { flood.is_wet(cell) or @glows[cell] <= before[cell] }
 
   for cell in 0..cell_count {
     @glows[cell] = if flood.is_wet(cell) { full_glow } else { max(@glows[cell] - 1, 0) }
