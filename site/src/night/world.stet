@@ -274,6 +274,11 @@ pub fn World.step(edit self) {
   claim @sheen.has_followed(old @sheen, @flood, old @beach, @tide.is_running_up())
   claim @glow.has_followed(old @glow, @flood)
 
+  // This tick takes the night from `start` to `end`. A stroke that won't last it needs no more
+  // work.
+  (start, end) = (@ticks, counter.next(@ticks))
+  @strokes.forget_old(end)
+
   // Nests come before the tide moves on, so that they're laid on the first tick of a calm. Wild
   // ones go first, or woken ones would crowd them out.
   if @has_wild_nests and @is_time_to_lay() {
@@ -282,11 +287,7 @@ pub fn World.step(edit self) {
 
   @tend_marks()
   @wake_nests()
-
-  // From here on, this tick is counted.
-  last_tick = @ticks
-  @ticks = counter.next(@ticks)
-  @strokes.forget_old(@ticks)
+  @ticks = end
 
   // Water moves before hatchlings wear the sand, so a dam works as it was heaped. Light follows it.
   @tide.step()
@@ -304,8 +305,8 @@ pub fn World.step(edit self) {
   @turtles.step(around, edit @beach, edit @rng)
 
   // The sand dries last, so that the breeze spares a cell on its last damp tick too.
-  erosion.settle(edit @beach, @untouched, @damp, @is_breezy(), @ticks)
-  @strokes.settle(@untouched, @damp, @is_breezy(), @ticks, dried_until: last_tick)
+  erosion.settle(edit @beach, @untouched, @damp, @is_breezy(), end)
+  @strokes.settle(@untouched, @damp, @is_breezy(), end, dried_until: start)
   @marks.unmake(@damp.step(), @land)
 }
 

@@ -173,6 +173,8 @@ fn piece_beside(cell: Cell, owners: [Int]) -> Int {
 
 // Gives two pieces one leader, along with all that were joined to either.
 fn unite(a: Size, b: Size, edit pieces: [Mark], edit leaders: [Int]) {
+  proved require a < leaders.size and b < leaders.size
+  proved require 0 <= leaders[a] < pieces.size and 0 <= leaders[b] < pieces.size
   claim every j, leader in old leaders {
     leaders[j] == (if leader == (old leaders)[b] { (old leaders)[a] } else { leader })
   }
