@@ -179,11 +179,6 @@ inline fn Press.ring(
 
 // The cells within some radii for which `grains(cell, offset)` is 1 or more.
 inline fn Press.shares(self, radii: F32, land: Coast, grains: fn(Cell, Vec2) -> F32) -> Shares {
-  claim every share in result {
-    grains(share.cell, (grid.center(share.cell) - @at) / @radius).to_int_clamped(0, largest_share)
-      > 0
-  }
-
   @gather<Share>(radii, land, (cell, offset) => {
     amount = grains(cell, offset).to_int_clamped(0, largest_share)
     if amount > 0 { Share { cell, grains: amount } } else { none }
