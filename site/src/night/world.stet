@@ -27,8 +27,8 @@ import ./strokes { Stroke, Strokes }
 import ./tending { tend }
 import ./tide { Lull, Tide, ticks_per_second }
 
-// `untouched` is the sand as it was at first. Wild nests are laid across the middle `nesting_width`
-// columns, so that a narrow window shows them all.
+// `untouched` is the sand as it was at first, and `dabs` has what the marks have yet to see. Wild
+// nests are laid across the middle `nesting_width` columns, so that a narrow window shows them all.
 pub type World {
   pub readonly scenery: Landscape,
   pub readonly land: Coast,
@@ -62,7 +62,7 @@ pub type World {
     if @damp.has(cell) { @land.is_open(cell) }
   }
   claim @strokes.is_of(@land, @ticks)
-  // The marks lag behind the finger only during a stroke, so a new stroke or Undo needn't wait.
+  // The marks lag behind the finger only during a stroke, so a new one or Undo can rely on them.
   claim @dabs.all.is_empty() or @strokes.is_under_way()
   claim every dab in @dabs.all {
     every cell in dab.cells { @damp.has(cell) }
