@@ -227,6 +227,25 @@ test "while one is followed, hatchlings leave two rows of flipper prints" {
   expect on_rows > 3 * beside
 }
 
+test "README.md's example wakes a nest on a clean beach, and a wave lights its tracks" {
+  set_time_limit(6m)
+  tab = open_beach()
+  wait(2s)
+  tab.click("Wild nests")
+  tab.click("New beach")
+  wait(1s)
+  expect tab.texts(css(".hint")) == [poke_hint]
+
+  poke(tab, 224, 90)
+  wait(18s)
+  tab.click("Call a wave")
+  look(tab)
+  expect not colors_along(tab, 125, 170, 280).any(is_glowing)
+  wait(6s)
+  look(tab)
+  expect colors_along(tab, 125, 170, 280).any(is_glowing) and is_glowing(color_of(tab, 224, 90))
+}
+
 test "a fresh ridge is dark, and pales over the last of its five minutes" {
   set_time_limit(10m)
   tab = open_beach()
