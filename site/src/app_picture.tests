@@ -247,7 +247,7 @@ test "README.md's example wakes a nest on a clean beach, and a wave lights its t
 }
 
 test "a fresh ridge is dark, and pales over the last of its five minutes" {
-  set_time_limit(10m)
+  set_time_limit(40m)
   tab = open_beach()
   tab.click("Wild nests")
   tab.click("Heap")

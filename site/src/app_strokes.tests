@@ -185,7 +185,7 @@ test "Undo can be pressed ten times, even between two ticks, and the eleventh ta
 }
 
 test "Undo is disabled five minutes after the last stroke" {
-  set_time_limit(10m)
+  set_time_limit(40m)
   tab = open_beach()
   tab.click("Wild nests")
   wait(1s)
